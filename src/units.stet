@@ -1,0 +1,70 @@
+// The quantities in Slurm's records, and how Slurm writes them. The ranges are far beyond any real
+// cluster, and are there so that arithmetic on them can't overflow.
+
+pub type Count = Int where 0 <= it < 1 << 32  // Slurm keeps its counts in 32 bits.
+pub type PositiveCount = Count where it >= 1
+pub type Amount = Int where 0 <= it <= max_amount
+pub type Seconds = Amount
+pub type Mebibytes = Amount
+
+pub const max_amount = 1 << 40
+
+pub fn parse_count(text: Str) -> Count? { Count.of(try text.parse_digits(10)) }
+
+pub fn parse_positive_count(text: Str) -> PositiveCount? { PositiveCount.of(try parse_count(text)) }
+
+// Reads [[DAYS-]HH:]MM:SS[.FRACTION]. A fraction rounds up, so that use is never understated.
+pub fn parse_duration(text: Str) -> Seconds? {
+  (whole, fraction) = text.cut('.')
+  (first, after_days) = whole.cut('-')
+  days = if after_days is none { 0 } else { try parse_count(first) }
+  clock = match (after_days else first).split(':').list() {
+    [hours, minutes, seconds] => try clock_seconds(hours, minutes, seconds)
+    [minutes, seconds] if after_days is none => try clock_seconds("0", minutes, seconds)
+    else => return none
+  }
+
+  has_fraction = (try parse_count(fraction else "0")) > 0
+  Seconds.of(days * 86_400 + clock + if has_fraction { 1 } else { 0 })
+}
+
+fn clock_seconds(hours: Str, minutes: Str, seconds: Str) -> Seconds? {
+  minute = try parse_count(minutes)
+  second = try parse_count(seconds)
+  if minute >= 60 or second >= 60 { return none }
+  Seconds.of((try parse_count(hours)) * 3600 + minute * 60 + second)
+}
+
+const mebibyte = 1 << 20
+
+table unit_bytes(suffix: u8) -> Int? {
+  'K'  => 1 << 10
+  'M'  => 1 << 20
+  'G'  => 1 << 30
+  'T'  => 1 << 40
+  'P'  => 1 << 50
+  else => none
+}
+
+// Reads a size such as 5120K or 1.50G, and rounds it up. A number with no unit counts bytes.
+pub fn parse_memory(text: Str) -> Mebibytes? {
+  unit = unit_bytes(try text.bytes.last())
+  number = if unit is none { text } else { text.first_bytes(text.size - 1) }
+  hundredths = (try Hundredths.read(number)).units
+  if hundredths < 0 { return none }
+  Mebibytes.of(try hundredths.mul_div(unit else 1, 100 * mebibyte, :ceiling))
+}
+
+type Hundredths = Decimal(2)
+
+// Writes a duration as sbatch's --time takes it.
+pub fn format_duration(seconds: Seconds) -> Text {
+  days = seconds / 86_400
+  clock = [seconds / 3600 % 24, seconds / 60 % 60, seconds % 60].map(n => n.zero_pad(2)).join(":")
+  if days == 0 { clock } else { "{days}-{clock}" }
+}
+
+// Writes a size exactly, as sbatch's --mem takes it.
+pub fn format_memory(size: Mebibytes) -> Text {
+  if size % 1024 == 0 { "{size / 1024}G" } else { "{size}M" }
+}
