@@ -4,6 +4,7 @@
 pub type Count = Int where 0 <= it < 1 << 32  // Slurm keeps its counts in 32 bits.
 pub type PositiveCount = Count where it >= 1
 pub type Amount = Int where 0 <= it <= max_amount
+pub type PositiveAmount = Amount where it >= 1
 pub type Seconds = Amount
 pub type Mebibytes = Amount
 

@@ -1,0 +1,88 @@
+// Decides whether a workload can safely ask for less of one thing: cores, memory or time.
+import ./units { Amount, PositiveAmount, PositiveCount }
+
+pub type Percent = Int where 0 <= it <= 1000
+
+pub data Policy { headroom: Percent, min_runs: PositiveCount }
+
+// What a run shows about one limit.
+pub type Evidence =
+  | sufficed      // It succeeded, and its use was measured.
+  | killed        // It was killed for exceeding this limit.
+  | inconclusive  // It ended some other way or wasn't measured, so it may need more than it used.
+
+pub data Observation { requested: Amount, used: Amount, evidence: Evidence }
+
+pub type Advice = lower(Amount) | keep(Reason)
+
+pub table Reason | message: Str {
+  killed         | "a job was killed for exceeding it"
+  too_few_runs   | "too few successful, measured runs"
+  needed         | "nothing to spare above the peak"
+}
+
+// A suggestion is a multiple of `step`.
+pub fn advise(observations: [Observation], step: PositiveAmount, policy: Policy) -> Advice {
+  // No suggestion falls below what a run used, whether or not it succeeded, plus the headroom.
+  claim if result is :lower(amount) {
+    every seen in observations { amount * 100 >= seen.used * (100 + policy.headroom) }
+  }
+
+  // No run that succeeded would have been killed by it, and no run has been killed with as much.
+  claim if result is :lower(amount) {
+    every seen in observations { amount >= seen.used }
+  }
+
+  claim if result is :lower(amount) {
+    every seen in observations {
+      if seen.evidence is :killed { amount > seen.requested }
+    }
+  }
+
+  // It's smaller than a request, and rests on enough successes. To Slurm, 0 would mean no limit.
+  claim if result is :lower(amount) {
+    amount > 0
+      and observations.any(seen => amount < seen.requested)
+      and observations.count(seen => seen.evidence is :sufficed) >= policy.min_runs
+  }
+
+  largest = observations.max_by(seen => seen.requested) else return :keep(:too_few_runs)
+  neediest = observations.max_by(seen => seen.least_need()) else panic("there's a largest")
+  suggested = with_headroom(neediest.least_need(), step, policy.headroom)
+  if suggested >= largest.requested {
+    return :keep(if neediest.evidence is :killed { :killed } else { :needed })
+  }
+
+  if observations.count(seen => seen.evidence is :sufficed) < policy.min_runs {
+    return :keep(:too_few_runs)
+  }
+
+  :lower(suggested)
+}
+
+// Use is sampled, so the record of a killed run may show far less than the limit that it broke.
+fn Observation.least_need(self) -> Int {
+  max(@used, if @evidence is :killed { @requested + 1 } else { 1 })
+}
+
+fn with_headroom(need: Int, step: PositiveAmount, headroom: Percent) -> Int {
+  (need * (100 + headroom)).ceil_div(100).round_up(step)
+}
+
+// Whatever is suggested with a killed run would be suggested without it, or else something smaller.
+pub proof fn a_killed_run_never_supports_lowering(
+  before: [Observation],
+  killed: Observation,
+  after: [Observation],
+  without: [Observation],
+  including: [Observation],
+  step: PositiveAmount,
+  policy: Policy,
+) {
+  require killed.evidence is :killed
+  require without == before + after, including == before + [killed] + after
+
+  claim if advise(including, step, policy) is :lower(amount) {
+    advise(without, step, policy) is :lower(other) and other <= amount
+  }
+}
