@@ -1,0 +1,67 @@
+// The size of each node, from `sinfo --Node --format='%N|%c|%m|%G'`.
+import ./columns { Header, bad_line }
+import ./footprint { Millicores, Resources }
+import ./hostlist
+import ./units { Count, Mebibytes, parse_count, parse_positive_count }
+
+pub type Nodes { header: Header?, sizes: Map<Text, Resources> }
+
+pub fn Nodes.new() -> Nodes { Nodes { header: none, sizes: Map() } }
+
+pub fn Nodes.add_line(edit self, line: Str) {
+  header = @header else {
+    @header = Header(line, ["NODELIST", "CPUS", "MEMORY", "GRES"])
+    return
+  }
+
+  row = header.row(line)
+  name = row.text("NODELIST")
+  if name.has('[') or name.has(',') { fail bad_line("expected one node, as sinfo --Node prints") }
+  size = Resources {
+    millicores: row.parse("CPUS", parse_positive_count) * 1000,
+    memory: row.parse("MEMORY", parse_count),
+    gpus: row.parse("GRES", count_gpus),
+  }
+
+  // sinfo lists a node once for each partition that it's in.
+  if @sizes.get_or_insert(name, size) != size { fail bad_line("node {name} has two sizes") }
+}
+
+// Adds up the GPUs in a list such as gpu:a100:2(S:0,1),gpu:v100:1,shard:8.
+fn count_gpus(list: Str) -> Count? {
+  var total: Count = 0
+  for entry in list.split(',') {
+    if not entry.starts_with("gpu:") { continue }
+    (without_sockets, _) = entry.cut('(')
+    (_, count) = without_sockets.cut_last(':')
+    total = try Count.of(total + try parse_count(try count))
+  }
+
+  total
+}
+
+// All that the nodes in a job's NodeList have between them.
+pub fn Nodes.capacity(self, list: Str) -> Resources {
+  names = hostlist.expand(list, @sizes.size) catch problem {
+    fail match problem {
+      :malformed => bad_line("can't read \"{list}\" as NodeList")
+      :too_many => bad_line("the nodes file lacks some of {list}")
+    }
+  }
+
+  var total = Resources { millicores: 0, memory: 0, gpus: 0 }
+  for name in names {
+    size = @sizes.get(name) else fail bad_line("the nodes file lacks {name}")
+    total = combined(total, size) else fail bad_line("the nodes {list} are impossibly large")
+  }
+
+  total
+}
+
+fn combined(a: Resources, b: Resources) -> Resources? {
+  Resources {
+    millicores: try Millicores.of(a.millicores + b.millicores),
+    memory: try Mebibytes.of(a.memory + b.memory),
+    gpus: try Count.of(a.gpus + b.gpus),
+  }
+}
