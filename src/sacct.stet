@@ -1,0 +1,169 @@
+// Reads the records that `sacct --parsable2` prints.
+import zone { Zone }
+import ./calendar { Span }
+import ./columns { Header, Row, bad_line }
+import ./footprint { Allocation, Resources }
+import ./nodes { Nodes }
+import ./timestamps
+import ./units { Mebibytes, PositiveCount, Seconds }
+
+const required_columns: [Str; 15] = [
+  "JobID", "User", "Account", "JobName", "Partition", "State", "Start", "End", "Elapsed",
+  "Timelimit", "AllocTRES", "NodeList", "NTasks", "TotalCPU", "MaxRSS",
+]
+
+pub type Ending = completed | out_of_memory | out_of_time | stopped
+
+// One attempt at a job or an array task. A job that restarts has several, with the same id.
+pub data Attempt {
+  id: Text,
+  user: Text,
+  lab: Text,
+  name: Text,
+  partition: Text,
+  ending: Ending,
+  span: Span,
+  elapsed: Seconds,  // This leaves out any time for which the job was suspended.
+  time_limit: Seconds?,
+  nodes: PositiveCount,
+  allocation: Allocation,
+  cpu_time: Seconds,  // sacct has already added up the steps for this.
+  max_rss: Mebibytes?,
+}
+
+pub fn Attempt.cores(self) -> Int { @allocation.reserved.millicores / 1000 }
+
+// A step has no cores and no CPU time here, so that nothing can count them on top of its job's.
+pub data Step { name: Text, span: Span, memory_per_node: Mebibytes?, is_out_of_memory: Bool }
+
+// All that was read about one job id.
+pub data History { attempts: List<Attempt> = [], steps: List<Step> = [] }
+
+pub data Records {
+  by_job: Map<Text, History> = Map(),
+  unfinished: Size = 0,  // The records of jobs that are still going, or never started.
+}
+
+// Reads one file.
+pub type Reader { nodes: read Nodes, local: read Zone, header: Header? }
+
+pub fn Reader.new(nodes: Nodes, local: Zone) -> Reader { Reader { nodes, local, header: none } }
+
+pub fn Reader.add_line(edit self, line: Str, edit records: Records) {
+  header = @header else {
+    @header = Header(line, required_columns)
+    return
+  }
+
+  row = header.row(line, free_text: "JobName")
+  (id, step_name) = row.text("JobID").cut('.')
+  if id == "JobID" {
+    @header = Header(line, required_columns)  // Several exports were joined into one file.
+  } else if step_name is some(name) {
+    if has_ended(row) { records.history(id).steps.push(@read_step(row, name)) }
+  } else if has_ended(row) and was_allocated(row) {
+    records.history(id).attempts.push(@read_attempt(row))
+  } else {
+    records.unfinished += 1
+  }
+}
+
+fn Records.history(edit self, id: Str) -> edit History { @by_job.get_or_insert(id, History {}) }
+
+fn has_ended(row: Row) -> Bool {
+  row.text("State") is not ("PENDING" | "RUNNING" | "SUSPENDED")
+    and ["Start", "End"].all(column => row.text(column) is not ("Unknown" | "None"))
+}
+
+// A job that was canceled in the queue may still have a start and an end.
+fn was_allocated(row: Row) -> Bool { row.text("NodeList") != "None assigned" }
+
+fn Reader.read_attempt(self, row: Row) -> Attempt {
+  reserved = row.parse("AllocTRES", parse_resources)
+  capacity = @nodes.capacity(row.text("NodeList"))
+  if not reserved.fits_in(capacity) {
+    fail bad_line("the job holds more than the nodes file gives {row.text("NodeList")}")
+  }
+
+  has_limit = row.text("Timelimit") is not ("UNLIMITED" | "Partition_Limit")
+  Attempt {
+    id: row.text("JobID"),
+    user: row.text("User"),
+    lab: row.text("Account"),
+    name: row.text("JobName"),
+    partition: row.text("Partition"),
+    ending: row.parse("State", parse_ending),
+    span: @read_span(row),
+    elapsed: row.parse("Elapsed", units.parse_duration),
+    time_limit: if has_limit { row.parse("Timelimit", units.parse_duration) } else { none },
+    nodes: row.parse("AllocTRES", parse_node_count),
+    allocation: Allocation { reserved, capacity },
+    cpu_time: row.parse("TotalCPU", units.parse_duration),
+    max_rss: read_max_rss(row),
+  }
+}
+
+fn Reader.read_step(self, row: Row, name: Str) -> Step {
+  Step {
+    name,
+    span: @read_span(row),
+    memory_per_node: read_step_memory(row),
+    is_out_of_memory: row.parse("State", parse_ending) is :out_of_memory,
+  }
+}
+
+// MaxRSS is the peak of the step's largest task, and a node may have held several such tasks.
+fn read_step_memory(row: Row) -> Mebibytes? {
+  largest_task = try read_max_rss(row)
+  tasks = row.parse("NTasks", units.parse_positive_count)
+  tasks_per_node = tasks.ceil_div(row.parse("AllocTRES", parse_node_count))
+  memory = Mebibytes.of(i128(largest_task) * tasks_per_node)
+    else fail bad_line("the step's memory is impossibly large")
+  memory
+}
+
+fn read_max_rss(row: Row) -> Mebibytes? {
+  if row.text("MaxRSS").is_empty() { none } else { row.parse("MaxRSS", units.parse_memory) }
+}
+
+fn Reader.read_span(self, row: Row) -> Span {
+  timestamps.best_span(
+    row.parse("Start", text => timestamps.readings(text, @local)),
+    row.parse("End", text => timestamps.readings(text, @local)),
+    row.parse("Elapsed", units.parse_duration),
+  ) else fail bad_line("End is before Start")
+}
+
+fn parse_ending(state: Str) -> Ending? {
+  (word, _) = state.cut(' ')  // As in "CANCELLED by 1001".
+  match word {
+    "COMPLETED" => :completed
+    "OUT_OF_MEMORY" => :out_of_memory
+    "TIMEOUT" | "DEADLINE" => :out_of_time
+    "FAILED" | "CANCELLED" | "NODE_FAIL" | "BOOT_FAIL" | "SPECIAL_EXIT" => :stopped
+    "PREEMPTED" | "REQUEUED" | "RESIZING" | "REVOKED" => :stopped
+    else => none
+  }
+}
+
+// Reads a list such as billing=8,cpu=8,gres/gpu:a100=1,gres/gpu=1,mem=32G,node=1.
+fn parse_resources(tres: Str) -> Resources? {
+  Resources {
+    millicores: (try units.parse_positive_count(try tres_value(tres, "cpu"))) * 1000,
+    memory: try units.parse_memory(tres_value(tres, "mem") else "0"),
+    gpus: try units.parse_count(tres_value(tres, "gres/gpu") else "0"),
+  }
+}
+
+fn parse_node_count(tres: Str) -> PositiveCount? {
+  units.parse_positive_count(try tres_value(tres, "node"))
+}
+
+fn tres_value(tres: Str, wanted: Str) -> Str? {
+  for entry in tres.split(',') {
+    (name, value) = entry.cut('=')
+    if name == wanted { return value }
+  }
+
+  none
+}

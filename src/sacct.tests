@@ -1,0 +1,65 @@
+import ./columns { BadLine }
+import ./samples { Line, export, read_export, records_of }
+
+const real_lines = """
+  7_2|ann|bio|a|b|gpu|CANCELLED by 9|2026-01-01T00:00:00|2026-01-01T00:10:00|00:10:00|1-00:00:00|billing=8,cpu=8,gres/gpu:a100=1,gres/gpu=1,mem=1.50G,node=1|n2||09:59.500|
+  7_2.batch||bio|batch||OUT_OF_MEMORY|2026-01-01T00:00:00|2026-01-01T00:10:00|00:10:00||cpu=8,mem=1.50G,node=1|n2|1|09:59.500|2048K
+  7_[3-9%2]|ann|bio|a|gpu|PENDING|Unknown|Unknown|00:00:00|1-00:00:00||None assigned||00:00:00|
+  8|ann|bio|a|gpu|CANCELLED by 9|2026-01-01T00:00:00|2026-01-01T00:00:00|00:00:00|UNLIMITED||None assigned||00:00:00|
+  9|ann|bio|a|gpu|RUNNING|2026-01-01T00:00:00|Unknown|00:05:00|UNLIMITED|cpu=1,node=1|n1||00:00:00|
+  9.batch||bio|batch||RUNNING|2026-01-01T00:00:00|Unknown|00:05:00||cpu=1,node=1|n1|1|00:00:00|
+  """
+
+test "sacct's lines become attempts and steps, and unfinished jobs are only counted" {
+  records = read_export("{samples.header}\n{real_lines}")
+  expect records.unfinished == 3 and records.by_job.size == 1
+
+  span = Span { start: samples.new_year, end: samples.new_year + 600 }
+  expect records.by_job.get("7_2") == History {
+    attempts: [
+      Attempt {
+        id: "7_2",
+        user: "ann",
+        lab: "bio",
+        name: "a|b",
+        partition: "gpu",
+        ending: :stopped,
+        span,
+        elapsed: 600,
+        time_limit: 86_400,
+        nodes: 1,
+        allocation: Allocation {
+          reserved: Resources { millicores: 8000, memory: 1536, gpus: 1 },
+          capacity: Resources { millicores: 32_000, memory: 524_288, gpus: 4 },
+        },
+        cpu_time: 600,
+        max_rss: none,
+      },
+    ],
+    steps: [Step { name: "batch", span, memory_per_node: 2, is_out_of_memory: true }],
+  }
+}
+
+test "a step's memory allows for all of its tasks on a node" {
+  records = records_of([Line { id: "1.0", tres: "cpu=8,node=2", tasks: "5", rss: "100M" }])
+  expect records.by_job.values()[0].steps[0].memory_per_node == 300
+}
+
+test "exports can be joined, each with its header" {
+  expect read_export(export([Line {}]) + export([Line { id: "2" }])).by_job.size == 2
+}
+
+fn refusal(line: Line) -> Text {
+  _ = records_of([line]) catch BadLine { message } { return message }
+  "accepted"
+}
+
+test "a record that makes no sense is refused" {
+  expect refusal(Line { state: "OUT_OF_ME+" }) == "can't read \"OUT_OF_ME+\" as State"
+  expect refusal(Line { limit: "long" }) == "can't read \"long\" as Timelimit"
+  expect refusal(Line { tres: "node=1" }) == "can't read \"node=1\" as AllocTRES"
+  expect refusal(Line { tres: "cpu=33,node=1" })
+    == "the job holds more than the nodes file gives n1"
+  expect refusal(Line { id: "1.0", tasks: "4000000000", rss: "1000P" })
+    == "the step's memory is impossibly large"
+}

@@ -1,0 +1,50 @@
+// Writes sacct's lines for tests. By default a job runs for the first hour of 2026 on a quarter of
+// n1's cores, and keeps one of them busy.
+import zone { Zone }
+import ./nodes { Nodes }
+import ./sacct { Reader, Records }
+
+pub const nodes_file = "NODELIST|CPUS|MEMORY|GRES\nn1|32|131072|(null)\nn2|32|524288|gpu:4\n"
+
+pub const header = "JobID|User|Account|JobName|Partition|State|Start|End|Elapsed|Timelimit|AllocTRES|NodeList|NTasks|TotalCPU|MaxRSS"
+
+pub const new_year = 1_767_225_600
+pub const hour = 3600
+
+pub data Line {
+  id: Text = "1",
+  user: Text = "ann",
+  lab: Text = "bio",
+  name: Text = "align",
+  partition: Text = "batch",
+  state: Text = "COMPLETED",
+  start: Int = 0,  // Seconds into 2026.
+  seconds: Int = hour,
+  limit: Text = "10:00:00",
+  tres: Text = "cpu=8,mem=16G,node=1",
+  nodes: Text = "n1",
+  tasks: Text = "1",
+  cpu: Text = "01:00:00",
+  rss: Text = "",
+}
+
+pub fn clock(seconds: Int) -> Text { "{seconds / hour}:{seconds / 60 % 60}:{seconds % 60}" }
+
+pub fn Line.written(self) -> Text {
+  "{@id}|{@user}|{@lab}|{@name}|{@partition}|{@state}|"
+    + "{new_year + @start}|{new_year + @start + @seconds}|{clock(@seconds)}|{@limit}|"
+    + "{@tres}|{@nodes}|{@tasks}|{@cpu}|{@rss}\n"
+}
+
+pub fn export(lines: [Line]) -> Text { "{header}\n" + lines.map(line => line.written()).join("") }
+
+pub fn read_export(text: Str) -> Records {
+  var nodes = Nodes(), records = Records {}
+  for line in nodes_file.lines() { nodes.add_line(line) }
+  utc = Zone.new_utc()
+  var reader = Reader(nodes, utc)
+  for line in text.lines() { reader.add_line(line, edit records) }
+  records
+}
+
+pub fn records_of(lines: [Line]) -> Records { read_export(export(lines)) }
