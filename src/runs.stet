@@ -1,0 +1,143 @@
+// Joins each attempt at a job with its steps, and with the attempts that it restarted from.
+import ./sacct { Attempt, History, Records, Step }
+import ./units { Mebibytes, Seconds }
+
+pub data Run {
+  attempt: Attempt,
+  memory: MemoryUse,
+  is_restart: Bool,
+  // It may have resumed from a checkpoint, so this includes the attempts that it restarted from.
+  total_elapsed: Seconds,
+}
+
+pub data MemoryUse {
+  peak_per_node: Mebibytes,
+  is_measured: Bool,  // If not, the peak is only a lower bound.
+  is_exceeded: Bool,
+}
+
+// A script often carries on, and exits with 0, after one of its steps is killed.
+pub fn Run.is_success(self) -> Bool { @attempt.ending is :completed and not @memory.is_exceeded }
+
+// Even a job that only sleeps uses a few milliseconds.
+pub fn Run.is_cpu_measured(self) -> Bool { @attempt.cpu_time > 0 and @attempt.elapsed > 0 }
+
+pub data BadJob { id: Text, problem: Problem }
+
+pub table Problem | message: Str {
+  conflicting     | "two records of the same run disagree"
+  too_large       | "its memory or time is impossibly large"
+}
+
+pub fn assemble(take records: Records) -> List<Run> {
+  var runs = List<Run>()
+  for _, history in take records.by_job { runs.append(runs_of(history)) }
+  runs
+}
+
+fn runs_of(history: History) -> List<Run> {
+  // Each attempt is counted once and as it was recorded, whatever steps or repeats came with it.
+  claim if succeeds {
+    every run in result { history.attempts.has(run.attempt) }
+  }
+
+  claim if succeeds {
+    every attempt in history.attempts { result.count(run => run.attempt == attempt) == 1 }
+  }
+
+  attempts = distinct_in_order(history.attempts)
+  steps = steps_by_attempt(attempts, history.steps)
+  var runs = List<Run>()
+  for at, attempt in attempts {
+    invariant runs.map(run => run.attempt) == attempts[..at]
+
+    runs.push(next_run(runs.last(), attempt, steps[at]))
+  }
+
+  runs
+}
+
+// Exports of neighboring months both have the jobs that cross between them.
+fn distinct_in_order(attempts: [Attempt]) -> List<Attempt> {
+  claim every attempt in result { attempts.has(attempt) }
+  claim every attempt in attempts { result.count(other => other == attempt) == 1 }
+
+  Set.of(attempts).keys().sorted_by(attempt => (attempt.span.start, attempt.span.end))
+}
+
+// A step belongs to the last attempt that had started by then. Nodes' clocks drift, so a step that
+// seems older than all of them belongs to the first, and its peak isn't lost.
+fn steps_by_attempt(attempts: [Attempt], steps: [Step]) -> List<List<Step>> {
+  var owned = List.filled(attempts.size, List<Step>())
+  if attempts.is_empty() { return owned }
+  for step in Set.of(steps) {
+    started = attempts.partition_point(attempt => attempt.span.start <= step.span.start)
+    owned[max(started - 1, 0)].push(step)
+  }
+
+  owned
+}
+
+fn next_run(previous: Run?, attempt: Attempt, steps: [Step]) -> Run {
+  var is_restart = false, total_elapsed: Int = attempt.elapsed
+  if previous is some(earlier) {
+    span = earlier.attempt.span
+    if span.start == attempt.span.start < span.end { fail bad_job(attempt, :conflicting) }
+    is_restart = restarts(attempt, earlier)
+    if is_restart { total_elapsed += earlier.total_elapsed }
+  }
+
+  Run {
+    attempt,
+    memory: memory_use(attempt, steps),
+    is_restart,
+    total_elapsed: Seconds.of(total_elapsed) else fail bad_job(attempt, :too_large),
+  }
+}
+
+// An id also comes up again for each run of a scrontab entry, and when Slurm's counter wraps.
+fn restarts(attempt: Attempt, earlier: Run) -> Bool {
+  not earlier.is_success()
+    and earlier.attempt.user == attempt.user
+    and earlier.attempt.name == attempt.name
+}
+
+fn memory_use(attempt: Attempt, steps: [Step]) -> MemoryUse {
+  // A kill is noticed whether it's recorded on the job or on one of its steps.
+  claim if succeeds and attempt.ending is :out_of_memory { result.is_exceeded }
+  claim if succeeds and steps.any(step => step.is_out_of_memory) { result.is_exceeded }
+
+  // If the job has a figure of its own, that already covers its steps.
+  peak = max(concurrent_peak(steps), i128(attempt.max_rss else 0))
+  MemoryUse {
+    peak_per_node: Mebibytes.of(peak) else fail bad_job(attempt, :too_large),
+    is_measured: peak > 0 and not steps.any(step => is_unmeasured_work(step)),
+    is_exceeded: attempt.ending is :out_of_memory or steps.any(step => step.is_out_of_memory),
+  }
+}
+
+// Slurm adds the extern step itself, and it normally runs nothing.
+fn is_unmeasured_work(step: Step) -> Bool {
+  step.memory_per_node is none and step.name != "extern" and step.span.seconds() > 0
+}
+
+// Steps that run at the same time share the job's memory, and may have peaked together.
+fn concurrent_peak(steps: [Step]) -> i128 {
+  var changes = List<(Int, Int)>()
+  for step in steps {
+    memory = step.memory_per_node else continue
+    changes.push((step.span.start, memory))
+    changes.push((max(step.span.end, step.span.start + 1), -memory))  // Even a brief step counts.
+  }
+
+  changes.sort()  // Within a second, the steps that end come before those that start.
+  var held: i128 = 0, peak: i128 = 0
+  for (_, change) in changes {
+    held += change
+    peak = max(peak, held)
+  }
+
+  peak
+}
+
+fn bad_job(attempt: Attempt, problem: Problem) -> BadJob { BadJob { id: attempt.id, problem } }

@@ -1,0 +1,71 @@
+import ./samples { Line, hour, records_of }
+
+fn runs_from(lines: [Line]) -> List<Run> { assemble(records_of(lines)) }
+
+fn only_run(lines: [Line]) -> Run {
+  [run] = runs_from(lines) else panic("expected one run")
+  run
+}
+
+test "steps and repeated records add nothing to the job" {
+  job = Line { rss: "3G" }
+  step = Line { id: "1.batch", rss: "3G" }
+  run = only_run([step, job, job, step])
+  expect run == only_run([job])
+  expect run.attempt.cpu_time == hour and run.memory.peak_per_node == 3072
+}
+
+test "the peak adds up steps that overlap, and not steps that follow each other" {
+  run = only_run([
+    Line {},
+    Line { id: "1.batch", rss: "1M" },
+    Line { id: "1.0", seconds: 100, rss: "500M" },
+    Line { id: "1.1", start: 100, seconds: 100, rss: "300M" },
+    Line { id: "1.2", start: 150, seconds: each(0, 100), rss: "400M" },
+  ])
+  expect run.memory == MemoryUse { peak_per_node: 701, is_measured: true, is_exceeded: false }
+}
+
+test "a missing reading doesn't pass for low use" {
+  batch = Line { id: "1.batch", rss: "1M" }
+  expect not only_run([Line {}, Line { id: "1.batch", rss: each("", "0") }]).memory.is_measured
+  expect not only_run([Line {}, batch, Line { id: "1.0" }]).memory.is_measured
+  expect only_run([Line {}, batch, Line { id: "1.extern" }]).memory.is_measured
+}
+
+test "a job that completed after a step ran out of memory isn't a success" {
+  expect not only_run([Line {}, Line { id: "1.0", state: "OUT_OF_MEMORY" }]).is_success()
+}
+
+test "each attempt keeps its own steps, and a restart carries the time so far" {
+  runs = runs_from([
+    Line { id: "1.batch", start: hour, seconds: 60, rss: "2M" },
+    Line { start: hour, seconds: 60 },
+    Line { state: "REQUEUED" },
+    Line { id: "1.batch", start: each(0, -1), rss: "7M" },
+  ])
+  expect runs.map(run => (run.is_restart, run.total_elapsed, run.memory.peak_per_node))
+    == [(false, hour, 7), (true, hour + 60, 2)]
+}
+
+test "an id that's used again isn't a restart" {
+  first = each(Line {}, Line { state: "FAILED", user: "bob" })
+  expect runs_from([first, Line { start: hour }]).all(run => not run.is_restart)
+}
+
+test "array tasks are separate jobs, and steps without a job are no job at all" {
+  expect runs_from([Line { id: "5_1" }, Line { id: "5_2" }, Line { id: "5_3.batch" }]).size == 2
+}
+
+test "records of one run that disagree are refused" {
+  other = each(Line { state: "TIMEOUT" }, Line { seconds: 5 })
+  expect runs_from([Line {}, other]) fails BadJob { id: "1", problem: :conflicting }
+}
+
+test "totals that are out of range are refused" {
+  huge = Line { id: "1.0", rss: "1000P" }
+  expect runs_from([Line {}, huge, Line { ..huge, id: "1.1" }]) fails BadJob {
+    problem: :too_large,
+    ..,
+  }
+}
