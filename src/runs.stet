@@ -8,7 +8,7 @@ pub data Run {
   is_restart: Bool,
   // It may have resumed from a checkpoint, so this includes the attempts that it restarted from.
   total_elapsed: Seconds,
-}
+} where total_elapsed >= attempt.elapsed
 
 pub data MemoryUse {
   peak_per_node: Mebibytes,

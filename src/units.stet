@@ -3,12 +3,14 @@
 
 pub type Count = Int where 0 <= it < 1 << 32  // Slurm keeps its counts in 32 bits.
 pub type PositiveCount = Count where it >= 1
-pub type Amount = Int where 0 <= it <= max_amount
-pub type PositiveAmount = Amount where it >= 1
-pub type Seconds = Amount
-pub type Mebibytes = Amount
+pub type Seconds = Int where 0 <= it <= 1 << 40
+pub type Mebibytes = Int where 0 <= it <= 1 << 40
 
-pub const max_amount = 1 << 40
+// Any of those, or an estimate of up to twice as much.
+pub type Amount = Int where 0 <= it <= unlimited
+pub type PositiveAmount = Amount where it >= 1
+
+pub const unlimited = 1 << 41
 
 pub fn parse_count(text: Str) -> Count? { Count.of(try text.parse_digits(10)) }
 
@@ -59,13 +61,13 @@ pub fn parse_memory(text: Str) -> Mebibytes? {
 type Hundredths = Decimal(2)
 
 // Writes a duration as sbatch's --time takes it.
-pub fn format_duration(seconds: Seconds) -> Text {
+pub fn format_duration(seconds: Amount) -> Text {
   days = seconds / 86_400
   clock = [seconds / 3600 % 24, seconds / 60 % 60, seconds % 60].map(n => n.zero_pad(2)).join(":")
   if days == 0 { clock } else { "{days}-{clock}" }
 }
 
 // Writes a size exactly, as sbatch's --mem takes it.
-pub fn format_memory(size: Mebibytes) -> Text {
+pub fn format_memory(size: Amount) -> Text {
   if size % 1024 == 0 { "{size / 1024}G" } else { "{size}M" }
 }

@@ -28,7 +28,7 @@ expect format_duration(176_523) == "2-01:02:03"
 expect format_memory(2048) == "2G"
 expect format_memory(2049) == "2049M"
 
-test "what's printed reads back as the same amount" (amount: Amount) {
-  expect parse_duration(format_duration(amount)) == amount
-  expect parse_memory(format_memory(amount)) == amount
+test "what's printed reads back as the same amount" (seconds: Seconds, size: Mebibytes) {
+  expect parse_duration(format_duration(seconds)) == seconds
+  expect parse_memory(format_memory(size)) == size
 }

@@ -1,0 +1,115 @@
+// Works out a smaller request for a workload, from what its runs show about each limit.
+import ./advice { Advice, Evidence, Observation, Policy, advise }
+import ./runs { Run }
+import ./units { Amount, PositiveAmount, unlimited }
+import ./workloads { Workload }
+
+const memory_step = 256  // Mebibytes.
+const time_step = 5 * 60
+
+// What a workload asks for of one thing, the most that it has used, and what it should ask for.
+pub data Limit { least_request: Amount, largest_request: Amount, peak: Amount, advice: Advice }
+
+pub data Suggestion { cores: Limit, memory_per_node: Limit, time: Limit }
+
+pub fn suggest(workload: Workload, policy: Policy) -> Suggestion {
+  // Every run would have fit in the suggested memory, and none ran out with as much.
+  claim if result.memory_per_node.advice is :lower(memory) {
+    every run in workload.runs {
+      memory >= run.memory.peak_per_node
+        and if run.memory.is_exceeded {
+          memory * run.attempt.nodes > run.attempt.allocation.reserved.memory
+        }
+    }
+  }
+
+  // Every run would have fit in the suggested time, and none ran out with as much.
+  claim if result.time.advice is :lower(time) {
+    every run in workload.runs {
+      time >= run.total_elapsed >= run.attempt.elapsed
+        and if run.attempt.ending is :out_of_time {
+          run.attempt.time_limit is some(limit) and time > limit
+        }
+    }
+  }
+
+  // The suggested cores could have supplied every run's CPU time in the time that it took.
+  claim if result.cores.advice is :lower(cores) {
+    every run in workload.runs {
+      if run.attempt.elapsed > 0 { cores * run.attempt.elapsed >= run.attempt.cpu_time }
+    }
+  }
+
+  memory_per_node = assess(workload.runs.map(run => observe_memory(run)), memory_step, policy)
+  cores =
+    assess(workload.runs.map(run => observe_cores(run)), workload.identity.shape.nodes, policy)
+  times = workload.runs.map(run => observe_time(run))
+  time = assess(times, time_step, policy)
+  :lower(fewer) = cores.advice else return Suggestion { cores, memory_per_node, time }
+
+  // The suggestions have to be safe together, so the time has to allow for the fewer cores.
+  slower = times.map(seen => Observation { ..seen, used: slowed(seen.used, cores, fewer) })
+  match advise(slower, time_step, policy) {
+    :lower(limit) => Suggestion {
+      cores,
+      memory_per_node,
+      time: Limit { ..time, advice: :lower(limit) },
+    }
+    :keep(_) => Suggestion {
+      cores: Limit { ..cores, advice: :keep(:too_slow) },
+      memory_per_node,
+      time,
+    }
+  }
+}
+
+fn assess(observations: [Observation], step: PositiveAmount, policy: Policy) -> Limit {
+  requests = observations.map(seen => seen.requested)
+  Limit {
+    least_request: requests.min() else panic("a workload has a run"),
+    largest_request: requests.max() else panic("a workload has a run"),
+    peak: observations.map(seen => seen.used).max() else panic("a workload has a run"),
+    advice: advise(observations, step, policy),
+  }
+}
+
+// The records only give a run's average of busy cores. At worst it did all of that work in bursts
+// on every core, which would take longer on fewer.
+fn slowed(seconds: Amount, cores: Limit, fewer: Amount) -> Amount {
+  require cores.peak <= fewer and 0 < fewer < cores.largest_request
+  claim result >= seconds
+
+  on_fewer = seconds.mul_div(cores.peak, fewer, :ceiling) else panic("it's at most `seconds`")
+  on_all = seconds.mul_div(cores.peak, cores.largest_request, :floor) else panic("it's less still")
+  seconds + on_fewer - on_all
+}
+
+fn observe_memory(run: Run) -> Observation {
+  Observation {
+    requested: run.attempt.allocation.reserved.memory.ceil_div(run.attempt.nodes),
+    used: run.memory.peak_per_node,
+    evidence: evidence(run, is_killed: run.memory.is_exceeded, is_measured: run.memory.is_measured),
+  }
+}
+
+fn observe_time(run: Run) -> Observation {
+  Observation {
+    requested: run.attempt.time_limit else unlimited,
+    used: run.total_elapsed,
+    evidence: evidence(run, is_killed: run.attempt.ending is :out_of_time, is_measured: true),
+  }
+}
+
+fn observe_cores(run: Run) -> Observation {
+  is_measured = run.is_cpu_measured()
+  Observation {
+    requested: run.attempt.cores(),
+    used: if is_measured { run.attempt.cpu_time.ceil_div(run.attempt.elapsed) } else { 0 },
+    evidence: evidence(run, is_killed: false, is_measured: is_measured),
+  }
+}
+
+fn evidence(run: Run, is_killed: Bool, is_measured: Bool) -> Evidence {
+  if is_killed { return :killed }
+  if is_measured and run.is_success() { :sufficed } else { :inconclusive }
+}
