@@ -19,7 +19,7 @@ fn Period.has(self, month: YearMonth) -> Bool { (@from else month) <= month <= (
 
 pub data Settings { period: Period, ranking: Ranking, policy: Policy }
 
-pub data Report { labs: List<Lab>, unfinished: Size, steps_without_job: Int }
+pub data Report { labs: List<Lab>, unfinished: Int }
 
 pub data Lab {
   name: Text,
@@ -40,17 +40,8 @@ pub data Source {
 }
 
 pub fn build(take records: Records, local: Zone, settings: Settings) -> Report {
-  unfinished = records.unfinished
-  var steps_without_job = 0
-  for _, history in records.by_job {
-    if history.attempts.is_empty() { steps_without_job += history.steps.size }
-  }
-
-  Report {
-    labs: ranked_labs(runs.assemble(records), local, settings),
-    unfinished,
-    steps_without_job,
-  }
+  unfinished = records.unfinished()
+  Report { labs: ranked_labs(runs.assemble(records), local, settings), unfinished }
 }
 
 fn ranked_labs(take all_runs: List<Run>, local: Zone, settings: Settings) -> List<Lab> {

@@ -44,8 +44,8 @@ test "a period limits the charges, but not what a suggestion has to cover" {
 }
 
 test "what's left out is counted" {
-  expect report_on([Line { state: "RUNNING" }, Line { id: "1.0" }, Line { id: "1.1" }])
-    == Report { labs: [], unfinished: 1, steps_without_job: 2 }
+  expect report_on([Line { state: "RUNNING" }, Line { id: "1.0" }, Line { id: "2.0" }])
+    == Report { labs: [], unfinished: 2 }
 }
 
 // The rest compares whole reports with a plain model. Jobs start and end on the hour, so that the

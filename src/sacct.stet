@@ -36,12 +36,14 @@ pub fn Attempt.cores(self) -> Int { @allocation.reserved.millicores / 1000 }
 // A step has no cores and no CPU time here, so that nothing can count them on top of its job's.
 pub data Step { name: Text, span: Span, memory_per_node: Mebibytes?, is_out_of_memory: Bool }
 
-// All that was read about one job id.
+// The attempts and steps that have ended under one job id.
 pub data History { attempts: List<Attempt> = [], steps: List<Step> = [] }
 
-pub data Records {
-  by_job: Map<Text, History> = Map(),
-  unfinished: Size = 0,  // The records of jobs that are still going, or never started.
+pub data Records { by_job: Map<Text, History> = Map() }
+
+// Counts the jobs that are still going or never started, or of which only steps were read.
+pub fn Records.unfinished(self) -> Int {
+  @by_job.count((_, history) => history.attempts.is_empty())
 }
 
 // Reads one file.
@@ -59,16 +61,17 @@ pub fn Reader.add_line(edit self, line: Str, edit records: Records) {
   (id, step_name) = row.text("JobID").cut('.')
   if id == "JobID" {
     @header = Header(line, required_columns)  // Several exports were joined into one file.
-  } else if step_name is some(name) {
-    if has_ended(row) { records.history(id).steps.push(@read_step(row, name)) }
-  } else if has_ended(row) and was_allocated(row) {
-    records.history(id).attempts.push(@read_attempt(row))
-  } else {
-    records.unfinished += 1
+    return
+  }
+
+  edit history = records.by_job.get_or_insert(id, History {})
+  if not has_ended(row) { return }
+  if step_name is some(name) {
+    history.steps.push(@read_step(row, name))
+  } else if was_allocated(row) {
+    history.attempts.push(@read_attempt(row))
   }
 }
-
-fn Records.history(edit self, id: Str) -> edit History { @by_job.get_or_insert(id, History {}) }
 
 fn has_ended(row: Row) -> Bool {
   row.text("State") is not ("PENDING" | "RUNNING" | "SUSPENDED")

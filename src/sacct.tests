@@ -12,7 +12,7 @@ const real_lines = """
 
 test "sacct's lines become attempts and steps, and unfinished jobs are only counted" {
   records = read_export("{samples.header}\n{real_lines}")
-  expect records.unfinished == 3 and records.by_job.size == 1
+  expect records.unfinished() == 3 and records.by_job.size == 4
 
   span = Span { start: samples.new_year, end: samples.new_year + 600 }
   expect records.by_job.get("7_2") == History {

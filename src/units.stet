@@ -2,7 +2,7 @@
 // cluster, and are there so that arithmetic on them can't overflow.
 
 pub type Count = Int where 0 <= it < 1 << 32  // Slurm keeps its counts in 32 bits.
-pub type PositiveCount = Count where it >= 1
+pub type PositiveCount = Int where 1 <= it < 1 << 32
 pub type Seconds = Int where 0 <= it <= 1 << 40
 pub type Mebibytes = Int where 0 <= it <= 1 << 40
 
