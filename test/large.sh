@@ -1,0 +1,31 @@
+#!/bin/sh
+# Runs the built program, $PROGRAM, on a large export, and checks that the total is exact. Each job
+# holds 4 cores for an hour, and has two steps. Pass a number of jobs to try more.
+set -eu
+
+jobs=${1:-100000}
+
+awk 'BEGIN {
+  print "NODELIST|CPUS|MEMORY|GRES"
+  for (node = 0; node < 1000; node++) printf "n%03d|64|262144|(null)\n", node
+}' > nodes
+
+# Every other record restarts job 0, so one id has a long history too.
+awk -v jobs="$jobs" 'BEGIN {
+  printf "JobID|User|Account|JobName|Partition|State|Start|End|Elapsed|Timelimit|"
+  print "AllocTRES|NodeList|NTasks|TotalCPU|MaxRSS"
+  for (job = 0; job < jobs; job++) {
+    id = job % 2 ? job : 0
+    start = 1767225600 + job * 30
+    cells = sprintf("user%d|lab|run%d|batch|%s|%d|%d|01:00:00|08:00:00|cpu=4,mem=64G,node=1|n%03d",
+      id % 999, id, id ? "COMPLETED" : "REQUEUED", start, start + 3600, job % 1000)
+    print id "|" cells "||02:00:00|"
+    print id ".batch|" cells "|1|02:00:00|" job % 9000 "M"
+    print id ".extern|" cells "|1|00:00:00|0"
+  }
+}' > records
+
+TZ=CET-1CEST,M3.5.0,M10.5.0/3 "$PROGRAM" --nodes nodes records > out
+total=$(awk '$1 == "total" { print $2 }' out | tr -d ,)
+[ "$total" = $((jobs * 4 * 3600)) ] || { echo "wrong total: $total core-seconds"; exit 1; }
+grep -q '^994 more workloads not shown' out
