@@ -69,3 +69,15 @@ test "totals that are out of range are refused" {
     ..,
   }
 }
+
+type Second = Int where 0 <= it <= 9
+
+test "the peak matches a count that's made second by second" (steps: List<(Second, Second, u16)>) {
+  var lines: List<Line> = [Line {}], held = List.filled(20, 0)
+  for number, (start, seconds, memory) in steps {
+    lines.push(Line { id: "1.{number}", start, seconds, rss: "{memory}M" })
+    for second in start..start + max(seconds, 1) { held[second] += memory }
+  }
+
+  expect held.max() == only_run(lines).memory.peak_per_node
+}
