@@ -6,7 +6,7 @@ total                 4,032,000  1,120.0  980.9  8,096.0
 
 1. mei: md_#K (batch, 2 nodes, 128 cores)
    980.9 of 1,120.0 core-hours idle, and 8,096.0 unspent.
-   4 runs (3 successful, 1 restart). Tied up cores in 4.
+   4 runs (3 successful, 1 restart). Tied up cores in 4 runs.
                          asked      peak  suggested
    cores                   128        16  20
    memory per node        128G     5609M  6912M
@@ -21,7 +21,7 @@ total                   590,160    521.1  358.5  4,521.3
 
 1. ann: align_batch# (batch, 1 node, 4 cores)
    298.5 of 338.7 core-hours idle, and 4,269.3 unspent.
-   3 runs (3 successful, 0 restarts). Tied up memory in 3.
+   3 runs (3 successful, 0 restarts). Tied up memory in 3 runs.
                          asked      peak  suggested
    cores                     4         4  no less: nothing to spare above the peak
    memory per node        128G       11G  13568M
@@ -29,7 +29,7 @@ total                   590,160    521.1  358.5  4,521.3
 
 2. raj: basecall-# (gpu, 1 node, 8 cores, 1 GPU)
    60.0 of 182.4 core-hours idle, and 252.0 unspent.
-   4 runs (3 successful, 0 restarts). Tied up memory in 4.
+   4 runs (3 successful, 0 restarts). Tied up memory in 4 runs.
                        asked      peak  suggested
    cores                   8         8  no less: nothing to spare above the peak
    memory per node      192G       21G  no less: a job was killed for exceeding it
@@ -38,5 +38,7 @@ total                   590,160    521.1  358.5  4,521.3
 Tied up: the largest share of its nodes' cores, memory or GPUs that a run held, in core-hours.
 Idle: the part of that which a request for just what it used would have left free.
 Unspent: what the rest of a successful run's time limit would have tied up.
+Peak cores: the most that any one run kept busy on average.
+Ask for memory with --mem, since --mem-per-cpu would shrink it along with the cores.
 
 Left out: 1 job with no finished run.

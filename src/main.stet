@@ -11,9 +11,9 @@ import ./columns { BadLine }
 import ./nodes { Nodes }
 import ./render
 import ./report { Period, Ranking, Settings }
+import ./runs { BadJob }
 import ./sacct { Records }
 import ./units { PositiveCount }
-import ./runs
 
 // Ranks each lab's workloads by what they reserved but didn't use, and suggests smaller requests.
 data Options {
@@ -76,11 +76,8 @@ fn run(options: Options) {
     policy: Policy { headroom: options.headroom, min_runs: options.min_runs },
   }
 
-  var findings = report.build(
-    read_records(options, local),
-    local,
-    settings,
-  ) catch runs.BadJob(job) {
+  records = read_records(options, local)
+  var findings = report.build(records, local, settings) catch BadJob(job) {
     fail Failure.bad_input("job {job.id}: {job.problem.message}")
   }
 

@@ -51,6 +51,13 @@ test "TZ says where months begin" with scenarios {
   })
 }
 
+test "memory that wasn't measured shows no peak" with scenarios {
+  with_tool(() => {
+    input = export([Line { nodes: "n01" }])
+    expect run_command("--nodes nodes", input: input).stdout.contains(" -  no less: too few")
+  })
+}
+
 test "a job's name can't send commands to the terminal" with scenarios {
   with_tool(() => {
     input = export([Line { name: "a\u{1b}c", nodes: "n01" }])

@@ -1,12 +1,12 @@
 // Writes the report as text for a terminal or an e-mail.
 import printf { replace_control_chars }
 import unicode { format_table }
+import ./charges { Usage }
 import ./footprint { Resource }
 import ./report { Lab, Report, Source }
 import ./suggestions { Limit }
 import ./units { Amount, PositiveCount }
 import ./workloads { Identity }
-import ./charges
 
 // Shows the `top` largest sources of waste in each lab.
 pub fn report_text(report: Report, top: PositiveCount) -> Text {
@@ -23,6 +23,8 @@ const legend = """
   Tied up: the largest share of its nodes' cores, memory or GPUs that a run held, in core-hours.
   Idle: the part of that which a request for just what it used would have left free.
   Unspent: what the rest of a successful run's time limit would have tied up.
+  Peak cores: the most that any one run kept busy on average.
+  Ask for memory with --mem, since --mem-per-cpu would shrink it along with the cores.
 
   """
 
@@ -51,7 +53,7 @@ fn months_text(lab: Lab) -> Text {
   format_table(rows, [:left, :right, :right, :right, :right])
 }
 
-fn usage_row(label: Str, usage: charges.Usage) -> List<Text> {
+fn usage_row(label: Str, usage: Usage) -> List<Text> {
   [
     label,
     usage.core_seconds.text().with_commas(),
@@ -76,10 +78,12 @@ fn title(identity: Identity) -> Text {
 }
 
 fn runs_text(source: Source) -> Text {
-  resources = Resource.all.filter_map(
-    resource => "{resource.label} in {try source.runs_by_resource.get(resource)}"
-  )
-  "{source.runs.with_noun("run", "runs")} ({source.successes} successful, "
+  resources = Resource.all.filter_map(resource => {
+    count = try source.runs_by_resource.get(resource)
+    "{resource.label} in {count.with_noun("run", "runs")}"
+  })
+
+  "{source.runs.with_noun("run", "runs")} ({source.successes.with_commas()} successful, "
     + "{source.restarts.with_noun("restart", "restarts")}). Tied up {resources.join(", ")}."
 }
 
@@ -101,7 +105,9 @@ fn limit_row(label: Str, limit: Limit, format: fn(Amount) -> Text) -> List<Text>
     :keep(reason) => "no less: {reason.message}"
   }
 
-  [label, asked, format(limit.peak), suggested]
+  // With no reading at all, a 0 would say that nothing is needed.
+  peak = if limit.peak == 0 { "-" } else { format(limit.peak) }
+  [label, asked, peak, suggested]
 }
 
 fn format_time_limit(seconds: Amount) -> Text {
