@@ -20,3 +20,28 @@
 5. A suggestion is always smaller than the workload's largest request.
 6. My job is charged for the resource that took the largest share of its nodes, and never for more
    waste than it tied up.
+
+## Other rules
+- A workload's owner is a user within a lab. Its shape is its partition, nodes, cores and GPUs.
+- Numbers, UUIDs and hashes of 7 or more hex digits in a job's name are ignored, and shown as #.
+- Each array task is a job, and each attempt at a job is a run. A workload of one run is still ranked.
+- A run is a restart if the one before it has the same id, user and name, and didn't succeed. Its
+  time then counts from the first attempt, since it may have resumed from a checkpoint.
+- TIMEOUT and DEADLINE are kills for time. OUT_OF_MEMORY on a job or any of its steps is a kill for
+  memory, and the job isn't a success even if it completed.
+- A run's peak memory per node adds up the steps that overlap in time. A step's is its MaxRSS times
+  its tasks per node.
+- A run that failed or wasn't measured can raise a suggestion, but doesn't count toward `--min-runs`.
+- Suggestions round up to 256M, 5 minutes, and the same number of cores on each node. A larger request
+  is never suggested.
+- Fewer cores are suggested only if a shorter time limit can be too, after allowing for a slower run.
+- UNLIMITED and Partition_Limit both count as no limit. If such a job timed out, no time is suggested.
+- What wasn't measured counts as fully used. That covers all GPUs, and the memory of a run that was
+  killed for memory.
+- If shares of a node tie, the job is said to tie up GPUs before cores, and cores before memory.
+- A run is charged from Start to End, even while it's suspended. Only a successful run has unspent
+  time, which goes to its last month.
+- In the hour when clocks go back, a local time is read so as to agree best with Elapsed.
+- Jobs that are still going or never started are left out, and counted at the end of the report.
+- No report is printed after a line that can't be read, an unknown node, a job that's larger than its
+  nodes, or two records of one run that disagree. Skipping the record could lose a peak or a kill.
