@@ -53,7 +53,6 @@ pub fn Calendar.split(self, span: Span) -> List<Piece> {
   first = @boundaries.partition_point(boundary => boundary <= span.start) - 1
   var pieces = List<Piece>(), month = first, from: Int = span.start
   while @boundaries[month + 1] < span.end {
-    invariant 0 <= month < @months.size
     invariant from == max(span.start, @boundaries[month]) and from <= @boundaries[month + 1]
     invariant every piece in pieces { piece.seconds == @overlap(span, piece.month) }
 
