@@ -1,6 +1,6 @@
 // These tests run the real main on a simulated machine.
 import server/scenarios { CommandResult, run_command, start_command, write_file }
-import ./samples { Line, export }
+import ./samples { Line, export, hour }
 
 const sample_nodes: Str = embed "../sample/nodes.txt"
 const sample_jobs: Str = embed "../sample/jobs.txt"
@@ -89,5 +89,144 @@ test "a reader that goes away ends the tool with 141" with scenarios {
     process = start_command("--nodes nodes jobs")
     process.close_output()
     expect process.wait_for_exit(1m) == 141
+  })
+}
+
+// A job or a step that runs between two hours of the year.
+fn work(id: Str, from: Int, to: Int, cpu: Str, rss: Str = "") -> Line {
+  Line {
+    id,
+    start: from * hour,
+    seconds: (to - from) * hour,
+    limit: "1-00:00:00",
+    tres: "cpu=16,mem=32G,node=1",
+    nodes: "n01",
+    cpu,
+    rss,
+  }
+}
+
+// The only workload's waste, and then its rows for cores, memory and time, without their padding.
+fn entry_for(lines: [Line], options: Str = "--min-runs 1") -> List<Text> {
+  write_file("work", export(lines))
+  rows = run_command("--nodes nodes work {options}").stdout
+    .lines()
+    .filter(row => row.starts_with("   "))
+    .map(row => row.words().list().join(" "))
+  [waste, _, _, cores, memory, time] = rows else panic("expected one workload")
+  [waste, cores, memory, time]
+}
+
+test "cores that one step kept busy aren't taken away" with scenarios {
+  var lines = List<Line>()
+  for job in 1..=3 {
+    start = job * 10
+    lines.append([
+      work("{job}", start, start + 5, "20:00:00"),
+      work("{job}.batch", start, start + 5, "00:00:00", "10M"),
+      work("{job}.0", start, start + 4, "04:00:00", "2G"),
+      Line { ..work("{job}.1", start + 4, start + 5, "16:00:00", "1G"), tasks: "16" },
+    ])
+  }
+
+  with_tool(() => {
+    expect entry_for(lines, options: "") == [
+      "180.0 of 240.0 core-hours idle, and 912.0 unspent.",
+      "cores 16 16 no less: nothing to spare above the peak",
+      "memory per node 32G 16394M 19712M",
+      "time 1-00:00:00 05:00:00 06:00:00",
+    ]
+  })
+}
+
+test "the busiest step sets the cores, and the run's average the extra time" with scenarios {
+  tres = "cpu=32,mem=32G,node=1"
+  lines = [
+    Line { ..work("1", 0, 5, "12:00:00"), tres },
+    work("1.0", 0, 4, "04:00:00", "2G"),
+    Line { ..work("1.1", 4, 5, "08:00:00", "100M"), tres, tasks: "32" },
+  ]
+  with_tool(() => {
+    expect entry_for(lines) == [
+      "148.0 of 160.0 core-hours idle, and 608.0 unspent.",
+      "cores 32 8 10",
+      "memory per node 32G 3200M 3840M",
+      "time 1-00:00:00 05:00:00 07:15:00",
+    ]
+  })
+}
+
+test "overlapping steps' cores add up once, though they're read twice" with scenarios {
+  lines = [
+    work("1", 0, 10, "09:00:00"),
+    work("1.0", 0, 1, "02:30:00", "1G"),
+    work("1.1", 0, 1, "02:30:00", "1G"),
+    work("1.2", 1, 2, "04:00:00", "1G"),
+  ]
+  with_tool(() => {
+    expect entry_for(lines, options: "work --min-runs 1") == [
+      "151.0 of 160.0 core-hours idle, and 224.0 unspent.",
+      "cores 16 5 6",
+      "memory per node 32G 2G 2560M",
+      "time 1-00:00:00 10:00:00 13:15:00",
+    ]
+  })
+}
+
+test "a failed run's step holds the cores up" with scenarios {
+  lines = [
+    work("1", 0, 2, "02:00:00"),
+    work("1.batch", 0, 2, "02:00:00", "1G"),
+    Line { ..work("2", 10, 14, "10:00:00"), state: "FAILED" },
+    Line { ..work("2.0", 10, 11, "10:00:00", "1G"), state: "FAILED" },
+  ]
+  with_tool(() => {
+    expect entry_for(lines) == [
+      "84.0 of 96.0 core-hours idle, and 352.0 unspent.",
+      "cores 16 10 12",
+      "memory per node 32G 1G 1280M",
+      "time 1-00:00:00 04:00:00 05:10:00",
+    ]
+  })
+}
+
+test "steps count for no more cores than the run was allocated" with scenarios {
+  lines = [
+    work("1", 0, 4, "18:00:00"),
+    work("1.batch", 0, 4, "02:00:00", "10M"),
+    work("1.0", 3, 4, "16:00:00", "1G"),
+  ]
+  with_tool(() => {
+    expect entry_for(lines) == [
+      "46.0 of 64.0 core-hours idle, and 320.0 unspent.",
+      "cores 16 16 no less: nothing to spare above the peak",
+      "memory per node 32G 1034M 1280M",
+      "time 1-00:00:00 04:00:00 04:50:00",
+    ]
+  })
+}
+
+test "a step with no TotalCPU or no Elapsed adds no cores" with scenarios {
+  lines = [
+    work("1", 0, 2, "12:00:00"),
+    work("1.batch", 0, 2, "02:00:00", "1G"),
+    work("1.0", 0, 0, "00:00:36", "1G"),
+    work("1.1", 1, 2, "", "1G"),
+  ]
+  with_tool(() => {
+    expect entry_for(lines) == [
+      "20.0 of 32.0 core-hours idle, and 352.0 unspent.",
+      "cores 16 6 8",
+      "memory per node 32G 2G 2560M",
+      "time 1-00:00:00 02:00:00 03:20:00",
+    ]
+  })
+}
+
+test "a finished step's unreadable TotalCPU is a bad record" with scenarios {
+  input = export([work("1", 0, 2, "12:00:00"), work("1.0", 1, each(1, 2), "lots", "1G")])
+  with_tool(() => {
+    expect run_command("--nodes nodes", input: input)
+      == refusal(1, "standard input:3: can't read \"lots\" as TotalCPU")
   })
 }
