@@ -20,6 +20,7 @@ pub data Line {
   state: Text = "COMPLETED",
   start: Int = 0,  // Seconds into 2026.
   seconds: Int = hour,
+  suspended: Int = 0,  // Seconds between Start and End that Elapsed leaves out.
   limit: Text = "10:00:00",
   tres: Text = "cpu=8,mem=16G,node=1",
   nodes: Text = "n1",
@@ -32,7 +33,7 @@ pub fn clock(seconds: Int) -> Text { "{seconds / hour}:{seconds / 60 % 60}:{seco
 
 pub fn Line.written(self) -> Text {
   "{@id}|{@user}|{@lab}|{@name}|{@partition}|{@state}|"
-    + "{new_year + @start}|{new_year + @start + @seconds}|{clock(@seconds)}|{@limit}|"
+    + "{new_year + @start}|{new_year + @start + @seconds + @suspended}|{clock(@seconds)}|{@limit}|"
     + "{@tres}|{@nodes}|{@tasks}|{@cpu}|{@rss}\n"
 }
 

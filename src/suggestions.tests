@@ -52,3 +52,79 @@ test "a job that resumed from a checkpoint gets time for all of its attempts" {
 test "memory that was never measured isn't lowered" {
   expect suggest_for([Line {}]).memory_per_node.advice == :keep(:too_few_runs)
 }
+
+// The rest compares a workload's cores with a plain model. Its jobs have 16 cores and last for
+// seconds, so that the model can count second by second.
+type Second = Int where 0 <= it <= 5
+type CpuSeconds = Int where 0 <= it <= 40
+type Thousandths = Int where 0 <= it <= 999
+type Tasks = Int where 1 <= it <= 16
+type State = completed | failed | timeout | out_of_memory | requeued
+
+data DrawnStep {
+  start: Second,
+  elapsed: Second,
+  suspended: Second,
+  tasks: Tasks,
+  cpu: (CpuSeconds, Thousandths)?,
+}
+
+data DrawnRun { is_same_id: Bool, state: State, cpu: CpuSeconds, steps: List<DrawnStep> }
+type DrawnRuns = List<DrawnRun> where 1 <= it.size <= 3
+
+const run_seconds = 15
+
+fn DrawnRun.lines(self, number: Int) -> List<Line> {
+  job = Line {
+    id: if @is_same_id { "0" } else { "{number}" },
+    state: @state.name.upper_ascii(),
+    start: number * run_seconds,
+    seconds: run_seconds,
+    tres: "cpu=16,mem=16G,node=1",
+    cpu: samples.clock(@cpu),
+  }
+
+  var lines: List<Line> = [job]
+  for name, step in @steps {
+    lines.push(Line {
+      id: "{job.id}.{name}",
+      start: job.start + step.start,
+      seconds: step.elapsed,
+      suspended: step.suspended,
+      tasks: "{step.tasks}",
+      cpu: step.cpu.map(((whole, part)) => "00:{whole}.{part.zero_pad(3)}") else "",
+    })
+  }
+
+  lines
+}
+
+fn DrawnRun.modeled_peak(self) -> Int {
+  var millicores = List.filled(run_seconds, 0)
+  for step in @steps {
+    (whole, part) = step.cpu else continue
+    if step.elapsed == 0 { continue }
+    for second in step.start..step.start + step.elapsed + step.suspended {
+      millicores[second] += (whole * 1000 + part).ceil_div(step.elapsed)
+    }
+  }
+
+  var cores = 0
+  while cores < 16 and millicores.any(sum => sum > cores * 1000) { cores += 1 }
+  while cores * run_seconds < @cpu { cores += 1 }
+  cores
+}
+
+test "cores cover what each run, or its steps at one time, kept busy" (drawn: DrawnRuns) {
+  var lines = List<Line>()
+  for number, run in drawn { lines.append(run.lines(number)) }
+
+  suggestion = suggest_for(lines)
+  if suggestion.cores.advice is :lower(cores) {
+    expect drawn.all(run => cores >= run.modeled_peak())
+    expect drawn.any(run => run.state is :completed and run.cpu > 0)
+  }
+
+  expect drawn.map(run => run.modeled_peak()).max() == suggestion.cores.peak
+  expect suggest_for(lines.reversed() + lines) == suggestion
+}
