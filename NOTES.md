@@ -10,13 +10,16 @@
   and resubmitted with 64G would be two workloads, and the second could be told to ask for 6G.
 - **Should one failed run hold a suggestion up?** Here it does, for as long as it's in the input: a
   job that hung until its limit can't be told from one that needed the time.
+- **What if two records of one step give different readings?** They add up, as two steps would, which
+  can only raise a peak. A reading of cores or of memory on which they agree counts once.
 
 ## Rules that must always hold
 1. My job is counted once. Its steps are never counted on top of it, and nor is a repeated record.
 2. Each core-second is counted in the month in which it passed. None is lost or counted twice.
 3. A job that was killed for exceeding a limit never supports lowering that limit, and I'm never
    told to ask for an amount that has already killed one of the workload's jobs.
-4. I'm never told to ask for less than one of the workload's successful jobs used.
+4. I'm never told to ask for less than one of the workload's successful jobs used. For cores, that's
+   what the records show that it, or its steps at one time, kept busy.
 5. A suggestion is always smaller than the workload's largest request.
 6. My job is charged for the resource that took the largest share of its nodes, and never for more
    waste than it tied up.
@@ -31,6 +34,13 @@
   memory, and the job isn't a success even if it completed.
 - A run's peak memory per node adds up the steps that overlap in time. A step's is its MaxRSS times
   its tasks per node.
+- A step's busy cores are its TotalCPU, fraction included, over its Elapsed, rounded up to a thousandth
+  of a core. It has none if TotalCPU is empty or Elapsed is zero. Any other unreadable TotalCPU on a
+  finished step is a bad record, whatever its Elapsed.
+- A run's peak cores are the larger of its whole-run average and the highest sum of its steps that
+  overlap in time, both rounded up. The steps' sum counts as no more than the run's allocated cores.
+- Idle cores go by a run's whole-run average, and the extra time for fewer cores by the workload's
+  highest. A run's cores count as measured only if its own record has CPU time and elapsed time.
 - A run that failed or wasn't measured can raise a suggestion, but doesn't count toward `--min-runs`.
 - Suggestions round up to 256M, 5 minutes, and the same number of cores on each node. A larger request
   is never suggested.

@@ -38,7 +38,7 @@ total                   590,160    521.1  358.5  4,521.3
 Tied up: the largest share of its nodes' cores, memory or GPUs that a run held, in core-hours.
 Idle: the part of that which a request for just what it used would have left free.
 Unspent: what the rest of a successful run's time limit would have tied up.
-Peak cores: the most that any one run kept busy on average.
+Peak cores: the most that a run, or its steps at one time, kept busy on average.
 Ask for memory with --mem, since --mem-per-cpu would shrink it along with the cores.
 
 Left out: 1 job with no finished run.

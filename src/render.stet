@@ -23,7 +23,7 @@ const legend = """
   Tied up: the largest share of its nodes' cores, memory or GPUs that a run held, in core-hours.
   Idle: the part of that which a request for just what it used would have left free.
   Unspent: what the rest of a successful run's time limit would have tied up.
-  Peak cores: the most that any one run kept busy on average.
+  Peak cores: the most that a run, or its steps at one time, kept busy on average.
   Ask for memory with --mem, since --mem-per-cpu would shrink it along with the cores.
 
   """

@@ -1,14 +1,16 @@
 // Joins each attempt at a job with its steps, and with the attempts that it restarted from.
+import ./calendar { Span }
 import ./sacct { Attempt, History, Records, Step }
-import ./units { Mebibytes, Seconds }
+import ./units { Amount, Mebibytes, Seconds }
 
 pub data Run {
   attempt: Attempt,
+  peak_cores: Amount,
   memory: MemoryUse,
   is_restart: Bool,
   // It may have resumed from a checkpoint, so this includes the attempts that it restarted from.
   total_elapsed: Seconds,
-} where total_elapsed >= attempt.elapsed
+} where total_elapsed >= attempt.elapsed and peak_cores >= attempt.average_cores()
 
 pub data MemoryUse {
   peak_per_node: Mebibytes,
@@ -70,7 +72,7 @@ fn distinct_in_order(attempts: [Attempt]) -> List<Attempt> {
 fn steps_by_attempt(attempts: [Attempt], steps: [Step]) -> List<List<Step>> {
   var owned = List.filled(attempts.size, List<Step>())
   if attempts.is_empty() { return owned }
-  for step in Set.of(steps) {
+  for step in steps {
     started = attempts.partition_point(attempt => attempt.span.start <= step.span.start)
     owned[max(started - 1, 0)].push(step)
   }
@@ -89,6 +91,7 @@ fn next_run(previous: Run?, attempt: Attempt, steps: [Step]) -> Run {
 
   Run {
     attempt,
+    peak_cores: peak_cores(attempt, steps),
     memory: memory_use(attempt, steps),
     is_restart,
     total_elapsed: Seconds.of(total_elapsed) else fail bad_job(attempt, :too_large),
@@ -102,13 +105,21 @@ fn restarts(attempt: Attempt, earlier: Run) -> Bool {
     and earlier.attempt.name == attempt.name
 }
 
+// The job's CPU time already includes its steps', so its average is never added to theirs.
+fn peak_cores(attempt: Attempt, steps: [Step]) -> Amount {
+  millicores = concurrent_peak(distinct_loads(steps, step => step.busy_millicores))
+  within_allocation = Int(min(millicores, i128(attempt.cores()) * 1000))
+  max(within_allocation.ceil_div(1000), attempt.average_cores())
+}
+
 fn memory_use(attempt: Attempt, steps: [Step]) -> MemoryUse {
   // A kill is noticed whether it's recorded on the job or on one of its steps.
   claim if succeeds and attempt.ending is :out_of_memory { result.is_exceeded }
   claim if succeeds and steps.any(step => step.is_out_of_memory) { result.is_exceeded }
 
   // If the job has a figure of its own, that already covers its steps.
-  peak = max(concurrent_peak(steps), i128(attempt.max_rss else 0))
+  of_steps = concurrent_peak(distinct_loads(steps, step => step.memory_per_node))
+  peak = max(of_steps, i128(attempt.max_rss else 0))
   MemoryUse {
     peak_per_node: Mebibytes.of(peak) else fail bad_job(attempt, :too_large),
     is_measured: peak > 0 and not steps.any(step => is_unmeasured_work(step)),
@@ -121,13 +132,32 @@ fn is_unmeasured_work(step: Step) -> Bool {
   step.memory_per_node is none and step.name != "extern" and step.span.seconds() > 0
 }
 
-// Steps that run at the same time share the job's memory, and may have peaked together.
-fn concurrent_peak(steps: [Step]) -> i128 {
-  var changes = List<(Int, Int)>()
+// How much of one thing a step used while it ran.
+data Load { step: Str, span: Span, amount: Size }
+
+// Even a brief step counts for a second.
+fn Load.end(self) -> Int { max(@span.end, @span.start + 1) }
+
+// A repeated reading counts once, even if the step's records differ in something else.
+fn distinct_loads(steps: [Step], used: fn(Step) -> Size?) -> List<Load> {
+  var loads = List<Load>()
   for step in steps {
-    memory = step.memory_per_node else continue
-    changes.push((step.span.start, memory))
-    changes.push((max(step.span.end, step.span.start + 1), -memory))  // Even a brief step counts.
+    if used(step) is some(amount) {
+      loads.push(Load { step: step.name, span: step.span, amount })
+    }
+  }
+
+  loads.sort_by(load => (load.span.start, load.span.end, load.amount, load.step))
+  loads.dedup()
+  loads
+}
+
+// Steps that run at the same time share the job's cores and memory, and may have peaked together.
+fn concurrent_peak(loads: [Load]) -> i128 {
+  var changes = List<(Int, Int)>()
+  for load in loads {
+    changes.push((load.span.start, load.amount))
+    changes.push((load.end(), -load.amount))
   }
 
   changes.sort()  // Within a second, the steps that end come before those that start.

@@ -26,6 +26,26 @@ test "the peak adds up steps that overlap, and not steps that follow each other"
   expect run.memory == MemoryUse { peak_per_node: 701, is_measured: true, is_exceeded: false }
 }
 
+test "a step's reading counts once when its records differ in another" {
+  step = Line { id: "1.0", cpu: "03:00:00", rss: "3G" }
+  run = only_run([Line {}, step, each(Line { ..step, cpu: "" }, Line { ..step, rss: "" })])
+  expect run.peak_cores == 3 and run.memory.peak_per_node == 3072
+}
+
+test "brief steps that did next to nothing don't count for a core each" {
+  step = Line { id: "1.0", seconds: 1, cpu: "00:00.004" }
+  expect only_run([Line {}, step, Line { ..step, id: "1.1" }]).peak_cores == 1
+}
+
+test "each step rounds up to a thousandth of a core before they're added" {
+  third = Line { id: "1.0", seconds: 3, cpu: "00:01" }
+  expect only_run([Line {}, third, Line { ..third, id: "1.1", cpu: "00:02" }]).peak_cores == 2
+}
+
+test "a run's average counts in full, even above its allocation" {
+  expect only_run([Line { cpu: "09:00:00" }, Line { id: "1.0", cpu: "09:00:00" }]).peak_cores == 9
+}
+
 test "a missing reading doesn't pass for low use" {
   batch = Line { id: "1.batch", rss: "1M" }
   expect not only_run([Line {}, Line { id: "1.batch", rss: each("", "0") }]).memory.is_measured

@@ -5,7 +5,7 @@ import ./columns { Header, Row, bad_line }
 import ./footprint { Allocation, Resources }
 import ./nodes { Nodes }
 import ./timestamps
-import ./units { Mebibytes, PositiveCount, Seconds }
+import ./units { Amount, Mebibytes, PositiveCount, Seconds }
 
 const required_columns: [Str; 15] = [
   "JobID", "User", "Account", "JobName", "Partition", "State", "Start", "End", "Elapsed",
@@ -33,8 +33,20 @@ pub data Attempt {
 
 pub fn Attempt.cores(self) -> Int { @allocation.reserved.millicores / 1000 }
 
-// A step has no cores and no CPU time here, so that nothing can count them on top of its job's.
-pub data Step { name: Text, span: Span, memory_per_node: Mebibytes?, is_out_of_memory: Bool }
+// The cores that it kept busy over its whole time, rounded up.
+pub fn Attempt.average_cores(self) -> Amount {
+  if @elapsed == 0 { 0 } else { @cpu_time.ceil_div(@elapsed) }
+}
+
+// A step has no allocation and no CPU time here, so that nothing can count them on top of its
+// job's. It has only what goes into the job's peaks.
+pub data Step {
+  name: Text,
+  span: Span,
+  busy_millicores: Size?,
+  memory_per_node: Mebibytes?,
+  is_out_of_memory: Bool,
+}
 
 // The attempts and steps that have ended under one job id.
 pub data History { attempts: List<Attempt> = [], steps: List<Step> = [] }
@@ -110,9 +122,18 @@ fn Reader.read_step(self, row: Row, name: Str) -> Step {
   Step {
     name,
     span: @read_span(row),
+    busy_millicores: read_busy_millicores(row),
     memory_per_node: read_step_memory(row),
     is_out_of_memory: row.parse("State", parse_ending) is :out_of_memory,
   }
+}
+
+// TotalCPU covers all of the step's tasks. Its fraction matters, since a step may last one second.
+fn read_busy_millicores(row: Row) -> Size? {
+  if row.text("TotalCPU").is_empty() { return none }
+  cpu_milliseconds = row.parse("TotalCPU", units.parse_milliseconds)
+  elapsed = row.parse("Elapsed", units.parse_duration)
+  if elapsed == 0 { none } else { cpu_milliseconds.ceil_div(elapsed) }
 }
 
 // MaxRSS is the peak of the step's largest task, and a node may have held several such tasks.

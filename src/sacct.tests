@@ -36,7 +36,15 @@ test "sacct's lines become attempts and steps, and unfinished jobs are only coun
         max_rss: none,
       },
     ],
-    steps: [Step { name: "batch", span, memory_per_node: 2, is_out_of_memory: true }],
+    steps: [
+      Step {
+        name: "batch",
+        span,
+        busy_millicores: 1000,
+        memory_per_node: 2,
+        is_out_of_memory: true,
+      },
+    ],
   }
 }
 

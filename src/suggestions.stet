@@ -40,6 +40,11 @@ pub fn suggest(workload: Workload, policy: Policy) -> Suggestion {
     }
   }
 
+  // They also cover the peak of every run's steps.
+  claim if result.cores.advice is :lower(cores) {
+    every run in workload.runs { cores >= run.peak_cores }
+  }
+
   memory_per_node = assess(workload.runs.map(run => observe_memory(run)), memory_step, policy)
   cores =
     assess(workload.runs.map(run => observe_cores(run)), workload.identity.shape.nodes, policy)
@@ -48,7 +53,13 @@ pub fn suggest(workload: Workload, policy: Policy) -> Suggestion {
   :lower(fewer) = cores.advice else return Suggestion { cores, memory_per_node, time }
 
   // The suggestions have to be safe together, so the time has to allow for the fewer cores.
-  slower = times.map(seen => Observation { ..seen, used: slowed(seen.used, cores, fewer) })
+  averages = workload.runs.map(run => run.attempt.average_cores())
+  average = averages.max() else panic("a workload has a run")
+  slower = times.map(seen => Observation {
+    ..seen,
+    used: slowed(seen.used, average, cores.largest_request, fewer),
+  })
+
   match advise(slower, time_step, policy) {
     :lower(limit) => Suggestion {
       cores,
@@ -73,14 +84,14 @@ fn assess(observations: [Observation], step: PositiveAmount, policy: Policy) -> 
   }
 }
 
-// The records only give a run's average of busy cores. At worst it did all of that work in bursts
-// on every core, which would take longer on fewer.
-fn slowed(seconds: Amount, cores: Limit, fewer: Amount) -> Amount {
-  require cores.peak <= fewer and 0 < fewer < cores.largest_request
+// A run's average of busy cores says how much work it did. At worst it did all of that in bursts on
+// every core that it requested, which would take longer on fewer.
+fn slowed(seconds: Amount, average: Amount, requested: Amount, fewer: Amount) -> Amount {
+  require average <= fewer and 0 < fewer < requested
   claim result >= seconds
 
-  on_fewer = seconds.mul_div(cores.peak, fewer, :ceiling) else panic("it's at most `seconds`")
-  on_all = seconds.mul_div(cores.peak, cores.largest_request, :floor) else panic("it's less still")
+  on_fewer = seconds.mul_div(average, fewer, :ceiling) else panic("it's at most `seconds`")
+  on_all = seconds.mul_div(average, requested, :floor) else panic("it's less still")
   seconds + on_fewer - on_all
 }
 
@@ -101,11 +112,10 @@ fn observe_time(run: Run) -> Observation {
 }
 
 fn observe_cores(run: Run) -> Observation {
-  is_measured = run.is_cpu_measured()
   Observation {
     requested: run.attempt.cores(),
-    used: if is_measured { run.attempt.cpu_time.ceil_div(run.attempt.elapsed) } else { 0 },
-    evidence: evidence(run, is_killed: false, is_measured: is_measured),
+    used: run.peak_cores,
+    evidence: evidence(run, is_killed: false, is_measured: run.is_cpu_measured()),
   }
 }
 

@@ -4,9 +4,10 @@
 pub type Count = Int where 0 <= it < 1 << 32  // Slurm keeps its counts in 32 bits.
 pub type PositiveCount = Int where 1 <= it < 1 << 32
 pub type Seconds = Int where 0 <= it <= 1 << 40
+pub type Milliseconds = Int where 0 <= it <= 1000 << 40
 pub type Mebibytes = Int where 0 <= it <= 1 << 40
 
-// Any of those, or an estimate of up to twice as much.
+// A count, seconds or mebibytes, or an estimate of up to twice as much.
 pub type Amount = Int where 0 <= it <= unlimited
 pub type PositiveAmount = Amount where it >= 1
 
@@ -16,8 +17,11 @@ pub fn parse_count(text: Str) -> Count? { Count.of(try text.parse_digits(10)) }
 
 pub fn parse_positive_count(text: Str) -> PositiveCount? { PositiveCount.of(try parse_count(text)) }
 
-// Reads [[DAYS-]HH:]MM:SS[.FRACTION]. A fraction rounds up, so that use is never understated.
-pub fn parse_duration(text: Str) -> Seconds? {
+// A fraction rounds up, so that use is never understated.
+pub fn parse_duration(text: Str) -> Seconds? { (try parse_milliseconds(text)).ceil_div(1000) }
+
+// Reads [[DAYS-]HH:]MM:SS[.FRACTION].
+pub fn parse_milliseconds(text: Str) -> Milliseconds? {
   (whole, fraction) = text.cut('.')
   (first, after_days) = whole.cut('-')
   days = if after_days is none { 0 } else { try parse_count(first) }
@@ -27,8 +31,14 @@ pub fn parse_duration(text: Str) -> Seconds? {
     else => return none
   }
 
-  has_fraction = (try parse_count(fraction else "0")) > 0
-  Seconds.of(days * 86_400 + clock + if has_fraction { 1 } else { 0 })
+  Milliseconds.of((days * 86_400 + clock) * 1000 + (try parse_thousandths(fraction else "0")))
+}
+
+// Reads the digits after a decimal point, and rounds up.
+fn parse_thousandths(digits: Str) -> Int? {
+  var thousandths = (try parse_count(digits)) * 1000
+  for _ in digits.bytes { thousandths = thousandths.ceil_div(10) }
+  thousandths
 }
 
 fn clock_seconds(hours: Str, minutes: Str, seconds: Str) -> Seconds? {

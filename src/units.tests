@@ -6,6 +6,13 @@ test "durations are read in each form that sacct prints" {
   expect parse_duration("00:07.001") == 8
 }
 
+test parse_milliseconds {
+  "1-00:00:07" => 86_407_000
+  "00:07.004"  => 7004
+  "00:07.5"    => 7500
+  "00:07.0001" => 7001
+}
+
 test "a malformed or huge duration is refused" {
   expect parse_duration(each("", "5", "1-02:03", "00:60", "-1:00", "1:2:3:4", "00:01.")) is none
   expect parse_duration("4000000000-00:00:00") is none
