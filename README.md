@@ -52,6 +52,8 @@ Given the records as they were read:
   and they add up to the whole run.
 - A run is charged for the resource that took the largest share of its nodes, to a thousandth of a
   core. What's idle is never more than what was tied up.
+- A run's peak cores are at least the sum, in any second, of the busy cores that were found for its
+  steps, or else at least its whole allocation.
 - Suggested cores, memory and time are never below the peak that was found for any run of the
   workload, and suggested cores are never below any run's average.
 - Suggested memory and time are above every such limit that killed one of the workload's runs.
@@ -59,11 +61,12 @@ Given the records as they were read:
   run never brings a suggestion about, or makes one smaller.
 
 ## What's only tested
-Reading the input, finding the months' boundaries, matching steps to restarts, finding a run's peak
-cores and memory from its steps, grouping, the labs' totals, ranking and printing. So are the extra time
-that's allowed for fewer cores, and that a suggestion is made at all. The totals and the peaks are
-compared with plain models on generated jobs. The test records were written by hand in Slurm's format:
-the program, and the `sinfo` and `sacct` lines above, haven't been tried on a real cluster.
+Reading the input, finding the months' boundaries, matching steps to restarts, finding each step's
+busy cores, dropping repeated steps, finding a run's peak memory from its steps, grouping, the labs'
+totals, ranking and printing. So are the extra time that's allowed for fewer cores, and that a
+suggestion is made at all. The totals and the peaks are compared with plain models on generated jobs.
+The test records were written by hand in Slurm's format: the program, and the `sinfo` and `sacct`
+lines above, haven't been tried on a real cluster.
 
 The records themselves have limits. Slurm samples memory, so it can miss a brief spike, and it doesn't
 say how a step's tasks were spread over its nodes, which is taken to be evenly. The records can't show a

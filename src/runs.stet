@@ -91,7 +91,7 @@ fn next_run(previous: Run?, attempt: Attempt, steps: [Step]) -> Run {
 
   Run {
     attempt,
-    peak_cores: peak_cores(attempt, steps),
+    peak_cores: peak_cores(attempt, distinct_loads(steps, step => step.busy_millicores)),
     memory: memory_use(attempt, steps),
     is_restart,
     total_elapsed: Seconds.of(total_elapsed) else fail bad_job(attempt, :too_large),
@@ -106,9 +106,13 @@ fn restarts(attempt: Attempt, earlier: Run) -> Bool {
 }
 
 // The job's CPU time already includes its steps', so its average is never added to theirs.
-fn peak_cores(attempt: Attempt, steps: [Step]) -> Amount {
-  millicores = concurrent_peak(distinct_loads(steps, step => step.busy_millicores))
-  within_allocation = Int(min(millicores, i128(attempt.cores()) * 1000))
+fn peak_cores(attempt: Attempt, busy_millicores: [Load]) -> Amount {
+  // It covers what the steps kept busy in any second, or else all of the run's cores.
+  claim every second: Int {
+    result >= attempt.cores() or result * 1000 >= total_at(second, busy_millicores)
+  }
+
+  within_allocation = Int(min(concurrent_peak(busy_millicores), i128(attempt.cores()) * 1000))
   max(within_allocation.ceil_div(1000), attempt.average_cores())
 }
 
@@ -152,17 +156,36 @@ fn distinct_loads(steps: [Step], used: fn(Step) -> Size?) -> List<Load> {
   loads
 }
 
+spec fn total_at(second: Int, loads: [Load]) -> Int {
+  loads.sum(load => if load.span.start <= second < load.end() { load.amount } else { 0 })
+}
+
+spec fn net_change_by(second: Int, changes: [(Int, Int)]) -> Int {
+  changes.sum(((time, change)) => if time <= second { change } else { 0 })
+}
+
 // Steps that run at the same time share the job's cores and memory, and may have peaked together.
 fn concurrent_peak(loads: [Load]) -> i128 {
+  claim every second: Int { result >= total_at(second, loads) }
+
   var changes = List<(Int, Int)>()
-  for load in loads {
+  for at, load in loads {
+    invariant every second: Int {
+      net_change_by(second, changes) == total_at(second, loads[..at])
+    }
+
     changes.push((load.span.start, load.amount))
     changes.push((load.end(), -load.amount))
   }
 
   changes.sort()  // Within a second, the steps that end come before those that start.
   var held: i128 = 0, peak: i128 = 0
-  for (_, change) in changes {
+  for at, (_, change) in changes {
+    invariant every second: Int { peak >= net_change_by(second, changes[..at]) }
+    invariant every second: Int {
+      if at == 0 or changes[at - 1].0 <= second { held == net_change_by(second, changes[..at]) }
+    }
+
     held += change
     peak = max(peak, held)
   }
