@@ -230,3 +230,156 @@ test "a finished step's unreadable TotalCPU is a bad record" with scenarios {
       == refusal(1, "standard input:3: can't read \"lots\" as TotalCPU")
   })
 }
+
+fn with_four_nodes(scene: fn()) {
+  with_tool(() => {
+    sizes = [1, 2, 3, 4].map(number => "n{number}|64|262144|(null)\n")
+    write_file("nodes", "NODELIST|CPUS|MEMORY|GRES\n" + sizes.join(""))
+    scene()
+  })
+}
+
+// Gives it 16 cores and 32G on each of a range of nodes.
+fn Line.on_nodes(self, first: Int, last: Int) -> Line {
+  count = last - first + 1
+  Line {
+    ..self,
+    tres: "cpu={16 * count},mem={32 * count}G,node={count}",
+    nodes: if count == 1 { "n{first}" } else { "n[{first}-{last}]" },
+    tasks: "{count}",
+  }
+}
+
+test "cores aren't taken from the one node that does the work" with scenarios {
+  var lines = List<Line>()
+  for job in 1..=3 {
+    start = job * 10
+    lines.append([
+      work("{job}", start, start + 5, "3-08:00:00").on_nodes(1, 4),
+      work("{job}.batch", start, start + 5, "3-08:00:00", "2G").on_nodes(1, 1),
+    ])
+  }
+
+  with_four_nodes(() => {
+    expect entry_for(lines, options: "") == [
+      "720.0 of 960.0 core-hours idle, and 3,648.0 unspent.",
+      "cores 64 16 no less: its busiest node has nothing to spare",
+      "memory per node 32G 2G 2560M",
+      "time 1-00:00:00 05:00:00 06:00:00",
+    ]
+  })
+}
+
+test "the busiest node sets the cores and the extra time" with scenarios {
+  lines = [
+    work("1", 0, 5, "20:00:00").on_nodes(1, 2),
+    work("1.batch", 0, 5, "20:00:00", "2G").on_nodes(1, 1),
+  ]
+  with_four_nodes(() => {
+    expect entry_for(lines) == [
+      "140.0 of 160.0 core-hours idle, and 608.0 unspent.",
+      "cores 32 4 10",
+      "memory per node 32G 2G 2560M",
+      "time 1-00:00:00 05:00:00 09:20:00",
+    ]
+  })
+}
+
+test "steps on different nodes don't add up on one" with scenarios {
+  lines = [
+    work("1", 0, 5, "6-16:00:00").on_nodes(1, 4),
+    work("1.batch", 0, 5, "1-16:00:00", "2G").on_nodes(1, 1),
+    work("1.0", 0, 5, "5-00:00:00", "2G").on_nodes(2, 4),
+  ]
+  with_four_nodes(() => {
+    expect entry_for(lines) == [
+      "160.0 of 320.0 core-hours idle, and 1,216.0 unspent.",
+      "cores 64 32 40",
+      "memory per node 32G 4G 5G",
+      "time 1-00:00:00 05:00:00 07:50:00",
+    ]
+  })
+}
+
+test "a step on all of the nodes needs no more than its peak" with scenarios {
+  lines = [
+    work("1", 0, 4, "2-16:00:00").on_nodes(1, 3),
+    work("1.batch", 0, 4, "00:00:00", "10M").on_nodes(1, 1),
+    work("1.0", 0, 2, "2-16:00:00", "2G").on_nodes(1, 3),
+  ]
+  with_four_nodes(() => {
+    expect entry_for(lines) == [
+      "128.0 of 192.0 core-hours idle, and 960.0 unspent.",
+      "cores 48 32 39",
+      "memory per node 32G 2058M 2560M",
+      "time 1-00:00:00 04:00:00 05:15:00",
+    ]
+  })
+}
+
+test "steps that overlap on a node add up once, though they're read twice" with scenarios {
+  lines = [
+    work("1", 0, 10, "18:00:00").on_nodes(1, 2),
+    work("1.0", 0, 2, "08:00:00", "1G").on_nodes(1, 2),
+    work("1.1", 0, 2, "06:00:00", "1G").on_nodes(2, 2),
+    work("1.2", 2, 3, "04:00:00", "1G").on_nodes(2, 2),
+  ]
+  with_four_nodes(() => {
+    expect entry_for(lines, options: "work --min-runs 1") == [
+      "302.0 of 320.0 core-hours idle, and 448.0 unspent.",
+      "cores 32 7 12",
+      "memory per node 32G 2G 2560M",
+      "time 1-00:00:00 10:00:00 18:15:00",
+    ]
+  })
+}
+
+test "a failed run's busiest node holds the cores, even with too few runs" with scenarios {
+  lines = [
+    work("1", 0, 2, "04:00:00").on_nodes(1, 2),
+    work("1.0", 0, 2, "04:00:00", "1G").on_nodes(1, 2),
+    Line { ..work("2", 10, 14, "14:00:00").on_nodes(1, 2), state: "FAILED" },
+    Line { ..work("2.0", 10, 11, "14:00:00", "1G").on_nodes(2, 2), state: "FAILED" },
+  ]
+  with_four_nodes(() => {
+    expect entry_for(lines, options: "") == [
+      "174.0 of 192.0 core-hours idle, and 704.0 unspent.",
+      "cores 32 14 no less: its busiest node has nothing to spare",
+      "memory per node 32G 1G no less: too few successful, measured runs",
+      "time 1-00:00:00 04:00:00 no less: too few successful, measured runs",
+    ]
+  })
+}
+
+test "the busiest node isn't blamed if the peak leaves nothing to spare" with scenarios {
+  lines = [
+    work("1", 0, 2, "2-08:00:00").on_nodes(1, 2),
+    work("1.0", 0, 2, "1-08:00:00", "1G").on_nodes(1, 1),
+    work("1.1", 0, 2, "1-00:00:00", "1G").on_nodes(2, 2),
+  ]
+  with_four_nodes(() => {
+    expect entry_for(lines) == [
+      "8.0 of 64.0 core-hours idle, and 704.0 unspent.",
+      "cores 32 28 no less: nothing to spare above the peak",
+      "memory per node 32G 2G 2560M",
+      "time 1-00:00:00 02:00:00 02:25:00",
+    ]
+  })
+}
+
+test "a busy step's unknown node or unreadable NodeList is a bad record" with scenarios {
+  (nodes, message) = each(
+    ("n9", "the nodes file lacks n9"),
+    ("n[1-9]", "the nodes file lacks some of n[1-9]"),
+    ("None assigned", "the nodes file lacks None assigned"),
+    ("n[1", "can't read \"n[1\" as NodeList"),
+    ("", "can't read \"\" as NodeList"),
+  )
+  input = export([
+    work("1", 0, 2, "04:00:00").on_nodes(1, 2),
+    Line { ..work("1.0", 0, 2, "04:00:00", "1G"), nodes },
+  ])
+  with_four_nodes(() => {
+    expect run_command("--nodes nodes", input: input) == refusal(1, "standard input:3: {message}")
+  })
+}
