@@ -4,7 +4,13 @@ import zone { Zone }
 import ./nodes { Nodes }
 import ./sacct { Reader, Records }
 
-pub const nodes_file = "NODELIST|CPUS|MEMORY|GRES\nn1|32|131072|(null)\nn2|32|524288|gpu:4\n"
+pub const nodes_file = """
+  NODELIST|CPUS|MEMORY|GRES
+  n1|32|131072|(null)
+  n2|32|524288|gpu:4
+  n3|32|131072|(null)
+  n4|32|131072|(null)
+  """
 
 pub const header = "JobID|User|Account|JobName|Partition|State|Start|End|Elapsed|Timelimit|AllocTRES|NodeList|NTasks|TotalCPU|MaxRSS"
 
