@@ -10,8 +10,8 @@
   and resubmitted with 64G would be two workloads, and the second could be told to ask for 6G.
 - **Should one failed run hold a suggestion up?** Here it does, for as long as it's in the input: a
   job that hung until its limit can't be told from one that needed the time.
-- **What if two records of one step give different readings?** They add up, as two steps would, which
-  can only raise a peak. A reading of cores or of memory on which they agree counts once.
+- **What if two records of one step agree on its busy cores, but name different nodes?** They count
+  once in the peak, but add up on any node that both name, which can only raise the run's need.
 
 ## Rules that must always hold
 1. My job is counted once. Its steps are never counted on top of it, and nor is a repeated record.
@@ -23,6 +23,8 @@
 5. A suggestion is always smaller than the workload's largest request.
 6. My job is charged for the resource that took the largest share of its nodes, and never for more
    waste than it tied up.
+7. Suggested cores, shared equally among the workload's nodes, never leave a node with fewer than a
+   successful run's steps kept busy on one node.
 
 ## Other rules
 - A workload's owner is a user within a lab. Its shape is its partition, nodes, cores and GPUs.
@@ -39,8 +41,18 @@
   finished step is a bad record, whatever its Elapsed.
 - A run's peak cores are the larger of its whole-run average and the highest sum of its steps that
   overlap in time, both rounded up. The steps' sum counts as no more than the run's allocated cores.
+- Two records of one step with different readings add up, as two steps would. A reading of cores or of
+  memory on which they agree counts once in the peak.
+- A step's busy cores are spread evenly over the distinct nodes in its own NodeList, rounded down to a
+  thousandth of a core on each. That list is read only if the step has finished with busy cores above
+  zero, and then an unreadable list or an unknown node is a bad record.
+- A run's need is the highest sum of overlapping steps on any one node, times its number of nodes,
+  rounded up and at most its allocation, or its peak cores if that's more. On one node it's the peak.
+- Suggested cores go by every run's need. If that leaves nothing to spare, though the peak alone would,
+  the report says "its busiest node has nothing to spare", even with too few runs.
 - Idle cores go by a run's whole-run average, and the extra time for fewer cores by the workload's
-  highest. A run's cores count as measured only if its own record has CPU time and elapsed time.
+  highest. In the extra time, a run's need stands in for its average if the need is above its peak.
+- A run's cores count as measured only if its own record has CPU time and elapsed time.
 - A run that failed or wasn't measured can raise a suggestion, but doesn't count toward `--min-runs`.
 - Suggestions round up to 256M, 5 minutes, and the same number of cores on each node. A larger request
   is never suggested.

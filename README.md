@@ -20,6 +20,9 @@ These jobs took only 4 of a node's 64 cores, but half of its memory, so they *ti
 *Idle* is the part of that which a request for just what they used would have left free. *Unspent*
 is what the rest of their time limits would have tied up, which the scheduler had to plan around.
 
+A request's cores are shared equally among its nodes, so the suggestion gives each node enough for the
+busiest. For a job that works unevenly, that can be well above the peak, which is for the whole job.
+
 ## On your cluster
 
     sinfo --Node --format='%N|%c|%m|%G' > nodes.txt
@@ -71,5 +74,6 @@ lines above, haven't been tried on a real cluster.
 The records themselves have limits. Slurm samples memory, so it can miss a brief spike, and it doesn't
 say how a step's tasks were spread over its nodes, which is taken to be evenly. The records can't show a
 burst inside one step, since they give only its total CPU time: a step that keeps 1 core busy for four
-hours and 16 for one shows a peak of 4. Run such a burst as a step of its own, with `srun`. Raise
-`--headroom` where any of these matters.
+hours and 16 for one shows a peak of 4. Run such a burst as a step of its own, with `srun`. Nor can
+they show an uneven spread inside one step: a step on 4 nodes that keeps 16 cores busy on just one of
+them counts as 4 on each. Raise `--headroom` where any of these matters.

@@ -19,6 +19,7 @@ pub table Reason | message: Str {
   killed         | "a job was killed for exceeding it"
   too_few_runs   | "too few successful, measured runs"
   needed         | "nothing to spare above the peak"
+  busiest_node   | "its busiest node has nothing to spare"
   too_slow       | "fewer cores could overrun the time limit"
 }
 

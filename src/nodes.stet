@@ -4,9 +4,16 @@ import ./footprint { Millicores, Resources }
 import ./hostlist
 import ./units { Count, Mebibytes, parse_count, parse_positive_count }
 
-pub type Nodes { header: Header?, sizes: Map<Text, Resources> }
+pub type NodeId = u32
 
-pub fn Nodes.new() -> Nodes { Nodes { header: none, sizes: Map() } }
+data Node { id: NodeId, size: Resources }
+
+pub type Nodes { header: Header?, by_name: Map<Text, Node> }
+
+// Lists that name the same nodes give equal sets, however they're written.
+pub type NodeSet { pub readonly ids: List<NodeId> }
+
+pub fn Nodes.new() -> Nodes { Nodes { header: none, by_name: Map() } }
 
 pub fn Nodes.add_line(edit self, line: Str) {
   header = @header else {
@@ -24,7 +31,8 @@ pub fn Nodes.add_line(edit self, line: Str) {
   }
 
   // sinfo lists a node once for each partition that it's in.
-  if @sizes.get_or_insert(name, size) != size { fail bad_line("node {name} has two sizes") }
+  node = Node { id: NodeId(@by_name.size), size }
+  if @by_name.get_or_insert(name, node).size != size { fail bad_line("node {name} has two sizes") }
 }
 
 // Adds up the GPUs in a list such as gpu:a100:2(S:0,1),gpu:v100:1,shard:8.
@@ -42,20 +50,32 @@ fn count_gpus(list: Str) -> Count? {
 
 // All that the nodes in a job's NodeList have between them.
 pub fn Nodes.capacity(self, list: Str) -> Resources {
-  names = hostlist.expand(list, @sizes.size) catch problem {
+  var total = Resources { millicores: 0, memory: 0, gpus: 0 }
+  for name in @names_in(list) {
+    total =
+      combined(total, @named(name).size) else fail bad_line("the nodes {list} are impossibly large")
+  }
+
+  total
+}
+
+pub fn Nodes.set_of(self, list: Str) -> NodeSet {
+  var ids = Set<NodeId>()
+  for name in @names_in(list) { ids.add(@named(name).id) }
+  NodeSet { ids: ids.keys().sorted() }
+}
+
+fn Nodes.names_in(self, list: Str) -> List<Text> {
+  hostlist.expand(list, @by_name.size) catch problem {
     fail match problem {
       :malformed => bad_line("can't read \"{list}\" as NodeList")
       :too_many => bad_line("the nodes file lacks some of {list}")
     }
   }
+}
 
-  var total = Resources { millicores: 0, memory: 0, gpus: 0 }
-  for name in names {
-    size = @sizes.get(name) else fail bad_line("the nodes file lacks {name}")
-    total = combined(total, size) else fail bad_line("the nodes {list} are impossibly large")
-  }
-
-  total
+fn Nodes.named(self, name: Str) -> Node {
+  @by_name.get(name) else fail bad_line("the nodes file lacks {name}")
 }
 
 fn combined(a: Resources, b: Resources) -> Resources? {

@@ -1,16 +1,18 @@
 // Joins each attempt at a job with its steps, and with the attempts that it restarted from.
 import ./calendar { Span }
+import ./nodes { NodeId, NodeSet }
 import ./sacct { Attempt, History, Records, Step }
 import ./units { Amount, Mebibytes, Seconds }
 
 pub data Run {
   attempt: Attempt,
   peak_cores: Amount,
+  needed_cores: Amount,  // Enough for its busiest node, if each node gets as many.
   memory: MemoryUse,
   is_restart: Bool,
   // It may have resumed from a checkpoint, so this includes the attempts that it restarted from.
   total_elapsed: Seconds,
-} where total_elapsed >= attempt.elapsed and peak_cores >= attempt.average_cores()
+} where total_elapsed >= attempt.elapsed and needed_cores >= peak_cores >= attempt.average_cores()
 
 pub data MemoryUse {
   peak_per_node: Mebibytes,
@@ -89,9 +91,11 @@ fn next_run(previous: Run?, attempt: Attempt, steps: [Step]) -> Run {
     if is_restart { total_elapsed += earlier.total_elapsed }
   }
 
+  peak = peak_cores(attempt, distinct_loads(steps, step => step.busy?.millicores))
   Run {
     attempt,
-    peak_cores: peak_cores(attempt, distinct_loads(steps, step => step.busy_millicores)),
+    peak_cores: peak,
+    needed_cores: needed_cores(attempt, steps, peak),
     memory: memory_use(attempt, steps),
     is_restart,
     total_elapsed: Seconds.of(total_elapsed) else fail bad_job(attempt, :too_large),
@@ -112,8 +116,18 @@ fn peak_cores(attempt: Attempt, busy_millicores: [Load]) -> Amount {
     result >= attempt.cores() or result * 1000 >= total_at(second, busy_millicores)
   }
 
-  within_allocation = Int(min(concurrent_peak(busy_millicores), i128(attempt.cores()) * 1000))
-  max(within_allocation.ceil_div(1000), attempt.average_cores())
+  max(cores_within_allocation(attempt, concurrent_peak(busy_millicores)), attempt.average_cores())
+}
+
+// A request's cores are shared equally among its nodes, so each needs as many as the busiest.
+fn needed_cores(attempt: Attempt, steps: [Step], peak: Amount) -> Amount {
+  if attempt.nodes == 1 { return peak }
+  on_every_node = busiest_node(node_loads(steps)) * attempt.nodes
+  max(cores_within_allocation(attempt, on_every_node), peak)
+}
+
+fn cores_within_allocation(attempt: Attempt, millicores: i128) -> Int {
+  Int(min(millicores, i128(attempt.cores()) * 1000)).ceil_div(1000)
 }
 
 fn memory_use(attempt: Attempt, steps: [Step]) -> MemoryUse {
@@ -188,6 +202,39 @@ fn concurrent_peak(loads: [Load]) -> i128 {
 
     held += change
     peak = max(peak, held)
+  }
+
+  peak
+}
+
+// The millicores that a step kept busy on each of its nodes.
+data NodeLoad { per_node: Load, nodes: Frozen<NodeSet> }
+
+// Repeats are dropped before dividing, since different readings can round down to the same share.
+fn node_loads(steps: [Step]) -> List<NodeLoad> {
+  readings = Set.of(steps.filter_map(step => (step.name[..], step.span, try step.busy)))
+  readings.map(((step, span, busy)) => NodeLoad {
+    per_node: Load { step, span, amount: busy.millicores / busy.nodes.ids.size },
+    nodes: busy.nodes,
+  })
+}
+
+// The highest sum, on any one node, of the loads that overlap in time.
+fn busiest_node(loads: [NodeLoad]) -> i128 {
+  var changes = List<(Int, Int, [NodeId])>()
+  for load in loads {
+    changes.push((load.per_node.span.start, load.per_node.amount, load.nodes.ids))
+    changes.push((load.per_node.end(), -load.per_node.amount, load.nodes.ids))
+  }
+
+  changes.sort_by(((time, change, _)) => (time, change))
+  var held = Map<NodeId, i128>(), peak: i128 = 0
+  for (_, change, ids) in changes {
+    for id in ids {
+      edit sum = held.get_or_insert(id, 0)
+      sum += change
+      peak = max(peak, sum)
+    }
   }
 
   peak

@@ -46,6 +46,33 @@ test "a run's average counts in full, even above its allocation" {
   expect only_run([Line { cpu: "09:00:00" }, Line { id: "1.0", cpu: "09:00:00" }]).peak_cores == 9
 }
 
+const wide_job = Line { tres: "cpu=64,mem=16G,node=4", nodes: "n[1-4]" }
+
+test "a step's share of a node rounds down, and the need up, within the allocation" {
+  (cpu, nodes, need) =
+    each(("00:03.002", "n[1-3]", 4), ("00:03.003", "n[1-3]", 5), ("00:17", "n4", 64))
+  expect only_run([wide_job, Line { id: "1.0", seconds: 1, cpu, nodes }]).needed_cores == need
+}
+
+test "a step counts once on each node, however its records list them" {
+  step = Line { id: "1.0", cpu: "06:00:00", nodes: "n[1-2]" }
+  repeat = Line { ..step, nodes: each("n[1-2]", "n2,n1", "n1,n[1-2]"), rss: each("", "1G") }
+  expect only_run([wide_job, repeat]).needed_cores == 12
+  expect only_run([wide_job, step, repeat]).needed_cores == 12
+}
+
+test "a step's different readings add up on a node, even if their shares are equal" {
+  step = Line { id: "1.0", seconds: 1, cpu: "00:06", nodes: "n[1-2]" }
+  expect only_run([wide_job, step, Line { ..step, cpu: "00:06.001" }]).needed_cores == 24
+}
+
+test "records that differ only in their nodes don't raise the peak, or a one-node run's need" {
+  step = Line { id: "1.0", cpu: "04:00:00", nodes: "n1" }
+  (job, need) = each((Line {}, 4), (wide_job, 24))
+  run = only_run([job, step, Line { ..step, nodes: "n[1-2]" }])
+  expect run.peak_cores == 4 and run.needed_cores == need
+}
+
 test "a missing reading doesn't pass for low use" {
   batch = Line { id: "1.batch", rss: "1M" }
   expect not only_run([Line {}, Line { id: "1.batch", rss: each("", "0") }]).memory.is_measured

@@ -3,7 +3,7 @@ import zone { Zone }
 import ./calendar { Span }
 import ./columns { Header, Row, bad_line }
 import ./footprint { Allocation, Resources }
-import ./nodes { Nodes }
+import ./nodes { NodeSet, Nodes }
 import ./timestamps
 import ./units { Amount, Mebibytes, PositiveCount, Seconds }
 
@@ -43,10 +43,13 @@ pub fn Attempt.average_cores(self) -> Amount {
 pub data Step {
   name: Text,
   span: Span,
-  busy_millicores: Size?,
+  busy: BusyCores?,
   memory_per_node: Mebibytes?,
   is_out_of_memory: Bool,
 }
+
+// What a step kept busy on all of its nodes together.
+pub data BusyCores { millicores: Size, nodes: Frozen<NodeSet> }
 
 // The attempts and steps that have ended under one job id.
 pub data History { attempts: List<Attempt> = [], steps: List<Step> = [] }
@@ -58,8 +61,11 @@ pub fn Records.unfinished(self) -> Int {
   @by_job.count((_, history) => history.attempts.is_empty())
 }
 
+// A job may run thousands of steps on thousands of nodes, so those with one NodeList share a set.
+type NodeSets = Map<Text, Frozen<NodeSet>>
+
 // Reads one file.
-pub type Reader { nodes: read Nodes, local: read Zone, header: Header? }
+pub type Reader { nodes: read Nodes, local: read Zone, header: Header?, sets: NodeSets = Map() }
 
 pub fn Reader.new(nodes: Nodes, local: Zone) -> Reader { Reader { nodes, local, header: none } }
 
@@ -79,7 +85,7 @@ pub fn Reader.add_line(edit self, line: Str, edit records: Records) {
   edit history = records.by_job.get_or_insert(id, History {})
   if not has_ended(row) { return }
   if step_name is some(name) {
-    history.steps.push(@read_step(row, name))
+    history.steps.push(read_step(row, name, @read_span(row), @nodes, edit @sets))
   } else if was_allocated(row) {
     history.attempts.push(@read_attempt(row))
   }
@@ -118,14 +124,22 @@ fn Reader.read_attempt(self, row: Row) -> Attempt {
   }
 }
 
-fn Reader.read_step(self, row: Row, name: Str) -> Step {
+fn read_step(row: Row, name: Str, span: Span, nodes: Nodes, edit sets: NodeSets) -> Step {
   Step {
     name,
-    span: @read_span(row),
-    busy_millicores: read_busy_millicores(row),
+    span,
+    busy: read_busy_cores(row, nodes, edit sets),
     memory_per_node: read_step_memory(row),
     is_out_of_memory: row.parse("State", parse_ending) is :out_of_memory,
   }
+}
+
+// An idle step's NodeList isn't read.
+fn read_busy_cores(row: Row, nodes: Nodes, edit sets: NodeSets) -> BusyCores? {
+  millicores = try read_busy_millicores(row)
+  if millicores == 0 { return none }
+  list = row.text("NodeList")
+  BusyCores { millicores, nodes: sets.get_or_insert_by(list, () => Frozen.of(nodes.set_of(list))) }
 }
 
 // TotalCPU covers all of the step's tasks. Its fraction matters, since a step may last one second.

@@ -40,7 +40,7 @@ test "sacct's lines become attempts and steps, and unfinished jobs are only coun
       Step {
         name: "batch",
         span,
-        busy_millicores: 1000,
+        busy: BusyCores { millicores: 1000, nodes: Frozen.of(samples.cluster().set_of("n2")) },
         memory_per_node: 2,
         is_out_of_memory: true,
       },
@@ -70,4 +70,12 @@ test "a record that makes no sense is refused" {
     == "the job holds more than the nodes file gives n1"
   expect refusal(Line { id: "1.0", tasks: "4000000000", rss: "1000P" })
     == "the step's memory is impossibly large"
+}
+
+test "a step's NodeList is read only if it has finished and kept cores busy" {
+  step = Line { id: "1.0", nodes: "n9" }
+  expect refusal(Line { ..step, cpu: "00:00.001" }) == "the nodes file lacks n9"
+  expect refusal(Line { ..step, cpu: each("", "00:00:00") }) == "accepted"
+  expect refusal(Line { ..step, seconds: 0 }) == "accepted"
+  expect refusal(Line { ..step, state: "RUNNING" }) == "accepted"
 }

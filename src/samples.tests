@@ -45,9 +45,15 @@ pub fn Line.written(self) -> Text {
 
 pub fn export(lines: [Line]) -> Text { "{header}\n" + lines.map(line => line.written()).join("") }
 
-pub fn read_export(text: Str) -> Records {
-  var nodes = Nodes(), records = Records {}
+pub fn cluster() -> Nodes {
+  var nodes = Nodes()
   for line in nodes_file.lines() { nodes.add_line(line) }
+  nodes
+}
+
+pub fn read_export(text: Str) -> Records {
+  var records = Records {}
+  nodes = cluster()
   utc = Zone.new_utc()
   var reader = Reader(nodes, utc)
   for line in text.lines() { reader.add_line(line, edit records) }

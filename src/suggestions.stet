@@ -46,14 +46,13 @@ pub fn suggest(workload: Workload, policy: Policy) -> Suggestion {
   }
 
   memory_per_node = assess(workload.runs.map(run => observe_memory(run)), memory_step, policy)
-  cores =
-    assess(workload.runs.map(run => observe_cores(run)), workload.identity.shape.nodes, policy)
+  cores = assess_cores(workload, policy)
   times = workload.runs.map(run => observe_time(run))
   time = assess(times, time_step, policy)
   :lower(fewer) = cores.advice else return Suggestion { cores, memory_per_node, time }
 
   // The suggestions have to be safe together, so the time has to allow for the fewer cores.
-  averages = workload.runs.map(run => run.attempt.average_cores())
+  averages = workload.runs.map(run => effective_average(run))
   average = averages.max() else panic("a workload has a run")
   slower = times.map(seen => Observation {
     ..seen,
@@ -84,6 +83,20 @@ fn assess(observations: [Observation], step: PositiveAmount, policy: Policy) -> 
   }
 }
 
+// The peak is what's shown, but the advice goes by each run's need.
+fn assess_cores(workload: Workload, policy: Policy) -> Limit {
+  nodes = workload.identity.shape.nodes
+  by_peak = assess(workload.runs.map(run => observe_cores(run, run.peak_cores)), nodes, policy)
+  by_need = advise(workload.runs.map(run => observe_cores(run, run.needed_cores)), nodes, policy)
+  is_held_by_node = by_need is :keep(:needed) and by_peak.advice is not :keep(:needed)
+  Limit { ..by_peak, advice: if is_held_by_node { :keep(:busiest_node) } else { by_need } }
+}
+
+// A run that works unevenly goes at its busiest node's pace, which its own average would hide.
+fn effective_average(run: Run) -> Amount {
+  if run.needed_cores > run.peak_cores { run.needed_cores } else { run.attempt.average_cores() }
+}
+
 // A run's average of busy cores says how much work it did. At worst it did all of that in bursts on
 // every core that it requested, which would take longer on fewer.
 fn slowed(seconds: Amount, average: Amount, requested: Amount, fewer: Amount) -> Amount {
@@ -111,10 +124,10 @@ fn observe_time(run: Run) -> Observation {
   }
 }
 
-fn observe_cores(run: Run) -> Observation {
+fn observe_cores(run: Run, used: Amount) -> Observation {
   Observation {
     requested: run.attempt.cores(),
-    used: run.peak_cores,
+    used,
     evidence: evidence(run, is_killed: false, is_measured: run.is_cpu_measured()),
   }
 }

@@ -29,6 +29,26 @@ test "cores are kept if the time limit has no room for a slower run" {
   expect suggestion.time.advice == :lower(75 * 60)
 }
 
+const two_nodes = Line { tres: "cpu=32,mem=16G,node=2", nodes: "n[1-2]", cpu: "02:00:00" }
+
+test "only an uneven run's need stands in for its average in the extra time" {
+  // Both average 2 cores. The even run needs 10, and the uneven one 4.
+  suggestion = suggest_for([
+    two_nodes,
+    Line { ..two_nodes, id: "1.0", seconds: 12 * 60 },
+    Line { ..two_nodes, id: "2" },
+    Line { id: "2.0", cpu: "02:00:00" },
+  ])
+  expect suggestion.cores.advice == :lower(12) and suggestion.time.advice == :lower(90 * 60)
+}
+
+test "cores are kept if the time limit has no room for a slower busiest node" {
+  job = Line { ..two_nodes, limit: "01:50:00" }
+  expect suggest_for([job, Line { ..job, id: "1.0" }]).cores.advice == :lower(4)
+  expect suggest_for([job, Line { id: "1.0", seconds: 30 * 60, cpu: "02:00:00" }]).cores.advice
+    == :keep(:too_slow)
+}
+
 test "a kill holds the limit that was exceeded, and not the other" {
   late = suggest_for([busy, Line { ..busy, id: "2", state: each("TIMEOUT", "DEADLINE") }])
   expect late.time.advice == :keep(:killed) and late.memory_per_node.advice == :lower(1280)
