@@ -57,6 +57,10 @@ Given the records as they were read:
   core. What's idle is never more than what was tied up.
 - A run's peak cores are at least the sum, in any second, of the busy cores that were found for its
   steps, or else at least its whole allocation.
+- The cores that a run on several nodes is found to need, shared equally among them, cover the sum on
+  any node in any second of the shares that were found for its steps, or else they're at least its whole
+  allocation. Suggested cores are never below any run's need, and divide evenly among the workload's
+  nodes.
 - Suggested cores, memory and time are never below the peak that was found for any run of the
   workload, and suggested cores are never below any run's average.
 - Suggested memory and time are above every such limit that killed one of the workload's runs.
@@ -65,9 +69,10 @@ Given the records as they were read:
 
 ## What's only tested
 Reading the input, finding the months' boundaries, matching steps to restarts, finding each step's
-busy cores, dropping repeated steps, finding a run's peak memory from its steps, grouping, the labs'
-totals, ranking and printing. So are the extra time that's allowed for fewer cores, and that a
-suggestion is made at all. The totals and the peaks are compared with plain models on generated jobs.
+busy cores and each node's share of them, dropping repeated steps, finding a run's peak memory from its
+steps, grouping, the labs' totals, ranking and printing. So are the extra time that's allowed for fewer
+cores, that a suggestion is made at all, and the reason that's given if it isn't. The totals, the peaks
+and the suggested cores are compared with plain models on generated jobs.
 The test records were written by hand in Slurm's format: the program, and the `sinfo` and `sacct`
 lines above, haven't been tried on a real cluster.
 

@@ -12,6 +12,7 @@ pub type Nodes { header: Header?, by_name: Map<Text, Node> }
 
 // Lists that name the same nodes give equal sets, however they're written.
 pub type NodeSet { pub readonly ids: List<NodeId> }
+  claim every id in @ids { @ids.count(other => other == id) == 1 }
 
 pub fn Nodes.new() -> Nodes { Nodes { header: none, by_name: Map() } }
 

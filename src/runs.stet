@@ -83,6 +83,13 @@ fn steps_by_attempt(attempts: [Attempt], steps: [Step]) -> List<List<Step>> {
 }
 
 fn next_run(previous: Run?, attempt: Attempt, steps: [Step]) -> Run {
+  // Unless it needs all of its cores, an equal share of its need covers any node in any second.
+  claim if succeeds and attempt.nodes > 1 and result.needed_cores < attempt.cores() {
+    every node: NodeId, second: Int {
+      result.needed_cores * 1000 >= total_on(node, second, node_loads(steps)) * attempt.nodes
+    }
+  }
+
   var is_restart = false, total_elapsed: Int = attempt.elapsed
   if previous is some(earlier) {
     span = earlier.attempt.span
@@ -219,25 +226,76 @@ fn node_loads(steps: [Step]) -> List<NodeLoad> {
   })
 }
 
+spec fn total_on(node: NodeId, second: Int, loads: [NodeLoad]) -> Int {
+  loads.sum(load => {
+    is_running = load.per_node.span.start <= second < load.per_node.end()
+    if is_running and load.nodes.ids.has(node) { load.per_node.amount } else { 0 }
+  })
+}
+
+data NodeChange { time: Int, amount: Int, nodes: Frozen<NodeSet> }
+
+spec fn net_change_on(node: NodeId, second: Int, changes: [NodeChange]) -> Int {
+  changes.sum(change => {
+    if change.time <= second and change.nodes.ids.has(node) { change.amount } else { 0 }
+  })
+}
+
+spec fn held_on(node: NodeId, held: Map<NodeId, i128>) -> Int { held.get(node) else 0 }
+
 // The highest sum, on any one node, of the loads that overlap in time.
 fn busiest_node(loads: [NodeLoad]) -> i128 {
-  var changes = List<(Int, Int, [NodeId])>()
-  for load in loads {
-    changes.push((load.per_node.span.start, load.per_node.amount, load.nodes.ids))
-    changes.push((load.per_node.end(), -load.per_node.amount, load.nodes.ids))
+  claim every node: NodeId, second: Int { result >= total_on(node, second, loads) }
+
+  var changes = List<NodeChange>()
+  for at, load in loads {
+    invariant every node: NodeId, second: Int {
+      net_change_on(node, second, changes) == total_on(node, second, loads[..at])
+    }
+
+    NodeLoad { per_node, nodes } = load
+    changes.push(NodeChange { time: per_node.span.start, amount: per_node.amount, nodes })
+    changes.push(NodeChange { time: per_node.end(), amount: -per_node.amount, nodes })
   }
 
-  changes.sort_by(((time, change, _)) => (time, change))
+  changes.sort_by(change => (change.time, change.amount))  // Ends come before starts.
   var held = Map<NodeId, i128>(), peak: i128 = 0
-  for (_, change, ids) in changes {
-    for id in ids {
-      edit sum = held.get_or_insert(id, 0)
-      sum += change
-      peak = max(peak, sum)
+  for at, change in changes {
+    invariant every node: NodeId, second: Int { peak >= net_change_on(node, second, changes[..at]) }
+    invariant every node: NodeId, second: Int {
+      if at == 0 or changes[at - 1].time <= second {
+        held_on(node, held) == net_change_on(node, second, changes[..at])
+      }
     }
+
+    peak = max(peak, change.apply_to(edit held))
   }
 
   peak
+}
+
+// Returns the most that any of its nodes now holds.
+fn NodeChange.apply_to(self, edit held: Map<NodeId, i128>) -> i128 {
+  claim every node in @nodes.ids { result >= held_on(node, held) }
+  claim every node: NodeId {
+    added = held_on(node, held) - held_on(node, old held)
+    added == if @nodes.ids.has(node) { @amount } else { 0 }
+  }
+
+  var most: i128 = 0
+  for at, id in @nodes.ids {
+    invariant every node in @nodes.ids[..at] { most >= held_on(node, held) }
+    invariant every node: NodeId {
+      added = held_on(node, held) - held_on(node, old held)
+      added == if @nodes.ids[..at].has(node) { @amount } else { 0 }
+    }
+
+    edit sum = held.get_or_insert(id, 0)
+    sum += @amount
+    most = max(most, sum)
+  }
+
+  most
 }
 
 fn bad_job(attempt: Attempt, problem: Problem) -> BadJob { BadJob { id: attempt.id, problem } }

@@ -45,6 +45,12 @@ pub fn suggest(workload: Workload, policy: Policy) -> Suggestion {
     every run in workload.runs { cores >= run.peak_cores }
   }
 
+  // They can be shared equally among the nodes, and cover what every run needs for its busiest.
+  claim if result.cores.advice is :lower(cores) {
+    cores % workload.identity.shape.nodes == 0
+      and every run in workload.runs { cores >= run.needed_cores }
+  }
+
   memory_per_node = assess(workload.runs.map(run => observe_memory(run)), memory_step, policy)
   cores = assess_cores(workload, policy)
   times = workload.runs.map(run => observe_time(run))
