@@ -109,9 +109,12 @@ fn slowed(seconds: Amount, average: Amount, requested: Amount, fewer: Amount) ->
   require average <= fewer and 0 < fewer < requested
   claim result >= seconds
 
-  on_fewer = seconds.mul_div(average, fewer, :ceiling) else panic("it's at most `seconds`")
-  on_all = seconds.mul_div(average, requested, :floor) else panic("it's less still")
-  seconds + on_fewer - on_all
+  // The work takes work / fewer seconds in place of work / requested. If those two were rounded
+  // separately, more work could come out as a second less.
+  work = i128(seconds) * average
+  extra = (work * (requested - fewer)).div_round(i128(fewer) * requested, :ceiling)
+    else panic("the divisor is positive")
+  seconds + Int(extra)
 }
 
 fn observe_memory(run: Run) -> Observation {

@@ -57,6 +57,28 @@ test "a kill holds the limit that was exceeded, and not the other" {
   expect large.memory_per_node.advice == :keep(:killed) and large.time.advice == :lower(75 * 60)
 }
 
+test "a kill that only raises the highest average doesn't shorten the time" {
+  job = Line { ..two_nodes, tres: "cpu=64,mem=16G,node=2" }
+  lines: List<Line> = [
+    Line { ..job, seconds: 1479, cpu: samples.clock(27 * 1479) },
+    Line { ..job, id: "1.0", seconds: 60, cpu: samples.clock(51 * 60) },
+  ]
+  killed = Line {
+    ..job,
+    id: "2",
+    state: "TIMEOUT",
+    seconds: 600,
+    limit: "00:10:00",
+    cpu: samples.clock(28 * 600),
+  }
+
+  without = suggest_for(lines)
+  including = suggest_for(lines + [killed])
+  expect without.cores.advice == :lower(62) and including.cores.advice == :lower(62)
+  expect including.time.advice == without.time.advice
+  expect including.time.advice == :lower(30 * 60)
+}
+
 test "a job with no limit of its own is given one, unless it has run out of time" {
   open = Line { ..busy, limit: each("UNLIMITED", "Partition_Limit") }
   expect suggest_for([open]).time.advice == :lower(75 * 60)
