@@ -13,14 +13,71 @@ pub data Identity { lab: Text, user: Text, name: Text, shape: Shape }
 pub Shape is Ordered
 pub Identity is Ordered
 
-pub data Workload { identity: Identity, runs: List<Run> } where runs.size > 0
+pub type Workload { pub readonly identity: Identity, pub readonly runs: List<Run> }
+  where runs.size > 0
+  claim every run in @runs { @identity.has_owner_and_shape_of(run.attempt) }
+
+pub spec fn Identity.has_owner_and_shape_of(self, attempt: Attempt) -> Bool {
+  @lab == attempt.lab
+    and @user == attempt.user
+    and @shape.partition == attempt.partition
+    and @shape.nodes == attempt.nodes
+    and @shape.cores == attempt.cores()
+    and @shape.gpus == attempt.allocation.reserved.gpus
+}
+
+pub spec fn runs_in(workloads: [Workload]) -> [Run] {
+  claim every run: Run {
+    result.count_of(run) == workloads.sum(workload => workload.runs.count_of(run))
+  }
+
+  last = workloads.last() else return []
+  runs_in(workloads[..workloads.size - 1]) + last.runs
+}
 
 pub fn group(take runs: List<Run>) -> List<Workload> {
-  var groups = Map<Identity, List<Run>>()
-  for run in take runs { groups.get_or_insert(identity_of(run.attempt), []).push(run) }
+  // Every run reaches exactly one workload.
+  claim is_permutation(runs_in(result), old runs)
 
+  // A run's workload is the only one with its owner, name and shape, so a kill can't be set apart.
+  claim result.all_distinct(workload => workload.identity)
+  claim every workload in result {
+    every run in workload.runs {
+      if name_pattern(run.attempt.name) returns name { name == workload.identity.name }
+    }
+  }
+
+  var groups = Map<Identity, List<Run>>()
+  for at, run in take runs {
+    invariant every identity, members in groups {
+      members.size > 0
+        and every member in members { identity.has_owner_and_shape_of(member.attempt) }
+    }
+
+    invariant every identity, members in groups {
+      every member in members {
+        if name_pattern(member.attempt.name) returns name { name == identity.name }
+      }
+    }
+
+    invariant every other: Run {
+      groups.entry_list().sum(entry => entry.value.count_of(other))
+        == (old runs)[..at].count_of(other)
+    }
+
+    groups.get_or_insert(identity_of(run.attempt), []).push(run)
+  }
+
+  spec entries = groups.entry_list()
   var workloads = List<Workload>()
-  for identity, members in take groups { workloads.push(Workload { identity, runs: members }) }
+  for identity, members in take groups {
+    invariant every at, workload in workloads {
+      workload.identity == entries[at].key and identical(workload.runs, entries[at].value)
+    }
+
+    workloads.push(Workload { identity, runs: members })
+  }
+
   workloads
 }
 
