@@ -48,6 +48,23 @@ pub fn advise(observations: [Observation], step: PositiveAmount, policy: Policy)
       and observations.count(seen => seen.evidence is :sufficed) >= policy.min_runs
   }
 
+  // It's the smallest amount that leaves every run its headroom, and it's made whenever that amount
+  // is a saving and there are enough successes.
+  claim if result is :lower(amount) {
+    amount % step == 0
+      and observations.all(seen => seen.has_room_in(amount, policy))
+      and observations.any(seen => not seen.has_room_in(amount - step, policy))
+  }
+
+  claim if result is :keep(_)
+      and observations.count(seen => seen.evidence is :sufficed) >= policy.min_runs {
+    every amount: Amount {
+      if amount % step == 0 and observations.all(seen => seen.has_room_in(amount, policy)) {
+        observations.all(seen => amount >= seen.requested)
+      }
+    }
+  }
+
   largest = observations.max_by(seen => seen.requested) else return :keep(:too_few_runs)
   neediest = observations.max_by(seen => seen.least_need()) else panic("there's a largest")
   suggested = with_headroom(neediest.least_need(), step, policy.headroom)
@@ -60,6 +77,16 @@ pub fn advise(observations: [Observation], step: PositiveAmount, policy: Policy)
   }
 
   :lower(suggested)
+}
+
+// Whether the amount leaves the headroom above what the run used, and above a limit that killed it.
+pub spec fn Observation.has_room_in(self, amount: Int, policy: Policy) -> Bool {
+  policy.leaves_headroom(amount, max(@used, 1))
+    and (@evidence is not :killed or policy.leaves_headroom(amount, @requested + 1))
+}
+
+pub spec fn Policy.leaves_headroom(self, amount: Int, need: Int) -> Bool {
+  amount * 100 >= need * (100 + @headroom)
 }
 
 // Use is sampled, so the record of a killed run may show far less than the limit that it broke.

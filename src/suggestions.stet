@@ -51,21 +51,22 @@ pub fn suggest(workload: Workload, policy: Policy) -> Suggestion {
       and every run in workload.runs { cores >= run.needed_cores }
   }
 
-  memory_per_node = assess(workload.runs.map(run => observe_memory(run)), memory_step, policy)
+  // Each suggestion leaves every run its headroom, is below the largest request, and rests on
+  // enough successful runs that were measured.
+  claim if result.memory_per_node.advice is :lower(memory) {
+    is_supported_memory(memory, workload, policy)
+  }
+
+  claim if result.time.advice is :lower(time) { is_supported_time(time, workload, policy) }
+  claim if result.cores.advice is :lower(cores) { is_supported_cores(cores, workload, policy) }
+
+  memory_per_node = assess_memory(workload, policy)
   cores = assess_cores(workload, policy)
-  times = workload.runs.map(run => observe_time(run))
-  time = assess(times, time_step, policy)
+  time = assess_time(workload, policy)
   :lower(fewer) = cores.advice else return Suggestion { cores, memory_per_node, time }
 
   // The suggestions have to be safe together, so the time has to allow for the fewer cores.
-  averages = workload.runs.map(run => effective_average(run))
-  average = averages.max() else panic("a workload has a run")
-  slower = times.map(seen => Observation {
-    ..seen,
-    used: slowed(seen.used, average, cores.largest_request, fewer),
-  })
-
-  match advise(slower, time_step, policy) {
+  match advise_time_on(fewer, workload, policy) {
     :lower(limit) => Suggestion {
       cores,
       memory_per_node,
@@ -79,6 +80,33 @@ pub fn suggest(workload: Workload, policy: Policy) -> Suggestion {
   }
 }
 
+pub spec fn is_supported_memory(memory: Int, workload: Workload, policy: Policy) -> Bool {
+  runs = workload.runs
+  runs.all(run => policy.leaves_headroom(memory, run.memory.peak_per_node))
+    and runs.any(run => 0 < memory * run.attempt.nodes < run.attempt.allocation.reserved.memory)
+    and runs.count(run => succeeded(run) and run.memory.is_measured) >= policy.min_runs
+}
+
+pub spec fn is_supported_time(time: Int, workload: Workload, policy: Policy) -> Bool {
+  runs = workload.runs
+  runs.all(run => policy.leaves_headroom(time, run.total_elapsed))
+    and runs.any(run => 0 < time < (run.attempt.time_limit else unlimited))
+    and runs.count(run => succeeded(run)) >= policy.min_runs
+}
+
+pub spec fn is_supported_cores(cores: Int, workload: Workload, policy: Policy) -> Bool {
+  runs = workload.runs
+  runs.all(run => policy.leaves_headroom(cores, run.needed_cores))
+    and 0 < cores < workload.identity.shape.cores
+    and runs.count(run => succeeded(run) and has_cpu_time(run)) >= policy.min_runs
+}
+
+spec fn succeeded(run: Run) -> Bool {
+  run.attempt.ending is :completed and not run.memory.is_exceeded
+}
+
+spec fn has_cpu_time(run: Run) -> Bool { run.attempt.cpu_time > 0 and run.attempt.elapsed > 0 }
+
 fn assess(observations: [Observation], step: PositiveAmount, policy: Policy) -> Limit {
   requests = observations.map(seen => seen.requested)
   Limit {
@@ -89,13 +117,43 @@ fn assess(observations: [Observation], step: PositiveAmount, policy: Policy) -> 
   }
 }
 
+fn assess_memory(workload: Workload, policy: Policy) -> Limit {
+  claim if result.advice is :lower(memory) { is_supported_memory(memory, workload, policy) }
+
+  assess(workload.runs.map(run => observe_memory(run)), memory_step, policy)
+}
+
 // The peak is what's shown, but the advice goes by each run's need.
 fn assess_cores(workload: Workload, policy: Policy) -> Limit {
+  claim if result.advice is :lower(cores) {
+    is_supported_cores(cores, workload, policy) and cores % workload.identity.shape.nodes == 0
+  }
+
   nodes = workload.identity.shape.nodes
   by_peak = assess(workload.runs.map(run => observe_cores(run, run.peak_cores)), nodes, policy)
   by_need = advise(workload.runs.map(run => observe_cores(run, run.needed_cores)), nodes, policy)
   is_held_by_node = by_need is :keep(:needed) and by_peak.advice is not :keep(:needed)
   Limit { ..by_peak, advice: if is_held_by_node { :keep(:busiest_node) } else { by_need } }
+}
+
+// This takes the workload to keep all of its cores.
+fn assess_time(workload: Workload, policy: Policy) -> Limit {
+  claim if result.advice is :lower(time) { is_supported_time(time, workload, policy) }
+
+  assess(workload.runs.map(run => observe_time(run)), time_step, policy)
+}
+
+fn advise_time_on(fewer: Amount, workload: Workload, policy: Policy) -> Advice {
+  claim if result is :lower(time) { is_supported_time(time, workload, policy) }
+
+  averages = workload.runs.map(run => effective_average(run))
+  average = averages.max() else panic("a workload has a run")
+  slower = workload.runs.map(run => Observation {
+    ..observe_time(run),
+    used: slowed(run.total_elapsed, average, workload.identity.shape.cores, fewer),
+  })
+
+  advise(slower, time_step, policy)
 }
 
 // A run that works unevenly goes at its busiest node's pace, which its own average would hide.
