@@ -4,11 +4,17 @@ import ./runs { Run }
 import ./units { Amount, PositiveAmount, unlimited }
 import ./workloads { Workload }
 
+part proofs/suggestions
+
 const memory_step = 256  // Mebibytes.
 const time_step = 5 * 60
 
 // What a workload asks for of one thing, the most that it has used, and what it should ask for.
 pub data Limit { least_request: Amount, largest_request: Amount, peak: Amount, advice: Advice }
+
+pub spec fn Limit.next_request(self) -> Int {
+  if @advice is :lower(amount) { amount } else { @largest_request }
+}
 
 pub data Suggestion { cores: Limit, memory_per_node: Limit, time: Limit }
 
@@ -60,6 +66,17 @@ pub fn suggest(workload: Workload, policy: Policy) -> Suggestion {
   claim if result.time.advice is :lower(time) { is_supported_time(time, workload, policy) }
   claim if result.cores.advice is :lower(cores) { is_supported_cores(cores, workload, policy) }
 
+  // The time is the shortest that allows for the cores that go with it.
+  claim if result.time.advice is :lower(time) {
+    is_least_time_on(result.cores.next_request(), time, workload, policy)
+  }
+
+  // No run is left too little time to do its own CPU work on those cores, even if it did all of
+  // that in bursts on every core that it had.
+  claim if result.cores.advice is :lower(cores) {
+    result.time.advice is :lower(time) and has_time_for_bursts(cores, time, workload)
+  }
+
   memory_per_node = assess_memory(workload, policy)
   cores = assess_cores(workload, policy)
   time = assess_time(workload, policy)
@@ -101,6 +118,54 @@ pub spec fn is_supported_cores(cores: Int, workload: Workload, policy: Policy) -
     and runs.count(run => succeeded(run) and has_cpu_time(run)) >= policy.min_runs
 }
 
+pub spec fn is_least_time_on(cores: Int, time: Int, workload: Workload, policy: Policy) -> Bool {
+  time % time_step == 0
+    and is_enough_time_on(cores, time, workload, policy)
+    and not is_enough_time_on(cores, time - time_step, workload, policy)
+}
+
+// Any run may turn out to be as busy as any other.
+pub spec fn is_enough_time_on(cores: Int, time: Int, workload: Workload, policy: Policy) -> Bool {
+  every run in workload.runs {
+    policy.leaves_headroom(time, least_time(run)) and every other in workload.runs {
+      policy.leaves_headroom(
+        time,
+        seconds_on(cores, workload.identity.shape.cores, run.total_elapsed, pace(other)),
+      )
+    }
+  }
+}
+
+spec fn least_time(run: Run) -> Int {
+  if run.attempt.ending is :out_of_time { (run.attempt.time_limit else unlimited) + 1 } else { 1 }
+}
+
+// How long a run that kept `busy` of its `requested` cores busy could take on fewer.
+spec fn seconds_on(cores: Int, requested: Int, seconds: Int, busy: Int) -> Int {
+  opaque
+
+  claim if seconds >= 0 and busy >= 0 { result >= seconds }
+  claim if cores == requested { result == seconds }
+
+  if not (0 < cores < requested) { return seconds }
+  seconds + (seconds * busy * (requested - cores)).ceil_div(cores * requested)
+}
+
+spec fn pace(run: Run) -> Int {
+  if run.needed_cores > run.peak_cores { return run.needed_cores }
+  if run.attempt.elapsed == 0 { 0 } else { run.attempt.cpu_time.ceil_div(run.attempt.elapsed) }
+}
+
+// This is time >= elapsed - cpu_time / requested + cpu_time / cores, without the divisions.
+pub spec fn has_time_for_bursts(cores: Int, time: Int, workload: Workload) -> Bool {
+  requested = workload.identity.shape.cores
+  every run in workload.runs {
+    if run.attempt.elapsed > 0 {
+      (time - run.total_elapsed) * (cores * requested) >= run.attempt.cpu_time * (requested - cores)
+    }
+  }
+}
+
 spec fn succeeded(run: Run) -> Bool {
   run.attempt.ending is :completed and not run.memory.is_exceeded
 }
@@ -125,6 +190,7 @@ fn assess_memory(workload: Workload, policy: Policy) -> Limit {
 
 // The peak is what's shown, but the advice goes by each run's need.
 fn assess_cores(workload: Workload, policy: Policy) -> Limit {
+  claim result.largest_request == workload.identity.shape.cores
   claim if result.advice is :lower(cores) {
     is_supported_cores(cores, workload, policy) and cores % workload.identity.shape.nodes == 0
   }
@@ -139,12 +205,18 @@ fn assess_cores(workload: Workload, policy: Policy) -> Limit {
 // This takes the workload to keep all of its cores.
 fn assess_time(workload: Workload, policy: Policy) -> Limit {
   claim if result.advice is :lower(time) { is_supported_time(time, workload, policy) }
+  claim if result.advice is :lower(time) {
+    is_least_time_on(workload.identity.shape.cores, time, workload, policy)
+  }
 
   assess(workload.runs.map(run => observe_time(run)), time_step, policy)
 }
 
 fn advise_time_on(fewer: Amount, workload: Workload, policy: Policy) -> Advice {
+  require 0 < fewer < workload.identity.shape.cores
   claim if result is :lower(time) { is_supported_time(time, workload, policy) }
+  claim if result is :lower(time) { is_least_time_on(fewer, time, workload, policy) }
+  claim if result is :lower(time) { has_time_for_bursts(fewer, time, workload) }
 
   averages = workload.runs.map(run => effective_average(run))
   average = averages.max() else panic("a workload has a run")
@@ -153,11 +225,20 @@ fn advise_time_on(fewer: Amount, workload: Workload, policy: Policy) -> Advice {
     used: slowed(run.total_elapsed, average, workload.identity.shape.cores, fewer),
   })
 
-  advise(slower, time_step, policy)
+  advice = advise(slower, time_step, policy)
+  prove every run in workload.runs { pace(run) <= average }
+  prove any run in workload.runs { pace(run) == average }
+  spec time = if advice is :lower(amount) { amount } else { 0 }
+  proof highest_pace_is_enough(fewer, time, workload, policy, average)
+  proof highest_pace_is_enough(fewer, time - time_step, workload, policy, average)
+  proof enough_time_covers_bursts(fewer, time, workload, policy)
+  advice
 }
 
 // A run that works unevenly goes at its busiest node's pace, which its own average would hide.
 fn effective_average(run: Run) -> Amount {
+  claim result == pace(run)
+
   if run.needed_cores > run.peak_cores { run.needed_cores } else { run.attempt.average_cores() }
 }
 
@@ -166,6 +247,7 @@ fn effective_average(run: Run) -> Amount {
 fn slowed(seconds: Amount, average: Amount, requested: Amount, fewer: Amount) -> Amount {
   require average <= fewer and 0 < fewer < requested
   claim result >= seconds
+  claim result == seconds_on(fewer, requested, seconds, average)
 
   // The work takes work / fewer seconds in place of work / requested. If those two were rounded
   // separately, more work could come out as a second less.
