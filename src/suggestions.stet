@@ -4,17 +4,13 @@ import ./runs { Run }
 import ./units { Amount, PositiveAmount, unlimited }
 import ./workloads { Workload }
 
-part proofs/suggestions
+part suggestion_terms, proofs/suggestions
 
 const memory_step = 256  // Mebibytes.
 const time_step = 5 * 60
 
 // What a workload asks for of one thing, the most that it has used, and what it should ask for.
 pub data Limit { least_request: Amount, largest_request: Amount, peak: Amount, advice: Advice }
-
-pub spec fn Limit.next_request(self) -> Int {
-  if @advice is :lower(amount) { amount } else { @largest_request }
-}
 
 pub data Suggestion { cores: Limit, memory_per_node: Limit, time: Limit }
 
@@ -77,6 +73,18 @@ pub fn suggest(workload: Workload, policy: Policy) -> Suggestion {
     result.time.advice is :lower(time) and has_time_for_bursts(cores, time, workload)
   }
 
+  // The memory and the cores are the least that leave the headroom, too.
+  claim if result.memory_per_node.advice is :lower(memory) {
+    is_least_memory(memory, workload, policy)
+  }
+
+  claim if result.cores.advice is :lower(cores) { is_least_cores(cores, workload, policy) }
+  claim result.cores.largest_request == workload.identity.shape.cores
+
+  // Memory and time are kept only if no smaller request is both enough and supported.
+  claim if result.memory_per_node.advice is :keep(_) { not can_lower_memory(workload, policy) }
+  claim if result.time.advice is :keep(_) { not can_lower_time(workload, policy) }
+
   memory_per_node = assess_memory(workload, policy)
   cores = assess_cores(workload, policy)
   time = assess_time(workload, policy)
@@ -97,81 +105,6 @@ pub fn suggest(workload: Workload, policy: Policy) -> Suggestion {
   }
 }
 
-pub spec fn is_supported_memory(memory: Int, workload: Workload, policy: Policy) -> Bool {
-  runs = workload.runs
-  runs.all(run => policy.leaves_headroom(memory, run.memory.peak_per_node))
-    and runs.any(run => 0 < memory * run.attempt.nodes < run.attempt.allocation.reserved.memory)
-    and runs.count(run => succeeded(run) and run.memory.is_measured) >= policy.min_runs
-}
-
-pub spec fn is_supported_time(time: Int, workload: Workload, policy: Policy) -> Bool {
-  runs = workload.runs
-  runs.all(run => policy.leaves_headroom(time, run.total_elapsed))
-    and runs.any(run => 0 < time < (run.attempt.time_limit else unlimited))
-    and runs.count(run => succeeded(run)) >= policy.min_runs
-}
-
-pub spec fn is_supported_cores(cores: Int, workload: Workload, policy: Policy) -> Bool {
-  runs = workload.runs
-  runs.all(run => policy.leaves_headroom(cores, run.needed_cores))
-    and 0 < cores < workload.identity.shape.cores
-    and runs.count(run => succeeded(run) and has_cpu_time(run)) >= policy.min_runs
-}
-
-pub spec fn is_least_time_on(cores: Int, time: Int, workload: Workload, policy: Policy) -> Bool {
-  time % time_step == 0
-    and is_enough_time_on(cores, time, workload, policy)
-    and not is_enough_time_on(cores, time - time_step, workload, policy)
-}
-
-// Any run may turn out to be as busy as any other.
-pub spec fn is_enough_time_on(cores: Int, time: Int, workload: Workload, policy: Policy) -> Bool {
-  every run in workload.runs {
-    policy.leaves_headroom(time, least_time(run)) and every other in workload.runs {
-      policy.leaves_headroom(
-        time,
-        seconds_on(cores, workload.identity.shape.cores, run.total_elapsed, pace(other)),
-      )
-    }
-  }
-}
-
-spec fn least_time(run: Run) -> Int {
-  if run.attempt.ending is :out_of_time { (run.attempt.time_limit else unlimited) + 1 } else { 1 }
-}
-
-// How long a run that kept `busy` of its `requested` cores busy could take on fewer.
-spec fn seconds_on(cores: Int, requested: Int, seconds: Int, busy: Int) -> Int {
-  opaque
-
-  claim if seconds >= 0 and busy >= 0 { result >= seconds }
-  claim if cores == requested { result == seconds }
-
-  if not (0 < cores < requested) { return seconds }
-  seconds + (seconds * busy * (requested - cores)).ceil_div(cores * requested)
-}
-
-spec fn pace(run: Run) -> Int {
-  if run.needed_cores > run.peak_cores { return run.needed_cores }
-  if run.attempt.elapsed == 0 { 0 } else { run.attempt.cpu_time.ceil_div(run.attempt.elapsed) }
-}
-
-// This is time >= elapsed - cpu_time / requested + cpu_time / cores, without the divisions.
-pub spec fn has_time_for_bursts(cores: Int, time: Int, workload: Workload) -> Bool {
-  requested = workload.identity.shape.cores
-  every run in workload.runs {
-    if run.attempt.elapsed > 0 {
-      (time - run.total_elapsed) * (cores * requested) >= run.attempt.cpu_time * (requested - cores)
-    }
-  }
-}
-
-spec fn succeeded(run: Run) -> Bool {
-  run.attempt.ending is :completed and not run.memory.is_exceeded
-}
-
-spec fn has_cpu_time(run: Run) -> Bool { run.attempt.cpu_time > 0 and run.attempt.elapsed > 0 }
-
 fn assess(observations: [Observation], step: PositiveAmount, policy: Policy) -> Limit {
   requests = observations.map(seen => seen.requested)
   Limit {
@@ -184,6 +117,8 @@ fn assess(observations: [Observation], step: PositiveAmount, policy: Policy) -> 
 
 fn assess_memory(workload: Workload, policy: Policy) -> Limit {
   claim if result.advice is :lower(memory) { is_supported_memory(memory, workload, policy) }
+  claim if result.advice is :lower(memory) { is_least_memory(memory, workload, policy) }
+  claim if result.advice is :keep(_) { not can_lower_memory(workload, policy) }
 
   assess(workload.runs.map(run => observe_memory(run)), memory_step, policy)
 }
@@ -192,7 +127,7 @@ fn assess_memory(workload: Workload, policy: Policy) -> Limit {
 fn assess_cores(workload: Workload, policy: Policy) -> Limit {
   claim result.largest_request == workload.identity.shape.cores
   claim if result.advice is :lower(cores) {
-    is_supported_cores(cores, workload, policy) and cores % workload.identity.shape.nodes == 0
+    is_supported_cores(cores, workload, policy) and is_least_cores(cores, workload, policy)
   }
 
   nodes = workload.identity.shape.nodes
@@ -208,6 +143,8 @@ fn assess_time(workload: Workload, policy: Policy) -> Limit {
   claim if result.advice is :lower(time) {
     is_least_time_on(workload.identity.shape.cores, time, workload, policy)
   }
+
+  claim if result.advice is :keep(_) { not can_lower_time(workload, policy) }
 
   assess(workload.runs.map(run => observe_time(run)), time_step, policy)
 }

@@ -1,0 +1,123 @@
+// The terms that the claims on suggestions use. They're written from the rules, and apart from the
+// code that they judge.
+part of suggestions
+
+// What the workload will ask for if it follows the advice.
+pub spec fn Limit.next_request(self) -> Int {
+  if @advice is :lower(amount) { amount } else { @largest_request }
+}
+
+// A supported amount leaves every run its headroom, is a saving, and rests on enough successes.
+pub spec fn is_supported_memory(memory: Int, workload: Workload, policy: Policy) -> Bool {
+  runs = workload.runs
+  runs.all(run => policy.leaves_headroom(memory, run.memory.peak_per_node))
+    and runs.any(run => 0 < memory * run.attempt.nodes < run.attempt.allocation.reserved.memory)
+    and runs.count(run => succeeded(run) and run.memory.is_measured) >= policy.min_runs
+}
+
+pub spec fn is_supported_time(time: Int, workload: Workload, policy: Policy) -> Bool {
+  runs = workload.runs
+  runs.all(run => policy.leaves_headroom(time, run.total_elapsed))
+    and runs.any(run => 0 < time < (run.attempt.time_limit else unlimited))
+    and runs.count(run => succeeded(run)) >= policy.min_runs
+}
+
+pub spec fn is_supported_cores(cores: Int, workload: Workload, policy: Policy) -> Bool {
+  runs = workload.runs
+  runs.all(run => policy.leaves_headroom(cores, run.needed_cores))
+    and 0 < cores < workload.identity.shape.cores
+    and runs.count(run => succeeded(run) and has_cpu_time(run)) >= policy.min_runs
+}
+
+pub spec fn can_lower_memory(workload: Workload, policy: Policy) -> Bool {
+  any memory: Amount {
+    memory % memory_step == 0
+      and is_enough_memory(memory, workload, policy)
+      and is_supported_memory(memory, workload, policy)
+  }
+}
+
+pub spec fn can_lower_time(workload: Workload, policy: Policy) -> Bool {
+  any time: Amount {
+    time % time_step == 0
+      and is_enough_time_on(workload.identity.shape.cores, time, workload, policy)
+      and is_supported_time(time, workload, policy)
+  }
+}
+
+pub spec fn is_least_memory(memory: Int, workload: Workload, policy: Policy) -> Bool {
+  memory % memory_step == 0
+    and is_enough_memory(memory, workload, policy)
+    and not is_enough_memory(memory - memory_step, workload, policy)
+}
+
+pub spec fn is_enough_memory(memory: Int, workload: Workload, policy: Policy) -> Bool {
+  every run in workload.runs {
+    asked = run.attempt.allocation.reserved.memory.ceil_div(run.attempt.nodes)
+    policy.leaves_headroom(memory, run.memory.peak_per_node)
+      and policy.leaves_headroom(memory, if run.memory.is_exceeded { asked + 1 } else { 1 })
+  }
+}
+
+pub spec fn is_least_cores(cores: Int, workload: Workload, policy: Policy) -> Bool {
+  nodes = workload.identity.shape.nodes
+  cores % nodes == 0
+    and workload.runs.any(
+      run => not policy.leaves_headroom(cores - nodes, max(run.needed_cores, 1))
+    )
+    and policy.leaves_headroom(cores, 1)
+}
+
+pub spec fn is_least_time_on(cores: Int, time: Int, workload: Workload, policy: Policy) -> Bool {
+  time % time_step == 0
+    and is_enough_time_on(cores, time, workload, policy)
+    and not is_enough_time_on(cores, time - time_step, workload, policy)
+}
+
+// Any run may turn out to be as busy as any other.
+pub spec fn is_enough_time_on(cores: Int, time: Int, workload: Workload, policy: Policy) -> Bool {
+  every run in workload.runs {
+    policy.leaves_headroom(time, least_time(run)) and every other in workload.runs {
+      policy.leaves_headroom(
+        time,
+        seconds_on(cores, workload.identity.shape.cores, run.total_elapsed, pace(other)),
+      )
+    }
+  }
+}
+
+spec fn least_time(run: Run) -> Int {
+  if run.attempt.ending is :out_of_time { (run.attempt.time_limit else unlimited) + 1 } else { 1 }
+}
+
+// How long a run that kept `busy` of its `requested` cores busy could take on fewer.
+spec fn seconds_on(cores: Int, requested: Int, seconds: Int, busy: Int) -> Int {
+  opaque
+
+  claim if seconds >= 0 and busy >= 0 { result >= seconds }
+  claim if cores == requested { result == seconds }
+
+  if not (0 < cores < requested) { return seconds }
+  seconds + (seconds * busy * (requested - cores)).ceil_div(cores * requested)
+}
+
+spec fn pace(run: Run) -> Int {
+  if run.needed_cores > run.peak_cores { return run.needed_cores }
+  if run.attempt.elapsed == 0 { 0 } else { run.attempt.cpu_time.ceil_div(run.attempt.elapsed) }
+}
+
+// This is time >= elapsed - cpu_time / requested + cpu_time / cores, without the divisions.
+pub spec fn has_time_for_bursts(cores: Int, time: Int, workload: Workload) -> Bool {
+  requested = workload.identity.shape.cores
+  every run in workload.runs {
+    if run.attempt.elapsed > 0 {
+      (time - run.total_elapsed) * (cores * requested) >= run.attempt.cpu_time * (requested - cores)
+    }
+  }
+}
+
+spec fn succeeded(run: Run) -> Bool {
+  run.attempt.ending is :completed and not run.memory.is_exceeded
+}
+
+spec fn has_cpu_time(run: Run) -> Bool { run.attempt.cpu_time > 0 and run.attempt.elapsed > 0 }
