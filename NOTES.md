@@ -1,6 +1,12 @@
 # Notes
 
 ## Open questions
+- **May a run that timed out shorten the suggested time by holding the cores up?** Here it may. Three
+  1-hour successes with 2 of 16 cores busy get 3 cores and 01:55:00. Add a TIMEOUT at 30 minutes with 16
+  busy, and they get no fewer cores and 01:15:00, which is what the successes alone need on 16. Only the
+  extra time for fewer cores is gone, so rule 3 is taken to compare times on the same cores. If it's
+  meant of the printed time whatever the cores, this case breaks it, and the time would have to allow
+  for cores that aren't taken away.
 - **Which scheduler?** SPEC.md names none. Steps, arrays and restarts are Slurm's terms, so the
   program reads what `sacct` and `sinfo` print, and takes a Slurm account to be a lab.
 - **Is an unspent time limit waste?** It delays scheduling, but the node is freed when the job ends.
@@ -57,6 +63,8 @@
 - Suggestions round up to 256M, 5 minutes, and the same number of cores on each node. A larger request
   is never suggested.
 - Fewer cores are suggested only if a shorter time limit can be too, after allowing for a slower run.
+- The extra time is a run's time, times the highest average, times (1 / suggested cores - 1 / requested
+  cores), rounded up to a second. The headroom comes on top of it.
 - UNLIMITED and Partition_Limit both count as no limit. If such a job timed out, no time is suggested.
 - What wasn't measured counts as fully used. That covers all GPUs, and the memory of a run that was
   killed for memory.

@@ -121,3 +121,10 @@ spec fn succeeded(run: Run) -> Bool {
 }
 
 spec fn has_cpu_time(run: Run) -> Bool { run.attempt.cpu_time > 0 and run.attempt.elapsed > 0 }
+
+// The two differ only in the run at this position.
+pub spec fn has_one_more_run(including: Workload, without: Workload, at: Int) -> Bool {
+  including.identity == without.identity
+    and 0 <= at < including.runs.size
+    and identical(without.runs, including.runs.without(at))
+}

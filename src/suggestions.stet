@@ -105,6 +105,67 @@ pub fn suggest(workload: Workload, policy: Policy) -> Suggestion {
   }
 }
 
+// Whatever memory is suggested with a run that ran out of it would be suggested without that run,
+// or else something smaller.
+pub proof fn a_kill_never_supports_less_memory(
+  without: Workload,
+  including: Workload,
+  at: Int,
+  policy: Policy,
+) {
+  require has_one_more_run(including, without, at), including.runs[at].memory.is_exceeded
+
+  claim if suggest(including, policy).memory_per_node.advice is :lower(memory) {
+    suggest(without, policy).memory_per_node.advice is :lower(other) and other <= memory
+  }
+
+  if suggest(including, policy).memory_per_node.advice is :lower(memory) {
+    memory_stands_without_a_kill(memory, without, including, at, policy)
+  }
+}
+
+// The same goes for time, with one exception. If the run that timed out holds the cores up, the
+// others need less extra time, or none.
+pub proof fn a_kill_never_supports_less_time(
+  without: Workload,
+  including: Workload,
+  at: Int,
+  policy: Policy,
+) {
+  require has_one_more_run(including, without, at),
+    including.runs[at].attempt.ending is :out_of_time
+
+  spec before = suggest(without, policy)
+  spec after = suggest(including, policy)
+  claim if after.time.advice is :lower(time) {
+    before.time.advice is :lower(other)
+      and (other <= time or after.cores.next_request() > before.cores.next_request())
+  }
+
+  if after.time.advice is :lower(time) {
+    cores = after.cores.next_request()
+    time_stands_without_a_kill(cores, time, without, including, at, policy)
+    if cores <= before.cores.next_request() {
+      more_cores_need_no_more_time(cores, before.cores.next_request(), time, without, policy)
+    }
+  }
+}
+
+// No run, however it ended, makes the suggested cores fewer.
+pub proof fn a_run_never_supports_fewer_cores(
+  without: Workload,
+  including: Workload,
+  at: Int,
+  policy: Policy,
+) {
+  require has_one_more_run(including, without, at)
+
+  claim if suggest(including, policy).cores.advice is :lower(cores)
+      and suggest(without, policy).cores.advice is :lower(other) {
+    other <= cores
+  }
+}
+
 fn assess(observations: [Observation], step: PositiveAmount, policy: Policy) -> Limit {
   requests = observations.map(seen => seen.requested)
   Limit {

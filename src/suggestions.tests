@@ -57,6 +57,28 @@ test "a kill holds the limit that was exceeded, and not the other" {
   expect large.memory_per_node.advice == :keep(:killed) and large.time.advice == :lower(75 * 60)
 }
 
+test "a kill that holds the cores takes away only the extra time for fewer" {
+  job = Line { limit: "1-00:00:00", tres: "cpu=16,mem=16G,node=1", cpu: "02:00:00" }
+  successes = ["1", "2", "3"].map(id => Line { ..job, id })
+  killed = Line {
+    ..job,
+    id: "4",
+    state: "TIMEOUT",
+    seconds: 1800,
+    limit: "00:30:00",
+    cpu: "08:00:00",
+  }
+
+  without = suggest_for(successes)
+  expect without.cores.advice == :lower(3) and without.time.advice == :lower(115 * 60)
+
+  // The successes alone get the same time if they keep all 16 cores.
+  including = suggest_for(successes + [killed])
+  expect including.cores.advice == :keep(:needed) and including.time.advice == :lower(75 * 60)
+  expect suggest_for(successes.map(line => Line { ..line, cpu: "16:00:00" })).time.advice
+    == :lower(75 * 60)
+}
+
 test "a kill that only raises the highest average doesn't shorten the time" {
   job = Line { ..two_nodes, tres: "cpu=64,mem=16G,node=2" }
   lines: List<Line> = [
@@ -93,6 +115,81 @@ test "a job that resumed from a checkpoint gets time for all of its attempts" {
 
 test "memory that was never measured isn't lowered" {
   expect suggest_for([Line {}]).memory_per_node.advice == :keep(:too_few_runs)
+}
+
+type Minutes = Int where 1 <= it <= 240
+type BusyCores = Int where 1 <= it <= 16
+type Gigabytes = Int where 1 <= it <= 32
+
+// It has 32 cores on two nodes, and a step that runs for a minute on the first.
+data Trial {
+  is_same_id: Bool,
+  minutes: Minutes,
+  spare: Minutes,
+  average: BusyCores,
+  burst: BusyCores,
+  memory: Gigabytes,
+  peak: Gigabytes,
+}
+
+type Trials = List<(Trial, State)> where it.size <= 3
+
+fn Trial.lines(self, number: Int, state: State) -> List<Line> {
+  job = Line {
+    id: if @is_same_id { "0" } else { "{number}" },
+    state: state.name.upper_ascii(),
+    start: number * 4 * hour,
+    seconds: @minutes * 60,
+    limit: samples.clock(
+      if state is :timeout { @minutes * 60 } else { (@minutes + 3 * @spare) * 60 }
+    ),
+    tres: "cpu=32,mem={2 * @memory}G,node=2",
+    nodes: "n[1-2]",
+    cpu: samples.clock(@average * @minutes * 60),
+  }
+
+  [
+    job,
+    Line { id: "{job.id}.0", start: job.start, seconds: 60, cpu: "{@burst}:00", rss: "{@peak}G" },
+  ]
+}
+
+fn Limit.lowered(self) -> Int? {
+  if @advice is :lower(amount) { amount } else { none }
+}
+
+// This starts from the records, where a killed run can also be an attempt that others restart from.
+test "a killed run lowers nothing, except the extra time for cores that it holds" (
+  success: Trial,
+  others: Trials,
+  killed: Trial,
+) {
+  var lines = success.lines(8, :completed)
+  for number, (trial, state) in others { lines.append(trial.lines(2 * number + 2, state)) }
+
+  before = suggest_for(lines)
+  for (number, state) in [
+    (1, State.timeout),
+    (7, :timeout),
+    (1, :out_of_memory),
+    (7, :out_of_memory),
+  ] {
+    after = suggest_for(lines + killed.lines(number, state))
+    if after.memory_per_node.lowered() is some(memory) {
+      expect memory >= (before.memory_per_node.lowered() else 0)
+      expect state is :timeout
+        or (before.memory_per_node.lowered() is not none and memory > killed.memory * 1024)
+    }
+
+    if after.time.lowered() is some(time) {
+      has_more_cores = (after.cores.lowered() else 32) > (before.cores.lowered() else 32)
+      expect has_more_cores or time >= (before.time.lowered() else 0)
+      expect state is :out_of_memory
+        or (before.time.lowered() is not none and time > killed.minutes * 60)
+    }
+
+    if after.cores.lowered() is some(cores) { expect cores >= (before.cores.lowered() else 0) }
+  }
 }
 
 // The rest compares a workload's cores with a plain model. Its jobs have 16 cores on each node and

@@ -71,3 +71,76 @@ proof fn enough_time_covers_bursts(cores: Int, time: Int, workload: Workload, po
     }
   }
 }
+
+proof fn fewer_cores_take_longer(fewer: Int, more: Int, requested: Int, seconds: Int, busy: Int) {
+  require 0 < fewer <= more <= requested, 0 <= seconds, 0 <= busy
+  claim seconds_on(more, requested, seconds, busy) <= seconds_on(fewer, requested, seconds, busy)
+
+  if more < requested {
+    work = seconds * busy
+    extra = (work * (requested - fewer)).ceil_div(fewer * requested)
+    prove work >= 0 and extra >= 0
+    prove work * (requested - more) <= work * (requested - fewer)
+    prove extra * (fewer * requested) <= extra * (more * requested)
+    prove (work * (requested - more)).ceil_div(more * requested) <= extra
+  }
+}
+
+proof fn more_cores_need_no_more_time(
+  fewer: Int,
+  more: Int,
+  time: Int,
+  workload: Workload,
+  policy: Policy,
+) {
+  require 0 < fewer <= more <= workload.identity.shape.cores or fewer == more
+  require is_enough_time_on(fewer, time, workload, policy)
+  claim is_enough_time_on(more, time, workload, policy)
+
+  requested = workload.identity.shape.cores
+  if fewer != more {
+    prove every run in workload.runs {
+      every other in workload.runs {
+        seconds_on(more, requested, run.total_elapsed, pace(other))
+          <= seconds_on(fewer, requested, run.total_elapsed, pace(other))
+      }
+    } by {
+      fewer_cores_take_longer(fewer, more, requested, run.total_elapsed, pace(other))
+    }
+  }
+}
+
+proof fn memory_stands_without_a_kill(
+  memory: Amount,
+  without: Workload,
+  including: Workload,
+  at: Int,
+  policy: Policy,
+) {
+  require has_one_more_run(including, without, at), including.runs[at].memory.is_exceeded
+  require is_least_memory(memory, including, policy), is_supported_memory(memory, including, policy)
+  claim is_enough_memory(memory, without, policy) and can_lower_memory(without, policy)
+
+  prove is_enough_memory(memory, without, policy)
+  prove is_supported_memory(memory, without, policy)
+}
+
+proof fn time_stands_without_a_kill(
+  cores: Int,
+  time: Amount,
+  without: Workload,
+  including: Workload,
+  at: Int,
+  policy: Policy,
+) {
+  require has_one_more_run(including, without, at),
+    including.runs[at].attempt.ending is :out_of_time
+  require is_least_time_on(cores, time, including, policy),
+    is_supported_time(time, including, policy)
+  claim is_enough_time_on(cores, time, without, policy) and can_lower_time(without, policy)
+
+  prove every run in without.runs { including.runs.has(run) }
+  prove is_enough_time_on(cores, time, without, policy)
+  prove is_enough_time_on(without.identity.shape.cores, time, without, policy)
+  prove is_supported_time(time, without, policy)
+}
