@@ -1,8 +1,10 @@
 // Joins each attempt at a job with its steps, and with the attempts that it restarted from.
 import ./calendar { Span }
 import ./nodes { NodeId, NodeSet }
-import ./sacct { Attempt, History, Records, Step }
+import ./sacct { Attempt, BusyCores, History, Records, Step }
 import ./units { Amount, Mebibytes, Seconds }
+
+part run_terms, proofs/runs
 
 pub data Run {
   attempt: Attempt,
@@ -86,8 +88,12 @@ fn next_run(previous: Run?, attempt: Attempt, steps: [Step]) -> Run {
   // Unless it needs all of its cores, an equal share of its need covers any node in any second.
   claim if succeeds and attempt.nodes > 1 and result.needed_cores < attempt.cores() {
     every node: NodeId, second: Int {
-      result.needed_cores * 1000 >= total_on(node, second, node_loads(steps)) * attempt.nodes
+      result.needed_cores * 1000 >= share_at(node, second, steps) * attempt.nodes
     }
+  }
+
+  claim if succeeds and result.peak_cores < attempt.cores() {
+    every second: Int { result.peak_cores * 1000 >= millicores_at(second, steps) }
   }
 
   var is_restart = false, total_elapsed: Int = attempt.elapsed
@@ -142,6 +148,16 @@ fn memory_use(attempt: Attempt, steps: [Step]) -> MemoryUse {
   claim if succeeds and attempt.ending is :out_of_memory { result.is_exceeded }
   claim if succeeds and steps.any(step => step.is_out_of_memory) { result.is_exceeded }
 
+  claim if succeeds and result.is_exceeded {
+    attempt.ending is :out_of_memory or steps.any(step => step.is_out_of_memory)
+  }
+
+  // The peak covers the job's own figure, and its steps' sum in any second.
+  claim if succeeds {
+    result.peak_per_node >= (attempt.max_rss else 0)
+      and every second: Int { result.peak_per_node >= memory_at(second, steps) }
+  }
+
   // If the job has a figure of its own, that already covers its steps.
   of_steps = concurrent_peak(distinct_loads(steps, step => step.memory_per_node))
   peak = max(of_steps, i128(attempt.max_rss else 0))
@@ -165,15 +181,23 @@ fn Load.end(self) -> Int { max(@span.end, @span.start + 1) }
 
 // A repeated reading counts once, even if the step's records differ in something else.
 fn distinct_loads(steps: [Step], used: fn(Step) -> Size?) -> List<Load> {
+  claim is_permutation(result, without_repeats(readings(steps, used)))
+
   var loads = List<Load>()
-  for step in steps {
+  for at, step in steps {
+    invariant identical(loads, readings(steps[..at], used))
+
     if used(step) is some(amount) {
       loads.push(Load { step: step.name, span: step.span, amount })
     }
   }
 
   loads.sort_by(load => (load.span.start, load.span.end, load.amount, load.step))
+  spec sorted = loads
+  prove is_permutation(sorted, readings(steps, used))
   loads.dedup()
+  prove loads.all_distinct(load => load)
+  proof distinct_items(loads, readings(steps, used))
   loads
 }
 
@@ -219,11 +243,44 @@ data NodeLoad { per_node: Load, nodes: Frozen<NodeSet> }
 
 // Repeats are dropped before dividing, since different readings can round down to the same share.
 fn node_loads(steps: [Step]) -> List<NodeLoad> {
-  readings = Set.of(steps.filter_map(step => (step.name[..], step.span, try step.busy)))
-  readings.map(((step, span, busy)) => NodeLoad {
+  claim every node: NodeId, second: Int {
+    total_on(node, second, result) == share_at(node, second, steps)
+  }
+
+  all = steps.filter_map(step => (step.name[..], step.span, try step.busy))
+  distinct = Set.of(all)
+  prove identical(all, busy_readings(steps))
+  proof distinct_items(distinct.keys(), busy_readings(steps))
+  loads = distinct.map(((step, span, busy)) => NodeLoad {
     per_node: Load { step, span, amount: busy.millicores / busy.nodes.ids.size },
     nodes: busy.nodes,
   })
+
+  spec keys = distinct.keys()
+  prove loads.size == keys.size
+  prove every i, load in loads {
+    load.per_node.span == keys[i].1
+      and identical(load.nodes, keys[i].2.nodes)
+      and load.per_node.amount * 1 == keys[i].2.millicores / max(keys[i].2.nodes.ids.size, 1)
+  }
+
+  prove every node: NodeId, second: Int {
+    total_on(node, second, loads)
+      == keys.sum(reading => share_of(node, second, reading.1, reading.2))
+  }
+
+  prove every node: NodeId, second: Int {
+    share_at(node, second, steps)
+      == keys.sum(reading => share_of(node, second, reading.1, reading.2))
+  } by {
+    permutation_sum(
+      keys,
+      without_repeats(busy_readings(steps)),
+      reading => share_of(node, second, reading.1, reading.2),
+    )
+  }
+
+  loads
 }
 
 spec fn total_on(node: NodeId, second: Int, loads: [NodeLoad]) -> Int {
