@@ -38,3 +38,46 @@ spec fn share_of(node: NodeId, second: Int, span: Span, busy: BusyCores) -> Int 
   is_running = span.start <= second < max(span.end, span.start + 1)
   if is_running and busy.nodes.ids.has(node) { busy.millicores / busy.nodes.ids.size } else { 0 }
 }
+
+// The run's figures cover these steps in every second, and it's known to be killed if one of them
+// was.
+spec fn Run.covers(self, steps: [Step]) -> Bool {
+  opaque
+
+  cores = @attempt.cores()
+  @memory.is_exceeded
+      == (@attempt.ending is :out_of_memory or steps.any(step => step.is_out_of_memory))
+    and @memory.peak_per_node >= (@attempt.max_rss else 0)
+    and (every second: Int { @memory.peak_per_node >= memory_at(second, steps) })
+    and (@peak_cores >= cores
+      or every second: Int { @peak_cores * 1000 >= millicores_at(second, steps) })
+    and (@attempt.nodes == 1 or @needed_cores >= cores or every node: NodeId, second: Int {
+      @needed_cores * 1000 >= share_at(node, second, steps) * @attempt.nodes
+    })
+}
+
+// Its figures are no lower than this one step's.
+pub spec fn Run.shows(self, step: Step) -> Bool {
+  @memory.peak_per_node >= (step.memory_per_node else 0)
+    and @peak_cores * 1000 >= min(step.busy?.millicores else 0, @attempt.cores() * 1000)
+    and (@memory.is_exceeded or not step.is_out_of_memory)
+}
+
+// Whether the step falls to the attempt at this position, among attempts that are in order.
+spec fn belongs_to(at: Int, attempts: [Attempt], step: Step) -> Bool {
+  0 <= at < attempts.size
+    and (at == 0 or attempts[at].span.start <= step.span.start)
+    and (at == attempts.size - 1 or step.span.start < attempts[at + 1].span.start)
+}
+
+spec fn are_in_order(attempts: [Attempt]) -> Bool {
+  every j in 0..attempts.size {
+    every i in 0..j { attempts[i].span.start <= attempts[j].span.start }
+  }
+}
+
+pub spec fn shows_every_step(runs: [Run], history: History) -> Bool {
+  history.attempts.is_empty() or every step in history.steps {
+    any run in runs { history.attempts.has(run.attempt) and run.shows(step) }
+  }
+}

@@ -36,8 +36,34 @@ pub table Problem | message: Str {
 }
 
 pub fn assemble(take records: Records) -> List<Run> {
+  // An attempt becomes one run for each job that lists it, and nothing else becomes a run.
+  claim if succeeds {
+    every attempt: Attempt {
+      result.count(run => run.attempt == attempt)
+        == (old records).by_job.values().count(history => history.attempts.has(attempt))
+    }
+  }
+
+  // Unless its job has no finished attempt, every step shows in one of that job's runs.
+  claim if succeeds {
+    every _, history in (old records).by_job { shows_every_step(result, history) }
+  }
+
   var runs = List<Run>()
-  for _, history in take records.by_job { runs.append(runs_of(history)) }
+  spec histories = records.by_job.values()
+  spec var done = 0
+  for _, history in take records.by_job {
+    invariant every attempt: Attempt {
+      runs.count(run => run.attempt == attempt)
+        == histories[..done].count(each => each.attempts.has(attempt))
+    }
+
+    invariant every each in histories[..done] { shows_every_step(runs, each) }
+
+    runs.append(runs_of(history))
+    spec done += 1
+  }
+
   runs
 }
 
@@ -51,13 +77,31 @@ fn runs_of(history: History) -> List<Run> {
     every attempt in history.attempts { result.count(run => run.attempt == attempt) == 1 }
   }
 
+  // Each run covers the steps that started between its own start and the next run's.
+  claim if succeeds {
+    recorded = result.map(run => run.attempt)
+    are_in_order(recorded) and every at, run in result {
+      run.covers(history.steps.filter(step => belongs_to(at, recorded, step)))
+    }
+  }
+
+  claim if succeeds { shows_every_step(result, history) }
+
   attempts = distinct_in_order(history.attempts)
   steps = steps_by_attempt(attempts, history.steps)
   var runs = List<Run>()
   for at, attempt in attempts {
     invariant runs.map(run => run.attempt) == attempts[..at]
+    invariant every earlier, run in runs { run.covers(steps[earlier]) }
 
     runs.push(next_run(runs.last(), attempt, steps[at]))
+  }
+
+  prove identical(runs.map(run => run.attempt), attempts)
+  prove every at, run in runs {
+    every step in steps[at] { run.shows(step) and history.attempts.has(run.attempt) }
+  } by {
+    covering_shows(run, steps[at], step)
   }
 
   runs
@@ -67,6 +111,7 @@ fn runs_of(history: History) -> List<Run> {
 fn distinct_in_order(attempts: [Attempt]) -> List<Attempt> {
   claim every attempt in result { attempts.has(attempt) }
   claim every attempt in attempts { result.count(other => other == attempt) == 1 }
+  claim are_in_order(result)
 
   Set.of(attempts).keys().sorted_by(attempt => (attempt.span.start, attempt.span.end))
 }
@@ -74,10 +119,37 @@ fn distinct_in_order(attempts: [Attempt]) -> List<Attempt> {
 // A step belongs to the last attempt that had started by then. Nodes' clocks drift, so a step that
 // seems older than all of them belongs to the first, and its peak isn't lost.
 fn steps_by_attempt(attempts: [Attempt], steps: [Step]) -> List<List<Step>> {
+  proved require are_in_order(attempts)
+  claim result.size == attempts.size
+  claim every at, own in result {
+    identical(own, steps.filter(step => belongs_to(at, attempts, step)))
+  }
+
+  // Every step goes to exactly one attempt.
+  claim if attempts.size > 0 {
+    every step in steps { result.any(own => own.count_of(step) > 0) }
+  }
+
+  claim if attempts.size > 0 { result.sum(own => own.size) == steps.size }
+
   var owned = List.filled(attempts.size, List<Step>())
   if attempts.is_empty() { return owned }
-  for step in steps {
+  for done, step in steps {
+    invariant every at, own in owned {
+      identical(own, steps[..done].filter(each => belongs_to(at, attempts, each)))
+    }
+
+    invariant every each in steps[..done] {
+      any at in 0..attempts.size { belongs_to(at, attempts, each) }
+    }
+
+    invariant owned.sum(own => own.size) == done
+
     started = attempts.partition_point(attempt => attempt.span.start <= step.span.start)
+    prove every at in 0..attempts.size {
+      belongs_to(at, attempts, step) == (at == max(started - 1, 0))
+    }
+
     owned[max(started - 1, 0)].push(step)
   }
 
@@ -85,16 +157,7 @@ fn steps_by_attempt(attempts: [Attempt], steps: [Step]) -> List<List<Step>> {
 }
 
 fn next_run(previous: Run?, attempt: Attempt, steps: [Step]) -> Run {
-  // Unless it needs all of its cores, an equal share of its need covers any node in any second.
-  claim if succeeds and attempt.nodes > 1 and result.needed_cores < attempt.cores() {
-    every node: NodeId, second: Int {
-      result.needed_cores * 1000 >= share_at(node, second, steps) * attempt.nodes
-    }
-  }
-
-  claim if succeeds and result.peak_cores < attempt.cores() {
-    every second: Int { result.peak_cores * 1000 >= millicores_at(second, steps) }
-  }
+  claim if succeeds { identical(result.attempt, attempt) and result.covers(steps) }
 
   var is_restart = false, total_elapsed: Int = attempt.elapsed
   if previous is some(earlier) {
