@@ -39,6 +39,10 @@ pub spec fn Calendar.overlap(self, span: Span, month: Int) -> Int {
   max(min(span.end, @boundaries[month + 1]) - max(span.start, @boundaries[month]), 0)
 }
 
+pub spec fn Calendar.has_second(self, month: Int, second: Int) -> Bool {
+  0 <= month < @months.size and @boundaries[month] <= second < @boundaries[month + 1]
+}
+
 // An empty span has one empty piece, so that it still belongs to a month.
 pub fn Calendar.split(self, span: Span) -> List<Piece> {
   require @boundaries[0] <= span.start and span.end < @boundaries[@months.size]
@@ -47,6 +51,10 @@ pub fn Calendar.split(self, span: Span) -> List<Piece> {
   claim every piece in result { piece.seconds == @overlap(span, piece.month) }
   claim every at, piece in result { piece.month == result[0].month + at }
 
+  // The pieces run from the month of the span's first second to that of its last.
+  claim @has_second(result[0].month, span.start)
+  claim @has_second(result[result.size - 1].month, max(span.end - 1, span.start))
+
   // No second is lost or made up.
   claim result.size >= 1 and result.sum(piece => piece.seconds) == span.end - span.start
 
@@ -54,6 +62,7 @@ pub fn Calendar.split(self, span: Span) -> List<Piece> {
   var pieces = List<Piece>(), month = first, from: Int = span.start
   while @boundaries[month + 1] < span.end {
     invariant from == max(span.start, @boundaries[month]) and from <= @boundaries[month + 1]
+    invariant month == first or @boundaries[month] < span.end
     invariant every piece in pieces { piece.seconds == @overlap(span, piece.month) }
 
     pieces.push(Piece { month, seconds: @boundaries[month + 1] - from })

@@ -11,7 +11,23 @@ pub data Usage {
   unspent: i128 = 0,  // What the rest of the time limit would have tied up.
 }
 
+// With this, one claim can speak of all four.
+pub type Measure = core_seconds | tied_up | idle | unspent
+
+pub spec fn Usage.amount(self, measure: Measure) -> Int {
+  match measure {
+    :core_seconds => @core_seconds
+    :tied_up => @tied_up
+    :idle => @idle
+    :unspent => @unspent
+  }
+}
+
 pub fn Usage.add(edit self, other: Usage) {
+  claim every measure: Measure {
+    @amount(measure) == (old self).amount(measure) + other.amount(measure)
+  }
+
   @core_seconds += other.core_seconds
   @tied_up += other.tied_up
   @idle += other.idle
@@ -20,6 +36,37 @@ pub fn Usage.add(edit self, other: Usage) {
 
 // The month is given by its position in the calendar.
 pub data Charge { month: Size, usage: Usage }
+
+// What a run owes for the month at this position in the calendar.
+pub spec fn owed(run: Run, calendar: Calendar, month: Int, measure: Measure) -> Int {
+  opaque
+
+  span = run.attempt.span
+  held = footprint_of(run)
+  is_last = calendar.has_second(month, max(span.end - 1, span.start))
+  match measure {
+    :core_seconds => run.attempt.cores() * calendar.overlap(span, month)
+    :tied_up => held.tied_up * calendar.overlap(span, month)
+    :idle => held.idle * calendar.overlap(span, month)
+    :unspent => if is_last { held.tied_up * unspent_seconds(run) } else { 0 }
+  }
+}
+
+// There's one charge for each of a stretch of months, and the run owes nothing for any other.
+pub spec fn are_charges_of(run: Run, calendar: Calendar, charges: [Charge]) -> Bool {
+  charges.size > 0
+    and charges[0].month + charges.size <= calendar.months.size
+    and (every at, charge in charges { charge.month == charges[0].month + at })
+    and (every charge in charges {
+      every measure: Measure {
+        charge.usage.amount(measure) == owed(run, calendar, charge.month, measure)
+      }
+    })
+    and every month in 0..calendar.months.size {
+      charges[0].month <= month < charges[0].month + charges.size
+        or every measure: Measure { owed(run, calendar, month, measure) == 0 }
+    }
+}
 
 pub fn monthly_charges(run: Run, calendar: Calendar) -> List<Charge> {
   // Each month gets exactly the core-seconds that passed in it, and together they're the whole run.
@@ -33,6 +80,8 @@ pub fn monthly_charges(run: Run, calendar: Calendar) -> List<Charge> {
 
   // Nobody is charged for more waste than they tied up.
   claim every charge in result { 0 <= charge.usage.idle <= charge.usage.tied_up }
+
+  claim are_charges_of(run, calendar, result)
 
   held = footprint_of(run)
   pieces = calendar.split(run.attempt.span)
