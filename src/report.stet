@@ -3,12 +3,14 @@ import time { YearMonth }
 import zone { Zone }
 import ./advice { Policy }
 import ./calendar { Calendar, Span }
-import ./charges { Usage }
+import ./charges { Charge, Measure, Usage }
 import ./footprint { Resource }
 import ./runs { Run }
 import ./sacct { Records }
 import ./suggestions { Suggestion }
 import ./workloads { Identity, Workload }
+
+part report_terms, proofs/report
 
 pub type Ranking = idle | unspent
 
@@ -41,24 +43,70 @@ pub data Source {
 
 pub fn build(take records: Records, local: Zone, settings: Settings) -> Report {
   unfinished = records.unfinished()
-  Report { labs: ranked_labs(runs.assemble(records), local, settings), unfinished }
+  all_runs = runs.assemble(records)
+  span = whole_span(all_runs) else return Report { labs: [], unfinished }
+  Report { labs: ranked_labs(all_runs, Calendar.covering(span, local), settings), unfinished }
 }
 
-fn ranked_labs(take all_runs: List<Run>, local: Zone, settings: Settings) -> List<Lab> {
-  calendar = Calendar.covering(whole_span(all_runs) else return [], local)
-  var by_name = Map<Text, Lab>()
-  for workload in workloads.group(all_runs) {
-    name = workload.identity.lab
-    by_name.get_or_insert(name, Lab { name }).add(workload, calendar, settings)
+fn ranked_labs(take all_runs: List<Run>, calendar: Calendar, settings: Settings) -> List<Lab> {
+  // Each of a lab's months, and its total, is the sum of what its runs owe in the period.
+  claim every name: Text, cell: Cell {
+    cell.shown_for(name, result) == cell.owed_by_lab(name, old all_runs, calendar, settings.period)
   }
 
-  var labs = by_name.values().filter(lab => not lab.sources.is_empty())
+  // A lab is listed once, and its total is also the sum of its sources.
+  claim result.all_distinct(lab => lab.name) and every lab in result { lab.adds_up() }
+
+  var labs = labs_of(all_runs, calendar, settings).filter(lab => not lab.sources.is_empty())
   labs.sort_by(lab => (rank(lab.usage, settings.ranking), lab.name[..]))
+  spec ranked = labs
   for edit lab in labs {
+    invariant labs.size == ranked.size
+    invariant every i, each in labs {
+      each.name == ranked[i].name
+        and each.usage == ranked[i].usage
+        and identical(each.by_month, ranked[i].by_month)
+        and each.adds_up()
+    }
+
     lab.sources.sort_by(source => (rank(source.usage, settings.ranking), source.identity))
   }
 
   labs
+}
+
+fn labs_of(take all_runs: List<Run>, calendar: Calendar, settings: Settings) -> List<Lab> {
+  claim every name: Text, cell: Cell {
+    cell.shown_for(name, result) == cell.owed_by_lab(name, old all_runs, calendar, settings.period)
+  }
+
+  claim result.all_distinct(lab => lab.name) and every lab in result { lab.adds_up() }
+
+  groups = workloads.group(all_runs)
+  var by_name = Map<Text, Lab>()
+  for at, workload in groups {
+    invariant every key, lab in by_name { lab.name == key and lab.adds_up() }
+    invariant every name: Text, cell: Cell {
+      cell.shown_for(name, by_name.values())
+        == groups[..at].sum(each => if each.identity.lab == name {
+          cell.owed_by_all(each.runs, calendar, settings.period)
+        } else {
+          0
+        })
+    }
+
+    owner = workload.identity.lab
+    by_name.get_or_insert(owner, Lab { name: owner }).add(workload, calendar, settings)
+  }
+
+  prove every name: Text, cell: Cell {
+    cell.shown_for(name, by_name.values())
+      == cell.owed_by_lab(name, workloads.runs_in(groups), calendar, settings.period)
+  } by {
+    workloads_add_up(cell, name, groups, calendar, settings.period)
+  }
+
+  by_name.values()
 }
 
 fn whole_span(all_runs: [Run]) -> Span? {
@@ -76,14 +124,47 @@ fn rank(usage: Usage, ranking: Ranking) -> (i128, i128) {
 }
 
 fn Lab.add(edit self, workload: Workload, calendar: Calendar, settings: Settings) {
+  claim @name == old @name and if (old self).adds_up() { @adds_up() }
+  claim every cell: Cell {
+    @figure(cell)
+      == (old self).figure(cell) + cell.owed_by_all(workload.runs, calendar, settings.period)
+  }
+
+  // The workload is listed with the suggestion for all of its runs, or isn't listed at all.
+  claim identical(@sources, old @sources)
+    or (@sources.last() is some(added)
+      and identical(@sources, old @sources + [added])
+      and added.identity == workload.identity
+      and added.suggestion == suggestions.suggest(workload, settings.policy))
+
   // A peak or a kill outside the period still holds the suggestion up.
   suggestion = suggestions.suggest(workload, settings.policy)
   var source = Source { identity: workload.identity, suggestion }
-  for run in workload.runs {
-    due = charges.monthly_charges(run, calendar)
-      .filter(charge => settings.period.has(calendar.months[charge.month]))
+  for at, run in workload.runs {
+    invariant source.runs >= 0
+      and (source.runs > 0 or (identical(@by_month, old @by_month) and source.usage == Usage {}))
+    invariant every cell: Cell {
+      @figure(cell) + (if cell.month is none { source.usage.amount(cell.measure) } else { 0 })
+        == (old self).figure(cell)
+          + cell.owed_by_all(workload.runs[..at], calendar, settings.period)
+    }
+
+    due = charges_due(run, calendar, settings.period)
     if not due.is_empty() { source.count(run) }
-    for charge in due {
+    spec before = self
+    spec so_far = source.usage
+    for done, charge in due {
+      invariant done > 0 or (identical(@by_month, before.by_month) and source.usage == so_far)
+      invariant every cell: Cell {
+        @figure(cell)
+            + (if cell.month is none {
+              source.usage.amount(cell.measure) - so_far.amount(cell.measure)
+            } else {
+              0
+            })
+          == before.figure(cell) + cell.total_of(due[..done], calendar, settings.period)
+      }
+
       source.usage.add(charge.usage)
       @by_month.get_or_insert(calendar.months[charge.month], Usage {}).add(charge.usage)
     }
@@ -92,6 +173,25 @@ fn Lab.add(edit self, workload: Workload, calendar: Calendar, settings: Settings
   if source.runs == 0 { return }
   @usage.add(source.usage)
   @sources.push(source)
+}
+
+fn charges_due(run: Run, calendar: Calendar, period: Period) -> List<Charge> {
+  claim every charge in result {
+    calendar.months.get(charge.month) is some(month) and period.has(month)
+  }
+
+  claim every cell: Cell {
+    cell.total_of(result, calendar, period) == cell.owed_by(run, calendar, period)
+  }
+
+  all = charges.monthly_charges(run, calendar)
+  prove every cell: Cell {
+    cell.total_of(all, calendar, period) == cell.owed_by(run, calendar, period)
+  } by {
+    charges_add_up(cell, run, calendar, period, all)
+  }
+
+  all.filter(charge => period.has(calendar.months[charge.month]))
 }
 
 fn Source.count(edit self, run: Run) {
