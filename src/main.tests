@@ -1,5 +1,6 @@
 // These tests run the real main on a simulated machine.
 import server/scenarios { CommandResult, run_command, start_command, write_file }
+import ./model { Batches, Choices }
 import ./samples { Line, export, hour }
 
 const sample_nodes: Str = embed "../sample/nodes.txt"
@@ -381,5 +382,30 @@ test "a busy step's unknown node or unreadable NodeList is a bad record" with sc
   ])
   with_four_nodes(() => {
     expect run_command("--nodes nodes", input: input) == refusal(1, "standard input:3: {message}")
+  })
+}
+
+// Every record comes twice, in two files, and the first time in reverse order.
+fn report_lines(lines: [Line], choices: Choices) -> List<Text> {
+  write_file("nodes", samples.nodes_file)
+  write_file("first", export(lines.reversed()))
+  write_file("second", export(lines))
+  result = run_command("TZ={choices.place.tz} --nodes nodes first second {choices.options()}")
+  expect result.exit_code == 0 and result.stderr == ""
+
+  (above_legend, _) = result.stdout.cut_text("Tied up: ")
+  above_legend.lines().filter(row => not row.is_blank()).map(row => row.words().list().join(" "))
+}
+
+fn is_in_limits_table(row: Str) -> Bool {
+  ["asked ", "cores ", "memory ", "time "].any(label => row.starts_with(label))
+}
+
+test "the printed report matches a plain model's" (batches: Batches, choices: Choices)
+    with scenarios {
+  with_tool(() => {
+    expect report_lines(model.records_for(batches), choices)
+        .filter(row => not is_in_limits_table(row))
+      == model.report_on(batches, choices)
   })
 }

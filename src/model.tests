@@ -1,0 +1,355 @@
+// A plain model of the whole report, from drawn jobs to the printed lines. It's written from
+// NOTES.md, and shares no code with the program. Jobs start and end on the half hour, so it can
+// count by those.
+import time { YearMonth }
+import ./samples { Line, hour, new_year }
+
+const tick = hour / 2
+const day = 24 * hour
+
+type Ticks = Int where 1 <= it <= 16
+type Pause = Int where 0 <= it <= 1
+type Offset = Int where -16 <= it <= 16
+type BusyCores = Int where 0 <= it <= 8
+type Gigabytes = Int where 1 <= it <= 16
+type Factor = Int where 1 <= it <= 8
+
+// Each has 16 cores on every node. The memory is what its nodes have between them, in gigabytes.
+table Shape | node_list: Str | first_node: Str | nodes: Int | gpus: Int | memory: Int {
+  single    | "n1"           | "n1"            | 1          | 0         | 128
+  pair      | "n[3-4]"       | "n3"            | 2          | 0         | 256
+  mixed     | "n[1-3]"       | "n1"            | 3          | 0         | 768
+  small_gpu | "n2"           | "n2"            | 1          | 2         | 512
+  wide_gpu  | "n[2-3]"       | "n2"            | 2          | 3         | 640
+}
+
+// Days into 2026. New York's clocks go back on the first of November.
+table FirstOfMonth | days: Int {
+  march            | 59
+  april            | 90
+  november         | 304
+  january          | 365
+}
+
+pub table Place | tz: Str {
+  utc           | "UTC0"
+  berlin        | "CET-1CEST,M3.5.0,M10.5.0/3"
+  new_york      | "EST5EDT,M3.2.0,M11.1.0"
+  kolkata       | "IST-5:30"
+}
+
+fn Place.month_at(self, second: Int) -> YearMonth {
+  ahead = match self {
+    :utc => 0
+    :berlin => if 87 * day + hour <= second < 297 * day + hour { 2 * hour } else { hour }
+    :new_york => if 66 * day + 7 * hour <= second < 304 * day + 6 * hour {
+      -4 * hour
+    } else {
+      -5 * hour
+    }
+    :kolkata => 11 * tick
+  }
+
+  time.date(Moment.from_seconds(new_year + second + ahead)).year_month()
+}
+
+type Trouble = failed | requeued | timeout | out_of_memory | step_out_of_memory
+
+// Its batch script works on the first node throughout, and a step on every node for the first tick.
+data Attempt {
+  ticks: Ticks,
+  waited: Pause,
+  suspended: Pause,
+  script_cores: BusyCores,
+  script_peak: Gigabytes,
+  step_cores: BusyCores,
+  step_peak: Gigabytes?,
+}
+
+type Setbacks = List<(Attempt, Trouble)> where it.size <= 2
+
+data Job {
+  near: FirstOfMonth,
+  offset: Offset,
+  memory: Factor,  // Times 16G on each node.
+  limit: Factor?,  // Times 4 hours.
+  setbacks: Setbacks,
+  last: Attempt,
+  is_given_up: Bool,
+}
+
+type Jobs = List<Job> where 1 <= it.size <= 3
+data Kind { is_chem: Bool, is_bob: Bool, is_sort: Bool, shape: Shape }
+pub data Batch { kind: Kind, jobs: Jobs }
+pub type Batches = List<Batch> where it.size <= 4
+
+fn Kind.lab(self) -> Str {
+  if @is_chem { "chem" } else { "bio" }
+}
+
+fn Kind.user(self) -> Str {
+  if @is_bob { "bob" } else { "ann" }
+}
+
+fn Kind.name(self) -> Str {
+  if @is_sort { "sort" } else { "align" }
+}
+
+data Run {
+  id: Text,
+  kind: Kind,
+  attempt: Attempt,
+  trouble: Trouble?,
+  start: Int,
+  memory: Int,  // Mebibytes on each node.
+  limit: Int?,
+  is_restart: Bool,
+  total_elapsed: Int,
+}
+
+fn runs_in(batches: [Batch]) -> List<Run> {
+  var runs = List<Run>()
+  for number, batch in batches {
+    for task, job in batch.jobs {
+      var attempts: List<(Attempt, Trouble?)> =
+        job.setbacks.map(((attempt, trouble)) => (attempt, some(trouble)))
+      if attempts.is_empty() or not job.is_given_up { attempts.push((job.last, none)) }
+
+      var start = job.near.days * day + job.offset * tick, total_elapsed = 0
+      for at, (attempt, trouble) in attempts {
+        start += attempt.waited * tick
+        total_elapsed += attempt.ticks * tick
+        runs.push(Run {
+          id: "{number}_{task}",
+          kind: batch.kind,
+          attempt,
+          trouble,
+          start,
+          memory: job.memory * 16 * 1024,
+          limit: job.limit.map(factor => factor * 4 * hour),
+          is_restart: at > 0,
+          total_elapsed,
+        })
+
+        start += (attempt.ticks + attempt.suspended) * tick
+      }
+    }
+  }
+
+  runs
+}
+
+fn Run.nodes(self) -> Int { @kind.shape.nodes }
+fn Run.elapsed(self) -> Int { @attempt.ticks * tick }
+
+fn Run.cpu_time(self) -> Int {
+  @attempt.script_cores * @elapsed() + @attempt.step_cores * @nodes() * tick
+}
+
+fn Run.is_out_of_memory(self) -> Bool { @trouble is some(:out_of_memory | :step_out_of_memory) }
+fn Run.peak_memory(self) -> Int { (@attempt.script_peak + (@attempt.step_peak else 0)) * 1024 }
+fn Run.peak_cores(self) -> Int { @attempt.script_cores + @attempt.step_cores * @nodes() }
+fn Run.needed_cores(self) -> Int { (@attempt.script_cores + @attempt.step_cores) * @nodes() }
+
+fn Run.records(self) -> List<Line> {
+  shape = @kind.shape
+  job = Line {
+    id: @id,
+    user: @kind.user(),
+    lab: @kind.lab(),
+    name: "{@kind.name()}{@id.replace("_", "")}",
+    state: match @trouble {
+      none | some(:step_out_of_memory) => "COMPLETED"
+      some(trouble) => trouble.name.upper_ascii()
+    },
+    start: @start,
+    seconds: @elapsed(),
+    suspended: @attempt.suspended * tick,
+    limit: @limit.map(limit => samples.clock(limit)) else "UNLIMITED",
+    tres: "cpu={16 * shape.nodes},gres/gpu={shape.gpus},mem={@memory * shape.nodes}M,node={shape.nodes}",
+    nodes: shape.node_list,
+    cpu: samples.clock(@cpu_time()),
+  }
+
+  script = Line {
+    ..job,
+    id: "{@id}.batch",
+    state: "COMPLETED",
+    tres: "cpu=16,node=1",
+    nodes: shape.first_node,
+    cpu: samples.clock(@attempt.script_cores * @elapsed()),
+    rss: "{@attempt.script_peak}G",
+  }
+
+  // Two tasks on each node share the step's memory.
+  step = Line {
+    ..job,
+    id: "{@id}.0",
+    state: if @trouble is some(:step_out_of_memory) { "OUT_OF_MEMORY" } else { "COMPLETED" },
+    seconds: tick,
+    suspended: 0,
+    tasks: "{2 * shape.nodes}",
+    cpu: samples.clock(@attempt.step_cores * shape.nodes * tick),
+    rss: @attempt.step_peak.map(peak => "{peak * 512}M") else "",
+  }
+
+  [job, script, step]
+}
+
+pub fn records_for(batches: [Batch]) -> List<Line> {
+  runs_in(batches).flat_map(run => run.records())
+}
+
+type Headroom = Int where 0 <= it <= 50
+type FewRuns = Int where 1 <= it <= 3
+type MonthNumber = Int where 2 <= it <= 13  // The thirteenth is January 2027.
+
+pub data Choices {
+  place: Place,
+  from: MonthNumber?,
+  to: MonthNumber?,
+  is_by_unspent: Bool,
+  top: FewRuns,
+  headroom: Headroom,
+  min_runs: FewRuns,
+} where (from else 2) <= (to else 13)
+
+fn month_numbered(number: MonthNumber) -> YearMonth {
+  YearMonth { year: 2026 + (number - 1) / 12, month: (number - 1) % 12 + 1 }
+}
+
+pub fn Choices.options(self) -> Text {
+  var options = "--top {@top} --headroom {@headroom} --min-runs {@min_runs}"
+  if @is_by_unspent { options += " --rank unspent" }
+  if @from is some(number) { options += " --from {month_numbered(number)}" }
+  if @to is some(number) { options += " --to {month_numbered(number)}" }
+  options
+}
+
+// The shares of its nodes' GPUs, cores and memory that these amounts are, in millicores.
+fn Shape.shares(self, millicores: Int, memory_per_node: Int) -> [Int; 3] {
+  whole = 32_000 * @nodes
+  [whole * @gpus / 4, millicores, whole * memory_per_node * @nodes / (@memory * 1024)]
+}
+
+fn Run.shares(self) -> [Int; 3] { @kind.shape.shares(16_000 * @nodes(), @memory) }
+
+// What a run was charged for one tick.
+data Entry { month: YearMonth, core_seconds: Int, tied_up: Int, idle: Int, unspent: Int }
+
+fn Run.entries(self, choices: Choices) -> List<Entry> {
+  held = @shares().max() else 0
+  busy = if @cpu_time() == 0 {
+    16_000 * @nodes()
+  } else {
+    (@cpu_time() * 1000).ceil_div(@elapsed())
+  }
+
+  is_known = @attempt.step_peak is not none and not @is_out_of_memory()
+  used = @kind.shape.shares(busy, if is_known { min(@peak_memory(), @memory) } else { @memory })
+      .max()
+    else 0
+  left = if @trouble is none { max((@limit else 0) - @total_elapsed, 0) } else { 0 }
+
+  ticks = @attempt.ticks + @attempt.suspended
+  List
+    .filled_by(ticks, passed => Entry {
+      month: choices.place.month_at(@start + passed * tick),
+      core_seconds: 16 * @nodes() * tick,
+      tied_up: held * tick,
+      idle: (held - used) * tick,
+      unspent: if passed == ticks - 1 { held * left } else { 0 },
+    })
+    .filter(
+      entry => month_numbered(choices.from else 2)
+        <= entry.month
+        <= month_numbered(choices.to else 13)
+    )
+}
+
+fn entries_of(runs: [Run], choices: Choices) -> List<Entry> {
+  runs.flat_map(run => run.entries(choices))
+}
+
+fn hours(millicore_seconds: Int) -> Text {
+  tenths = (millicore_seconds + 180_000) / 360_000
+  "{(tenths / 10).with_commas()}.{tenths % 10}"
+}
+
+fn table_row(label: Str, entries: [Entry]) -> Text {
+  "{label} {entries.sum(entry => entry.core_seconds).with_commas()} {hours(entries.sum(entry => entry.tied_up))} "
+    + "{hours(entries.sum(entry => entry.idle))} {hours(entries.sum(entry => entry.unspent))}"
+}
+
+fn rank_of(runs: [Run], choices: Choices) -> (Int, Int) {
+  entries = entries_of(runs, choices)
+  (idle, unspent) = (entries.sum(entry => entry.idle), entries.sum(entry => entry.unspent))
+  if choices.is_by_unspent { (-unspent, -idle) } else { (-idle, -unspent) }
+}
+
+fn summary(runs: [Run], choices: Choices) -> List<Text> {
+  entries = entries_of(runs, choices)
+  counted = runs.filter(run => not run.entries(choices).is_empty())
+  var resources = List<Text>()
+  for at, label in ["GPUs", "cores", "memory"] {
+    count = counted.count(run => run.shares().find(run.shares().max() else 0) == at)
+    if count > 0 {
+      resources.push("{label} in {count.with_noun("run", "runs")}")
+    }
+  }
+
+  [
+    "{hours(entries.sum(entry => entry.idle))} of {hours(entries.sum(entry => entry.tied_up))} core-hours idle, "
+      + "and {hours(entries.sum(entry => entry.unspent))} unspent.",
+    "{counted.size.with_noun("run", "runs")} ({counted.count(run => run.trouble is none)} successful, "
+      + "{counted.count(run => run.is_restart).with_noun("restart", "restarts")}). Tied up {resources.join(", ")}.",
+  ]
+}
+
+fn Kind.title(self) -> Text {
+  gpus = if @shape.gpus > 0 { ", {@shape.gpus} GPUs" } else { "" }
+  "{@user()}: {@name()}# (batch, {@shape.nodes.with_noun("node", "nodes")}, {16 * @shape.nodes} cores{gpus})"
+}
+
+fn lab_lines(runs: [Run], choices: Choices) -> List<Text> {
+  var lines: List<Text> = [
+    "=== Lab {runs[0].kind.lab()} ===",
+    "month allocated core-seconds tied up idle unspent",
+  ]
+  entries = entries_of(runs, choices)
+  for month in Set.of(entries.map(entry => entry.month)).keys().sorted() {
+    lines.push(table_row("{month}", entries.filter(entry => entry.month == month)))
+  }
+
+  lines.push(table_row("total", entries))
+  var workloads =
+    runs.group_by(run => run.kind).values().filter(own => not entries_of(own, choices).is_empty())
+  workloads.sort_by(own => {
+    kind = own[0].kind
+    (rank_of(own, choices), kind.is_bob, kind.is_sort, kind.shape.nodes, kind.shape.gpus)
+  })
+
+  for at, own in workloads.first_items(choices.top) {
+    lines.push("{at + 1}. {own[0].kind.title()}")
+    lines.append(summary(own, choices))
+  }
+
+  if workloads.size > choices.top {
+    lines.push(
+      "{(workloads.size - choices.top).with_noun("more workload", "more workloads")} not shown."
+    )
+  }
+
+  lines
+}
+
+// The lines above the legend, without their padding.
+pub fn report_on(batches: [Batch], choices: Choices) -> List<Text> {
+  var labs = runs_in(batches)
+    .group_by(run => run.kind.is_chem)
+    .values()
+    .filter(own => not entries_of(own, choices).is_empty())
+  if labs.is_empty() { return ["No finished jobs to report."] }
+  labs.sort_by(own => (rank_of(own, choices), own[0].kind.is_chem))
+  labs.flat_map(own => lab_lines(own, choices))
+}
