@@ -65,6 +65,7 @@
 - Fewer cores are suggested only if a shorter time limit can be too, after allowing for a slower run.
 - The extra time is a run's time, times the highest average, times (1 / suggested cores - 1 / requested
   cores), rounded up to a second. The headroom comes on top of it.
+- If there's nothing to spare, the reason is a kill when a killed run needs as much as any other.
 - UNLIMITED and Partition_Limit both count as no limit. If such a job timed out, no time is suggested.
 - What wasn't measured counts as fully used. That covers all GPUs, and the memory of a run that was
   killed for memory.

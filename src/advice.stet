@@ -66,7 +66,10 @@ pub fn advise(observations: [Observation], step: PositiveAmount, policy: Policy)
   }
 
   largest = observations.max_by(seen => seen.requested) else return :keep(:too_few_runs)
-  neediest = observations.max_by(seen => seen.least_need()) else panic("there's a largest")
+
+  // A tie goes to a kill, so that the reason doesn't depend on the order of the records.
+  neediest = observations.max_by(seen => (seen.least_need(), seen.evidence is :killed))
+    else panic("there's a largest")
   suggested = with_headroom(neediest.least_need(), step, policy.headroom)
   if suggested >= largest.requested {
     return :keep(if neediest.evidence is :killed { :killed } else { :needed })

@@ -22,6 +22,11 @@ test "a run that was killed at a smaller limit keeps the suggestion above that" 
   expect with_two_successes([seen(:killed, 3, requested: 500)]) == :lower(610)
 }
 
+test "a kill is the reason if it ties with another run's use, whichever comes first" {
+  expect with_two_successes([seen(:killed, 1100), seen(:sufficed, 1100)]) == :keep(:killed)
+  expect with_two_successes([seen(:sufficed, 1100), seen(:killed, 1100)]) == :keep(:killed)
+}
+
 test "an inconclusive run can raise a suggestion, but can't lead to one" {
   expect with_two_successes([seen(:inconclusive, 500)]) == :lower(600)
   expect advise([seen(:sufficed, 5), seen(:inconclusive, 5)], 10, policy) == :keep(:too_few_runs)

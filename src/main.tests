@@ -397,15 +397,9 @@ fn report_lines(lines: [Line], choices: Choices) -> List<Text> {
   above_legend.lines().filter(row => not row.is_blank()).map(row => row.words().list().join(" "))
 }
 
-fn is_in_limits_table(row: Str) -> Bool {
-  ["asked ", "cores ", "memory ", "time "].any(label => row.starts_with(label))
-}
-
 test "the printed report matches a plain model's" (batches: Batches, choices: Choices)
     with scenarios {
   with_tool(() => {
-    expect report_lines(model.records_for(batches), choices)
-        .filter(row => not is_in_limits_table(row))
-      == model.report_on(batches, choices)
+    expect report_lines(model.records_for(batches), choices) == model.report_on(batches, choices)
   })
 }

@@ -306,6 +306,122 @@ fn summary(runs: [Run], choices: Choices) -> List<Text> {
   ]
 }
 
+// What a run shows about one limit.
+data Use {
+  asked: Int,
+  used: Int,
+  is_killed: Bool = false,
+  is_measured: Bool = true,
+  is_success: Bool,
+}
+
+type Verdict = ask_for(Int) | no_less(Text)
+
+const no_limit = 1000 * day
+const killed = "a job was killed for exceeding it"
+const nothing_to_spare = "nothing to spare above the peak"
+
+// Counts up to the first amount that leaves every run its headroom.
+fn verdict_on(all: [Use], step: Int, choices: Choices) -> Verdict {
+  if all.any(one => one.is_killed and one.asked == no_limit) { return :no_less(killed) }
+
+  most_used = all.map(one => one.used).max() else 0
+  above_kills =
+    all.filter(one => one.is_killed).map(one => max(one.asked + 1, one.used)).max() else 0
+  var amount = step
+  while amount * 100 < max(most_used, above_kills) * (100 + choices.headroom) { amount += step }
+
+  if all.all(one => amount >= one.asked) {
+    :no_less(if above_kills > 0 and above_kills >= most_used { killed } else { nothing_to_spare })
+  } else if all.count(one => one.is_success and one.is_measured) < choices.min_runs {
+    :no_less("too few successful, measured runs")
+  } else {
+    :ask_for(amount)
+  }
+}
+
+fn Run.memory_use(self) -> Use {
+  Use {
+    asked: @memory,
+    used: @peak_memory(),
+    is_killed: @is_out_of_memory(),
+    is_measured: @attempt.step_peak is not none,
+    is_success: @trouble is none,
+  }
+}
+
+fn Run.core_use(self, used: Int) -> Use {
+  Use { asked: 16 * @nodes(), used, is_measured: @cpu_time() > 0, is_success: @trouble is none }
+}
+
+fn Run.time_use(self, extra: Int = 0) -> Use {
+  Use {
+    asked: @limit else no_limit,
+    used: @total_elapsed + extra,
+    is_killed: @trouble is some(:timeout),
+    is_success: @trouble is none,
+  }
+}
+
+fn Run.pace(self) -> Int {
+  if @needed_cores() > @peak_cores() { @needed_cores() } else { @cpu_time().ceil_div(@elapsed()) }
+}
+
+fn verdicts_on_cores_and_time(runs: [Run], choices: Choices) -> (Verdict, Verdict) {
+  nodes = runs[0].nodes()
+  by_peak = verdict_on(runs.map(run => run.core_use(run.peak_cores())), nodes, choices)
+  by_need = verdict_on(runs.map(run => run.core_use(run.needed_cores())), nodes, choices)
+  on_all = verdict_on(runs.map(run => run.time_use()), 300, choices)
+  if by_need == :no_less(nothing_to_spare) and by_peak != by_need {
+    return (:no_less("its busiest node has nothing to spare"), on_all)
+  }
+
+  :ask_for(fewer) = by_need else return (by_need, on_all)
+  pace = runs.map(run => run.pace()).max() else 0
+  slower = runs.map(run => {
+    run.time_use((run.total_elapsed * pace * (16 * nodes - fewer)).ceil_div(16 * nodes * fewer))
+  })
+
+  on_fewer = verdict_on(slower, 300, choices)
+  if on_fewer is :ask_for(_) { return (by_need, on_fewer) }
+  (:no_less("fewer cores could overrun the time limit"), on_all)
+}
+
+fn memory_text(size: Int) -> Text {
+  if size % 1024 == 0 { "{size / 1024}G" } else { "{size}M" }
+}
+
+fn time_text(seconds: Int) -> Text {
+  if seconds == no_limit { return "no limit" }
+  days = if seconds >= day { "{seconds / day}-" } else { "" }
+  "{days}{(seconds % day / hour).zero_pad(2)}:{(seconds % hour / 60).zero_pad(2)}:00"
+}
+
+fn limit_row(label: Str, all: [Use], verdict: Verdict, text: fn(Int) -> Text) -> Text {
+  asked = all.map(one => one.asked).sorted()
+  (least, most) = (asked[0], asked[asked.size - 1])
+  range = if least == most { text(most) } else { "{text(least)} to {text(most)}" }
+  peak = all.map(one => one.used).max() else 0
+  suggested = match verdict {
+    :ask_for(amount) => text(amount)
+    :no_less(reason) => "no less: {reason}"
+  }
+
+  "{label} {range} {if peak == 0 { "-" } else { text(peak) }} {suggested}"
+}
+
+// These go by all of the workload's runs, whatever the period.
+fn limit_rows(runs: [Run], choices: Choices) -> List<Text> {
+  (cores, seconds) = verdicts_on_cores_and_time(runs, choices)
+  memory = runs.map(run => run.memory_use())
+  [
+    "asked peak suggested",
+    limit_row("cores", runs.map(run => run.core_use(run.peak_cores())), cores, count => "{count}"),
+    limit_row("memory per node", memory, verdict_on(memory, 256, choices), memory_text),
+    limit_row("time", runs.map(run => run.time_use()), seconds, time_text),
+  ]
+}
+
 fn Kind.title(self) -> Text {
   gpus = if @shape.gpus > 0 { ", {@shape.gpus} GPUs" } else { "" }
   "{@user()}: {@name()}# (batch, {@shape.nodes.with_noun("node", "nodes")}, {16 * @shape.nodes} cores{gpus})"
@@ -331,7 +447,7 @@ fn lab_lines(runs: [Run], choices: Choices) -> List<Text> {
 
   for at, own in workloads.first_items(choices.top) {
     lines.push("{at + 1}. {own[0].kind.title()}")
-    lines.append(summary(own, choices))
+    lines.append(summary(own, choices) + limit_rows(own, choices))
   }
 
   if workloads.size > choices.top {
