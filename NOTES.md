@@ -38,6 +38,9 @@
 - Each array task is a job, and each attempt at a job is a run. A workload of one run is still ranked.
 - A run is a restart if the one before it has the same id, user and name, and didn't succeed. Its
   time then counts from the first attempt, since it may have resumed from a checkpoint.
+- A step belongs to the last finished attempt that had started by then, or else to the first. So the
+  finished steps of an attempt that's still going count toward the peaks of the one before it.
+- Records with the same id and Start are of one run, unless the earlier ended in that same second.
 - TIMEOUT and DEADLINE are kills for time. OUT_OF_MEMORY on a job or any of its steps is a kill for
   memory, and the job isn't a success even if it completed.
 - A run's peak memory per node adds up the steps that overlap in time. A step's is its MaxRSS times

@@ -52,6 +52,27 @@ test "TZ says where months begin" with scenarios {
   })
 }
 
+test "TZ also says what a local time means" with scenarios {
+  input = export([Line { nodes: "n01" }])
+    .replace("{samples.new_year}", "2026-01-31T23:45:00")
+    .replace("{samples.new_year + hour}", "2026-02-01T00:45:00")
+  with_tool(() => {
+    rows = run_command("TZ={each("UTC0", "EST5", "IST-5:30")} --nodes nodes", input: input).stdout
+      .lines()
+    expect rows
+        .filter(row => row.starts_with("2026-"))
+        .map(row => row.words().list()[..2].join(" "))
+      == ["2026-01 7,200", "2026-02 21,600"]
+  })
+}
+
+test "an unknown time zone isn't taken for UTC" with scenarios {
+  with_tool(() => {
+    result = run_command("TZ=Nowhere/Land --nodes nodes jobs")
+    expect result.exit_code == 2 and result.stdout == ""
+  })
+}
+
 test "memory that wasn't measured shows no peak" with scenarios {
   with_tool(() => {
     input = export([Line { nodes: "n01" }])

@@ -78,6 +78,7 @@ test "a missing reading doesn't pass for low use" {
   expect not only_run([Line {}, Line { id: "1.batch", rss: each("", "0") }]).memory.is_measured
   expect not only_run([Line {}, batch, Line { id: "1.0" }]).memory.is_measured
   expect only_run([Line {}, batch, Line { id: "1.extern" }]).memory.is_measured
+  expect only_run([Line {}, batch, Line { id: "1.0", seconds: 0 }]).memory.is_measured
 }
 
 test "a job that completed after a step ran out of memory isn't a success" {
@@ -95,8 +96,24 @@ test "each attempt keeps its own steps, and a restart carries the time so far" {
     == [(false, hour, 7), (true, hour + 60, 2)]
 }
 
+test "a job can restart in the second in which it first started" {
+  runs = runs_from([Line {}, Line { state: "REQUEUED", seconds: 0 }, Line { id: "1.0", rss: "2M" }])
+  expect runs.map(run => (run.is_restart, run.peak_cores, run.memory.peak_per_node))
+    == [(false, 0, 0), (true, 1, 2)]
+}
+
+test "a finished step of an attempt that's still going counts toward the one before" {
+  run = only_run([
+    Line { state: "REQUEUED" },
+    Line { state: "RUNNING", start: hour },
+    Line { id: "1.0", start: hour, rss: "2M" },
+  ])
+  expect run.memory.peak_per_node == 2
+}
+
 test "an id that's used again isn't a restart" {
-  first = each(Line {}, Line { state: "FAILED", user: "bob" })
+  first =
+    each(Line {}, Line { state: "FAILED", user: "bob" }, Line { state: "FAILED", name: "sort" })
   expect runs_from([first, Line { start: hour }]).all(run => not run.is_restart)
 }
 

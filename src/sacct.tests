@@ -57,6 +57,32 @@ test "exports can be joined, each with its header" {
   expect read_export(export([Line {}]) + export([Line { id: "2" }])).by_job.size == 2
 }
 
+test "a joined export may have its columns in another order" {
+  swapped =
+    export([Line { id: "2", user: "bio", lab: "ann" }]).replace("User|Account", "Account|User")
+  expect read_export(export([Line {}]) + swapped) == records_of([Line {}, Line { id: "2" }])
+}
+
+test "only a completed job is a success, and only a broken limit is a kill" {
+  (state, ending) = each(
+    ("COMPLETED", Ending.completed),
+    ("OUT_OF_MEMORY", :out_of_memory),
+    (each("TIMEOUT", "DEADLINE"), :out_of_time),
+    (each("FAILED", "CANCELLED", "NODE_FAIL", "BOOT_FAIL", "SPECIAL_EXIT"), :stopped),
+    (each("PREEMPTED", "REQUEUED", "RESIZING", "REVOKED"), :stopped),
+  )
+  expect records_of([Line { state }]).by_job.values()[0].attempts[0].ending == ending
+}
+
+test "a job is unfinished if either its state or its times say so" {
+  expect records_of([Line { state: each("PENDING", "RUNNING", "SUSPENDED") }]).unfinished() == 1
+  for time in [samples.new_year, samples.new_year + samples.hour] {
+    for word in ["Unknown", "None"] {
+      expect read_export(export([Line {}]).replace("{time}", word)).unfinished() == 1
+    }
+  }
+}
+
 fn refusal(line: Line) -> Text {
   _ = records_of([line]) catch BadLine { message } { return message }
   "accepted"
@@ -64,6 +90,7 @@ fn refusal(line: Line) -> Text {
 
 test "a record that makes no sense is refused" {
   expect refusal(Line { state: "OUT_OF_ME+" }) == "can't read \"OUT_OF_ME+\" as State"
+  expect refusal(Line { suspended: -2 * samples.hour }) == "End is before Start"
   expect refusal(Line { limit: "long" }) == "can't read \"long\" as Timelimit"
   expect refusal(Line { tres: "node=1" }) == "can't read \"node=1\" as AllocTRES"
   expect refusal(Line { tres: "cpu=33,node=1" })
