@@ -12,7 +12,9 @@ spec fn Lab.figure(self, cell: Cell) -> Int {
 // Whether the month at this position in the calendar counts toward the cell.
 spec fn Cell.counts(self, at: Int, calendar: Calendar, period: Period) -> Bool {
   month = calendar.months.get(at) else return false
-  period.has(month) and (@month is none or @month == month)
+  is_outside =
+    (period.from is some(first) and month < first) or (period.to is some(last) and month > last)
+  not is_outside and (@month is none or @month == month)
 }
 
 // What a run owes for the months that count toward the cell.

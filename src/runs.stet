@@ -240,7 +240,11 @@ fn is_unmeasured_work(step: Step) -> Bool {
 data Load { step: Str, span: Span, amount: Size }
 
 // Even a brief step counts for a second.
-fn Load.end(self) -> Int { max(@span.end, @span.start + 1) }
+fn Load.end(self) -> Int {
+  claim result == if @span.seconds() == 0 { @span.start + 1 } else { @span.end }
+
+  max(@span.end, @span.start + 1)
+}
 
 // A repeated reading counts once, even if the step's records differ in something else.
 fn distinct_loads(steps: [Step], used: fn(Step) -> Size?) -> List<Load> {
