@@ -63,7 +63,6 @@ pub fn Calendar.split(self, span: Span) -> List<Piece> {
   while @boundaries[month + 1] < span.end {
     invariant from == max(span.start, @boundaries[month]) and from <= @boundaries[month + 1]
     invariant month == first or @boundaries[month] < span.end
-    invariant every piece in pieces { piece.seconds == @overlap(span, piece.month) }
 
     pieces.push(Piece { month, seconds: @boundaries[month + 1] - from })
     month += 1

@@ -58,6 +58,7 @@ pub fn assemble(take records: Records) -> List<Run> {
         == histories[..done].count(each => each.attempts.has(attempt))
     }
 
+    // Adding more runs takes no step away.
     invariant every each in histories[..done] { shows_every_step(runs, each) }
 
     runs.append(runs_of(history))
@@ -92,12 +93,10 @@ fn runs_of(history: History) -> List<Run> {
   var runs = List<Run>()
   for at, attempt in attempts {
     invariant runs.map(run => run.attempt) == attempts[..at]
-    invariant every earlier, run in runs { run.covers(steps[earlier]) }
 
     runs.push(next_run(runs.last(), attempt, steps[at]))
   }
 
-  prove identical(runs.map(run => run.attempt), attempts)
   prove every at, run in runs {
     every step in steps[at] { run.shows(step) and history.attempts.has(run.attempt) }
   } by {
@@ -143,13 +142,7 @@ fn steps_by_attempt(attempts: [Attempt], steps: [Step]) -> List<List<Step>> {
       any at in 0..attempts.size { belongs_to(at, attempts, each) }
     }
 
-    invariant owned.sum(own => own.size) == done
-
     started = attempts.partition_point(attempt => attempt.span.start <= step.span.start)
-    prove every at in 0..attempts.size {
-      belongs_to(at, attempts, step) == (at == max(started - 1, 0))
-    }
-
     owned[max(started - 1, 0)].push(step)
   }
 

@@ -32,7 +32,5 @@ proof fn workloads_add_up(
   if groups.last() is some(last) {
     workloads_add_up(cell, name, groups[..groups.size - 1], calendar, period)
     prove every run in last.runs { run.attempt.lab == last.identity.lab }
-    prove cell.owed_by_lab(name, last.runs, calendar, period)
-      == if last.identity.lab == name { cell.owed_by_all(last.runs, calendar, period) } else { 0 }
   }
 }

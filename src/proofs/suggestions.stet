@@ -1,15 +1,5 @@
-// The arithmetic behind the claims on suggested time.
+// The lemmas behind the claims on suggestions.
 part of suggestions
-
-proof fn busier_takes_longer(cores: Int, requested: Int, seconds: Int, busy: Int, busier: Int) {
-  require 0 <= seconds, 0 <= busy <= busier
-  claim seconds_on(cores, requested, seconds, busy) <= seconds_on(cores, requested, seconds, busier)
-
-  if 0 < cores < requested {
-    prove seconds * busy <= seconds * busier
-    prove seconds * busy * (requested - cores) <= seconds * busier * (requested - cores)
-  }
-}
 
 // The highest average stands for all of the others.
 proof fn highest_pace_is_enough(
@@ -35,8 +25,6 @@ proof fn highest_pace_is_enough(
       seconds_on(cores, requested, run.total_elapsed, pace(other))
         <= seconds_on(cores, requested, run.total_elapsed, highest)
     }
-  } by {
-    busier_takes_longer(cores, requested, run.total_elapsed, pace(other), highest)
   }
 }
 
@@ -46,8 +34,6 @@ proof fn pace_covers_bursts(cores: Int, requested: Int, time: Int, run: Run) {
   claim (time - run.total_elapsed) * (cores * requested)
     >= run.attempt.cpu_time * (requested - cores)
 
-  prove pace(run) * run.attempt.elapsed >= run.attempt.cpu_time
-  prove run.total_elapsed * pace(run) >= run.attempt.cpu_time
   prove run.total_elapsed * pace(run) * (requested - cores)
     >= run.attempt.cpu_time * (requested - cores)
 }
@@ -66,23 +52,8 @@ proof fn enough_time_covers_bursts(cores: Int, time: Int, workload: Workload, po
           >= run.attempt.cpu_time * (requested - cores)
       }
     } by {
-      prove policy.leaves_headroom(time, seconds_on(cores, requested, run.total_elapsed, pace(run)))
       pace_covers_bursts(cores, requested, time, run)
     }
-  }
-}
-
-proof fn fewer_cores_take_longer(fewer: Int, more: Int, requested: Int, seconds: Int, busy: Int) {
-  require 0 < fewer <= more <= requested, 0 <= seconds, 0 <= busy
-  claim seconds_on(more, requested, seconds, busy) <= seconds_on(fewer, requested, seconds, busy)
-
-  if more < requested {
-    work = seconds * busy
-    extra = (work * (requested - fewer)).ceil_div(fewer * requested)
-    prove work >= 0 and extra >= 0
-    prove work * (requested - more) <= work * (requested - fewer)
-    prove extra * (fewer * requested) <= extra * (more * requested)
-    prove (work * (requested - more)).ceil_div(more * requested) <= extra
   }
 }
 
@@ -104,8 +75,6 @@ proof fn more_cores_need_no_more_time(
         seconds_on(more, requested, run.total_elapsed, pace(other))
           <= seconds_on(fewer, requested, run.total_elapsed, pace(other))
       }
-    } by {
-      fewer_cores_take_longer(fewer, more, requested, run.total_elapsed, pace(other))
     }
   }
 }
@@ -120,9 +89,6 @@ proof fn memory_stands_without_a_kill(
   require has_one_more_run(including, without, at), including.runs[at].memory.is_exceeded
   require is_least_memory(memory, including, policy), is_supported_memory(memory, including, policy)
   claim is_enough_memory(memory, without, policy) and can_lower_memory(without, policy)
-
-  prove is_enough_memory(memory, without, policy)
-  prove is_supported_memory(memory, without, policy)
 }
 
 proof fn time_stands_without_a_kill(
@@ -138,9 +104,4 @@ proof fn time_stands_without_a_kill(
   require is_least_time_on(cores, time, including, policy),
     is_supported_time(time, including, policy)
   claim is_enough_time_on(cores, time, without, policy) and can_lower_time(without, policy)
-
-  prove every run in without.runs { including.runs.has(run) }
-  prove is_enough_time_on(cores, time, without, policy)
-  prove is_enough_time_on(without.identity.shape.cores, time, without, policy)
-  prove is_supported_time(time, without, policy)
 }
