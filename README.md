@@ -48,31 +48,63 @@ It exits with 1 for a bad record, 2 for a bad option or a file that it can't rea
 was lost. Two million jobs with four million steps take about 6 seconds and 2 GB.
 
 ## What's proved
-Given the records as they were read:
+The proofs start from the records as they were read, and stop before the report is printed.
+
+**Runs**
 - Each attempt at a job becomes exactly one run, with its own record's cores and times, whatever
   steps or repeats of that record come with it.
+- Every step of a job that has a finished attempt goes to exactly one of its runs: the last that had
+  started by then, or else the first. Dropping repeats keeps each different reading once.
+- A run's peak memory is at least its own MaxRSS, and the sum in any second of its steps' memory per
+  node. It counts as killed for memory exactly when it or one of its steps was.
+- A run's peak cores are at least the sum, in any second, of its steps' busy cores, or else at least
+  its whole allocation.
+- The cores that a run on several nodes is found to need, shared equally among them, cover the sum of
+  its steps' even shares on any node in any second, or else they're at least its whole allocation.
+
+**Charges**
 - A run's core-seconds in each month are exactly those that passed between the month's boundaries,
-  and they add up to the whole run.
+  and they add up to the whole run. What it tied up and left idle is split by the same seconds, and its
+  unspent time goes to its last month.
 - A run is charged for the resource that took the largest share of its nodes, to a thousandth of a
   core. What's idle is never more than what was tied up.
-- A run's peak cores are at least the sum, in any second, of the busy cores that were found for its
-  steps, or else at least its whole allocation.
-- The cores that a run on several nodes is found to need, shared equally among them, cover the sum on
-  any node in any second of the shares that were found for its steps, or else they're at least its whole
-  allocation. Suggested cores are never below any run's need, and divide evenly among the workload's
-  nodes.
-- Suggested cores, memory and time are never below the peak that was found for any run of the
-  workload, and suggested cores are never below any run's average.
+- Every run reaches exactly one workload, which has its owner and shape. Runs with the same owner, shape
+  and pattern of name are never split up.
+- Each figure in a lab's months and total is the sum of its runs' charges in the period. A lab is listed
+  once, and its total is also the sum of its workloads'.
+
+**Suggestions**
+- Suggested cores, memory and time leave the headroom above the peak of every run of the workload.
+  Suggested cores also leave it above every run's average and need, and divide evenly among the nodes.
 - Suggested memory and time are above every such limit that killed one of the workload's runs.
-- In the rule that lowers one limit, a suggestion is below the largest request, and adding a killed
-  run never brings a suggestion about, or makes one smaller.
+- A suggestion is below the largest request, and rests on `--min-runs` successful, measured runs.
+- Fewer cores always come with a time, in which every run could do its CPU work on them, even if it had
+  done all of that in bursts on every core that it had.
+- Each suggestion is the smallest step with that headroom, and for time, with the extra time for the
+  suggested cores. Memory and time are suggested whenever such a step is a saving with enough successes.
+- Adding a run that was killed for memory never brings a memory suggestion about, or makes one smaller.
+- Adding a run that timed out never brings a time suggestion about. It makes one shorter only if it also
+  leaves the workload more cores, so that the other runs need less extra time. NOTES.md has an example.
+- Adding a run never makes a suggestion for cores smaller. A killed run can still bring one about for
+  something that it didn't exceed, as when its own request is the largest.
 
 ## What's only tested
-Reading the input, finding the months' boundaries, matching steps to restarts, finding each step's
-busy cores and each node's share of them, dropping repeated steps, finding a run's peak memory from its
-steps, grouping, the labs' totals, ranking and printing. So are the extra time that's allowed for fewer
-cores, that a suggestion is made at all, and the reason that's given if it isn't. The totals, the peaks
-and the suggested cores are compared with plain models on generated jobs.
+- Reading the input, which includes filing records under their job, and working out each step's busy
+  cores and memory per node.
+- Finding the months' boundaries, which attempts are restarts and their time so far, whether a run's
+  memory was measured, and the pattern of a name.
+- How much of its reservation a run used, and of its time limit. The proved sums take these as found.
+- That peaks and needs are no higher than the steps show, that fewer cores are suggested at all, and the
+  reason that's given for keeping a limit.
+- The requests, peaks and counts of runs that are shown, the ranking, the options, the printing, and the
+  few lines that pass the runs to the labs.
+
+The whole printed report is compared with a plain model on generated jobs, with restarts, several nodes,
+GPUs, periods and four time zones. Other models check the peaks second by second, and long jobs' months.
+
+Checked on every call, and not proved: a run lies within the calendar, and its average is no more than
+the suggested cores when the extra time is worked out. The program would stop if either failed.
+
 The test records were written by hand in Slurm's format: the program, and the `sinfo` and `sacct`
 lines above, haven't been tried on a real cluster.
 
