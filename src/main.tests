@@ -406,6 +406,15 @@ test "a busy step's unknown node or unreadable NodeList is a bad record" with sc
   })
 }
 
+test "a job ties up GPUs that are listed only by their type" with scenarios {
+  input = export([Line { tres: "cpu=8,gres/gpu:a100=4,mem=16G,node=1", nodes: "gpu1", rss: "1G" }])
+  with_tool(() => {
+    text = run_command("--nodes nodes", input: input).stdout
+    expect text.contains("Tied up GPUs in 1 run.") and text.contains("8 cores, 4 GPUs)")
+    expect text.contains(" 0.0 of 32.0 core-hours idle")
+  })
+}
+
 // Every record comes twice, in two files, and the first time in reverse order.
 fn report_lines(lines: [Line], choices: Choices) -> List<Text> {
   write_file("nodes", samples.nodes_file)
