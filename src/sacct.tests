@@ -53,6 +53,19 @@ test "a step's memory allows for all of its tasks on a node" {
   expect records.by_job.values()[0].steps[0].memory_per_node == 300
 }
 
+type GpusOfOneType = Int where 0 <= it <= 2
+
+test "each GPU counts once, however AllocTRES lists it" (a100: GpusOfOneType, mig: GpusOfOneType) {
+  total = "gres/gpu={a100 + mig}"
+  first = "gres/gpu:a100={a100}"
+  second = "gres/gpu:1g.5gb={mig}"
+  for gpus in [total, "{first},{second}", "{first},{second},{total}", "{total},{first}"] {
+    tres = "cpu=8,gres/gpumem=4G,{gpus},gres/gpuutil=90,gres/shard:a100=3,node=1"
+    attempt = records_of([Line { tres, nodes: "n2" }]).by_job.values()[0].attempts[0]
+    expect attempt.allocation.reserved.gpus == a100 + mig
+  }
+}
+
 test "exports can be joined, each with its header" {
   expect read_export(export([Line {}]) + export([Line { id: "2" }])).by_job.size == 2
 }
