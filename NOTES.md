@@ -34,6 +34,7 @@
 
 ## Other rules
 - A workload's owner is a user within a lab. Its shape is its partition, nodes, cores and GPUs.
+- A job's GPUs are its gres/gpu, or if that's missing, the sum of its gres/gpu:TYPE entries.
 - Numbers, UUIDs and hashes of 7 or more hex digits in a job's name are ignored, and shown as #.
 - Each array task is a job, and each attempt at a job is a run. A workload of one run is still ranked.
 - A run is a restart if the one before it has the same id, user and name, and didn't succeed. Its

@@ -5,7 +5,7 @@ import ./columns { Header, Row, bad_line }
 import ./footprint { Allocation, Resources }
 import ./nodes { NodeSet, Nodes }
 import ./timestamps
-import ./units { Amount, Mebibytes, PositiveCount, Seconds }
+import ./units { Amount, Count, Mebibytes, PositiveCount, Seconds }
 
 const required_columns: [Str; 15] = [
   "JobID", "User", "Account", "JobName", "Partition", "State", "Start", "End", "Elapsed",
@@ -189,8 +189,22 @@ fn parse_resources(tres: Str) -> Resources? {
   Resources {
     millicores: (try units.parse_positive_count(try tres_value(tres, "cpu"))) * 1000,
     memory: try units.parse_memory(tres_value(tres, "mem") else "0"),
-    gpus: try units.parse_count(tres_value(tres, "gres/gpu") else "0"),
+    gpus: try parse_gpus(tres),
   }
+}
+
+// A cluster may account for GPUs in total, by type, or both.
+fn parse_gpus(tres: Str) -> Count? {
+  if tres_value(tres, "gres/gpu") is some(total) { return units.parse_count(total) }
+
+  var gpus: Count = 0
+  for entry in tres.split(',') {
+    if not entry.starts_with("gres/gpu:") { continue }
+    (_, count) = entry.cut('=')
+    gpus = try Count.of(gpus + try units.parse_count(try count))
+  }
+
+  gpus
 }
 
 fn parse_node_count(tres: Str) -> PositiveCount? {
