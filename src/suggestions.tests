@@ -108,6 +108,12 @@ test "a job with no limit of its own is given one, unless it has run out of time
     == :keep(:killed)
 }
 
+test "memory is kept if a job ran out of it with no limit on record" {
+  tres = each("cpu=8,node=1", "cpu=8,mem=0,node=1")
+  killed = Line { ..busy, id: "2", state: "OUT_OF_MEMORY", tres }
+  expect suggest_for([busy, killed]).memory_per_node.advice == :keep(:killed)
+}
+
 test "a job that resumed from a checkpoint gets time for all of its attempts" {
   suggestion = suggest_for([Line { ..busy, state: "PREEMPTED" }, Line { ..busy, start: hour }])
   expect suggestion.time.advice == :lower(145 * 60)
