@@ -15,12 +15,13 @@ pub data Limit { least_request: Amount, largest_request: Amount, peak: Amount, a
 pub data Suggestion { cores: Limit, memory_per_node: Limit, time: Limit }
 
 pub fn suggest(workload: Workload, policy: Policy) -> Suggestion {
-  // Every run would have fit in the suggested memory, and none ran out with as much.
+  // Every run would have fit in the suggested memory, and none ran out with as much. To Slurm, a
+  // limit of 0 is no limit, for memory as for time.
   claim if result.memory_per_node.advice is :lower(memory) {
     every run in workload.runs {
       memory >= run.memory.peak_per_node
         and if run.memory.is_exceeded {
-          memory * run.attempt.nodes > run.attempt.allocation.reserved.memory
+          memory * run.attempt.nodes > run.attempt.allocation.reserved.memory > 0
         }
     }
   }
@@ -30,7 +31,7 @@ pub fn suggest(workload: Workload, policy: Policy) -> Suggestion {
     every run in workload.runs {
       time >= run.total_elapsed >= run.attempt.elapsed
         and if run.attempt.ending is :out_of_time {
-          run.attempt.time_limit is some(limit) and time > limit
+          run.attempt.time_limit is some(limit) and time > limit > 0
         }
     }
   }
