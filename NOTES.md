@@ -71,6 +71,7 @@
   cores), rounded up to a second. The headroom comes on top of it.
 - If there's nothing to spare, the reason is a kill when a killed run needs as much as any other.
 - UNLIMITED and Partition_Limit both count as no limit. If such a job timed out, no time is suggested.
+- If a job with no mem in its AllocTRES, or a limit of 0, was killed, that limit is never lowered.
 - What wasn't measured counts as fully used. That covers all GPUs, and the memory of a run that was
   killed for memory.
 - If shares of a node tie, the job is said to tie up GPUs before cores, and cores before memory.

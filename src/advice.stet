@@ -1,5 +1,5 @@
 // Decides whether a workload can safely ask for less of one thing: cores, memory or time.
-import ./units { Amount, PositiveAmount, PositiveCount }
+import ./units { Amount, PositiveAmount, PositiveCount, unlimited }
 
 pub type Percent = Int where 0 <= it <= 1000
 
@@ -85,7 +85,8 @@ pub fn advise(observations: [Observation], step: PositiveAmount, policy: Policy)
 // Whether the amount leaves the headroom above what the run used, and above a limit that killed it.
 pub spec fn Observation.has_room_in(self, amount: Int, policy: Policy) -> Bool {
   policy.leaves_headroom(amount, max(@used, 1))
-    and (@evidence is not :killed or policy.leaves_headroom(amount, @requested + 1))
+    and (@evidence is not :killed
+      or (@requested > 0 and policy.leaves_headroom(amount, @requested + 1)))
 }
 
 pub spec fn Policy.leaves_headroom(self, amount: Int, need: Int) -> Bool {
@@ -93,8 +94,10 @@ pub spec fn Policy.leaves_headroom(self, amount: Int, need: Int) -> Bool {
 }
 
 // Use is sampled, so the record of a killed run may show far less than the limit that it broke.
+// If it had no limit, no amount is known to be enough.
 fn Observation.least_need(self) -> Int {
-  max(@used, if @evidence is :killed { @requested + 1 } else { 1 })
+  if @evidence is not :killed { return max(@used, 1) }
+  if @requested == 0 { unlimited + 1 } else { max(@used, @requested + 1) }
 }
 
 fn with_headroom(need: Int, step: PositiveAmount, headroom: Percent) -> Int {

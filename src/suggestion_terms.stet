@@ -16,6 +16,8 @@ pub spec fn is_supported_memory(memory: Int, workload: Workload, policy: Policy)
 }
 
 pub spec fn is_supported_time(time: Int, workload: Workload, policy: Policy) -> Bool {
+  opaque
+
   runs = workload.runs
   runs.all(run => policy.leaves_headroom(time, run.total_elapsed))
     and runs.any(run => 0 < time < (run.attempt.time_limit else unlimited))
@@ -56,6 +58,7 @@ pub spec fn is_enough_memory(memory: Int, workload: Workload, policy: Policy) ->
     asked = run.attempt.allocation.reserved.memory.ceil_div(run.attempt.nodes)
     policy.leaves_headroom(memory, run.memory.peak_per_node)
       and policy.leaves_headroom(memory, if run.memory.is_exceeded { asked + 1 } else { 1 })
+      and (asked > 0 or not run.memory.is_exceeded)
   }
 }
 
@@ -87,7 +90,8 @@ pub spec fn is_enough_time_on(cores: Int, time: Int, workload: Workload, policy:
 }
 
 spec fn least_time(run: Run) -> Int {
-  if run.attempt.ending is :out_of_time { (run.attempt.time_limit else unlimited) + 1 } else { 1 }
+  if run.attempt.ending is not :out_of_time { return 1 }
+  if run.attempt.time_limit is some(limit) and limit > 0 { limit + 1 } else { unlimited + 1 }
 }
 
 // How long a run that kept `busy` of its `requested` cores busy could take on fewer.
@@ -108,6 +112,8 @@ spec fn pace(run: Run) -> Int {
 
 // This is time >= elapsed - cpu_time / requested + cpu_time / cores, without the divisions.
 pub spec fn has_time_for_bursts(cores: Int, time: Int, workload: Workload) -> Bool {
+  opaque
+
   requested = workload.identity.shape.cores
   every run in workload.runs {
     if run.attempt.elapsed > 0 {
