@@ -415,6 +415,19 @@ test "a job ties up GPUs that are listed only by their type" with scenarios {
   })
 }
 
+test "a step in the hour that comes twice still adds to its script's memory" with scenarios {
+  records = """
+    1|ann|bio|a|batch|COMPLETED|2026-10-25T02:10:00|2026-10-25T04:10:00|02:00:00|10:00:00|cpu=8,mem=64G,node=1|n01||02:00:00|
+    1.batch||bio|batch||COMPLETED|2026-10-25T02:10:00|2026-10-25T04:10:00|02:00:00||cpu=8,node=1|n01|1|01:50:00|10G
+    1.0||bio|b||COMPLETED|2026-10-25T02:15:00|2026-10-25T02:25:00|00:10:00||cpu=8,node=1|n01|1|00:10:00|10G
+    """
+  with_tool(() => {
+    write_file("work", "{samples.header}\n{records}\n")
+    expect run_command("TZ={model.Place.berlin.tz} --nodes nodes work --min-runs 1").stdout
+      .contains("20G  24G\n")
+  })
+}
+
 // Every record comes twice, in two files, and the first time in reverse order.
 fn report_lines(lines: [Line], choices: Choices) -> List<Text> {
   write_file("nodes", samples.nodes_file)
