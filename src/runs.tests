@@ -1,3 +1,4 @@
+import tzdata
 import ./samples { Line, hour, records_of }
 
 fn runs_from(lines: [Line]) -> List<Run> { assemble(records_of(lines)) }
@@ -144,4 +145,30 @@ test "the peak matches a count that's made second by second" (steps: List<(Secon
   }
 
   expect held.max() == only_run(lines).memory.peak_per_node
+}
+
+type Quarters = Int where 0 <= it <= 12
+
+test "local times hide no peak when the clocks go back" (steps: List<(Quarters, Quarters, u16)>) {
+  berlin = tzdata.load("Europe/Berlin") else panic("not a zone")
+  one_o_clock = (297 * 24 - 1) * hour  // At three on 25 October, it's two again.
+  var lines: List<Line> = [Line { ..wide_job, start: one_o_clock, seconds: 6 * hour }]
+  for number, (start, length, memory) in steps {
+    lines.push(Line {
+      id: "1.{number}",
+      start: one_o_clock + start * 900,
+      seconds: length * 900,
+      rss: "{memory}M",
+    })
+  }
+
+  exact = only_run(lines)
+  local = assemble(samples.read_export(samples.export(lines, berlin), berlin))[0]
+  expect local.memory.peak_per_node >= exact.memory.peak_per_node
+  expect local.peak_cores >= exact.peak_cores and local.needed_cores >= exact.needed_cores
+
+  // No step adds to itself, and only one that lies wholly within either hour is in doubt.
+  expect local.memory.peak_per_node <= steps.sum(((_, _, memory)) => Int(memory))
+  expect local == exact
+    or steps.any(((start, length, _)) => start / 4 is 1 | 2 and (start + length) / 4 == start / 4)
 }

@@ -37,13 +37,22 @@ pub data Line {
 
 pub fn clock(seconds: Int) -> Text { "{seconds / hour}:{seconds / 60 % 60}:{seconds % 60}" }
 
-pub fn Line.written(self) -> Text {
+fn timestamp(second: Int, local: Zone?) -> Text {
+  place = local else return "{new_year + second}"
+  place.format("%Y-%m-%dT%H:%M:%S", Moment.from_seconds(new_year + second))
+}
+
+// With a zone, Start and End are local times.
+pub fn Line.written(self, local: Zone?) -> Text {
+  end = @start + @seconds + @suspended
   "{@id}|{@user}|{@lab}|{@name}|{@partition}|{@state}|"
-    + "{new_year + @start}|{new_year + @start + @seconds + @suspended}|{clock(@seconds)}|{@limit}|"
+    + "{timestamp(@start, local)}|{timestamp(end, local)}|{clock(@seconds)}|{@limit}|"
     + "{@tres}|{@nodes}|{@tasks}|{@cpu}|{@rss}\n"
 }
 
-pub fn export(lines: [Line]) -> Text { "{header}\n" + lines.map(line => line.written()).join("") }
+pub fn export(lines: [Line], local: Zone? = none) -> Text {
+  "{header}\n" + lines.map(line => line.written(local)).join("")
+}
 
 pub fn cluster() -> Nodes {
   var nodes = Nodes()
@@ -51,11 +60,10 @@ pub fn cluster() -> Nodes {
   nodes
 }
 
-pub fn read_export(text: Str) -> Records {
+pub fn read_export(text: Str, local: Zone = Zone.new_utc()) -> Records {
   var records = Records {}
   nodes = cluster()
-  utc = Zone.new_utc()
-  var reader = Reader(nodes, utc)
+  var reader = Reader(nodes, local)
   for line in text.lines() { reader.add_line(line, edit records) }
   records
 }
