@@ -77,7 +77,8 @@
 - If shares of a node tie, the job is said to tie up GPUs before cores, and cores before memory.
 - A run is charged from Start to End, even while it's suspended. Only a successful run has unspent
   time, which goes to its last month.
-- In the hour when clocks go back, a local time is read so as to agree best with Elapsed.
+- In the hour when clocks go back, a local time is read so as to agree best with Elapsed. If that
+  doesn't settle it, a job takes the earlier time, and a step counts at both, which can raise a peak.
 - Jobs that are still going or never started are left out, and counted at the end of the report.
 - No report is printed after a line that can't be read, an unknown node, a job that's larger than its
   nodes, or two records of one run that disagree. Skipping the record could lose a peak or a kill.

@@ -85,7 +85,10 @@ pub fn Reader.add_line(edit self, line: Str, edit records: Records) {
   edit history = records.by_job.get_or_insert(id, History {})
   if not has_ended(row) { return }
   if step_name is some(name) {
-    history.steps.push(read_step(row, name, @read_span(row), @nodes, edit @sets))
+    // If there's no telling when it ran, it counts at both times, so that no overlap is missed.
+    for span in @read_spans(row) {
+      history.steps.push(read_step(row, name, span, @nodes, edit @sets))
+    }
   } else if was_allocated(row) {
     history.attempts.push(@read_attempt(row))
   }
@@ -114,7 +117,7 @@ fn Reader.read_attempt(self, row: Row) -> Attempt {
     name: row.text("JobName"),
     partition: row.text("Partition"),
     ending: row.parse("State", parse_ending),
-    span: @read_span(row),
+    span: @read_spans(row)[0],
     elapsed: row.parse("Elapsed", units.parse_duration),
     time_limit: if has_limit { row.parse("Timelimit", units.parse_duration) } else { none },
     nodes: row.parse("AllocTRES", parse_node_count),
@@ -164,12 +167,14 @@ fn read_max_rss(row: Row) -> Mebibytes? {
   if row.text("MaxRSS").is_empty() { none } else { row.parse("MaxRSS", units.parse_memory) }
 }
 
-fn Reader.read_span(self, row: Row) -> Span {
-  timestamps.best_span(
+fn Reader.read_spans(self, row: Row) -> List<Span> {
+  spans = timestamps.best_spans(
     row.parse("Start", text => timestamps.readings(text, @local)),
     row.parse("End", text => timestamps.readings(text, @local)),
     row.parse("Elapsed", units.parse_duration),
-  ) else fail bad_line("End is before Start")
+  )
+  if spans.is_empty() { fail bad_line("End is before Start") }
+  spans
 }
 
 fn parse_ending(state: Str) -> Ending? {

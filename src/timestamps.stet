@@ -14,10 +14,17 @@ pub fn readings(text: Str, local: Zone) -> List<Instant>? {
   }
 }
 
-// Picks the readings that agree best with the elapsed time. It's none if the end is before the
-// start.
-pub fn best_span(starts: [Instant], ends: [Instant], elapsed: Seconds) -> Span? {
-  starts
-    .flat_map(start => ends.filter(end => start <= end).map(end => Span { start, end }))
-    .min_by(span => (span.seconds() - elapsed).abs())
+// The spans that agree best with the elapsed time, earliest first. There are two for a record that
+// lies wholly within the hour that comes twice, and none if the end is before the start.
+pub fn best_spans(starts: [Instant], ends: [Instant], elapsed: Seconds) -> List<Span> {
+  var spans =
+    starts.flat_map(start => ends.filter(end => start <= end).map(end => Span { start, end }))
+  if spans.size > 1 {
+    closest = spans.map(span => distance(span, elapsed)).min()
+    spans.retain(span => distance(span, elapsed) == closest)
+  }
+
+  spans
 }
+
+fn distance(span: Span, elapsed: Seconds) -> Int { (span.seconds() - elapsed).abs() }

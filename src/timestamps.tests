@@ -16,9 +16,9 @@ test "a time that's malformed, out of range or skipped by the clocks is refused"
 test "the elapsed time settles the hour that comes twice" {
   starts = in_berlin("2026-10-25T02:10:00") else panic("not a time")
   ends = in_berlin("2026-10-25T02:20:00") else panic("not a time")
-  expect best_span(starts, ends, 600)?.seconds() == 600
-  expect best_span(starts, ends, 4200)?.seconds() == 4200
-  expect best_span(ends, starts, 3000)?.seconds() == 3000
+  expect best_spans(starts, ends, 600).map(span => span.seconds()) == [600, 600]
+  expect best_spans(starts, ends, 4200).map(span => span.seconds()) == [4200]
+  expect best_spans(ends, starts, 3000).map(span => span.seconds()) == [3000]
 }
 
-expect best_span([2], [1], 0) is none
+expect best_spans([2], [1], 0).is_empty()
