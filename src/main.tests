@@ -428,6 +428,22 @@ test "a step in the hour that comes twice still adds to its script's memory" wit
   })
 }
 
+test "a step with no recorded end doesn't pass for one that used nothing" with scenarios {
+  lines = [
+    work("1", 0, 2, "00:00:05"),
+    work("1.batch", 0, 2, "00:00:05", "10M"),
+    Line { ..work("1.0", 0, 2, "00:00:00"), state: "RUNNING" },
+  ]
+  with_tool(() => {
+    expect entry_for(lines) == [
+      "0.0 of 32.0 core-hours idle, and 352.0 unspent.",
+      "cores 16 1 no less: too few successful, measured runs",
+      "memory per node 32G 10M no less: too few successful, measured runs",
+      "time 1-00:00:00 02:00:00 02:25:00",
+    ]
+  })
+}
+
 // Every record comes twice, in two files, and the first time in reverse order.
 fn report_lines(lines: [Line], choices: Choices) -> List<Text> {
   write_file("nodes", samples.nodes_file)
