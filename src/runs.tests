@@ -172,3 +172,32 @@ test "local times hide no peak when the clocks go back" (steps: List<(Quarters, 
   expect local == exact
     or steps.any(((start, length, _)) => start / 4 is 1 | 2 and (start + length) / 4 == start / 4)
 }
+
+// What the exports have of one step. An earlier one may have caught it while it ran.
+type Recorded = finished | caught_then_finished | no_memory | still_running | no_end
+
+test "a run counts as measured exactly when all of its steps were" (steps: List<Recorded>) {
+  var text = samples.export([
+    Line {},
+    Line { id: "1.batch", rss: "1M" },
+    Line { id: "1.extern", state: "RUNNING" },
+  ])
+  for number, recorded in steps {
+    step = Line { id: "1.{number}", rss: "1G" }
+    bare = Line { ..step, rss: "" }.written(none)
+    running = bare.replace("COMPLETED", "RUNNING").replace("{samples.new_year + hour}", "Unknown")
+    text.add(match recorded {
+      :finished => step.written(none)
+      :caught_then_finished => running + step.written(none) + running
+      :no_memory => bare
+      :still_running => running
+      :no_end => running.replace("RUNNING", "COMPLETED")
+    })
+  }
+
+  run = assemble(samples.read_export(text))[0]
+  measured = steps.count(step => step is :finished | :caught_then_finished)
+  expect run.memory.is_measured == (measured == steps.size)
+  expect run.is_cpu_measured() == not steps.any(step => step is :still_running | :no_end)
+  expect run.memory.peak_per_node == 1 + 1024 * measured
+}
