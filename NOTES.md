@@ -63,6 +63,8 @@
 - Idle cores go by a run's whole-run average, and the extra time for fewer cores by the workload's
   highest. In the extra time, a run's need stands in for its average if the need is above its peak.
 - A run's cores count as measured only if its own record has CPU time and elapsed time.
+- If a run has a step, other than extern, whose end is in no export, neither its cores nor its memory
+  count as measured.
 - A run that failed or wasn't measured can raise a suggestion, but doesn't count toward `--min-runs`.
 - Suggestions round up to 256M, 5 minutes, and the same number of cores on each node. A larger request
   is never suggested.

@@ -11,6 +11,7 @@ pub data Run {
   peak_cores: Amount,
   needed_cores: Amount,  // Enough for its busiest node, if each node gets as many.
   memory: MemoryUse,
+  lacks_a_step: Bool,  // One has no recorded end, so its memory and CPU time are missing.
   is_restart: Bool,
   // It may have resumed from a checkpoint, so this includes the attempts that it restarted from.
   total_elapsed: Seconds,
@@ -26,7 +27,9 @@ pub data MemoryUse {
 pub fn Run.is_success(self) -> Bool { @attempt.ending is :completed and not @memory.is_exceeded }
 
 // Even a job that only sleeps uses a few milliseconds.
-pub fn Run.is_cpu_measured(self) -> Bool { @attempt.cpu_time > 0 and @attempt.elapsed > 0 }
+pub fn Run.is_cpu_measured(self) -> Bool {
+  @attempt.cpu_time > 0 and @attempt.elapsed > 0 and not @lacks_a_step
+}
 
 pub data BadJob { id: Text, problem: Problem }
 
@@ -166,6 +169,7 @@ fn next_run(previous: Run?, attempt: Attempt, steps: [Step]) -> Run {
     peak_cores: peak,
     needed_cores: needed_cores(attempt, steps, peak),
     memory: memory_use(attempt, steps),
+    lacks_a_step: lacks_a_step(steps),
     is_restart,
     total_elapsed: Seconds.of(total_elapsed) else fail bad_job(attempt, :too_large),
   }
@@ -219,14 +223,25 @@ fn memory_use(attempt: Attempt, steps: [Step]) -> MemoryUse {
   peak = max(of_steps, i128(attempt.max_rss else 0))
   MemoryUse {
     peak_per_node: Mebibytes.of(peak) else fail bad_job(attempt, :too_large),
-    is_measured: peak > 0 and not steps.any(step => is_unmeasured_work(step)),
+    is_measured: peak > 0
+      and not steps.any(step => is_unmeasured_work(step))
+      and not lacks_a_step(steps),
     is_exceeded: attempt.ending is :out_of_memory or steps.any(step => step.is_out_of_memory),
   }
 }
 
 // Slurm adds the extern step itself, and it normally runs nothing.
+fn is_work(step: Step) -> Bool { step.name != "extern" }
+
 fn is_unmeasured_work(step: Step) -> Bool {
-  step.memory_per_node is none and step.name != "extern" and step.span.seconds() > 0
+  is_work(step) and step.is_finished and step.memory_per_node is none and step.span.seconds() > 0
+}
+
+// One export may catch a step while it runs, and another have its end.
+fn lacks_a_step(steps: [Step]) -> Bool {
+  if steps.all(step => step.is_finished) { return false }
+  finished = Set.of(steps.filter_map(step => if step.is_finished { step.name[..] } else { none }))
+  steps.any(step => is_work(step) and not finished.has(step.name))
 }
 
 // How much of one thing a step used while it ran.

@@ -86,6 +86,12 @@ test "a job that completed after a step ran out of memory isn't a success" {
   expect not only_run([Line {}, Line { id: "1.0", state: "OUT_OF_MEMORY" }]).is_success()
 }
 
+test "a step's kill counts even if its end wasn't recorded" {
+  text = samples.export([Line {}, Line { id: "1.0", state: "OUT_OF_MEMORY", seconds: 5 }])
+  records = samples.read_export(text.replace("{samples.new_year + 5}", "Unknown"))
+  expect assemble(records)[0].memory.is_exceeded
+}
+
 test "each attempt keeps its own steps, and a restart carries the time so far" {
   runs = runs_from([
     Line { id: "1.batch", start: hour, seconds: 60, rss: "2M" },

@@ -1,6 +1,6 @@
 // Reads the records that `sacct --parsable2` prints.
 import zone { Zone }
-import ./calendar { Span }
+import ./calendar { Instant, Span }
 import ./columns { Header, Row, bad_line }
 import ./footprint { Allocation, Resources }
 import ./nodes { NodeSet, Nodes }
@@ -46,12 +46,13 @@ pub data Step {
   busy: BusyCores?,
   memory_per_node: Mebibytes?,
   is_out_of_memory: Bool,
+  is_finished: Bool,  // If not, it has no readings, and its span is its time so far.
 }
 
 // What a step kept busy on all of its nodes together.
 pub data BusyCores { millicores: Size, nodes: Frozen<NodeSet> }
 
-// The attempts and steps that have ended under one job id.
+// The finished attempts under one job id, and the steps that have started.
 pub data History { attempts: List<Attempt> = [], steps: List<Step> = [] }
 
 pub data Records { by_job: Map<Text, History> = Map() }
@@ -83,8 +84,10 @@ pub fn Reader.add_line(edit self, line: Str, edit records: Records) {
   }
 
   edit history = records.by_job.get_or_insert(id, History {})
-  if not has_ended(row) { return }
-  if step_name is some(name) {
+  if not has_time(row, "Start") { return }
+  if not has_ended(row) {
+    if step_name is some(name) { history.steps.push(@read_unfinished_step(row, name)) }
+  } else if step_name is some(name) {
     // If there's no telling when it ran, it counts at both times, so that no overlap is missed.
     for span in @read_spans(row) {
       history.steps.push(read_step(row, name, span, @nodes, edit @sets))
@@ -94,9 +97,10 @@ pub fn Reader.add_line(edit self, line: Str, edit records: Records) {
   }
 }
 
+fn has_time(row: Row, column: Str) -> Bool { row.text(column) is not ("Unknown" | "None") }
+
 fn has_ended(row: Row) -> Bool {
-  row.text("State") is not ("PENDING" | "RUNNING" | "SUSPENDED")
-    and ["Start", "End"].all(column => row.text(column) is not ("Unknown" | "None"))
+  row.text("State") is not ("PENDING" | "RUNNING" | "SUSPENDED") and has_time(row, "End")
 }
 
 // A job that was canceled in the queue may still have a start and an end.
@@ -134,6 +138,21 @@ fn read_step(row: Row, name: Str, span: Span, nodes: Nodes, edit sets: NodeSets)
     busy: read_busy_cores(row, nodes, edit sets),
     memory_per_node: read_step_memory(row),
     is_out_of_memory: row.parse("State", parse_ending) is :out_of_memory,
+    is_finished: true,
+  }
+}
+
+fn Reader.read_unfinished_step(self, row: Row, name: Str) -> Step {
+  start = @read_times(row, "Start")[0]
+  end = Instant.of(start + row.parse("Elapsed", units.parse_duration))
+    else fail bad_line("the step's time is impossibly long")
+  Step {
+    name,
+    span: Span { start, end },
+    busy: none,
+    memory_per_node: none,
+    is_out_of_memory: parse_ending(row.text("State")) is some(:out_of_memory),
+    is_finished: false,
   }
 }
 
@@ -167,10 +186,14 @@ fn read_max_rss(row: Row) -> Mebibytes? {
   if row.text("MaxRSS").is_empty() { none } else { row.parse("MaxRSS", units.parse_memory) }
 }
 
+fn Reader.read_times(self, row: Row, column: Str) -> List<Instant> {
+  row.parse(column, text => timestamps.readings(text, @local))
+}
+
 fn Reader.read_spans(self, row: Row) -> List<Span> {
   spans = timestamps.best_spans(
-    row.parse("Start", text => timestamps.readings(text, @local)),
-    row.parse("End", text => timestamps.readings(text, @local)),
+    @read_times(row, "Start"),
+    @read_times(row, "End"),
     row.parse("Elapsed", units.parse_duration),
   )
   if spans.is_empty() { fail bad_line("End is before Start") }

@@ -126,7 +126,9 @@ spec fn succeeded(run: Run) -> Bool {
   run.attempt.ending is :completed and not run.memory.is_exceeded
 }
 
-spec fn has_cpu_time(run: Run) -> Bool { run.attempt.cpu_time > 0 and run.attempt.elapsed > 0 }
+spec fn has_cpu_time(run: Run) -> Bool {
+  run.attempt.cpu_time > 0 and run.attempt.elapsed > 0 and not run.lacks_a_step
+}
 
 // The two differ only in the run at this position.
 pub spec fn has_one_more_run(including: Workload, without: Workload, at: Int) -> Bool {
