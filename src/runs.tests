@@ -133,6 +133,19 @@ test "records of one run that disagree are refused" {
   expect runs_from([Line {}, other]) fails BadJob { id: "1", problem: :conflicting }
 }
 
+test "a job that ended at once isn't counted again for a record that differs" {
+  job = Line { seconds: 0, cpu: "00:00" }
+  expect runs_from([job, Line { ..job, cpu: "00:00.500" }]) fails BadJob {
+    id: "1",
+    problem: :conflicting,
+  }
+}
+
+test "a restart that also ended at once is found in either order" {
+  lines: List<Line> = [Line { state: "REQUEUED", seconds: 0 }, Line { seconds: 0 }]
+  expect runs_from(each(lines, lines.reversed())).map(run => run.is_restart) == [false, true]
+}
+
 test "totals that are out of range are refused" {
   huge = Line { id: "1.0", rss: "1000P" }
   expect runs_from([Line {}, huge, Line { ..huge, id: "1.1" }]) fails BadJob {
