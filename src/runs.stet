@@ -81,6 +81,13 @@ fn runs_of(history: History) -> List<Run> {
     every attempt in history.attempts { result.count(run => run.attempt == attempt) == 1 }
   }
 
+  // Records of one run that disagree are never counted as two.
+  claim if succeeds {
+    every j in 0..result.size {
+      every i in 0..j { can_follow(result[i].attempt, result[j].attempt) }
+    }
+  }
+
   // Each run covers the steps that started between its own start and the next run's.
   claim if succeeds {
     recorded = result.map(run => run.attempt)
