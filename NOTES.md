@@ -41,7 +41,8 @@
   time then counts from the first attempt, since it may have resumed from a checkpoint.
 - A step belongs to the last finished attempt that had started by then, or else to the first. So the
   finished steps of an attempt that's still going count toward the peaks of the one before it.
-- Records with the same id and Start are of one run, unless the earlier ended in that same second.
+- Records with the same id and Start are of one run, unless just one of them ended in that same
+  second, without completing or being killed for a limit. That one is then the earlier attempt.
 - TIMEOUT and DEADLINE are kills for time. OUT_OF_MEMORY on a job or any of its steps is a kill for
   memory, and the job isn't a success even if it completed.
 - A run's peak memory per node adds up the steps that overlap in time. A step's is its MaxRSS times

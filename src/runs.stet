@@ -122,7 +122,14 @@ fn distinct_in_order(attempts: [Attempt]) -> List<Attempt> {
   claim every attempt in attempts { result.count(other => other == attempt) == 1 }
   claim are_in_order(result)
 
-  Set.of(attempts).keys().sorted_by(attempt => (attempt.span.start, attempt.span.end))
+  Set.of(attempts).keys().sorted_by(attempt => attempt_order(attempt))
+}
+
+// Only a job that was stopped as it began can start again in that second, so two records that tie
+// here are of the same run.
+fn attempt_order(attempt: Attempt) -> (Int, Int) {
+  is_false_start = attempt.span.seconds() == 0 and attempt.ending is :stopped
+  (attempt.span.start, if is_false_start { 0 } else { 1 })
 }
 
 // A step belongs to the last attempt that had started by then. Nodes' clocks drift, so a step that
@@ -164,8 +171,10 @@ fn next_run(previous: Run?, attempt: Attempt, steps: [Step]) -> Run {
 
   var is_restart = false, total_elapsed: Int = attempt.elapsed
   if previous is some(earlier) {
-    span = earlier.attempt.span
-    if span.start == attempt.span.start < span.end { fail bad_job(attempt, :conflicting) }
+    if attempt_order(earlier.attempt) == attempt_order(attempt) {
+      fail bad_job(attempt, :conflicting)
+    }
+
     is_restart = restarts(attempt, earlier)
     if is_restart { total_elapsed += earlier.total_elapsed }
   }
