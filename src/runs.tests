@@ -109,13 +109,14 @@ test "a job can restart in the second in which it first started" {
     == [(false, 0, 0), (true, 1, 2)]
 }
 
-test "a finished step of an attempt that's still going counts toward the one before" {
+test "a finished step of an attempt that's still going is left out with it" {
+  finished = Line { state: each("REQUEUED", "COMPLETED") }
   run = only_run([
-    Line { state: "REQUEUED" },
-    Line { state: "RUNNING", start: hour },
-    Line { id: "1.0", start: hour, rss: "2M" },
+    finished,
+    Line { state: "RUNNING", start: hour, user: each("ann", "bob") },
+    Line { id: "1.0", state: "OUT_OF_MEMORY", start: hour, rss: "2M" },
   ])
-  expect run.memory.peak_per_node == 2
+  expect run.memory == only_run([finished]).memory
 }
 
 test "an id that's used again isn't a restart" {
