@@ -221,3 +221,36 @@ test "a run counts as measured exactly when all of its steps were" (steps: List<
   expect run.is_cpu_measured() == not steps.any(step => step is :still_running | :no_end)
   expect run.memory.peak_per_node == 1 + 1024 * measured
 }
+
+data Turn { is_requeued: Bool, is_killed: Bool, waited: Second, memory: u16, busy_hours: Second }
+
+fn Turn.lines(self, number: Int, is_running: Bool) -> List<Line> {
+  start = number * 2 * hour + @waited
+  ending = if @is_requeued { "REQUEUED" } else { "COMPLETED" }
+  [
+    Line { start, seconds: 2 * hour - @waited, state: if is_running { "RUNNING" } else { ending } },
+    Line {
+      id: "1.0",
+      start,
+      state: if @is_killed { "OUT_OF_MEMORY" } else { "COMPLETED" },
+      cpu: "{@busy_hours}:00:00",
+      rss: "{@memory}M",
+    },
+  ]
+}
+
+test "no export of an attempt that was still going changes a finished run" (
+  finished: List<Turn>,
+  next: Turn,
+) {
+  var lines = List<Line>(), caught = List<Line>()
+  for number, turn in finished {
+    lines.append(turn.lines(number, is_running: false))
+    caught.append(turn.lines(number, is_running: true))
+  }
+
+  going = next.lines(finished.size, is_running: true)
+  for all in [lines + going, caught + lines, going + lines + caught] {
+    expect runs_from(all) == runs_from(lines)
+  }
+}
