@@ -39,8 +39,8 @@
 - Each array task is a job, and each attempt at a job is a run. A workload of one run is still ranked.
 - A run is a restart if the one before it has the same id, user and name, and didn't succeed. Its
   time then counts from the first attempt, since it may have resumed from a checkpoint.
-- A step belongs to the last finished attempt that had started by then, or else to the first. So the
-  finished steps of an attempt that's still going count toward the peaks of the one before it.
+- A step belongs to the last finished attempt that had started by then, or else to the first. If a job's
+  latest attempt is still going, its steps are left out with it, even those that have finished.
 - Records with the same id and Start are of one run, unless just one of them ended in that same
   second, without completing or being killed for a limit. That one is then the earlier attempt.
 - TIMEOUT and DEADLINE are kills for time. OUT_OF_MEMORY on a job or any of its steps is a kill for

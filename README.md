@@ -54,7 +54,8 @@ The proofs start from the records as they were read, and stop before the report 
 - Each attempt at a job becomes exactly one run, with its own record's cores and times, whatever
   steps or repeats of that record come with it.
 - Every step of a job that has a finished attempt goes to exactly one of its runs: the last that had
-  started by then, or else the first. Dropping repeats keeps each different reading once.
+  started by then, or else the first. The steps of a later attempt that's still going are left out.
+  Dropping repeats keeps each different reading once.
 - A run's peak memory is at least its own MaxRSS, and the sum in any second of its steps' memory per
   node. It counts as killed for memory exactly when it or one of its steps was.
 - A run's peak cores are at least the sum, in any second, of its steps' busy cores, or else at least

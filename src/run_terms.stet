@@ -86,8 +86,18 @@ spec fn are_in_order(attempts: [Attempt]) -> Bool {
   }
 }
 
+// All but those of an unfinished attempt that began after every finished one.
+spec fn counted_steps(history: History) -> [Step] {
+  if history.unfinished_start is some(start)
+      and history.attempts.all(each => each.span.start < start and each.span.end <= start) {
+    history.steps.filter(step => step.span.start < start)
+  } else {
+    history.steps
+  }
+}
+
 pub spec fn shows_every_step(runs: [Run], history: History) -> Bool {
-  history.attempts.is_empty() or every step in history.steps {
+  history.attempts.is_empty() or every step in counted_steps(history) {
     any run in runs { history.attempts.has(run.attempt) and run.shows(step) }
   }
 }

@@ -47,7 +47,7 @@ pub fn assemble(take records: Records) -> List<Run> {
     }
   }
 
-  // Unless its job has no finished attempt, every step shows in one of that job's runs.
+  // Unless its attempt is unfinished, every step shows in one of its job's runs.
   claim if succeeds {
     every _, history in (old records).by_job { shows_every_step(result, history) }
   }
@@ -92,17 +92,20 @@ fn runs_of(history: History) -> List<Run> {
   claim if succeeds {
     recorded = result.map(run => run.attempt)
     are_in_order(recorded) and every at, run in result {
-      run.covers(history.steps.filter(step => belongs_to(at, recorded, step)))
+      run.covers(counted_steps(history).filter(step => belongs_to(at, recorded, step)))
     }
   }
 
   claim if succeeds { shows_every_step(result, history) }
 
   attempts = distinct_in_order(history.attempts)
-  steps = steps_by_attempt(attempts, history.steps)
+  steps = steps_by_attempt(attempts, steps_of_finished_attempts(history))
   var runs = List<Run>()
   for at, attempt in attempts {
     invariant runs.map(run => run.attempt) == attempts[..at]
+    invariant every j in 0..at {
+      every i in 0..j { can_follow(attempts[i], attempts[j]) }
+    }
 
     runs.push(next_run(runs.last(), attempt, steps[at]))
   }
@@ -130,6 +133,18 @@ fn distinct_in_order(attempts: [Attempt]) -> List<Attempt> {
 fn attempt_order(attempt: Attempt) -> (Int, Int) {
   is_false_start = attempt.span.seconds() == 0 and attempt.ending is :stopped
   (attempt.span.start, if is_false_start { 0 } else { 1 })
+}
+
+// An older export may have caught an attempt that has since finished.
+fn steps_of_finished_attempts(history: History) -> List<Step> {
+  claim identical(result, counted_steps(history))
+
+  start = history.unfinished_start else return history.steps
+  if history.attempts.any(attempt => attempt.span.start >= start or attempt.span.end > start) {
+    return history.steps
+  }
+
+  history.steps.filter(step => step.span.start < start)
 }
 
 // A step belongs to the last attempt that had started by then. Nodes' clocks drift, so a step that

@@ -53,7 +53,11 @@ pub data Step {
 pub data BusyCores { millicores: Size, nodes: Frozen<NodeSet> }
 
 // The finished attempts under one job id, and the steps that have started.
-pub data History { attempts: List<Attempt> = [], steps: List<Step> = [] }
+pub data History {
+  attempts: List<Attempt> = [],
+  steps: List<Step> = [],
+  unfinished_start: Instant? = none,  // Of the latest attempt that an export caught while it ran.
+}
 
 pub data Records { by_job: Map<Text, History> = Map() }
 
@@ -86,7 +90,7 @@ pub fn Reader.add_line(edit self, line: Str, edit records: Records) {
   edit history = records.by_job.get_or_insert(id, History {})
   if not has_time(row, "Start") { return }
   if not has_ended(row) {
-    if step_name is some(name) { history.steps.push(@read_unfinished_step(row, name)) }
+    @add_unfinished(row, step_name, edit history)
   } else if step_name is some(name) {
     // If there's no telling when it ran, it counts at both times, so that no overlap is missed.
     for span in @read_spans(row) {
@@ -94,6 +98,15 @@ pub fn Reader.add_line(edit self, line: Str, edit records: Records) {
     }
   } else if was_allocated(row) {
     history.attempts.push(@read_attempt(row))
+  }
+}
+
+fn Reader.add_unfinished(self, row: Row, step_name: Str?, edit history: History) {
+  if step_name is some(name) {
+    history.steps.push(@read_unfinished_step(row, name))
+  } else if was_allocated(row) {
+    start = @read_times(row, "Start")[0]
+    history.unfinished_start = max(start, history.unfinished_start else start)
   }
 }
 
