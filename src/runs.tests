@@ -119,6 +119,17 @@ test "a finished step of an attempt that's still going is left out with it" {
   expect run.memory == only_run([finished]).memory
 }
 
+test "a job that gave up a node still has its script's memory" {
+  runs = runs_from([
+    Line { state: "RESIZING", tres: "cpu=16,mem=32G,node=2", nodes: "n[1-2]" },
+    Line { id: "1.batch", seconds: 2 * hour, rss: "10G" },
+    Line { start: hour },
+    Line { id: "1.0", start: hour, rss: "1G" },
+  ])
+  expect runs.map(run => (run.is_success(), run.memory.peak_per_node))
+    == [(false, 10 * 1024), (true, 11 * 1024)]
+}
+
 test "an id that's used again isn't a restart" {
   first =
     each(Line {}, Line { state: "FAILED", user: "bob" }, Line { state: "FAILED", name: "sort" })
