@@ -265,3 +265,30 @@ test "no export of an attempt that was still going changes a finished run" (
     expect runs_from(all) == runs_from(lines)
   }
 }
+
+test "each part of a resized job covers the steps that ran in it" (
+  steps: List<(Second, Second, u16)>,
+) {
+  var lines: List<Line> = [
+    Line { state: "RESIZING", seconds: 3 },
+    Line { state: "RESIZING", start: 3, seconds: 4 },
+    Line { start: 7, seconds: 13 },
+  ]
+  var held = List.filled(20, 0)
+  for number, (start, seconds, memory) in steps {
+    lines.push(Line { id: "1.{number}", start, seconds, rss: "{memory}M" })
+    for second in start..start + max(seconds, 1) { held[second] += memory }
+  }
+
+  expect runs_from(lines).map(run => some(Int(run.memory.peak_per_node)))
+    == [held[..3].max(), held[3..7].max(), held[7..].max()]
+}
+
+test "a step whose end was recorded late doesn't pass to a restart" {
+  runs = runs_from([
+    Line { state: "NODE_FAIL" },
+    Line { id: "1.0", seconds: 2 * hour, rss: "1M" },
+    Line { start: hour },
+  ])
+  expect runs.map(run => run.memory.peak_per_node) == [1, 0]
+}
