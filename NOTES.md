@@ -41,6 +41,7 @@
   time then counts from the first attempt, since it may have resumed from a checkpoint.
 - A step belongs to the last finished attempt that had started by then, or else to the first. If a job's
   latest attempt is still going, its steps are left out with it, even those that have finished.
+- Each part of a resized job is a run. A step that's running at a resize counts toward both parts.
 - Records with the same id and Start are of one run, unless just one of them ended in that same
   second, without completing or being killed for a limit. That one is then the earlier attempt.
 - TIMEOUT and DEADLINE are kills for time. OUT_OF_MEMORY on a job or any of its steps is a kill for

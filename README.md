@@ -55,7 +55,8 @@ The proofs start from the records as they were read, and stop before the report 
   steps or repeats of that record come with it.
 - Every step of a job that has a finished attempt goes to exactly one of its runs: the last that had
   started by then, or else the first. The steps of a later attempt that's still going are left out.
-  Dropping repeats keeps each different reading once.
+  A step that's running when its job is resized also counts toward the next run's peaks.
+- Dropping repeats keeps each different reading once.
 - A run's peak memory is at least its own MaxRSS, and the sum in any second of its steps' memory per
   node. It counts as killed for memory exactly when it or one of its steps was.
 - A run's peak cores are at least the sum, in any second, of its steps' busy cores, or else at least

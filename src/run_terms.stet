@@ -70,14 +70,20 @@ spec fn belongs_to(at: Int, attempts: [Attempt], step: Step) -> Bool {
     and (at == attempts.size - 1 or step.span.start < attempts[at + 1].span.start)
 }
 
+spec fn carries_into(at: Int, attempts: [Attempt], step: Step) -> Bool {
+  0 < at < attempts.size
+    and attempts[at - 1].ending is :resized
+    and step.span.start < attempts[at].span.start < step.span.end
+}
+
 // Two attempts start in the same second only if the first was stopped in it, and the other wasn't.
 spec fn can_follow(earlier: Attempt, later: Attempt) -> Bool {
   second = earlier.span.start
   later.span.start > second
     or (later.span.start == second
-      and earlier.ending is :stopped
+      and earlier.ending is :stopped | :resized
       and earlier.span.end == second
-      and (later.ending is not :stopped or later.span.end > second))
+      and (later.ending is not (:stopped | :resized) or later.span.end > second))
 }
 
 spec fn are_in_order(attempts: [Attempt]) -> Bool {

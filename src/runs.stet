@@ -88,18 +88,27 @@ fn runs_of(history: History) -> List<Run> {
     }
   }
 
-  // Each run covers the steps that started between its own start and the next run's.
+  // Each run covers the steps that started between its own start and the next run's, and any that
+  // were running when it was resized.
   claim if succeeds {
     recorded = result.map(run => run.attempt)
     are_in_order(recorded) and every at, run in result {
-      run.covers(counted_steps(history).filter(step => belongs_to(at, recorded, step)))
+      run.covers(
+        counted_steps(history).filter(step => belongs_to(at, recorded, step))
+          + history.steps.filter(step => carries_into(at, recorded, step))
+      )
     }
   }
 
   claim if succeeds { shows_every_step(result, history) }
 
   attempts = distinct_in_order(history.attempts)
-  steps = steps_by_attempt(attempts, steps_of_finished_attempts(history))
+  var steps = steps_by_attempt(attempts, steps_of_finished_attempts(history))
+  carry_over_resizes(attempts, history.steps, edit steps)
+  prove if attempts.size > 0 {
+    every step in counted_steps(history) { steps.any(own => own.count_of(step) > 0) }
+  }
+
   var runs = List<Run>()
   for at, attempt in attempts {
     invariant runs.map(run => run.attempt) == attempts[..at]
@@ -131,7 +140,7 @@ fn distinct_in_order(attempts: [Attempt]) -> List<Attempt> {
 // Only a job that was stopped as it began can start again in that second, so two records that tie
 // here are of the same run.
 fn attempt_order(attempt: Attempt) -> (Int, Int) {
-  is_false_start = attempt.span.seconds() == 0 and attempt.ending is :stopped
+  is_false_start = attempt.span.seconds() == 0 and attempt.ending is :stopped | :resized
   (attempt.span.start, if is_false_start { 0 } else { 1 })
 }
 
@@ -179,6 +188,27 @@ fn steps_by_attempt(attempts: [Attempt], steps: [Step]) -> List<List<Step>> {
   }
 
   owned
+}
+
+// A job that's resized gets a new record, but its steps go on running.
+fn carry_over_resizes(attempts: [Attempt], steps: [Step], edit owned: List<List<Step>>) {
+  require owned.size == attempts.size
+  claim owned.size == attempts.size
+  claim every at, own in owned {
+    identical(own, (old owned)[at] + steps.filter(step => carries_into(at, attempts, step)))
+  }
+
+  for done, attempt in attempts {
+    invariant owned.size == attempts.size
+    invariant every at in done..owned.size { identical(owned[at], (old owned)[at]) }
+    invariant every at in 0..done {
+      identical(owned[at], (old owned)[at] + steps.filter(step => carries_into(at, attempts, step)))
+    }
+
+    if done > 0 and attempts[done - 1].ending is :resized {
+      owned[done].append(steps.filter(step => step.span.start < attempt.span.start < step.span.end))
+    }
+  }
 }
 
 fn next_run(previous: Run?, attempt: Attempt, steps: [Step]) -> Run {

@@ -12,7 +12,7 @@ const required_columns: [Str; 15] = [
   "Timelimit", "AllocTRES", "NodeList", "NTasks", "TotalCPU", "MaxRSS",
 ]
 
-pub type Ending = completed | out_of_memory | out_of_time | stopped
+pub type Ending = completed | out_of_memory | out_of_time | resized | stopped
 
 // One attempt at a job or an array task. A job that restarts has several, with the same id.
 pub data Attempt {
@@ -220,7 +220,8 @@ fn parse_ending(state: Str) -> Ending? {
     "OUT_OF_MEMORY" => :out_of_memory
     "TIMEOUT" | "DEADLINE" => :out_of_time
     "FAILED" | "CANCELLED" | "NODE_FAIL" | "BOOT_FAIL" | "SPECIAL_EXIT" => :stopped
-    "PREEMPTED" | "REQUEUED" | "RESIZING" | "REVOKED" => :stopped
+    "PREEMPTED" | "REQUEUED" | "REVOKED" => :stopped
+    "RESIZING" => :resized
     else => none
   }
 }

@@ -83,7 +83,8 @@ test "only a completed job is a success, and only a broken limit is a kill" {
     ("OUT_OF_MEMORY", :out_of_memory),
     (each("TIMEOUT", "DEADLINE"), :out_of_time),
     (each("FAILED", "CANCELLED", "NODE_FAIL", "BOOT_FAIL", "SPECIAL_EXIT"), :stopped),
-    (each("PREEMPTED", "REQUEUED", "RESIZING", "REVOKED"), :stopped),
+    (each("PREEMPTED", "REQUEUED", "REVOKED"), :stopped),
+    ("RESIZING", :resized),
   )
   expect records_of([Line { state }]).by_job.values()[0].attempts[0].ending == ending
 }
