@@ -444,6 +444,19 @@ test "a step with no recorded end doesn't pass for one that used nothing" with s
   })
 }
 
+test "a bar in another column doesn't move a job to another lab" with scenarios {
+  input = """
+    JobID|JobName|User|Account|Partition|Constraints|State|Start|End|Elapsed|Timelimit|AllocTRES|NodeList|NTasks|TotalCPU|MaxRSS
+    1|align|ann|bio|batch|intel|amd|COMPLETED|0|60|01:00|10:00|cpu=1,node=1|n01||01:00|
+    """
+  with_tool(() => {
+    expect run_command("--nodes nodes", input: input) == refusal(
+      1,
+      "standard input:2: an extra | may be in Constraints, so export without that column",
+    )
+  })
+}
+
 // Every record comes twice, in two files, and the first time in reverse order.
 fn report_lines(lines: [Line], choices: Choices) -> List<Text> {
   write_file("nodes", samples.nodes_file)
