@@ -121,3 +121,30 @@ test "a step's NodeList is read only if it has finished and kept cores busy" {
   expect refusal(Line { ..step, seconds: 0 }) == "accepted"
   expect refusal(Line { ..step, state: "RUNNING" }) == "accepted"
 }
+
+type Position = Int where 0 <= it <= 14
+
+// Moves JobName, and adds a Comment.
+fn rearranged(line: Str, name: Str, name_at: Position, comment: Str, comment_at: Position) -> Text {
+  var cells = line.trim_end().split('|').list()
+  _ = cells.remove(3)
+  cells.insert(name_at, name)
+  cells.insert(comment_at, comment)
+  cells.join("|") + "\n"
+}
+
+test "a line with extra bars is read rightly or refused" (name_at: Position, comment_at: Position) {
+  header = rearranged(samples.header, "JobName", name_at, "Comment", comment_at)
+  order = header.trim_end().split('|').filter(name => name is "JobName" | "State" | "Comment")
+  for name in ["a", "a|b"] {
+    for comment in ["c", "c|d", "None|None"] {
+      text = header + rearranged(Line {}.written(none), name, name_at, comment, comment_at)
+      records = read_export(text) catch BadLine { .. } {
+        expect comment.has('|') or (name.has('|') and order[1] != "State")
+        continue
+      }
+
+      expect records == records_of([Line { name }])
+    }
+  }
+}
