@@ -84,5 +84,7 @@
 - In the hour when clocks go back, a local time is read so as to agree best with Elapsed. If that
   doesn't settle it, a job takes the earlier time, and a step counts at both, which can raise a peak.
 - Jobs that are still going or never started are left out, and counted at the end of the report.
+- Extra | characters in a line are part of the job's name. If they could be in another column that
+  people type, such as Comment or Constraints, the line is a bad record.
 - No report is printed after a line that can't be read, an unknown node, a job that's larger than its
   nodes, or two records of one run that disagree. Skipping the record could lose a peak or a kill.

@@ -16,6 +16,12 @@ pub fn Header.new(line: Str, required: [Str]) -> Header {
   Header { positions, width: names.size }
 }
 
+pub fn Header.has(self, name: Str) -> Bool { @positions.has(name) }
+
+pub fn Header.is_between(self, middle: Str, one: Str, other: Str) -> Bool {
+  (@position(one) < @position(middle)) != (@position(other) < @position(middle))
+}
+
 pub type Row { header: read Header, cells: List<Str> }
 
 // Slurm doesn't quote a | in a name, so any extra ones are taken as part of `free_text`'s cell.
@@ -38,7 +44,7 @@ pub fn Header.row(self, line: Str, free_text: Str? = none) -> Row {
 }
 
 fn Header.position(self, name: Str) -> Size {
-  @positions.get(name) else panic("only required columns are read")
+  @positions.get(name) else panic("only columns that it has are read")
 }
 
 pub fn Row.text(self, name: Str) -> Str { @cells[@header.position(name)] }

@@ -12,6 +12,12 @@ const required_columns: [Str; 15] = [
   "Timelimit", "AllocTRES", "NodeList", "NTasks", "TotalCPU", "MaxRSS",
 ]
 
+// Like JobName, these hold what a person typed, which may include a |.
+const other_free_text: List<Text> = [
+  "AdminComment", "Comment", "Constraints", "Container", "Extra", "Licenses", "StdErr", "StdIn",
+  "StdOut", "SubmitLine", "SystemComment", "WCKey", "WorkDir",
+]
+
 pub type Ending = completed | out_of_memory | out_of_time | resized | stopped
 
 // One attempt at a job or an array task. A job that restarts has several, with the same id.
@@ -81,6 +87,7 @@ pub fn Reader.add_line(edit self, line: Str, edit records: Records) {
   }
 
   row = header.row(line, free_text: "JobName")
+  if row.text("JobName").has('|') { check_bars_are_in_name(header, row) }
   (id, step_name) = row.text("JobID").cut('.')
   if id == "JobID" {
     @header = Header(line, required_columns)  // Several exports were joined into one file.
@@ -101,6 +108,16 @@ pub fn Reader.add_line(edit self, line: Str, edit records: Records) {
   }
 }
 
+// A State that makes sense shows that all of the extra bars are on the name's side of it.
+fn check_bars_are_in_name(header: Header, row: Row) {
+  has_state = is_still_going(row.text("State")) or parse_ending(row.text("State")) is not none
+  for column in other_free_text {
+    if header.has(column) and not (has_state and header.is_between("State", "JobName", column)) {
+      fail bad_line("an extra | may be in {column}, so export without that column")
+    }
+  }
+}
+
 fn Reader.add_unfinished(self, row: Row, step_name: Str?, edit history: History) {
   if step_name is some(name) {
     history.steps.push(@read_unfinished_step(row, name))
@@ -113,8 +130,10 @@ fn Reader.add_unfinished(self, row: Row, step_name: Str?, edit history: History)
 fn has_time(row: Row, column: Str) -> Bool { row.text(column) is not ("Unknown" | "None") }
 
 fn has_ended(row: Row) -> Bool {
-  row.text("State") is not ("PENDING" | "RUNNING" | "SUSPENDED") and has_time(row, "End")
+  not is_still_going(row.text("State")) and has_time(row, "End")
 }
+
+fn is_still_going(state: Str) -> Bool { state is "PENDING" | "RUNNING" | "SUSPENDED" }
 
 // A job that was canceled in the queue may still have a start and an end.
 fn was_allocated(row: Row) -> Bool { row.text("NodeList") != "None assigned" }
