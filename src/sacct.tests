@@ -77,6 +77,11 @@ test "a joined export may have its columns in another order" {
   expect read_export(export([Line {}]) + swapped) == records_of([Line {}, Line { id: "2" }])
 }
 
+test "a joined export may have fewer columns" {
+  wider = export([Line {}]).replace("\n", "|QOS\n")
+  expect read_export(wider + export([Line { id: "2" }])) == records_of([Line {}, Line { id: "2" }])
+}
+
 test "only a completed job is a success, and only a broken limit is a kill" {
   (state, ending) = each(
     ("COMPLETED", Ending.completed),
