@@ -153,3 +153,17 @@ test "a line with extra bars is read rightly or refused" (name_at: Position, com
     }
   }
 }
+
+test "joined exports are each read by their own header" (layouts: List<(Position, Position)>) {
+  name = "|{samples.header}|"  // A name mustn't pass for a header.
+  var lines: List<Line> = [Line { id: "0", name }], text = export(lines)
+  for number, (name_at, other_at) in layouts {
+    line = Line { id: "{number + 1}" }
+    text.add(rearranged(samples.header, "JobName", name_at, "QOS", other_at))
+    text.add(rearranged(line.written(none), line.name, name_at, "normal", other_at))
+    lines.push(line)
+  }
+
+  expect read_export(text) == records_of(lines)
+  expect read_export(text).by_job.size == lines.size
+}
