@@ -81,6 +81,7 @@ pub type Reader { nodes: read Nodes, local: read Zone, header: Header?, sets: No
 pub fn Reader.new(nodes: Nodes, local: Zone) -> Reader { Reader { nodes, local, header: none } }
 
 pub fn Reader.add_line(edit self, line: Str, edit records: Records) {
+  if is_header(line) { @header = none }  // Several exports may be joined into one file.
   header = @header else {
     @header = Header(line, required_columns)
     return
@@ -89,11 +90,6 @@ pub fn Reader.add_line(edit self, line: Str, edit records: Records) {
   row = header.row(line, free_text: "JobName")
   if row.text("JobName").has('|') { check_bars_are_in_name(header, row) }
   (id, step_name) = row.text("JobID").cut('.')
-  if id == "JobID" {
-    @header = Header(line, required_columns)  // Several exports were joined into one file.
-    return
-  }
-
   edit history = records.by_job.get_or_insert(id, History {})
   if not has_time(row, "Start") { return }
   if not has_ended(row) {
@@ -107,6 +103,9 @@ pub fn Reader.add_line(edit self, line: Str, edit records: Records) {
     history.attempts.push(@read_attempt(row))
   }
 }
+
+// A name may hold any text, but a record always has a colon in its Elapsed.
+fn is_header(line: Str) -> Bool { not line.has(':') and line.split('|').has("JobID") }
 
 // A State that makes sense shows that all of the extra bars are on the name's side of it.
 fn check_bars_are_in_name(header: Header, row: Row) {
