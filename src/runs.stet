@@ -134,7 +134,9 @@ fn distinct_in_order(attempts: [Attempt]) -> List<Attempt> {
   claim every attempt in attempts { result.count(other => other == attempt) == 1 }
   claim are_in_order(result)
 
-  Set.of(attempts).keys().sorted_by(attempt => attempt_order(attempt))
+  distinct = Set.of(attempts).keys()
+  prove every attempt in attempts { distinct.count(other => other == attempt) == 1 }
+  distinct.sorted_by(attempt => attempt_order(attempt))
 }
 
 // Only a job that was stopped as it began can start again in that second, so two records that tie
