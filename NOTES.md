@@ -7,6 +7,18 @@
   extra time for fewer cores is gone, so rule 3 is taken to compare times on the same cores. If it's
   meant of the printed time whatever the cores, this case breaks it, and the time would have to allow
   for cores that aren't taken away.
+- **Should a suggestion be below the largest request, or the latest?** Here it's the largest. Three
+  successes that used 1900M of 2G, and one TIMEOUT that asked for 64G, get 2304M.
+- **Should a restart's time count from the first attempt?** Here it does, though Slurm gives each attempt
+  the whole limit. A 1-hour scrontab entry that fails 12 times and then succeeds shows a peak of 13 hours,
+  and that run has no unspent time. Counting attempts alone could starve a job that resumed.
+- **Should an export that's empty, or lacks its last line break, be refused?** Here it isn't. A failed
+  `sacct` gives "No finished jobs to report." and exit code 0, and a MaxRSS that's cut short is believed.
+- **Should a line break in one job's name stop the whole report?** Here it does, as a bad record. The
+  alternative is to join short lines, which could hide a damaged record.
+- **What's a hash in a name?** Here it's a word of 7 or more lowercase hex digits, at least one of them
+  a numeral. So face99 and face100 are two workloads, and so are ci-A1B2C3D and ci-9F8E7DA. A wider rule
+  would merge unrelated names, and a narrower one would split some real hashes.
 - **Which scheduler?** SPEC.md names none. Steps, arrays and restarts are Slurm's terms, so the
   program reads what `sacct` and `sinfo` print, and takes a Slurm account to be a lab.
 - **Is an unspent time limit waste?** It delays scheduling, but the node is freed when the job ends.
@@ -35,7 +47,7 @@
 ## Other rules
 - A workload's owner is a user within a lab. Its shape is its partition, nodes, cores and GPUs.
 - A job's GPUs are its gres/gpu, or if that's missing, the sum of its gres/gpu:TYPE entries.
-- Numbers, UUIDs and hashes of 7 or more hex digits in a job's name are ignored, and shown as #.
+- Numbers, UUIDs and hashes of 7 or more lowercase hex digits in a job's name are ignored, and shown as #.
 - Each array task is a job, and each attempt at a job is a run. A workload of one run is still ranked.
 - A run is a restart if the one before it has the same id, user and name, and didn't succeed. Its
   time then counts from the first attempt, since it may have resumed from a checkpoint.
@@ -83,7 +95,9 @@
   time, which goes to its last month.
 - In the hour when clocks go back, a local time is read so as to agree best with Elapsed. If that
   doesn't settle it, a job takes the earlier time, and a step counts at both, which can raise a peak.
-- Jobs that are still going or never started are left out, and counted at the end of the report.
+- Jobs that are still going or never started are left out, and counted at the end of the report. That
+  count is of job ids in the whole input, whatever the lab or period, so a pending array is one.
+- A memory size with no unit is in bytes, in AllocTRES as in MaxRSS.
 - Extra | characters in a line are part of the job's name. If they could be in another column that
   people type, such as Comment or Constraints, the line is a bad record.
 - No report is printed after a line that can't be read, an unknown node, a job that's larger than its

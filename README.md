@@ -34,6 +34,8 @@ busiest. For a job that works unevenly, that can be well above the peak, which i
 The columns can be in any order, among others. Give it several exports, which may overlap, or pipe
 one in. Don't export with `--truncate`, and add a line to nodes.txt for any node that's since been
 retired. Months, and times like 2026-01-31T18:00:00, are in the machine's time zone, or TZ's.
+Such times can't say which is meant of the hour that comes twice when the clocks go back, so prefer
+seconds, as above.
 
 | Option | Meaning | Default |
 |-|-|-|
@@ -52,7 +54,8 @@ The proofs start from the records as they were read, and stop before the report 
 
 **Runs**
 - Each attempt at a job becomes exactly one run, with its own record's cores and times, whatever
-  steps or repeats of that record come with it.
+  steps or repeats of that record come with it. Two records with the same Start are two runs only if
+  just one of them was stopped in that second.
 - Every step of a job that has a finished attempt goes to exactly one of its runs: the last that had
   started by then, or else the first. The steps of a later attempt that's still going are left out.
   A step that's running when its job is resized also counts toward the next run's peaks.
@@ -78,10 +81,11 @@ The proofs start from the records as they were read, and stop before the report 
 **Suggestions**
 - Suggested cores, memory and time leave the headroom above the peak of every run of the workload.
   Suggested cores also leave it above every run's average and need, and divide evenly among the nodes.
-- Suggested memory and time are above every such limit that killed one of the workload's runs.
+- Suggested memory and time are above every such limit that killed one of the workload's runs, and
+  aren't given if a run was killed with no limit on record.
 - A suggestion is below the largest request, and rests on `--min-runs` successful, measured runs.
-- Fewer cores always come with a time, in which every run could do its CPU work on them, even if it had
-  done all of that in bursts on every core that it had.
+- Fewer cores always come with a time, in which every run that took any time could do its CPU work on
+  them, even if it had done all of that in bursts on every core that it had.
 - Each suggestion is the smallest step with that headroom, and for time, with the extra time for the
   suggested cores. Memory and time are suggested whenever such a step is a saving with enough successes.
 - Adding a run that was killed for memory never brings a memory suggestion about, or makes one smaller.
@@ -94,7 +98,8 @@ The proofs start from the records as they were read, and stop before the report 
 - Reading the input, which includes filing records under their job, and working out each step's busy
   cores and memory per node.
 - Finding the months' boundaries, which attempts are restarts and their time so far, whether a run's
-  memory was measured, and the pattern of a name.
+  memory and cores were measured, and the pattern of a name.
+- That good records are accepted. The proofs about runs say nothing of input that's refused.
 - How much of its reservation a run used, and of its time limit. The proved sums take these as found.
 - That peaks and needs are no higher than the steps show, that fewer cores are suggested at all, and the
   reason that's given for keeping a limit.
