@@ -457,6 +457,34 @@ test "a bar in another column doesn't move a job to another lab" with scenarios 
   })
 }
 
+// Ann's successful runs in February, which asked for 32G and used this much.
+fn pipe_runs(peaks: [Str]) -> List<Line> {
+  var lines = List<Line>()
+  for at, rss in peaks {
+    start = 963 + 3 * at
+    job = work("{at + 1}", start, start + 1, "15:00:00").on_nodes(1, 1)
+    lines.push(Line { ..job, name: "pipe", limit: "04:00:00" })
+    lines.push(Line { ..job, id: "{job.id}.batch", rss })
+  }
+
+  lines
+}
+
+fn export_ending_in_20g() -> Text { export(pipe_runs(["1G", "1G", "1G", "20971520K"])) }
+
+fn incomplete(name: Str, line_number: Int) -> CommandResult {
+  refusal(1, "{name}:{line_number}: the export is incomplete: its last line has no line break")
+}
+
+test "an export that's cut off in its last MaxRSS, or just after it, is refused" with scenarios {
+  input = export_ending_in_20g().trim_suffix(each("20K\n", "\n"))
+  with_four_nodes(() => {
+    write_file("jobs", input)
+    expect run_command("--nodes nodes jobs") == incomplete("jobs", 9)
+    expect run_command("--nodes nodes", input: input) == incomplete("standard input", 9)
+  })
+}
+
 // Every record comes twice, in two files, and the first time in reverse order.
 fn report_lines(lines: [Line], choices: Choices) -> List<Text> {
   write_file("nodes", samples.nodes_file)
