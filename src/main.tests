@@ -485,6 +485,61 @@ test "an export that's cut off in its last MaxRSS, or just after it, is refused"
   })
 }
 
+type Route = only_file | first_file | last_file | pipe
+
+fn Route.input_name(self) -> Str {
+  if self is :pipe { "standard input" } else { "work" }
+}
+
+// Any other file is a good export with no records.
+fn Route.run_on(self, input: [u8]) -> CommandResult {
+  write_file("work", input)
+  write_file("quiet", export([]))
+  match self {
+    :only_file => run_command("--nodes nodes work")
+    :first_file => run_command("--nodes nodes work quiet")
+    :last_file => run_command("--nodes nodes quiet work")
+    :pipe => run_command("--nodes nodes", input: input)
+  }
+}
+
+// How an editor may have saved a file.
+data Encoding { has_byte_order_mark: Bool, has_crlf: Bool }
+
+fn Encoding.encode(self, text: Str) -> Text {
+  mark = if @has_byte_order_mark { "\u{feff}" } else { "" }
+  mark + text.replace("\n", if @has_crlf { "\r\n" } else { "\n" })
+}
+
+type LineNumber = Int where 1 <= it <= 5
+
+test "an export that stops anywhere within a line is refused, and at its end is read" (
+  last: LineNumber,
+  encoding: Encoding,
+  route: Route,
+) with scenarios {
+  joined =
+    export([Line { name: "é" }, Line { id: "1.0", rss: "2048M" }]) + export([Line { id: "2" }])
+  lines = joined.lines().map(line => "{line}\n")
+  plain = lines[..last].join("")
+  whole = encoding.encode(plain)
+  line_start = encoding.encode(lines[..last - 1].join("")).size
+  with_four_nodes(() => {
+    for size in line_start + 1..whole.size {
+      expect route.run_on(whole.bytes[..size]) == incomplete(route.input_name(), last)
+    }
+
+    expect route.run_on(whole) == CommandResult { stdout: Route.only_file.run_on(plain).stdout }
+  })
+}
+
+test "the nodes file may lack its last line break" (encoding: Encoding) with scenarios {
+  with_tool(() => {
+    write_file("nodes", encoding.encode(sample_nodes.trim_end()))
+    expect run_command("--nodes nodes jobs") == CommandResult { stdout: sample_report }
+  })
+}
+
 // Every record comes twice, in two files, and the first time in reverse order.
 fn report_lines(lines: [Line], choices: Choices) -> List<Text> {
   write_file("nodes", samples.nodes_file)
