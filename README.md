@@ -49,6 +49,10 @@ seconds, as above.
 It exits with 1 for a bad record, 2 for a bad option or a file that it can't read, and 3 if output
 was lost. Two million jobs with four million steps take about 6 seconds and 2 GB.
 
+An export is refused as incomplete if its last line isn't blank and has no line break after it, as when
+a disk fills. One that's cut exactly at the end of a line can't be told from a whole one, and its
+suggestions can be too low, so check that `sacct` succeeded. The nodes file may lack its last line break.
+
 ## What's proved
 The proofs start from the records as they were read, and stop before the report is printed.
 

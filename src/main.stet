@@ -7,7 +7,7 @@ import system
 import time { YearMonth }
 import zone { Zone }
 import ./advice { Percent, Policy }
-import ./columns { BadLine }
+import ./columns { BadLine, bad_line }
 import ./nodes { Nodes }
 import ./render
 import ./report { Period, Ranking, Settings }
@@ -39,15 +39,21 @@ Options is cli.Cli {
 
 type Failure = bad_input(Text) | unavailable(Text) | output_lost(Text)
 
-// Skips blank lines. Reads standard input if there's no file.
-fn read_lines(file: cli.File?, handle: fn(Str) fails BadLine) {
+// Skips blank lines, and passes each of the others with whether a line break ended it. Reads
+// standard input if there's no file.
+fn read_lines(file: cli.File?, handle: fn(Str, Bool) fails BadLine) {
   name = file?.text() else "standard input"
   var line_number = 0
-  io.reader_or_stdin(file?.path()).each_line(bytes => {
-    line_number += 1
-    line = bytes.utf8_lossy()  // A job's name can be any bytes.
-    if not line.is_blank() { handle(line) }
-  }) catch e {
+  {
+    var input = io.reader_or_stdin(file?.path()), start = input.position()
+    while input.read_until('\n') is some(bytes) {
+      has_line_break = input.position() - start > bytes.size
+      start = input.position()
+      line_number += 1
+      line = line_text(bytes, is_first: line_number == 1, has_line_break)
+      if not line.is_blank() { handle(line, has_line_break) }
+    }
+  } catch e {
     fail match e {
       BadLine(bad) => Failure.bad_input("{name}:{line_number}: {bad.message}")
       io.Error(error) => Failure.unavailable("{error}")
@@ -55,9 +61,18 @@ fn read_lines(file: cli.File?, handle: fn(Str) fails BadLine) {
   }
 }
 
+// Drops a file's byte-order mark, and the CR of a CR LF.
+fn line_text(bytes: [u8], is_first: Bool, has_line_break: Bool) -> Text {
+  unmarked = if is_first { bytes.strip_prefix("\u{feff}") else bytes } else { bytes }
+  bare = if has_line_break { unmarked.strip_suffix("\r") else unmarked } else { unmarked }
+  bare.utf8_lossy()  // A job's name can be any bytes.
+}
+
 fn read_records(options: Options, local: Zone) -> Records {
   var nodes = Nodes(), records = Records {}
-  read_lines(options.nodes, line => nodes.add_line(line))
+
+  // People edit this file by hand, so it may lack its last line break.
+  read_lines(options.nodes, (line, _) => nodes.add_line(line))
   if options.records.is_empty() { read_export(none, nodes, local, edit records) }
   for file in options.records { read_export(file, nodes, local, edit records) }
   records
@@ -65,7 +80,14 @@ fn read_records(options: Options, local: Zone) -> Records {
 
 fn read_export(file: cli.File?, nodes: Nodes, local: Zone, edit records: Records) {
   var reader = sacct.Reader(nodes, local)
-  read_lines(file, line => reader.add_line(line, edit records))
+  read_lines(file, (line, has_line_break) => {
+    // What's left of a line may still be readable, with a smaller number in its last cell.
+    if not has_line_break {
+      fail bad_line("the export is incomplete: its last line has no line break")
+    }
+
+    reader.add_line(line, edit records)
+  })
 }
 
 fn run(options: Options) {

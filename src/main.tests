@@ -450,7 +450,7 @@ test "a bar in another column doesn't move a job to another lab" with scenarios 
     1|align|ann|bio|batch|intel|amd|COMPLETED|0|60|01:00|10:00|cpu=1,node=1|n01||01:00|
     """
   with_tool(() => {
-    expect run_command("--nodes nodes", input: input) == refusal(
+    expect run_command("--nodes nodes", input: "{input}\n") == refusal(
       1,
       "standard input:2: an extra | may be in Constraints, so export without that column",
     )
