@@ -540,6 +540,27 @@ test "the nodes file may lack its last line break" (encoding: Encoding) with sce
   })
 }
 
+fn empty(name: Str) -> CommandResult { refusal(1, "{name}: the export is empty") }
+
+test "an empty export is refused, even beside a good one" with scenarios {
+  with_four_nodes(() => {
+    write_file("jan", "")
+    write_file("feb", export(pipe_runs(["1G", "1G", "1G"])))
+    expect run_command("--nodes nodes jan feb") == empty("jan")
+    expect run_command("--nodes nodes", input: "\n\n") == empty("standard input")
+  })
+}
+
+test "a quiet month, and a blank last line with no line break, are accepted" with scenarios {
+  with_four_nodes(() => {
+    write_file("jan", export([]))
+    write_file("feb", export_ending_in_20g() + "\n ")
+    report = run_command("--nodes nodes", input: export_ending_in_20g()).stdout
+    expect report.contains("32G       20G  24G\n")
+    expect run_command("--nodes nodes jan feb") == CommandResult { stdout: report }
+  })
+}
+
 // Every record comes twice, in two files, and the first time in reverse order.
 fn report_lines(lines: [Line], choices: Choices) -> List<Text> {
   write_file("nodes", samples.nodes_file)
