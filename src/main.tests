@@ -561,6 +561,27 @@ test "a quiet month, and a blank last line with no line break, are accepted" wit
   })
 }
 
+table Blank       | characters: Str {
+  space           | " "
+  tab             | "\t"
+  no_break_space  | "\u{a0}"
+  carriage_return | "\r"
+  line_break      | "\n"
+}
+
+test "blank lines alone are refused as empty, and around a header are a quiet month" (
+  blanks: List<Blank>,
+  encoding: Encoding,
+  route: Route,
+) with scenarios {
+  blank = blanks.map(each => each.characters).join("")
+  with_tool(() => {
+    expect route.run_on(encoding.encode(blank)) == empty(route.input_name())
+    expect route.run_on(encoding.encode("{blank}\n{export([])}{blank}"))
+      == CommandResult { stdout: "No finished jobs to report.\n" }
+  })
+}
+
 // Every record comes twice, in two files, and the first time in reverse order.
 fn report_lines(lines: [Line], choices: Choices) -> List<Text> {
   write_file("nodes", samples.nodes_file)
