@@ -12,8 +12,6 @@
 - **Should a restart's time count from the first attempt?** Here it does, though Slurm gives each attempt
   the whole limit. A 1-hour scrontab entry that fails 12 times and then succeeds shows a peak of 13 hours,
   and that run has no unspent time. Counting attempts alone could starve a job that resumed.
-- **Should an export that's empty be refused?** Here it isn't. A failed `sacct` gives "No finished jobs
-  to report." and exit code 0.
 - **Should a line break in one job's name stop the whole report?** Here it does, as a bad record. The
   alternative is to join short lines, which could hide a damaged record.
 - **What's a hash in a name?** Here it's a word of 7 or more lowercase hex digits, at least one of them
@@ -43,7 +41,7 @@
    waste than it tied up.
 7. Suggested cores, shared equally among the workload's nodes, never leave a node with fewer than a
    successful run's steps kept busy on one node.
-8. I never get a report from an export that stops in the middle of a line.
+8. I never get a report from an export that's empty, or that stops in the middle of a line.
 
 ## Other rules
 - A workload's owner is a user within a lab. Its shape is its partition, nodes, cores and GPUs.

@@ -46,12 +46,17 @@ seconds, as above.
 | `--headroom PERCENT` | How far above the peak to suggest | 20 |
 | `--min-runs N` | Successful, measured runs that a suggestion needs | 3 |
 
-It exits with 1 for a bad record, 2 for a bad option or a file that it can't read, and 3 if output
-was lost. Two million jobs with four million steps take about 6 seconds and 2 GB.
+It exits with 1 for a bad record or an empty or incomplete export, 2 for a bad option or a file that it
+can't read, and 3 if output was lost. Two million jobs with four million steps take about 6 seconds and
+2 GB.
 
-An export is refused as incomplete if its last line isn't blank and has no line break after it, as when
-a disk fills. One that's cut exactly at the end of a line can't be told from a whole one, and its
-suggestions can be too low, so check that `sacct` succeeded. The nodes file may lack its last line break.
+An export is refused as empty if it has no lines, or only blank ones, even if the others are good. A
+header with no records is a quiet month, and is accepted. An export is refused as incomplete if its last
+line isn't blank and has no line break after it. The nodes file may lack its last line break.
+
+An export that's cut exactly at the end of a line can't be told from a whole one, and its suggestions can
+be too low, so check that `sacct` succeeded. Only each file, or standard input, is checked as a whole,
+so give exports as separate files: joining them first would hide an empty one.
 
 ## What's proved
 The proofs start from the records as they were read, and stop before the report is printed.

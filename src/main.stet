@@ -39,10 +39,11 @@ Options is cli.Cli {
 
 type Failure = bad_input(Text) | unavailable(Text) | output_lost(Text)
 
+fn input_name(file: cli.File?) -> Str { file?.text() else "standard input" }
+
 // Skips blank lines, and passes each of the others with whether a line break ended it. Reads
 // standard input if there's no file.
 fn read_lines(file: cli.File?, handle: fn(Str, Bool) fails BadLine) {
-  name = file?.text() else "standard input"
   var line_number = 0
   {
     var input = io.reader_or_stdin(file?.path()), start = input.position()
@@ -55,7 +56,7 @@ fn read_lines(file: cli.File?, handle: fn(Str, Bool) fails BadLine) {
     }
   } catch e {
     fail match e {
-      BadLine(bad) => Failure.bad_input("{name}:{line_number}: {bad.message}")
+      BadLine(bad) => Failure.bad_input("{input_name(file)}:{line_number}: {bad.message}")
       io.Error(error) => Failure.unavailable("{error}")
     }
   }
@@ -79,7 +80,7 @@ fn read_records(options: Options, local: Zone) -> Records {
 }
 
 fn read_export(file: cli.File?, nodes: Nodes, local: Zone, edit records: Records) {
-  var reader = sacct.Reader(nodes, local)
+  var reader = sacct.Reader(nodes, local), is_empty = true
   read_lines(file, (line, has_line_break) => {
     // What's left of a line may still be readable, with a smaller number in its last cell.
     if not has_line_break {
@@ -87,7 +88,13 @@ fn read_export(file: cli.File?, nodes: Nodes, local: Zone, edit records: Records
     }
 
     reader.add_line(line, edit records)
+    is_empty = false
   })
+
+  // sacct prints a header even for a month with no jobs.
+  if is_empty {
+    fail Failure.bad_input("{input_name(file)}: the export is empty")
+  }
 }
 
 fn run(options: Options) {
