@@ -582,6 +582,30 @@ test "blank lines alone are refused as empty, and around a header are a quiet mo
   })
 }
 
+fn pending(id: Str, lab: Str) -> Text {
+  "{id}|bo|{lab}|fit|batch|PENDING|Unknown|Unknown|00:00:00|01:00:00||None assigned||00:00:00|\n"
+}
+
+test "another lab's pending job isn't left out of my lab's report" with scenarios {
+  finished = export(pipe_runs(["1G", "1G", "1G"]))
+  with_four_nodes(() => {
+    result = run_command("--nodes nodes --lab bio", input: finished + pending("9", "chem"))
+    expect not result.stdout.contains("Left out")
+    expect result == CommandResult { stdout: run_command("--nodes nodes", input: finished).stdout }
+  })
+}
+
+test "a lab's left-out jobs are counted by id, whatever the period" with scenarios {
+  lone_step = Line { id: "10.0", lab: "chem", rss: "1G" }
+  queued = pending("8", "bio") + pending("9_[1-50]", "chem") + pending("11", "phys")
+  with_four_nodes(() => {
+    write_file("jobs", export(pipe_runs(["1G", "1G", "1G"]) + [lone_step]) + queued)
+    expect printed("").ends_with("\n\nLeft out: 4 jobs with no finished run.\n")
+    expect printed("jobs --lab chem --from 2026-06")
+      == "No finished jobs to report.\n\nLeft out: 2 jobs with no finished run.\n"
+  })
+}
+
 // Every record comes twice, in two files, and the first time in reverse order.
 fn report_lines(lines: [Line], choices: Choices) -> List<Text> {
   write_file("nodes", samples.nodes_file)
