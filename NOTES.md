@@ -42,6 +42,7 @@
 7. Suggested cores, shared equally among the workload's nodes, never leave a node with fewer than a
    successful run's steps kept busy on one node.
 8. I never get a report from an export that's empty, or that stops in the middle of a line.
+9. Other labs' unfinished jobs never add to my lab's count of jobs left out.
 
 ## Other rules
 - A workload's owner is a user within a lab. Its shape is its partition, nodes, cores and GPUs.
@@ -95,7 +96,9 @@
 - In the hour when clocks go back, a local time is read so as to agree best with Elapsed. If that
   doesn't settle it, a job takes the earlier time, and a step counts at both, which can raise a peak.
 - Jobs that are still going or never started are left out, and counted at the end of the report. That
-  count is of job ids in the whole input, whatever the lab or period, so a pending array is one.
+  count is of job ids in the whole input, whatever the period, so a pending array is one.
+- With `--lab`, a left-out job is counted only if one of its records, or of its steps' records, has that
+  Account. So one that moved between two labs counts for both. A count of none isn't printed.
 - A memory size with no unit is in bytes, in AllocTRES as in MaxRSS.
 - Extra | characters in a line are part of the job's name. If they could be in another column that
   people type, such as Comment or Constraints, the line is a bad record.

@@ -39,7 +39,7 @@ seconds, as above.
 
 | Option | Meaning | Default |
 |-|-|-|
-| `--lab ACCOUNT` | Report on one lab | all |
+| `--lab ACCOUNT` | Report on one lab, and count only its own jobs as left out | all |
 | `--from YYYY-MM`, `--to YYYY-MM` | The months to count. Suggestions still draw on every record | all |
 | `--top N` | Workloads to show for each lab | 5 |
 | `--rank idle`, `--rank unspent` | The waste to rank by | idle |

@@ -100,17 +100,17 @@ fn read_export(file: cli.File?, nodes: Nodes, local: Zone, edit records: Records
 fn run(options: Options) {
   local = zone.local(system.time_zone()) catch e { fail Failure.unavailable("{e}") }
   settings = Settings {
+    lab: options.lab,
     period: Period { from: options.from, to: options.to },
     ranking: options.rank,
     policy: Policy { headroom: options.headroom, min_runs: options.min_runs },
   }
 
   records = read_records(options, local)
-  var findings = report.build(records, local, settings) catch BadJob(job) {
+  findings = report.build(records, local, settings) catch BadJob(job) {
     fail Failure.bad_input("job {job.id}: {job.problem.message}")
   }
 
-  if options.lab is some(wanted) { findings.labs.retain(lab => lab.name == wanted) }
   io.with_stdout(print => print(render.report_text(findings, options.top))) catch e {
     fail Failure.output_lost("the output is incomplete: {e}")
   }

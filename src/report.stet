@@ -19,7 +19,7 @@ pub data Period { from: YearMonth? = none, to: YearMonth? = none }
 
 fn Period.has(self, month: YearMonth) -> Bool { (@from else month) <= month <= (@to else month) }
 
-pub data Settings { period: Period, ranking: Ranking, policy: Policy }
+pub data Settings { lab: Text? = none, period: Period, ranking: Ranking, policy: Policy }
 
 pub data Report { labs: List<Lab>, unfinished: Int }
 
@@ -42,10 +42,12 @@ pub data Source {
 }
 
 pub fn build(take records: Records, local: Zone, settings: Settings) -> Report {
-  unfinished = records.unfinished()
+  unfinished = records.unfinished(settings.lab)
   all_runs = runs.assemble(records)
   span = whole_span(all_runs) else return Report { labs: [], unfinished }
-  Report { labs: ranked_labs(all_runs, Calendar.covering(span, local), settings), unfinished }
+  var labs = ranked_labs(all_runs, Calendar.covering(span, local), settings)
+  if settings.lab is some(wanted) { labs.retain(lab => lab.name == wanted) }
+  Report { labs, unfinished }
 }
 
 fn ranked_labs(take all_runs: List<Run>, calendar: Calendar, settings: Settings) -> List<Lab> {

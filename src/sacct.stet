@@ -63,13 +63,18 @@ pub data History {
   attempts: List<Attempt> = [],
   steps: List<Step> = [],
   unfinished_start: Instant? = none,  // Of the latest attempt that an export caught while it ran.
+  labs: Set<Text> = Set(),            // The Account of each record, until an attempt has finished.
 }
 
 pub data Records { by_job: Map<Text, History> = Map() }
 
-// Counts the jobs that are still going or never started, or of which only steps were read.
-pub fn Records.unfinished(self) -> Int {
-  @by_job.count((_, history) => history.attempts.is_empty())
+// Counts the jobs that are still going or never started, or of which only steps were read. With a
+// lab, it counts just those that have a record with that Account.
+pub fn Records.unfinished(self, lab: Str? = none) -> Int {
+  @by_job.count((_, history) => {
+    is_wanted = if lab is some(name) { history.labs.has(name) } else { true }
+    is_wanted and history.attempts.is_empty()
+  })
 }
 
 // A job may run thousands of steps on thousands of nodes, so those with one NodeList share a set.
@@ -91,17 +96,20 @@ pub fn Reader.add_line(edit self, line: Str, edit records: Records) {
   if row.text("JobName").has('|') { check_bars_are_in_name(header, row) }
   (id, step_name) = row.text("JobID").cut('.')
   edit history = records.by_job.get_or_insert(id, History {})
-  if not has_time(row, "Start") { return }
-  if not has_ended(row) {
-    @add_unfinished(row, step_name, edit history)
-  } else if step_name is some(name) {
-    // If there's no telling when it ran, it counts at both times, so that no overlap is missed.
-    for span in @read_spans(row) {
-      history.steps.push(read_step(row, name, span, @nodes, edit @sets))
+  if has_time(row, "Start") {
+    if not has_ended(row) {
+      @add_unfinished(row, step_name, edit history)
+    } else if step_name is some(name) {
+      // If there's no telling when it ran, it counts at both times, so that no overlap is missed.
+      for span in @read_spans(row) {
+        history.steps.push(read_step(row, name, span, @nodes, edit @sets))
+      }
+    } else if was_allocated(row) {
+      history.attempts.push(@read_attempt(row))
     }
-  } else if was_allocated(row) {
-    history.attempts.push(@read_attempt(row))
   }
+
+  if history.attempts.is_empty() { history.labs.add(row.text("Account")) }
 }
 
 // A name may hold any text, but a record always has a colon in its Elapsed.
