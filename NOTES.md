@@ -1,42 +1,17 @@
 # Notes
 
 ## Open questions
-- **May a run that timed out shorten the suggested time by holding the cores up?** Here it may. Three
-  1-hour successes with 2 of 16 cores busy get 3 cores and 01:55:00. Add a TIMEOUT at 30 minutes with 16
-  busy, and they get no fewer cores and 01:15:00, which is what the successes alone need on 16. Only the
-  extra time for fewer cores is gone, so rule 3 is taken to compare times on the same cores. If it's
-  meant of the printed time whatever the cores, this case breaks it, and the time would have to allow
-  for cores that aren't taken away.
-- **Should a suggestion be below the largest request, or the latest?** Here it's the largest. Three
-  successes that used 1900M of 2G, and one TIMEOUT that asked for 64G, get 2304M.
-- **Should a restart's time count from the first attempt?** Here it does, though Slurm gives each attempt
-  the whole limit. A 1-hour scrontab entry that fails 12 times and then succeeds shows a peak of 13 hours,
-  and that run has no unspent time. Counting attempts alone could starve a job that resumed.
-- **Should a line break in one job's name stop the whole report?** Here it does, as a bad record. The
-  alternative is to join short lines, which could hide a damaged record.
-- **What's a hash in a name?** Here it's a word of 7 or more lowercase hex digits, at least one of them
-  a numeral. So face99 and face100 are two workloads, and so are ci-A1B2C3D and ci-9F8E7DA. A wider rule
-  would merge unrelated names, and a narrower one would split some real hashes.
-- **Which scheduler?** SPEC.md names none. Steps, arrays and restarts are Slurm's terms, so the
-  program reads what `sacct` and `sinfo` print, and takes a Slurm account to be a lab.
-- **Is an unspent time limit waste?** It delays scheduling, but the node is freed when the job ends.
-  So it's reported beside what sat idle during the run, and the two are never added up. Idle time
-  sets the ranking unless the user asks otherwise.
-- **Are memory and time part of a job's shape?** Not here. If they were, a job that was killed at 8G
-  and resubmitted with 64G would be two workloads, and the second could be told to ask for 6G.
-- **Should one failed run hold a suggestion up?** Here it does, for as long as it's in the input: a
-  job that hung until its limit can't be told from one that needed the time.
-- **What if two records of one step agree on its busy cores, but name different nodes?** They count
-  once in the peak, but add up on any node that both name, which can only raise the run's need.
+None.
 
 ## Rules that must always hold
 1. My job is counted once. Its steps are never counted on top of it, and nor is a repeated record.
 2. Each core-second is counted in the month in which it passed. None is lost or counted twice.
 3. A job that was killed for exceeding a limit never supports lowering that limit, and I'm never
-   told to ask for an amount that has already killed one of the workload's jobs.
+   told to ask for an amount that has already killed one of the workload's jobs. Whether a time is
+   lowered is judged on the same cores.
 4. I'm never told to ask for less than one of the workload's successful jobs used. For cores, that's
    what the records show that it, or its steps at one time, kept busy.
-5. A suggestion is always smaller than the workload's largest request.
+5. A suggestion is always smaller than the workload's largest request, which needn't be its latest.
 6. My job is charged for the resource that took the largest share of its nodes, and never for more
    waste than it tied up.
 7. Suggested cores, shared equally among the workload's nodes, never leave a node with fewer than a
@@ -45,9 +20,13 @@
 9. Other labs' unfinished jobs never add to my lab's count of jobs left out.
 
 ## Other rules
-- A workload's owner is a user within a lab. Its shape is its partition, nodes, cores and GPUs.
+- The scheduler is Slurm, and a lab is a Slurm account.
+- A workload's owner is a user within a lab. Its shape is its partition, nodes, cores and GPUs, and not
+  its memory or time, so a job that's killed at 8G and resubmitted with 64G stays in one workload.
 - A job's GPUs are its gres/gpu, or if that's missing, the sum of its gres/gpu:TYPE entries.
-- Numbers, UUIDs and hashes of 7 or more lowercase hex digits in a job's name are ignored, and shown as #.
+- Numbers, UUIDs and hashes in a job's name are ignored, and shown as #. A hash is a word of 7 or more
+  lowercase hex digits, at least one of them a numeral. So face99 and face100 are two workloads, and so
+  are ci-A1B2C3D and ci-9F8E7DA.
 - Each array task is a job, and each attempt at a job is a run. A workload of one run is still ranked.
 - A run is a restart if the one before it has the same id, user and name, and didn't succeed. Its
   time then counts from the first attempt, since it may have resumed from a checkpoint.
@@ -66,7 +45,8 @@
 - A run's peak cores are the larger of its whole-run average and the highest sum of its steps that
   overlap in time, both rounded up. The steps' sum counts as no more than the run's allocated cores.
 - Two records of one step with different readings add up, as two steps would. A reading of cores or of
-  memory on which they agree counts once in the peak.
+  memory on which they agree counts once in the peak. If they agree on the cores but name different
+  nodes, they add up on any node that both name, which can only raise the run's need.
 - A step's busy cores are spread evenly over the distinct nodes in its own NodeList, rounded down to a
   thousandth of a core on each. That list is read only if the step has finished with busy cores above
   zero, and then an unreadable list or an unknown node is a bad record.
@@ -80,11 +60,17 @@
 - If a run has a step, other than extern, whose end is in no export, neither its cores nor its memory
   count as measured.
 - A run that failed or wasn't measured can raise a suggestion, but doesn't count toward `--min-runs`.
+  One such run holds the suggestion up for as long as it's in the input.
+- A killed run's request can be the largest. Three successes that used 1900M of 2G, and one TIMEOUT that
+  asked for 64G, get 2304M.
 - Suggestions round up to 256M, 5 minutes, and the same number of cores on each node. A larger request
   is never suggested.
 - Fewer cores are suggested only if a shorter time limit can be too, after allowing for a slower run.
 - The extra time is a run's time, times the highest average, times (1 / suggested cores - 1 / requested
   cores), rounded up to a second. The headroom comes on top of it.
+- A run that timed out may take away the extra time, by holding the cores up. Three 1-hour successes with
+  2 of 16 cores busy get 3 cores and 01:55:00. Add a TIMEOUT at 30 minutes with 16 busy, and they get no
+  fewer cores and 01:15:00, which is what the successes alone need on 16.
 - If there's nothing to spare, the reason is a kill when a killed run needs as much as any other.
 - UNLIMITED and Partition_Limit both count as no limit. If such a job timed out, no time is suggested.
 - If a job with no mem in its AllocTRES, or a limit of 0, was killed, that limit is never lowered.
@@ -93,6 +79,7 @@
 - If shares of a node tie, the job is said to tie up GPUs before cores, and cores before memory.
 - A run is charged from Start to End, even while it's suspended. Only a successful run has unspent
   time, which goes to its last month.
+- Unspent time is reported beside idle time, and the two are never added up.
 - In the hour when clocks go back, a local time is read so as to agree best with Elapsed. If that
   doesn't settle it, a job takes the earlier time, and a step counts at both, which can raise a peak.
 - Jobs that are still going or never started are left out, and counted at the end of the report. That

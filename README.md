@@ -23,6 +23,10 @@ is what the rest of their time limits would have tied up, which the scheduler ha
 A request's cores are shared equally among its nodes, so the suggestion gives each node enough for the
 busiest. For a job that works unevenly, that can be well above the peak, which is for the whole job.
 
+A restart's time counts from the first attempt, since it may have resumed from a checkpoint. A `scrontab`
+entry keeps one job id, so its failures in a row add up too, and can hold its advice back. A 1-hour entry
+that fails 12 times and then succeeds shows a peak of 13 hours.
+
 ## On your cluster
 
     sinfo --Node --format='%N|%c|%m|%G' > nodes.txt
@@ -57,6 +61,9 @@ line isn't blank and has no line break after it. The nodes file may lack its las
 An export that's cut exactly at the end of a line can't be told from a whole one, and its suggestions can
 be too low, so check that `sacct` succeeded. Only each file, or standard input, is checked as a whole,
 so give exports as separate files: joining them first would hide an empty one.
+
+A line break in a job's name splits its record in two. That's a bad record, and stops the report. The
+cure is to join the two lines in the export.
 
 ## What's proved
 The proofs start from the records as they were read, and stop before the report is printed.

@@ -657,6 +657,44 @@ test "a lab's left-out jobs are those with its account and no finished run" (
   })
 }
 
+test "a suggestion is compared with the largest request, and not the latest" with scenarios {
+  var lines: List<Line> = [
+    Line { ..work("0", 0, 1, "16:00:00"), state: "TIMEOUT", tres: "cpu=16,mem=64G,node=1" },
+  ]
+  for job in 1..=3 {
+    lines.push(Line {
+      ..work("{job}", job, job + 1, "16:00:00", "1900M"),
+      tres: "cpu=16,mem=2G,node=1",
+    })
+  }
+
+  with_tool(() => {
+    expect entry_for(lines, options: "")[2] == "memory per node 2G to 64G 1900M 2304M"
+  })
+}
+
+test "a scrontab entry's failures in a row add up, and hold its time" with scenarios {
+  lines = List.filled_by(13, at => Line {
+    ..work("1", 24 * at, 24 * at + 1, "16:00:00"),
+    state: if at < 12 { "FAILED" } else { "COMPLETED" },
+    limit: "04:00:00",
+  })
+
+  with_tool(() => {
+    expect entry_for(lines)[3] == "time 04:00:00 13:00:00 no less: nothing to spare above the peak"
+  })
+}
+
+test "a line break in a name is a bad record, until the two lines are joined" with scenarios {
+  input = export([Line { name: "a\nb", nodes: "n01" }])
+  with_tool(() => {
+    expect run_command("--nodes nodes", input: input)
+      == refusal(1, "standard input:2: expected 15 cells, but found 4")
+    expect run_command("--nodes nodes", input: input.replace("a\nb", "ab")).stdout
+      .contains("ann: ab ")
+  })
+}
+
 // Every record comes twice, in two files, and the first time in reverse order.
 fn report_lines(lines: [Line], choices: Choices) -> List<Text> {
   write_file("nodes", samples.nodes_file)

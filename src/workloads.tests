@@ -13,6 +13,11 @@ test "words are kept, even if they look like hex" {
   expect name_pattern("") == ""
 }
 
+test "a hash has seven or more hex digits, in lowercase" {
+  expect name_pattern("face99") == "face#" and name_pattern("face100") == "#"
+  expect name_pattern("ci-A1B2C3D") != name_pattern("ci-9F8E7DA")
+}
+
 fn group_sizes(other: Line) -> List<Int> {
   group(runs.assemble(records_of([Line { id: "0", name: "align1" }, other])))
     .map(workload => workload.runs.size)
