@@ -533,6 +533,14 @@ test "an export that stops anywhere within a line is refused, and at its end is 
   })
 }
 
+test "a cut-off record doesn't pass for part of a joined export's header" with scenarios {
+  (earlier, _) = export_ending_in_20g().cut_text("4.batch|")
+  with_four_nodes(() => {
+    expect run_command("--nodes nodes", input: "{earlier}4.batch|{export([])}")
+      == refusal(1, "standard input:9: can't read \"Start\" as Start")
+  })
+}
+
 test "the nodes file may lack its last line break" (encoding: Encoding) with scenarios {
   with_tool(() => {
     write_file("nodes", encoding.encode(sample_nodes.trim_end()))
