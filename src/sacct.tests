@@ -167,3 +167,12 @@ test "joined exports are each read by their own header" (layouts: List<(Position
   expect read_export(text) == records_of(lines)
   expect read_export(text).by_job.size == lines.size
 }
+
+test "a record that's cut anywhere is refused, whatever export is joined on" {
+  record = each(Line {}, Line { id: "1.batch", rss: "20G" }, Line { state: "RUNNING" })
+  line = record.written(each(none, some(Zone.new_utc())))
+  next = each(export([]), export([Line { id: "2" }]))
+  for size in 1..line.size {
+    expect read_export(export([]) + line[..size] + next) fails BadLine { .. }
+  }
+}
