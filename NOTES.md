@@ -89,5 +89,7 @@ None.
 - A memory size with no unit is in bytes, in AllocTRES as in MaxRSS.
 - Extra | characters in a line are part of the job's name. If they could be in another column that
   people type, such as Comment or Constraints, the line is a bad record.
+- Exports may be joined, each with its header. A later header with a digit before JobID is taken for a
+  cut-off record that ran into it, and is a bad record.
 - No report is printed after a line that can't be read, an unknown node, a job that's larger than its
   nodes, or two records of one run that disagree. Skipping the record could lose a peak or a kill.

@@ -59,8 +59,8 @@ header with no records is a quiet month, and is accepted. An export is refused a
 line isn't blank and has no line break after it. The nodes file may lack its last line break.
 
 An export that's cut exactly at the end of a line can't be told from a whole one, and its suggestions can
-be too low, so check that `sacct` succeeded. Only each file, or standard input, is checked as a whole,
-so give exports as separate files: joining them first would hide an empty one.
+be too low, so check that `sacct` succeeded. Give exports as separate files, since joining them first
+would hide an empty one, and with other column orders than the one above, could hide a cut too.
 
 A line break in a job's name splits its record in two. That's a bad record, and stops the report. The
 cure is to join the two lines in the export.
@@ -113,6 +113,7 @@ The proofs start from the records as they were read, and stop before the report 
 ## What's only tested
 - Reading the input, which includes filing records under their job, and working out each step's busy
   cores and memory per node.
+- That an empty or incomplete export is refused, and the count of jobs left out, for one lab or all.
 - Finding the months' boundaries, which attempts are restarts and their time so far, whether a run's
   memory and cores were measured, and the pattern of a name.
 - That good records are accepted. The proofs about runs say nothing of input that's refused.

@@ -112,8 +112,13 @@ pub fn Reader.add_line(edit self, line: Str, edit records: Records) {
   if history.attempts.is_empty() { history.labs.add(row.text("Account")) }
 }
 
-// A name may hold any text, but a record always has a colon in its Elapsed.
-fn is_header(line: Str) -> Bool { not line.has(':') and line.split('|').has("JobID") }
+// A name may hold any text, but a record always has a colon in its Elapsed. One that was cut off
+// before that, and runs into the next export's header, still has a digit in its id.
+fn is_header(line: Str) -> Bool {
+  if line.has(':') or not line.split('|').has("JobID") { return false }
+  (before_id, _) = line.cut_text("JobID")
+  not before_id.bytes.any(byte => byte.is_digit())
+}
 
 // A State that makes sense shows that all of the extra bars are on the name's side of it.
 fn check_bars_are_in_name(header: Header, row: Row) {
