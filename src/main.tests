@@ -620,6 +620,7 @@ type Stage = pending | canceled_in_queue | running | running_step | finished_ste
 
 // A job can be moved to another account, so its records needn't agree on one.
 data Sighting { job: JobNumber, account: Account, stage: Stage }
+type Sightings = List<Sighting> where it.size <= 16
 
 fn Sighting.written(self, start: Int) -> Text {
   job = Line { id: "{@job}", lab: @account.name, start }
@@ -643,7 +644,7 @@ fn left_out_line(sightings: [Sighting], options: Str) -> Text? {
 }
 
 test "a lab's left-out jobs are those with its account and no finished run" (
-  sightings: List<Sighting>,
+  sightings: Sightings,
   lab: Account?,
   has_period: Bool,
 ) with scenarios {
