@@ -79,7 +79,8 @@ None.
 - If shares of a node tie, the job is said to tie up GPUs before cores, and cores before memory.
 - A run is charged from Start to End, even while it's suspended. Only a successful run has unspent
   time, which goes to its last month.
-- Unspent time is reported beside idle time, and the two are never added up.
+- Unspent time is reported beside idle time, and the two are never added up. A restart's is what's
+  left of its limit after all of its attempts so far.
 - In the hour when clocks go back, a local time is read so as to agree best with Elapsed. If that
   doesn't settle it, a job takes the earlier time, and a step counts at both, which can raise a peak.
 - Jobs that are still going or never started are left out, and counted at the end of the report. That
