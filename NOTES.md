@@ -18,6 +18,9 @@ None.
    successful run's steps kept busy on one node.
 8. I never get a report from an export that's empty, or that stops in the middle of a line.
 9. Other labs' unfinished jobs never add to my lab's count of jobs left out.
+10. The plan never promises to save more than a workload wasted.
+11. An #SBATCH line is as safe as the report's suggestions: never below what a successful job used,
+    never an amount that has killed one, and never fewer cores without their extra time.
 
 ## Other rules
 - The scheduler is Slurm, and a lab is a Slurm account.
@@ -94,3 +97,21 @@ None.
   cut-off record that ran into it, and is a bad record.
 - No report is printed after a line that can't be read, an unknown node, a job that's larger than its
   nodes, or two records of one run that disagree. Skipping the record could lose a peak or a kill.
+- In the plan, a workload's saving is the sum over its successful runs, and a run's can be negative. Each
+  takes every planned value, even where it asked for less, and otherwise keeps its own.
+- A run's new share is what that would tie up on its own nodes, with no more memory than they have
+  between them.
+- A run's idle saving is what it tied up in the period, less its new share times its seconds in the period
+  and their extra time, and at most its idle in the period. That extra time is rounded once for the run,
+  and has no headroom.
+- A run with unspent time in the period saves that, less its new share times what its new limit leaves
+  after its time so far and the extra time on that. Any other run saves no unspent time.
+- The planned request is the report's suggestion, unless fewer cores save no more idle time in the period
+  than keeping them, whatever `--rank` is. They're then kept, as "fewer would save nothing", with the time
+  for all of the cores. So a workload with no success in the period never has fewer cores planned.
+- In the plan, a kill or either "nothing to spare" reason names the run that needs most, from any month:
+  by need for cores, and otherwise by peak, or just above the limit that killed it if that's more. A run
+  that was killed with no limit on record needs more than any other. Ties go to a run that was killed for
+  that limit, then the latest End, then the first id as text.
+- The plan compares and adds before rounding, so a tiny saving is listed as 0.0. Ties in its lists go by
+  lab, user, name, then shape.
