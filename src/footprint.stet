@@ -49,8 +49,10 @@ pub fn Allocation.footprint(self, used: Resources) -> Footprint {
   resource = @dominant_resource()
   tied_up = @share(resource)
   ideal = Allocation { reserved: used, capacity: @capacity }
-  Footprint { resource, tied_up, idle: tied_up - ideal.share(ideal.dominant_resource()) }
+  Footprint { resource, tied_up, idle: tied_up - ideal.tied_up() }
 }
+
+pub fn Allocation.tied_up(self) -> Millicores { @share(@dominant_resource()) }
 
 fn Allocation.dominant_resource(self) -> Resource {
   if @share(:gpus) >= max(@share(:cores), @share(:memory)) { return :gpus }

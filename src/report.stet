@@ -19,6 +19,11 @@ pub data Period { from: YearMonth? = none, to: YearMonth? = none }
 
 fn Period.has(self, month: YearMonth) -> Bool { (@from else month) <= month <= (@to else month) }
 
+pub fn Period.seconds_of(self, span: Span, calendar: Calendar) -> Int {
+  calendar.split(span)
+    .sum(piece => if @has(calendar.months[piece.month]) { piece.seconds } else { 0 })
+}
+
 pub data Settings { lab: Text? = none, period: Period, ranking: Ranking, policy: Policy }
 
 pub data Report { labs: List<Lab>, unfinished: Int }
@@ -194,6 +199,15 @@ fn charges_due(run: Run, calendar: Calendar, period: Period) -> List<Charge> {
   }
 
   all.filter(charge => period.has(calendar.months[charge.month]))
+}
+
+// A run's total for the period, or none if it's outside it.
+pub fn usage_due(run: Run, calendar: Calendar, period: Period) -> Usage? {
+  due = charges_due(run, calendar, period)
+  if due.is_empty() { return none }
+  var total = Usage {}
+  for charge in due { total.add(charge.usage) }
+  total
 }
 
 fn Source.count(edit self, run: Run) {

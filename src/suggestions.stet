@@ -217,8 +217,7 @@ fn advise_time_on(fewer: Amount, workload: Workload, policy: Policy) -> Advice {
   claim if result is :lower(time) { is_least_time_on(fewer, time, workload, policy) }
   claim if result is :lower(time) { has_time_for_bursts(fewer, time, workload) }
 
-  averages = workload.runs.map(run => effective_average(run))
-  average = averages.max() else panic("a workload has a run")
+  average = highest_average(workload)
   slower = workload.runs.map(run => Observation {
     ..observe_time(run),
     used: slowed(run.total_elapsed, average, workload.identity.shape.cores, fewer),
@@ -232,6 +231,16 @@ fn advise_time_on(fewer: Amount, workload: Workload, policy: Policy) -> Advice {
   proof highest_pace_is_enough(fewer, time - time_step, workload, policy, average)
   proof enough_time_covers_bursts(fewer, time, workload, policy)
   advice
+}
+
+// How long these seconds could become on the suggested cores, given the workload's highest average.
+pub fn Suggestion.with_extra_time(self, seconds: Amount, average: Amount) -> Amount {
+  :lower(fewer) = @cores.advice else return seconds
+  slowed(seconds, average, @cores.largest_request, fewer)
+}
+
+pub fn highest_average(workload: Workload) -> Amount {
+  workload.runs.map(run => effective_average(run)).max() else panic("a workload has a run")
 }
 
 // A run that works unevenly goes at its busiest node's pace, which its own average would hide.
