@@ -21,6 +21,7 @@ pub table Reason | message: Str {
   needed         | "nothing to spare above the peak"
   busiest_node   | "its busiest node has nothing to spare"
   too_slow       | "fewer cores could overrun the time limit"
+  saves_nothing  | "fewer would save nothing"
 }
 
 // A suggestion is a multiple of `step`.

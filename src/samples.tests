@@ -1,8 +1,11 @@
 // Writes sacct's lines for tests. By default a job runs for the first hour of 2026 on a quarter of
 // n1's cores, and keeps one of them busy.
 import zone { Zone }
+import ./calendar { Calendar, Span }
 import ./nodes { Nodes }
+import ./runs
 import ./sacct { Reader, Records }
+import ./workloads { Workload }
 
 pub const nodes_file = """
   NODELIST|CPUS|MEMORY|GRES
@@ -69,3 +72,13 @@ pub fn read_export(text: Str, local: Zone = Zone.new_utc()) -> Records {
 }
 
 pub fn records_of(lines: [Line]) -> Records { read_export(export(lines)) }
+
+pub fn workload_of(lines: [Line]) -> Workload {
+  [workload] = workloads.group(runs.assemble(records_of(lines))) else panic("expected one")
+  workload
+}
+
+// December to February.
+pub fn winter() -> Calendar {
+  Calendar.covering(Span { start: new_year, end: new_year }, Zone.new_utc())
+}

@@ -1,21 +1,10 @@
 import time { YearMonth }
-import zone { Zone }
 import ./advice { Policy }
-import ./calendar { Span }
-import ./samples { Line, hour, new_year, records_of }
+import ./samples { Line, hour, winter, workload_of }
 
 const policy = Policy { headroom: 20, min_runs: 1 }
 const core_hour = 1000 * hour
 const january = YearMonth { year: 2026, month: 1 }
-
-fn workload_of(lines: [Line]) -> Workload {
-  [workload] = workloads.group(runs.assemble(records_of(lines))) else panic("expected one")
-  workload
-}
-
-fn winter() -> Calendar {
-  Calendar.covering(Span { start: new_year, end: new_year }, Zone.new_utc())
-}
 
 // What the report's suggestion saves, in millicore-seconds.
 fn saved(kind: Ranking, lines: [Line], period: Period = Period {}) -> i128 {

@@ -1,5 +1,5 @@
 // Works out a smaller request for a workload, from what its runs show about each limit.
-import ./advice { Advice, Evidence, Observation, Policy, advise }
+import ./advice { Advice, Evidence, Observation, Policy, Reason, advise }
 import ./runs { Run }
 import ./units { Amount, PositiveAmount, unlimited }
 import ./workloads { Workload }
@@ -231,6 +231,20 @@ fn advise_time_on(fewer: Amount, workload: Workload, policy: Policy) -> Advice {
   proof highest_pace_is_enough(fewer, time - time_step, workload, policy, average)
   proof enough_time_covers_bursts(fewer, time, workload, policy)
   advice
+}
+
+// The same memory, with the time that the workload would get on all of its cores.
+pub fn Suggestion.keeping_cores(
+  self,
+  reason: Reason,
+  workload: Workload,
+  policy: Policy,
+) -> Suggestion {
+  Suggestion {
+    ..self,
+    cores: Limit { ..@cores, advice: :keep(reason) },
+    time: assess_time(workload, policy),
+  }
 }
 
 // How long these seconds could become on the suggested cores, given the workload's highest average.
