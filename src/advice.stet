@@ -96,10 +96,12 @@ pub spec fn Policy.leaves_headroom(self, amount: Int, need: Int) -> Bool {
 
 // Use is sampled, so the record of a killed run may show far less than the limit that it broke.
 // If it had no limit, no amount is known to be enough.
-fn Observation.least_need(self) -> Int {
-  if @evidence is not :killed { return max(@used, 1) }
+pub fn Observation.need(self) -> Int {
+  if @evidence is not :killed { return @used }
   if @requested == 0 { unlimited + 1 } else { max(@used, @requested + 1) }
 }
+
+fn Observation.least_need(self) -> Int { max(@need(), 1) }
 
 fn with_headroom(need: Int, step: PositiveAmount, headroom: Percent) -> Int {
   (need * (100 + headroom)).ceil_div(100).round_up(step)

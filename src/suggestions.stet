@@ -279,6 +279,26 @@ fn slowed(seconds: Amount, average: Amount, requested: Amount, fewer: Amount) ->
   seconds + Int(extra)
 }
 
+// The id of the run that needs most of each thing.
+pub data NeediestJobs { cores: Text, memory_per_node: Text, time: Text }
+
+pub fn neediest_jobs(workload: Workload) -> NeediestJobs {
+  NeediestJobs {
+    cores: neediest_job(workload, run => observe_cores(run, run.needed_cores)),
+    memory_per_node: neediest_job(workload, observe_memory),
+    time: neediest_job(workload, observe_time),
+  }
+}
+
+fn neediest_job(workload: Workload, observe: fn(Run) -> Observation) -> Text {
+  neediest = workload.runs.min_by(run => {
+    seen = observe(run)
+    (-seen.need(), seen.evidence is not :killed, -run.attempt.span.end, run.attempt.id[..])
+  })
+
+  neediest?.attempt.id else panic("a workload has a run")
+}
+
 fn observe_memory(run: Run) -> Observation {
   Observation {
     requested: run.attempt.allocation.reserved.memory.ceil_div(run.attempt.nodes),
