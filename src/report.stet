@@ -116,7 +116,7 @@ fn labs_of(take all_runs: List<Run>, calendar: Calendar, settings: Settings) -> 
   by_name.values()
 }
 
-fn whole_span(all_runs: [Run]) -> Span? {
+pub fn whole_span(all_runs: [Run]) -> Span? {
   first = try all_runs.min_by(run => run.attempt.span.start)
   last = try all_runs.max_by(run => run.attempt.span.end)
   Span { start: first.attempt.span.start, end: last.attempt.span.end }
