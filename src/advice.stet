@@ -15,13 +15,13 @@ pub data Observation { requested: Amount, used: Amount, evidence: Evidence }
 
 pub type Advice = lower(Amount) | keep(Reason)
 
-pub table Reason | message: Str {
-  killed         | "a job was killed for exceeding it"
-  too_few_runs   | "too few successful, measured runs"
-  needed         | "nothing to spare above the peak"
-  busiest_node   | "its busiest node has nothing to spare"
-  too_slow       | "fewer cores could overrun the time limit"
-  saves_nothing  | "fewer would save nothing"
+pub table Reason | names_a_job: Bool | message: Str {
+  killed         | true              | "a job was killed for exceeding it"
+  too_few_runs   | false             | "too few successful, measured runs"
+  needed         | true              | "nothing to spare above the peak"
+  busiest_node   | true              | "its busiest node has nothing to spare"
+  too_slow       | false             | "fewer cores could overrun the time limit"
+  saves_nothing  | false             | "fewer would save nothing"
 }
 
 // A suggestion is a multiple of `step`.

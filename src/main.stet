@@ -1,6 +1,6 @@
 // jobwaste --nodes FILE [RECORDS...]
 //
-// Reads the files and prints the report. No other module touches the outside world.
+// Reads the files and prints the report or the plan. No other module touches the outside world.
 import cli
 import io
 import system
@@ -9,6 +9,7 @@ import zone { Zone }
 import ./advice { Percent, Policy }
 import ./columns { BadLine, bad_line }
 import ./nodes { Nodes }
+import ./plan
 import ./render
 import ./report { Period, Ranking, Settings }
 import ./runs { BadJob }
@@ -22,10 +23,11 @@ data Options {
   lab: Text?,                   // report on this account alone
   from: YearMonth?,             // the first month to count
   to: YearMonth?,               // the last month to count
-  top: PositiveCount = 5,       // how many workloads to show for each lab
+  top: PositiveCount = 5,       // how many workloads to show for each lab, or list of the plan
   rank: Ranking = :idle,        // which kind of waste to rank by
   headroom: Percent = 20,       // how far above the peak to suggest
   min_runs: PositiveCount = 3,  // how many successful runs a suggestion needs
+  plan: Bool,                   // show what each suggestion would save, in place of the report
 } where not (from is some(first) and to is some(last) and first > last), "--from is after --to"
 
 Options is cli.Cli {
@@ -107,11 +109,17 @@ fn run(options: Options) {
   }
 
   records = read_records(options, local)
-  findings = report.build(records, local, settings) catch BadJob(job) {
+  text = {
+    if options.plan {
+      render.plan_text(plan.build(records, local, settings), options.top)
+    } else {
+      render.report_text(report.build(records, local, settings), options.top)
+    }
+  } catch BadJob(job) {
     fail Failure.bad_input("job {job.id}: {job.problem.message}")
   }
 
-  io.with_stdout(print => print(render.report_text(findings, options.top))) catch e {
+  io.with_stdout(print => print(text)) catch e {
     fail Failure.output_lost("the output is incomplete: {e}")
   }
 }

@@ -722,3 +722,91 @@ test "the printed report matches a plain model's" (batches: Batches, choices: Ch
     expect report_lines(model.records_for(batches), choices) == model.report_on(batches, choices)
   })
 }
+
+// It runs for an hour in February, and keeps 2 of its 16 cores busy.
+const pipe = Line { ..work("1", 960, 961, "02:00:00", "1G"), name: "pipe", nodes: "n1" }
+const fit = Line { ..pipe, user: "bo", lab: "chem", name: "fit" }
+const fit_timeout = Line { ..fit, state: "TIMEOUT", seconds: 24 * hour, cpu: "1-00:00:00" }
+
+// Jobs with these ids, which start an hour apart. Each one's batch step has its MaxRSS.
+fn Line.jobs(self, ids: Str) -> List<Line> {
+  var lines = List<Line>()
+  for at, id in ids.words().list() {
+    start = @start + at * hour
+    lines.push(Line { ..self, id, start, rss: "" })
+    lines.push(Line { ..self, id: "{id}.batch", start })
+  }
+
+  lines
+}
+
+fn fit_array() -> List<Line> { fit.jobs("7_1 7_2 7_3") + fit_timeout.jobs("7_4") }
+
+fn expect_plan(input: Str, options: Str, expected: Str) {
+  with_tool(() => {
+    sizes = [1, 2, 3, 4].map(number => "n{number}|64|262144|(null)\n")
+    write_file("nodes", "NODELIST|CPUS|MEMORY|GRES\ng1|64|262144|gpu:4\n" + sizes.join(""))
+    expect run_command("--nodes nodes --plan {options}", input: input)
+      == CommandResult { stdout: "{expected}\n" }
+  })
+}
+
+test "the plan shows what would be saved, and which job holds a workload back" with scenarios {
+  expect_plan(
+    export(pipe.jobs("1 2 3") + fit_array()),
+    "",
+    """
+      Plan: save 34.1 of 444.0 idle core-hours, in 1 workload.
+
+      1. bio/ann: pipe (batch, 1 node, 16 cores)
+         Saves 34.1 of 42.0 idle core-hours.
+         #SBATCH --cpus-per-task=3 --mem=1280M --time=01:55:00
+
+      Held back: 402.0 idle core-hours, in 1 workload.
+
+      1. chem/bo: fit (batch, 1 node, 16 cores)
+         Saves none of 402.0 idle core-hours.
+         cores: fewer cores could overrun the time limit
+         time: a job was killed for exceeding it (job 7_4)
+      """,
+  )
+}
+
+test "a plan with no finished jobs says so" with scenarios {
+  expect_plan(
+    export([]) + pending("99", "bio"),
+    "",
+    """
+      No finished jobs to report.
+
+      Left out: 1 job with no finished run.
+      """,
+  )
+}
+
+test "a plan with no waste still has its heading" with scenarios {
+  input = export(Line { ..pipe, cpu: "16:00:00" }.jobs("1"))
+  expect_plan(input, "", "Plan: save 0.0 of 0.0 idle core-hours, in 0 workloads.")
+}
+
+test "a plan for a lab or a period with no jobs says so" with scenarios {
+  options = each("--lab chem", "--from 2026-03")
+  expect_plan(export(pipe.jobs("1 2 3")), options, "No finished jobs to report.")
+}
+
+test "the plan refuses what the report does, even in another lab" with scenarios {
+  with_tool(() => {
+    expect run_command("--nodes nodes --plan", input: "") == empty("standard input")
+    write_file("changed", sample_jobs.replace("REQUEUED", "TIMEOUT"))
+    expect run_command("--nodes nodes jobs changed --plan --lab genomics")
+      == refusal(1, "job 4300: two records of the same run disagree")
+  })
+}
+
+test "a lab or a job's id in the plan can't send commands to the terminal" with scenarios {
+  input = export([Line { id: "1\u{1b}c", lab: "a\u{1b}c", state: "TIMEOUT", nodes: "n01" }])
+  with_tool(() => {
+    text = run_command("--nodes nodes --plan", input: input).stdout
+    expect text.contains("1. a\u{fffd}c/ann") and text.contains("(job 1\u{fffd}c)")
+  })
+}

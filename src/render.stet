@@ -1,22 +1,26 @@
-// Writes the report as text for a terminal or an e-mail.
+// Writes the report or the plan as text for a terminal or an e-mail.
 import printf { replace_control_chars }
 import unicode { format_table }
 import ./charges { Usage }
 import ./footprint { Resource }
+import ./plan { Entry, Plan }
 import ./report { Lab, Report, Source }
-import ./suggestions { Limit }
+import ./suggestions { Limit, Suggestion }
 import ./units { Amount, PositiveCount }
 import ./workloads { Identity }
 
 // Shows the `top` largest sources of waste in each lab.
 pub fn report_text(report: Report, top: PositiveCount) -> Text {
   var sections = report.labs.map(lab => lab_text(lab, top))
-  sections.push(if sections.is_empty() { "No finished jobs to report.\n" } else { legend })
-  if report.unfinished > 0 {
-    sections.push("Left out: {report.unfinished.with_noun("job", "jobs")} with no finished run.\n")
-  }
+  sections.push(if sections.is_empty() { no_jobs } else { legend })
+  with_left_out(sections.join("\n"), report.unfinished)
+}
 
-  sections.join("\n")
+const no_jobs = "No finished jobs to report.\n"
+
+fn with_left_out(take text: Text, unfinished: Int) -> Text {
+  if unfinished == 0 { return text }
+  text + "\nLeft out: {unfinished.with_noun("job", "jobs")} with no finished run.\n"
 }
 
 const legend = """
@@ -29,18 +33,19 @@ const legend = """
   """
 
 fn lab_text(lab: Lab, top: PositiveCount) -> Text {
-  var sections: List<Text> = ["=== Lab {replace_control_chars(lab.name)} ===\n", months_text(lab)]
-  for index, source in lab.sources.first_items(top) {
-    sections.push(source_text(index + 1, source))
+  "=== Lab {replace_control_chars(lab.name)} ===\n\n{months_text(lab)}"
+    + ranked_text(lab.sources, top, source_text)
+}
+
+// Numbers the first `top` items, with a blank line before each, and counts the rest.
+fn ranked_text<T>(items: [T], top: PositiveCount, describe: fn(T) -> Text) -> Text {
+  var text = ""
+  for index, item in items.first_items(top) { text += "\n{index + 1}. {describe(item)}" }
+  if items.size > top {
+    text += "\n{(items.size - top).with_noun("more workload", "more workloads")} not shown.\n"
   }
 
-  if lab.sources.size > top {
-    sections.push(
-      "{(lab.sources.size - top).with_noun("more workload", "more workloads")} not shown.\n"
-    )
-  }
-
-  sections.join("\n")
+  text
 }
 
 fn months_text(lab: Lab) -> Text {
@@ -63,12 +68,14 @@ fn usage_row(label: Str, usage: Usage) -> List<Text> {
   ]
 }
 
-fn source_text(rank: Int, source: Source) -> Text {
+fn source_text(source: Source) -> Text {
   usage = source.usage
   details = "{core_hours(usage.idle)} of {core_hours(usage.tied_up)} core-hours idle, "
     + "and {core_hours(usage.unspent)} unspent.\n{runs_text(source)}\n{limits_text(source)}"
-  "{rank}. {title(source.identity)}\n" + details.lines().map(line => "   {line}\n").join("")
+  "{title(source.identity)}\n{indented(details)}"
 }
+
+fn indented(text: Str) -> Text { text.lines().map(line => "   {line}\n").join("") }
 
 fn title(identity: Identity) -> Text {
   shape = identity.shape
@@ -112,6 +119,66 @@ fn limit_row(label: Str, limit: Limit, format: fn(Amount) -> Text) -> List<Text>
 
 fn format_time_limit(seconds: Amount) -> Text {
   if seconds == units.unlimited { "no limit" } else { units.format_duration(seconds) }
+}
+
+// Shows the first `top` workloads of each list.
+pub fn plan_text(plan: Plan, top: PositiveCount) -> Text {
+  if plan.entries.is_empty() { return with_left_out(no_jobs, plan.unfinished) }
+
+  unit = "{plan.kind.name} core-hours"
+  savers = plan.savers()
+  saving = core_hours(savers.sum(entry => entry.saving))
+  var text = list_text("Plan: save {saving} of {total_waste(plan.entries)}", savers, unit, top)
+
+  held_back = plan.held_back()
+  if not held_back.is_empty() {
+    text += "\n" + list_text("Held back: {total_waste(held_back)}", held_back, unit, top)
+  }
+
+  with_left_out(text, plan.unfinished)
+}
+
+fn total_waste(entries: [Entry]) -> Text { core_hours(entries.sum(entry => entry.waste)) }
+
+fn list_text(heading: Str, entries: [Entry], unit: Str, top: PositiveCount) -> Text {
+  "{heading} {unit}, in {entries.size.with_noun("workload", "workloads")}.\n"
+    + ranked_text(entries, top, entry => entry_text(entry, unit))
+}
+
+fn entry_text(entry: Entry, unit: Str) -> Text {
+  Entry { identity, request, neediest, saving, waste } = entry
+  saved = if saving > 0 { core_hours(saving) } else { "none" }
+  var details = "Saves {saved} of {core_hours(waste)} {unit}.\n"
+  if saving > 0 { details += sbatch_line(request, identity.shape.nodes) }
+  details += reason_line("cores", request.cores, neediest.cores)
+  details += reason_line("memory per node", request.memory_per_node, neediest.memory_per_node)
+  details += reason_line("time", request.time, neediest.time)
+  "{replace_control_chars(identity.lab)}/{title(identity)}\n{indented(details)}"
+}
+
+fn sbatch_line(request: Suggestion, nodes: PositiveCount) -> Text {
+  var line = "#SBATCH"
+  if request.cores.advice is :lower(cores) {
+    line += if nodes == 1 {
+      " --cpus-per-task={cores}"
+    } else {
+      " --ntasks-per-node={cores / nodes}"
+    }
+  }
+
+  if request.memory_per_node.advice is :lower(memory) {
+    line += " --mem={units.format_memory(memory)}"
+  }
+
+  if request.time.advice is :lower(time) { line += " --time={units.format_duration(time)}" }
+  line + "\n"
+}
+
+// This is empty for a limit that's lowered.
+fn reason_line(label: Str, limit: Limit, neediest_job: Str) -> Text {
+  :keep(reason) = limit.advice else return ""
+  job = if reason.names_a_job { " (job {replace_control_chars(neediest_job)})" } else { "" }
+  "{label}: {reason.message}{job}\n"
 }
 
 fn core_hours(millicore_seconds: i128) -> Text {
