@@ -705,11 +705,12 @@ test "a line break in a name is a bad record, until the two lines are joined" wi
 }
 
 // Every record comes twice, in two files, and the first time in reverse order.
-fn report_lines(lines: [Line], choices: Choices) -> List<Text> {
+fn report_lines(lines: [Line], choices: Choices, options: Str = "") -> List<Text> {
   write_file("nodes", samples.nodes_file)
   write_file("first", export(lines.reversed()))
   write_file("second", export(lines))
-  result = run_command("TZ={choices.place.tz} --nodes nodes first second {choices.options()}")
+  result =
+    run_command("TZ={choices.place.tz} --nodes nodes first second {choices.options()} {options}")
   expect result.exit_code == 0 and result.stderr == ""
 
   (above_legend, _) = result.stdout.cut_text("Tied up: ")
@@ -1025,4 +1026,16 @@ test "the plan names the job whose busiest node holds the cores" with scenarios 
          cores: its busiest node has nothing to spare (job 2)
       """,
   )
+}
+
+test "the printed plan matches a plain model's" (
+  batches: Batches,
+  choices: Choices,
+  is_chem_only: Bool,
+) with scenarios {
+  options = if is_chem_only { "--plan --lab chem" } else { "--plan" }
+  with_tool(() => {
+    expect report_lines(model.records_for(batches), choices, options)
+      == model.plan_on(batches, choices, is_chem_only)
+  })
 }

@@ -1,4 +1,4 @@
-// A plain model of the whole report, from drawn jobs to the printed lines. It's written from
+// A plain model of the report and the plan, from drawn jobs to the printed lines. It's written from
 // NOTES.md, and shares no code with the program. Jobs start and end on the half hour, so it can
 // count by those.
 import time { YearMonth }
@@ -468,4 +468,135 @@ pub fn report_on(batches: [Batch], choices: Choices) -> List<Text> {
   if labs.is_empty() { return ["No finished jobs to report."] }
   labs.sort_by(own => (rank_of(own, choices), own[0].kind.is_chem))
   labs.flat_map(own => lab_lines(own, choices))
+}
+
+data Request { cores: Verdict, memory: Verdict, time: Verdict }
+
+fn Verdict.or_own(self, own: Int) -> Int {
+  if self is :ask_for(amount) { amount } else { own }
+}
+
+fn Run.saving(self, request: Request, pace: Int, choices: Choices) -> Int {
+  if @trouble is not none { return 0 }
+  entries = @entries(choices)
+  asked = 16 * @nodes()
+  cores = request.cores.or_own(asked)
+  share = @kind.shape.shares(cores * 1000, request.memory.or_own(@memory)).max() else 0
+  seconds = if choices.is_by_unspent { @total_elapsed } else { entries.size * tick }
+  longer = seconds + (seconds * pace * (asked - cores)).ceil_div(asked * cores)
+  if not choices.is_by_unspent {
+    return min(
+      entries.sum(entry => entry.tied_up) - share * longer,
+      entries.sum(entry => entry.idle),
+    )
+  }
+
+  unspent = entries.sum(entry => entry.unspent)
+  if unspent == 0 {
+    0
+  } else {
+    unspent - share * (request.time.or_own(@limit else 0) - longer)
+  }
+}
+
+fn saving_of(runs: [Run], request: Request, choices: Choices) -> Int {
+  pace = runs.map(run => run.pace()).max() else 0
+  runs.sum(run => run.saving(request, pace, choices))
+}
+
+fn request_for(runs: [Run], choices: Choices) -> Request {
+  (cores, seconds) = verdicts_on_cores_and_time(runs, choices)
+  memory = verdict_on(runs.map(run => run.memory_use()), 256, choices)
+  suggested = Request { cores, memory, time: seconds }
+  kept = Request {
+    cores: :no_less("fewer would save nothing"),
+    memory,
+    time: verdict_on(runs.map(run => run.time_use()), 300, choices),
+  }
+
+  by_idle = Choices { ..choices, is_by_unspent: false }
+  gain = saving_of(runs, suggested, by_idle) - saving_of(runs, kept, by_idle)
+  if cores is :ask_for(_) and gain <= 0 { kept } else { suggested }
+}
+
+fn reason_lines(label: Str, verdict: Verdict, runs: [Run], use_of: fn(Run) -> Use) -> List<Text> {
+  :no_less(reason) = verdict else return []
+  if reason != killed and not reason.contains("nothing to spare") { return ["{label}: {reason}"] }
+  scored = runs.map(run => {
+    one = use_of(run)
+    end = run.start + (run.attempt.ticks + run.attempt.suspended) * tick
+    ((max(one.used, if one.is_killed { one.asked + 1 } else { 0 }), one.is_killed, end), run.id)
+  })
+
+  highest = scored.map(pair => pair.0).max()
+  ids = scored.filter(pair => pair.0 == highest).map(pair => pair.1).sorted()
+  ["{label}: {reason} (job {ids[0]})"]
+}
+
+data Planned { kind: Kind, saving: Int, waste: Int, lines: List<Text> }
+
+fn Choices.unit(self) -> Str {
+  if @is_by_unspent { "unspent core-hours" } else { "idle core-hours" }
+}
+
+fn planned(runs: [Run], choices: Choices) -> Planned {
+  request = request_for(runs, choices)
+  saving = saving_of(runs, request, choices)
+  waste = -rank_of(runs, choices).0
+  var flags = List<Text>()
+  if request.cores is :ask_for(cores) {
+    nodes = runs[0].nodes()
+    flags.push("--{if nodes > 1 { "ntasks-per-node" } else { "cpus-per-task" }}={cores / nodes}")
+  }
+
+  if request.memory is :ask_for(size) { flags.push("--mem={memory_text(size)}") }
+  if request.time is :ask_for(seconds) { flags.push("--time={time_text(seconds)}") }
+
+  saved = if saving > 0 { hours(saving) } else { "none" }
+  var lines: List<Text> = ["Saves {saved} of {hours(waste)} {choices.unit()}."]
+  if saving > 0 { lines.push("#SBATCH {flags.join(" ")}") }
+  lines += reason_lines("cores", request.cores, runs, run => run.core_use(run.needed_cores()))
+  lines += reason_lines("memory per node", request.memory, runs, run => run.memory_use())
+  lines += reason_lines("time", request.time, runs, run => run.time_use())
+  Planned { kind: runs[0].kind, saving, waste, lines }
+}
+
+fn list_lines(heading: Str, all: [Planned], choices: Choices) -> List<Text> {
+  var lines: List<Text> = [
+    "{heading} {choices.unit()}, in {all.size.with_noun("workload", "workloads")}.",
+  ]
+  ranked = all.sorted_by(one => {
+    Kind { is_chem, is_bob, is_sort, shape } = one.kind
+    size = if one.saving > 0 { one.saving } else { one.waste }
+    (-size, is_chem, is_bob, is_sort, shape.nodes, shape.gpus)
+  })
+
+  for at, one in ranked.first_items(choices.top) {
+    lines.push("{at + 1}. {one.kind.lab()}/{one.kind.title()}")
+    lines.extend(one.lines)
+  }
+
+  if all.size > choices.top {
+    lines.push("{(all.size - choices.top).with_noun("more workload", "more workloads")} not shown.")
+  }
+
+  lines
+}
+
+// The plan's lines, without their padding.
+pub fn plan_on(batches: [Batch], choices: Choices, is_chem_only: Bool) -> List<Text> {
+  all = runs_in(batches)
+    .filter(run => run.kind.is_chem or not is_chem_only)
+    .group_by(run => run.kind)
+    .values()
+    .filter(own => not entries_of(own, choices).is_empty())
+    .map(own => planned(own, choices))
+  if all.is_empty() { return ["No finished jobs to report."] }
+
+  first = all.filter(one => one.saving > 0)
+  others = all.filter(one => one.saving <= 0 and one.waste > 0)
+  saved = "{hours(first.sum(one => one.saving))} of {hours(all.sum(one => one.waste))}"
+  lines = list_lines("Plan: save {saved}", first, choices)
+  if others.is_empty() { return lines }
+  lines + list_lines("Held back: {hours(others.sum(one => one.waste))}", others, choices)
 }
