@@ -29,3 +29,14 @@ TZ=CET-1CEST,M3.5.0,M10.5.0/3 "$PROGRAM" --nodes nodes records > out
 total=$(awk '$1 == "total" { print $2 }' out | tr -d ,)
 [ "$total" = $((jobs * 4 * 3600)) ] || { echo "wrong total: $total core-seconds"; exit 1; }
 grep -q '^994 more workloads not shown' out
+
+# A success ties up 16 cores for an hour, and would tie up 3 for 70 minutes. Job 0's restarts hold
+# the time of its user's workload, and so its 4 cores.
+TZ=CET-1CEST,M3.5.0,M10.5.0/3 "$PROGRAM" --nodes nodes records --plan > out
+saving=$(awk '$1 == "Plan:" { print $3 }' out | tr -d ,)
+expected=$(awk -v jobs="$jobs" 'BEGIN {
+  for (job = 1; job < jobs; job += 2) sum += job % 999 ? 12.5 : 12
+  printf "%.1f", sum
+}')
+[ "$saving" = "$expected" ] || { echo "wrong saving: $saving core-hours"; exit 1; }
+grep -q '^994 more workloads not shown' out

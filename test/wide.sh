@@ -29,3 +29,6 @@ BEGIN {
 "$PROGRAM" --nodes nodes records --min-runs 1 > out
 cores=$(awk '$1 == "cores" { print $2, $3, $4 }' out)
 [ "$cores" = "64000 1004 6000" ] || { echo "wrong cores: $cores"; exit 1; }
+
+"$PROGRAM" --nodes nodes records --min-runs 1 --plan > out
+grep -qx '   #SBATCH --ntasks-per-node=6 --time=23:25:00' out
