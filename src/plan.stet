@@ -22,6 +22,10 @@ pub data Entry {
 }
 
 pub fn build(take records: Records, local: Zone, settings: Settings) -> Plan {
+  claim if succeeds {
+    every entry in result.entries { entry.saving <= entry.waste }
+  }
+
   var plan = Plan {
     kind: settings.ranking,
     entries: [],
@@ -47,6 +51,18 @@ pub fn Plan.held_back(self) -> List<Entry> {
 }
 
 fn entry_for(workload: Workload, calendar: Calendar, settings: Settings) -> Entry? {
+  // It never promises to save more than the report says that the workload wasted.
+  claim if result is some(entry) {
+    entry.saving <= entry.waste
+      and entry.waste == workload.runs.sum(
+        run => report.owed_in(settings.period, run, calendar, settings.ranking.measure())
+      )
+  }
+
+  claim if result is some(entry) {
+    entry.identity == workload.identity and entry.request.is_safe_for(workload, settings.policy)
+  }
+
   if settings.lab is some(wanted) and workload.identity.lab != wanted { return none }
   ledger = Ledger(workload, calendar, settings.period)
   if ledger.is_empty() { return none }
@@ -62,6 +78,13 @@ fn entry_for(workload: Workload, calendar: Calendar, settings: Settings) -> Entr
 
 // Fewer cores make a run slower, which is only worth it if they free more of its nodes.
 fn planned_request(workload: Workload, ledger: Ledger, policy: Policy) -> Suggestion {
+  claim result.is_safe_for(workload, policy)
+
+  // Cores that are kept get no extra time.
+  claim if result.cores.advice is :keep(_) and result.time.advice is :lower(time) {
+    suggestions.is_least_time_on(workload.identity.shape.cores, time, workload, policy)
+  }
+
   suggested = suggestions.suggest(workload, policy)
   if suggested.cores.advice is :keep(_) { return suggested }
   on_all_cores = suggested.keeping_cores(:saves_nothing, workload, policy)

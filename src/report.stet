@@ -183,6 +183,7 @@ fn Lab.add(edit self, workload: Workload, calendar: Calendar, settings: Settings
 }
 
 fn charges_due(run: Run, calendar: Calendar, period: Period) -> List<Charge> {
+  claim every charge in result { charge.usage.idle >= 0 and charge.usage.unspent >= 0 }
   claim every charge in result {
     calendar.months.get(charge.month) is some(month) and period.has(month)
   }
@@ -203,10 +204,22 @@ fn charges_due(run: Run, calendar: Calendar, period: Period) -> List<Charge> {
 
 // A run's total for the period, or none if it's outside it.
 pub fn usage_due(run: Run, calendar: Calendar, period: Period) -> Usage? {
+  claim if result is some(usage) { usage.idle >= 0 and usage.unspent >= 0 }
+  claim every measure: Measure {
+    (result else Usage {}).amount(measure) == owed_in(period, run, calendar, measure)
+  }
+
   due = charges_due(run, calendar, period)
   if due.is_empty() { return none }
   var total = Usage {}
-  for charge in due { total.add(charge.usage) }
+  for done, charge in due {
+    invariant every measure: Measure {
+      total.amount(measure) == Cell { month: none, measure }.total_of(due[..done], calendar, period)
+    }
+
+    total.add(charge.usage)
+  }
+
   total
 }
 

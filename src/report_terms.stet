@@ -54,3 +54,15 @@ spec fn Cell.owed_by_lab(self, name: Str, runs: [Run], calendar: Calendar, perio
 spec fn Cell.shown_for(self, name: Str, labs: [Lab]) -> Int {
   labs.sum(lab => if lab.name == name { lab.figure(self) } else { 0 })
 }
+
+// What the report charges a run for the whole period.
+pub spec fn owed_in(period: Period, run: Run, calendar: Calendar, measure: Measure) -> Int {
+  Cell { month: none, measure }.owed_by(run, calendar, period)
+}
+
+pub spec fn Ranking.measure(self) -> Measure {
+  match self {
+    :idle => :idle
+    :unspent => :unspent
+  }
+}

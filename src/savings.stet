@@ -1,6 +1,6 @@
 // Estimates what a smaller request would have saved, by replaying a workload's runs with it.
 import ./calendar { Calendar }
-import ./charges { Usage }
+import ./charges { Measure, Usage }
 import ./footprint { Allocation, Millicores }
 import ./report { Period, Ranking }
 import ./runs { Run }
@@ -12,9 +12,15 @@ import ./workloads { Workload }
 pub type Ledger { highest_average: Amount, charged: List<ChargedRun> }
 
 // The seconds and the usage are those in the period.
-data ChargedRun { run: read Run, seconds: Amount, usage: Usage }
+type ChargedRun { run: read Run, seconds: Amount, usage: Usage }
+  claim @usage.idle >= 0 and @usage.unspent >= 0
 
 pub fn Ledger.new(workload: Workload, calendar: Calendar, period: Period) -> Ledger {
+  claim every measure: Measure {
+    result.total(measure)
+      == workload.runs.sum(run => report.owed_in(period, run, calendar, measure))
+  }
+
   Ledger {
     highest_average: suggestions.highest_average(workload),
     charged: workload.runs.filter_map(run => ChargedRun {
@@ -27,9 +33,19 @@ pub fn Ledger.new(workload: Workload, calendar: Calendar, period: Period) -> Led
 
 pub fn Ledger.is_empty(self) -> Bool { @charged.is_empty() }
 
-pub fn Ledger.waste(self, kind: Ranking) -> i128 { @charged.sum(each => each.waste(kind)) }
+pub spec fn Ledger.total(self, measure: Measure) -> Int {
+  @charged.sum(each => each.usage.amount(measure))
+}
+
+pub fn Ledger.waste(self, kind: Ranking) -> i128 {
+  claim result == @total(kind.measure())
+
+  @charged.sum(each => each.waste(kind))
+}
 
 pub fn Ledger.saving(self, kind: Ranking, request: Suggestion) -> i128 {
+  claim result <= @total(kind.measure())
+
   @charged.sum(each => each.saving(kind, request, @highest_average))
 }
 
@@ -42,6 +58,8 @@ fn ChargedRun.waste(self, kind: Ranking) -> i128 {
 
 // This is negative if the run would have cost more.
 fn ChargedRun.saving(self, kind: Ranking, request: Suggestion, average: Amount) -> i128 {
+  claim result <= @usage.amount(kind.measure())
+
   if not @run.is_success() { return 0 }
   match kind {
     :idle => @idle_saving(request, average)

@@ -7,6 +7,24 @@ pub spec fn Limit.next_request(self) -> Int {
   if @advice is :lower(amount) { amount } else { @largest_request }
 }
 
+// What's lowered is supported, every run would have fit in it, none was killed with as much, and
+// fewer cores come with their extra time.
+pub spec fn Suggestion.is_safe_for(self, workload: Workload, policy: Policy) -> Bool {
+  (if @memory_per_node.advice is :lower(memory) {
+    is_enough_memory(memory, workload, policy) and is_supported_memory(memory, workload, policy)
+  })
+    and (if @time.advice is :lower(time) {
+      is_enough_time_on(@cores.next_request(), time, workload, policy)
+        and is_supported_time(time, workload, policy)
+    })
+    and if @cores.advice is :lower(cores) {
+      cores % workload.identity.shape.nodes == 0
+        and is_supported_cores(cores, workload, policy)
+        and @time.advice is :lower(time)
+        and has_time_for_bursts(cores, time, workload)
+    }
+}
+
 // A supported amount leaves every run its headroom, is a saving, and rests on enough successes.
 pub spec fn is_supported_memory(memory: Int, workload: Workload, policy: Policy) -> Bool {
   runs = workload.runs
