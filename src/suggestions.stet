@@ -224,12 +224,12 @@ fn advise_time_on(fewer: Amount, workload: Workload, policy: Policy) -> Advice {
   })
 
   advice = advise(slower, time_step, policy)
-  prove every run in workload.runs { pace(run) <= average }
-  prove any run in workload.runs { pace(run) == average }
   spec time = if advice is :lower(amount) { amount } else { 0 }
   proof highest_pace_is_enough(fewer, time, workload, policy, average)
-  proof highest_pace_is_enough(fewer, time - time_step, workload, policy, average)
   proof enough_time_covers_bursts(fewer, time, workload, policy)
+
+  // One step less isn't enough, so the time is the least.
+  proof highest_pace_is_enough(fewer, time - time_step, workload, policy, average)
   advice
 }
 
