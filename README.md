@@ -27,6 +27,38 @@ A restart's time counts from the first attempt, since it may have resumed from a
 entry keeps one job id, so its failures in a row add up too, and can hold its advice back. A 1-hour entry
 that fails 12 times and then succeeds shows a peak of 13 hours.
 
+## The plan
+The most wasteful workloads often aren't those that a suggestion would help. `--plan` prints, in place of
+the report, what each suggestion would save and which job holds it back. For the sample, it begins:
+
+    Plan: save 1,028.7 of 1,339.3 idle core-hours, in 2 workloads.
+
+    1. chemistry/mei: md_#K (batch, 2 nodes, 128 cores)
+       Saves 732.4 of 980.9 idle core-hours.
+       #SBATCH --ntasks-per-node=10 --mem=6912M --time=06:05:00
+
+    2. genomics/ann: align_batch# (batch, 1 node, 4 cores)
+       Saves 296.3 of 298.5 idle core-hours.
+       #SBATCH --mem=13568M --time=04:55:00
+       cores: nothing to spare above the peak (job 4100_3)
+
+That list has the workloads that would save something, largest saving first. "Held back" then has the
+others with any waste, largest waste first. Both span all labs unless you give `--lab`, and their headings
+cover the workloads that `--top` hides. With `--rank unspent`, every figure is of unspent time.
+
+**Savings are estimates.** They come from replaying the period's successful runs with the planned request,
+allowing for a slower run on fewer cores. That request is the report's suggestion, except that the cores
+are kept if fewer would save no more idle time, as when a GPU decides the share.
+
+**Check whether your cores are tasks or threads** before you copy an #SBATCH line, since the records don't
+settle that. On one node they're given as threads, by `--cpus-per-task`, and on several as each node's
+tasks, by `--ntasks-per-node`. The line has only what's lowered. If it has no `--mem` and your script uses
+`--mem-per-cpu`, change that to `--mem`, or the memory would shrink along with the cores.
+
+Each limit that isn't lowered gets its reason. A kill, or "nothing to spare", names the job that needs
+most, which may be from outside the period. A workload that's held back with no reason has all three
+lowered, but its successful runs in the period wouldn't gain by that.
+
 ## On your cluster
 
     sinfo --Node --format='%N|%c|%m|%G' > nodes.txt
@@ -45,10 +77,11 @@ seconds, as above.
 |-|-|-|
 | `--lab ACCOUNT` | Report on one lab, and count only its own jobs as left out | all |
 | `--from YYYY-MM`, `--to YYYY-MM` | The months to count. Suggestions still draw on every record | all |
-| `--top N` | Workloads to show for each lab | 5 |
+| `--top N` | Workloads to show for each lab, or in each list of the plan | 5 |
 | `--rank idle`, `--rank unspent` | The waste to rank by | idle |
 | `--headroom PERCENT` | How far above the peak to suggest | 20 |
 | `--min-runs N` | Successful, measured runs that a suggestion needs | 3 |
+| `--plan` | Print the plan in place of the report | off |
 
 It exits with 1 for a bad record or an empty or incomplete export, 2 for a bad option or a file that it
 can't read, and 3 if output was lost. Two million jobs with four million steps take about 6 seconds and
@@ -66,7 +99,7 @@ A line break in a job's name splits its record in two. That's a bad record, and 
 cure is to join the two lines in the export.
 
 ## What's proved
-The proofs start from the records as they were read, and stop before the report is printed.
+The proofs start from the records as they were read, and stop before the report or plan is printed.
 
 **Runs**
 - Each attempt at a job becomes exactly one run, with its own record's cores and times, whatever
@@ -110,6 +143,14 @@ The proofs start from the records as they were read, and stop before the report 
 - Adding a run never makes a suggestion for cores smaller. A killed run can still bring one about for
   something that it didn't exceed, as when its own request is the largest.
 
+**The plan**
+- A workload's saving is never more than its waste, which is the sum of its runs' charges in the period.
+- Each planned value leaves the headroom above every run's peak, or for cores its need, and is above every
+  such limit that killed one. It's below the largest request, and rests on `--min-runs` successful,
+  measured runs.
+- Planned cores divide evenly among the nodes, and always come with a time that has their extra time. If
+  the cores are kept, a planned time is the smallest step that's enough on all of them.
+
 ## What's only tested
 - Reading the input, which includes filing records under their job, and working out each step's busy
   cores and memory per node.
@@ -122,12 +163,16 @@ The proofs start from the records as they were read, and stop before the report 
   reason that's given for keeping a limit.
 - The requests, peaks and counts of runs that are shown, the ranking, the options, the printing, and the
   few lines that pass the runs to the labs.
+- In the plan: the size of a saving, whether fewer cores are worth it, the job that's named, the two lists
+  and their headings, and writing the planned values as an #SBATCH line.
 
-The whole printed report is compared with a plain model on generated jobs, with restarts, several nodes,
-GPUs, periods and four time zones. Other models check the peaks second by second, and long jobs' months.
+The whole printed report and plan are compared with a plain model on generated jobs, with restarts, several
+nodes, GPUs, periods and four time zones. Other models check the peaks second by second, and long jobs'
+months.
 
-Checked on every call, and not proved: a run lies within the calendar, and its average is no more than
-the suggested cores when the extra time is worked out. The program would stop if either failed.
+Checked on every call, and not proved: a run lies within the calendar, its average is no more than the
+suggested cores when the extra time is worked out, and it fits its nodes and its new limit when its saving
+is. The program would stop if any of those failed.
 
 The test records were written by hand in Slurm's format: the program, and the `sinfo` and `sacct`
 lines above, haven't been tried on a real cluster.
