@@ -3,7 +3,8 @@ import ./units { Amount, PositiveAmount, PositiveCount, unlimited }
 
 pub type Percent = Int where 0 <= it <= 1000
 
-pub data Policy { headroom: Percent, min_runs: PositiveCount }
+// `max_time` is the most seconds that the queues allow.
+pub data Policy { headroom: Percent, min_runs: PositiveCount, max_time: PositiveAmount? = none }
 
 // What a run shows about one limit.
 pub type Evidence =
@@ -22,6 +23,7 @@ pub table Reason | names_a_job: Bool | message: Str {
   busiest_node   | true              | "its busiest node has nothing to spare"
   too_slow       | false             | "fewer cores could overrun the time limit"
   saves_nothing  | false             | "fewer would save nothing"
+  over_max_time  | false             | "a job needs more than --max-time"
 }
 
 // A suggestion is a multiple of `step`.

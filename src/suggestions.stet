@@ -10,7 +10,13 @@ const memory_step = 256  // Mebibytes.
 const time_step = 5 * 60
 
 // What a workload asks for of one thing, the most that it has used, and what it should ask for.
-pub data Limit { least_request: Amount, largest_request: Amount, peak: Amount, advice: Advice }
+pub data Limit {
+  least_request: Amount,
+  largest_request: Amount,
+  peak: Amount,
+  advice: Advice,
+  capped_from: Amount? = none,  // The longer time that would be suggested if the queues allowed it.
+}
 
 pub data Suggestion { cores: Limit, memory_per_node: Limit, time: Limit }
 
@@ -92,12 +98,9 @@ pub fn suggest(workload: Workload, policy: Policy) -> Suggestion {
   :lower(fewer) = cores.advice else return Suggestion { cores, memory_per_node, time }
 
   // The suggestions have to be safe together, so the time has to allow for the fewer cores.
-  match advise_time_on(fewer, workload, policy) {
-    :lower(limit) => Suggestion {
-      cores,
-      memory_per_node,
-      time: Limit { ..time, advice: :lower(limit) },
-    }
+  slower = assess_time_on(fewer, workload, policy)
+  match slower.advice {
+    :lower(_) => Suggestion { cores, memory_per_node, time: Limit { ..slower, peak: time.peak } }
     :keep(_) => Suggestion {
       cores: Limit { ..cores, advice: :keep(:too_slow) },
       memory_per_node,
@@ -209,13 +212,14 @@ fn assess_time(workload: Workload, policy: Policy) -> Limit {
   claim if result.advice is :keep(_) { not can_lower_time(workload, policy) }
 
   assess(workload.runs.map(run => observe_time(run)), time_step, policy)
+    .capped(policy.max_time, workload.runs.map(run => observe_binding_time(run)))
 }
 
-fn advise_time_on(fewer: Amount, workload: Workload, policy: Policy) -> Advice {
+fn assess_time_on(fewer: Amount, workload: Workload, policy: Policy) -> Limit {
   require 0 < fewer < workload.identity.shape.cores
-  claim if result is :lower(time) { is_supported_time(time, workload, policy) }
-  claim if result is :lower(time) { is_least_time_on(fewer, time, workload, policy) }
-  claim if result is :lower(time) { has_time_for_bursts(fewer, time, workload) }
+  claim if result.advice is :lower(time) { is_supported_time(time, workload, policy) }
+  claim if result.advice is :lower(time) { is_least_time_on(fewer, time, workload, policy) }
+  claim if result.advice is :lower(time) { has_time_for_bursts(fewer, time, workload) }
 
   average = highest_average(workload)
   slower = workload.runs.map(run => Observation {
@@ -223,14 +227,26 @@ fn advise_time_on(fewer: Amount, workload: Workload, policy: Policy) -> Advice {
     used: slowed(run.total_elapsed, average, workload.identity.shape.cores, fewer),
   })
 
-  advice = advise(slower, time_step, policy)
-  spec time = if advice is :lower(amount) { amount } else { 0 }
+  uncapped = assess(slower, time_step, policy)
+  spec time = if uncapped.advice is :lower(amount) { amount } else { 0 }
   proof highest_pace_is_enough(fewer, time, workload, policy, average)
   proof enough_time_covers_bursts(fewer, time, workload, policy)
 
   // One step less isn't enough, so the time is the least.
   proof highest_pace_is_enough(fewer, time - time_step, workload, policy, average)
-  advice
+  uncapped.capped(policy.max_time, slower)
+}
+
+// A cap may take away the headroom, but nothing that one of `must_fit` needs.
+fn Limit.capped(self, max_time: PositiveAmount?, must_fit: [Observation]) -> Limit {
+  cap = max_time else return self
+  :lower(time) = @advice else return self
+  if time <= cap { return self }
+  if must_fit.any(seen => seen.need() > cap) {
+    return Limit { ..self, advice: :keep(:over_max_time) }
+  }
+
+  Limit { ..self, advice: :lower(cap), capped_from: time }
 }
 
 // The same memory, with the time that the workload would get on all of its cores.
@@ -313,6 +329,12 @@ fn observe_time(run: Run) -> Observation {
     used: run.total_elapsed,
     evidence: evidence(run, is_killed: run.attempt.ending is :out_of_time, is_measured: true),
   }
+}
+
+// Only a run that succeeded or timed out can rule out a capped time.
+fn observe_binding_time(run: Run) -> Observation {
+  seen = observe_time(run)
+  if seen.evidence is :inconclusive { Observation { ..seen, used: 0 } } else { seen }
 }
 
 fn observe_cores(run: Run, used: Amount) -> Observation {
