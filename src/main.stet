@@ -14,7 +14,7 @@ import ./render
 import ./report { Period, Ranking, Settings }
 import ./runs { BadJob }
 import ./sacct { Records }
-import ./units { PositiveCount }
+import ./units { PositiveCount, QueueLimit }
 
 // Ranks each lab's workloads by what they reserved but didn't use, and suggests smaller requests.
 data Options {
@@ -27,6 +27,7 @@ data Options {
   rank: Ranking = :idle,        // which kind of waste to rank by
   headroom: Percent = 20,       // how far above the peak to suggest
   min_runs: PositiveCount = 3,  // how many successful runs a suggestion needs
+  max_time: QueueLimit?,        // the longest time to suggest, as HH:MM:SS or D-HH:MM:SS
   plan: Bool,                   // show what each suggestion would save, in place of the report
 } where not (from is some(first) and to is some(last) and first > last), "--from is after --to"
 
@@ -36,7 +37,8 @@ Options is cli.Cli {
   from as "--from YYYY-MM",
   to as "--to YYYY-MM",
   rank as "--rank",
-  headroom as "--headroom PERCENT"
+  headroom as "--headroom PERCENT",
+  max_time as "--max-time TIME"
 }
 
 type Failure = bad_input(Text) | unavailable(Text) | output_lost(Text)
@@ -105,7 +107,11 @@ fn run(options: Options) {
     lab: options.lab,
     period: Period { from: options.from, to: options.to },
     ranking: options.rank,
-    policy: Policy { headroom: options.headroom, min_runs: options.min_runs },
+    policy: Policy {
+      headroom: options.headroom,
+      min_runs: options.min_runs,
+      max_time: options.max_time?.seconds,
+    },
   }
 
   records = read_records(options, local)

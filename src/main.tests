@@ -1039,3 +1039,110 @@ test "the printed plan matches a plain model's" (
       == model.plan_on(batches, choices, is_chem_only)
   })
 }
+
+// It keeps all of its 16 cores busy.
+fn busy_for(minutes: Int, name: Str) -> Line {
+  Line { ..pipe, name, seconds: minutes * 60, cpu: samples.clock(16 * minutes * 60) }
+}
+
+// The option changes one suggested time, and nothing else in the report.
+fn expect_capped(lines: [Line], options: Str, max_time: Str, from: Str, to: Str) {
+  with_four_nodes(() => {
+    write_file("jobs", export(lines))
+    before = printed(options)
+    expect before.count("  {from}\n") == 1
+    expect run_command("--nodes nodes jobs {options} --max-time {max_time}")
+      == CommandResult { stdout: before.replace("  {from}\n", "  {to}\n") }
+  })
+}
+
+test "the report marks a capped time, and not one that's at or below the cap" with scenarios {
+  lines = busy_for(220, "align").jobs("1 2 3")
+    + busy_for(200, "sort").jobs("11 12 13")
+    + busy_for(60, "index").jobs("21 22 23")
+  expect_capped(lines, "", "04:00:00", from: "04:25:00", to: "04:00:00 (capped)")
+}
+
+test "fewer cores can come with a capped time" with scenarios {
+  expect_capped(pipe.jobs("1 2 3"), "", "01:45:00", from: "01:55:00", to: "01:45:00 (capped)")
+}
+
+test "a cap is printed with days, and a time that isn't lowered keeps its reason" with scenarios {
+  md = Line { ..busy_for(40 * 60, "md"), limit: "7-00:00:00" }
+  lines = md.jobs("1 2 3") + Line { ..md, name: "relax" }.jobs("11 12")
+  expect_capped(lines, "--headroom 50", "48:00:00", from: "2-12:00:00", to: "2-00:00:00 (capped)")
+}
+
+test "the report says when a workload can't fit in the cap" with scenarios {
+  lines = busy_for(300, "align").jobs("1 2 3")
+  reason = "no less: a job needs more than --max-time"
+  expect_capped(lines, "", "04:00:00", from: "06:00:00", to: reason)
+}
+
+test "a bad --max-time is refused by name, and the help lists the option" with scenarios {
+  with_tool(() => {
+    result =
+      run_command("--nodes nodes jobs --max-time {each("4h", "04:00", "04:00:30", "00:00:00", "")}")
+    expect result.exit_code == 2 and result.stdout == "" and result.stderr.contains("--max-time")
+    expect run_command("--help").stdout.contains("--max-time TIME")
+  })
+}
+
+test "the plan has the capped time with no mark, and saves unspent time by it" with scenarios {
+  expect_plan(
+    export(busy_for(220, "align").jobs("1 2 3") + pipe.jobs("21 22 23")),
+    "--max-time 04:00:00 --rank unspent",
+    """
+      Plan: save 2,060.6 of 2,080.0 unspent core-hours, in 2 workloads.
+
+      1. bio/ann: pipe (batch, 1 node, 16 cores)
+         Saves 1,100.6 of 1,104.0 unspent core-hours.
+         #SBATCH --cpus-per-task=3 --mem=1280M --time=01:55:00
+
+      2. bio/ann: align (batch, 1 node, 16 cores)
+         Saves 960.0 of 976.0 unspent core-hours.
+         #SBATCH --mem=1280M --time=04:00:00
+         cores: nothing to spare above the peak (job 3)
+      """,
+  )
+}
+
+test "the time is capped where fewer cores would save nothing" with scenarios {
+  train = Line {
+    ..pipe,
+    name: "train",
+    partition: "gpu",
+    tres: "cpu=16,gres/gpu=2,mem=32G,node=1",
+    nodes: "g1",
+    cpu: "12:00:00",
+  }
+
+  expect_plan(
+    export(train.jobs("41 42 43")),
+    "--max-time 01:08:00 --rank unspent",
+    """
+      Plan: save 2,195.2 of 2,208.0 unspent core-hours, in 1 workload.
+
+      1. bio/ann: train (gpu, 1 node, 16 cores, 2 GPUs)
+         Saves 2,195.2 of 2,208.0 unspent core-hours.
+         #SBATCH --mem=1280M --time=01:08:00
+         cores: fewer would save nothing
+      """,
+  )
+}
+
+test "a capped time in the plan isn't rounded to 5 minutes" with scenarios {
+  md = Line { ..busy_for(22 * 60, "md"), limit: "3-00:00:00", tres: "cpu=16,mem=128G,node=1" }
+  expect_plan(
+    export(md.jobs("1 2 3")),
+    "--max-time 1-00:02:00",
+    """
+      Plan: save 1,056.0 of 1,056.0 idle core-hours, in 1 workload.
+
+      1. bio/ann: md (batch, 1 node, 16 cores)
+         Saves 1,056.0 of 1,056.0 idle core-hours.
+         #SBATCH --mem=1280M --time=1-00:02:00
+         cores: nothing to spare above the peak (job 3)
+      """,
+  )
+}

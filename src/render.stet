@@ -108,6 +108,7 @@ fn limit_row(label: Str, limit: Limit, format: fn(Amount) -> Text) -> List<Text>
   var asked = format(limit.least_request)
   if limit.largest_request > limit.least_request { asked += " to {format(limit.largest_request)}" }
   suggested = match limit.advice {
+    :lower(amount) if limit.capped_from is not none => "{format(amount)} (capped)"
     :lower(amount) => format(amount)
     :keep(reason) => "no less: {reason.message}"
   }

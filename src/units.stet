@@ -34,6 +34,24 @@ pub fn parse_milliseconds(text: Str) -> Milliseconds? {
   Milliseconds.of((days * 86_400 + clock) * 1000 + (try parse_thousandths(fraction else "0")))
 }
 
+// A queue's time limit, as it's given on the command line.
+pub data QueueLimit { seconds: PositiveAmount }
+
+pub QueueLimit is Shown {
+  fn text(self) -> Text { format_duration(@seconds) }
+}
+
+pub QueueLimit is FromText {
+  misfit = "must be HH:MM:SS or D-HH:MM:SS, in whole minutes and above zero"
+
+  fn read(text: Str) -> QueueLimit? {
+    (first, after_days) = text.cut('-')
+    [hours, minutes, "00"] = (after_days else first).split(':').list() else return none
+    if hours.size < 2 or minutes.size != 2 { return none }
+    QueueLimit { seconds: try PositiveAmount.of(try parse_duration(text)) }
+  }
+}
+
 // Reads the digits after a decimal point, and rounds up.
 fn parse_thousandths(digits: Str) -> Int? {
   var thousandths = (try parse_count(digits)) * 1000

@@ -18,6 +18,22 @@ test "a malformed or huge duration is refused" {
   expect parse_duration("4000000000-00:00:00") is none
 }
 
+test "a queue's limit is read with or without days, and with any number of hours" {
+  expect QueueLimit.read("00:01:00")?.seconds == 60
+  expect QueueLimit.read("1-00:02:00")?.seconds == 86_520
+  expect QueueLimit.read(each("168:00:00", "7-00:00:00", "6-24:00:00"))?.seconds == 604_800
+}
+
+test "a queue's limit has to be a whole time, in whole minutes and above zero" {
+  for text in [
+    "", "4h", "240", "04:00", "1-04:00", "1:04:00:00", "4:00:00", "04:0:00", "04:000:00", "04:00:0",
+    "04:00:30", "04:00:00.0", "04:60:00", "00:00:00", "0-00:00:00", "-04:00:00", "+4:00:00",
+    "04:+1:00", " 04:00:00", "1-1-04:00:00", "UNLIMITED", "4000000000-00:00:00",
+  ] {
+    expect QueueLimit.read(text) is none
+  }
+}
+
 test "sizes are read in any unit, and round up" {
   expect parse_memory("0") == 0
   expect parse_memory("1048577") == 2
