@@ -23,7 +23,7 @@ pub table Reason | names_a_job: Bool | message: Str {
   busiest_node   | true              | "its busiest node has nothing to spare"
   too_slow       | false             | "fewer cores could overrun the time limit"
   saves_nothing  | false             | "fewer would save nothing"
-  over_max_time  | false             | "a job needs more than --max-time"
+  over_max_time  | true              | "a job needs more than --max-time"
 }
 
 // A suggestion is a multiple of `step`.

@@ -1146,3 +1146,22 @@ test "a capped time in the plan isn't rounded to 5 minutes" with scenarios {
       """,
   )
 }
+
+test "the plan names the job that rules out the cap, and not a longer failure" with scenarios {
+  late = Line { ..pipe, state: "TIMEOUT", seconds: 4 * hour, limit: "04:00:00" }
+  hung = Line { ..pipe, state: "CANCELLED", seconds: 6 * hour }
+  expect_plan(
+    export(pipe.jobs("1 2 3") + late.jobs("4") + hung.jobs("5")),
+    "--max-time 04:00:00 --rank unspent",
+    """
+      Plan: save 0.0 of 1,104.0 unspent core-hours, in 0 workloads.
+
+      Held back: 1,104.0 unspent core-hours, in 1 workload.
+
+      1. bio/ann: pipe (batch, 1 node, 16 cores)
+         Saves none of 1,104.0 unspent core-hours.
+         cores: fewer cores could overrun the time limit
+         time: a job needs more than --max-time (job 4)
+      """,
+  )
+}

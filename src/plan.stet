@@ -70,7 +70,7 @@ fn entry_for(workload: Workload, calendar: Calendar, settings: Settings) -> Entr
   Entry {
     identity: workload.identity,
     request,
-    neediest: suggestions.neediest_jobs(workload),
+    neediest: suggestions.neediest_jobs(workload, request),
     saving: ledger.saving(settings.ranking, request),
     waste: ledger.waste(settings.ranking),
   }

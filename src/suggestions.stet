@@ -298,11 +298,15 @@ fn slowed(seconds: Amount, average: Amount, requested: Amount, fewer: Amount) ->
 // The id of the run that needs most of each thing.
 pub data NeediestJobs { cores: Text, memory_per_node: Text, time: Text }
 
-pub fn neediest_jobs(workload: Workload) -> NeediestJobs {
+pub fn neediest_jobs(workload: Workload, request: Suggestion) -> NeediestJobs {
   NeediestJobs {
     cores: neediest_job(workload, run => observe_cores(run, run.needed_cores)),
     memory_per_node: neediest_job(workload, observe_memory),
-    time: neediest_job(workload, observe_time),
+    time: if request.time.advice is :keep(:over_max_time) {
+      neediest_job(workload, observe_binding_time)
+    } else {
+      neediest_job(workload, observe_time)
+    },
   }
 }
 

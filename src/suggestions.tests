@@ -408,8 +408,9 @@ test "no node is left with fewer cores than it kept busy" (drawn: DrawnRuns, nod
 
 // The order of the records mustn't matter.
 fn neediest_of(lines: [Line]) -> NeediestJobs {
-  jobs = neediest_jobs(samples.workload_of(lines))
-  expect neediest_jobs(samples.workload_of(lines.reversed())) == jobs
+  request = suggest_for(lines)
+  jobs = neediest_jobs(samples.workload_of(lines), request)
+  expect neediest_jobs(samples.workload_of(lines.reversed()), request) == jobs
   jobs
 }
 
