@@ -202,6 +202,7 @@ pub fn records_for(batches: [Batch]) -> List<Line> {
 
 type Headroom = Int where 0 <= it <= 50
 type FewRuns = Int where 1 <= it <= 3
+type Tenths = Int where 1 <= it <= 200      // Of an hour.
 type MonthNumber = Int where 2 <= it <= 13  // The thirteenth is January 2027.
 
 pub data Choices {
@@ -212,17 +213,21 @@ pub data Choices {
   top: FewRuns,
   headroom: Headroom,
   min_runs: FewRuns,
+  max_time: Tenths?,
 } where (from else 2) <= (to else 13)
 
 fn month_numbered(number: MonthNumber) -> YearMonth {
   YearMonth { year: 2026 + (number - 1) / 12, month: (number - 1) % 12 + 1 }
 }
 
+fn Choices.cap(self) -> Int? { @max_time.map(tenths => tenths * hour / 10) }
+
 pub fn Choices.options(self) -> Text {
   var options = "--top {@top} --headroom {@headroom} --min-runs {@min_runs}"
   if @is_by_unspent { options += " --rank unspent" }
   if @from is some(number) { options += " --from {month_numbered(number)}" }
   if @to is some(number) { options += " --to {month_numbered(number)}" }
+  if @cap() is some(cap) { options += " --max-time {time_text(cap)}" }
   options
 }
 
@@ -320,6 +325,7 @@ type Verdict = ask_for(Int) | no_less(Text)
 const no_limit = 1000 * day
 const killed = "a job was killed for exceeding it"
 const nothing_to_spare = "nothing to spare above the peak"
+const over_max_time = "a job needs more than --max-time"
 
 // Counts up to the first amount that leaves every run its headroom.
 fn verdict_on(all: [Use], step: Int, choices: Choices) -> Verdict {
@@ -367,6 +373,21 @@ fn Run.pace(self) -> Int {
   if @needed_cores() > @peak_cores() { @needed_cores() } else { @cpu_time().ceil_div(@elapsed()) }
 }
 
+// The verdict on the time once it's capped, and whether it was.
+fn with_cap(verdict: Verdict, runs: [Run], choices: Choices) -> (Verdict, Bool) {
+  cap = choices.cap() else no_limit
+  if verdict.or_own(0) <= cap { return (verdict, false) }
+  is_too_short = runs.any(run => match run.trouble {
+    none => run.total_elapsed > cap
+    some(:timeout) => run.total_elapsed > cap or (run.limit else no_limit) >= cap
+    else => false
+  })
+
+  if is_too_short { return (:no_less(over_max_time), false) }
+  (:ask_for(cap), true)
+}
+
+// The time has yet to be capped.
 fn verdicts_on_cores_and_time(runs: [Run], choices: Choices) -> (Verdict, Verdict) {
   nodes = runs[0].nodes()
   by_peak = verdict_on(runs.map(run => run.core_use(run.peak_cores())), nodes, choices)
@@ -383,7 +404,9 @@ fn verdicts_on_cores_and_time(runs: [Run], choices: Choices) -> (Verdict, Verdic
   })
 
   on_fewer = verdict_on(slower, 300, choices)
-  if on_fewer is :ask_for(_) { return (by_need, on_fewer) }
+  cap = choices.cap() else no_limit
+  is_allowed = slower.all(one => one.used <= cap and not (one.is_killed and one.asked >= cap))
+  if on_fewer is :ask_for(_) and is_allowed { return (by_need, on_fewer) }
   (:no_less("fewer cores could overrun the time limit"), on_all)
 }
 
@@ -412,13 +435,15 @@ fn limit_row(label: Str, all: [Use], verdict: Verdict, text: fn(Int) -> Text) ->
 
 // These go by all of the workload's runs, whatever the period.
 fn limit_rows(runs: [Run], choices: Choices) -> List<Text> {
-  (cores, seconds) = verdicts_on_cores_and_time(runs, choices)
+  (cores, uncapped) = verdicts_on_cores_and_time(runs, choices)
+  (seconds, is_capped) = with_cap(uncapped, runs, choices)
+  mark = if is_capped { " (capped)" } else { "" }
   memory = runs.map(run => run.memory_use())
   [
     "asked peak suggested",
     limit_row("cores", runs.map(run => run.core_use(run.peak_cores())), cores, count => "{count}"),
     limit_row("memory per node", memory, verdict_on(memory, 256, choices), memory_text),
-    limit_row("time", runs.map(run => run.time_use()), seconds, time_text),
+    limit_row("time", runs.map(run => run.time_use()), seconds, time_text) + mark,
   ]
 }
 
@@ -507,11 +532,11 @@ fn saving_of(runs: [Run], request: Request, choices: Choices) -> Int {
 fn request_for(runs: [Run], choices: Choices) -> Request {
   (cores, seconds) = verdicts_on_cores_and_time(runs, choices)
   memory = verdict_on(runs.map(run => run.memory_use()), 256, choices)
-  suggested = Request { cores, memory, time: seconds }
+  suggested = Request { cores, memory, time: with_cap(seconds, runs, choices).0 }
   kept = Request {
     cores: :no_less("fewer would save nothing"),
     memory,
-    time: verdict_on(runs.map(run => run.time_use()), 300, choices),
+    time: with_cap(verdict_on(runs.map(run => run.time_use()), 300, choices), runs, choices).0,
   }
 
   by_idle = Choices { ..choices, is_by_unspent: false }
@@ -521,8 +546,10 @@ fn request_for(runs: [Run], choices: Choices) -> Request {
 
 fn reason_lines(label: Str, verdict: Verdict, runs: [Run], use_of: fn(Run) -> Use) -> List<Text> {
   :no_less(reason) = verdict else return []
-  if reason != killed and not reason.contains("nothing to spare") { return ["{label}: {reason}"] }
-  scored = runs.map(run => {
+  names_a_job = reason == killed or reason == over_max_time or reason.contains("nothing to spare")
+  if not names_a_job { return ["{label}: {reason}"] }
+  candidates = runs.filter(run => reason != over_max_time or run.trouble is none | some(:timeout))
+  scored = candidates.map(run => {
     one = use_of(run)
     end = run.start + (run.attempt.ticks + run.attempt.suspended) * tick
     ((max(one.used, if one.is_killed { one.asked + 1 } else { 0 }), one.is_killed, end), run.id)
