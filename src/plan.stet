@@ -81,8 +81,13 @@ fn planned_request(workload: Workload, ledger: Ledger, policy: Policy) -> Sugges
   claim result.is_safe_for(workload, policy)
 
   // Cores that are kept get no extra time.
-  claim if result.cores.advice is :keep(_) and result.time.advice is :lower(time) {
-    suggestions.is_least_time_on(workload.identity.shape.cores, time, workload, policy)
+  claim if result.cores.advice is :keep(_) and result.time.advice is :lower(_) {
+    suggestions.is_least_time_on(
+      workload.identity.shape.cores,
+      result.time.uncapped(),
+      workload,
+      policy,
+    )
   }
 
   suggested = suggestions.suggest(workload, policy)

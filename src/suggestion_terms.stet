@@ -7,20 +7,39 @@ pub spec fn Limit.next_request(self) -> Int {
   if @advice is :lower(amount) { amount } else { @largest_request }
 }
 
-// What's lowered is supported, every run would have fit in it, none was killed with as much, and
-// fewer cores come with their extra time.
+// What it would ask for if the time weren't capped.
+pub spec fn Limit.uncapped(self) -> Int { @capped_from else @next_request() }
+
+pub spec fn Limit.follows_cap(self, policy: Policy) -> Bool {
+  :lower(time) = @advice else return @capped_from is none
+  match @capped_from {
+    some(longer) => policy.max_time is some(cap) and time == cap and cap < longer
+    none => time <= (policy.max_time else unlimited)
+  }
+}
+
+// A time that's lowered is the least that's enough on these cores, or else a cap that's safe.
+pub spec fn Limit.is_right_time_on(self, cores: Int, workload: Workload, policy: Policy) -> Bool {
+  @follows_cap(policy)
+    and if @advice is :lower(time) {
+      is_safe_time(time, workload)
+        and is_least_time_on(cores, @uncapped(), workload, policy)
+        and is_supported_time(@uncapped(), workload, policy)
+    }
+}
+
+// What's lowered is supported, every successful run would have fit in it, none was killed with as
+// much, and fewer cores come with their extra time.
 pub spec fn Suggestion.is_safe_for(self, workload: Workload, policy: Policy) -> Bool {
   (if @memory_per_node.advice is :lower(memory) {
     is_enough_memory(memory, workload, policy) and is_supported_memory(memory, workload, policy)
   })
-    and (if @time.advice is :lower(time) {
-      is_enough_time_on(@cores.next_request(), time, workload, policy)
-        and is_supported_time(time, workload, policy)
-    })
+    and @time.is_right_time_on(@cores.next_request(), workload, policy)
     and if @cores.advice is :lower(cores) {
       cores % workload.identity.shape.nodes == 0
         and is_supported_cores(cores, workload, policy)
         and @time.advice is :lower(time)
+        and has_extra_time(cores, time, workload)
         and has_time_for_bursts(cores, time, workload)
     }
 }
@@ -103,6 +122,29 @@ pub spec fn is_enough_time_on(cores: Int, time: Int, workload: Workload, policy:
         time,
         seconds_on(cores, workload.identity.shape.cores, run.total_elapsed, pace(other)),
       )
+    }
+  }
+}
+
+// No run that succeeded or timed out took longer, and none timed out with as much.
+pub spec fn is_safe_time(time: Int, workload: Workload) -> Bool {
+  every run in workload.runs {
+    (if succeeded(run) { time >= run.total_elapsed })
+      and if run.attempt.ending is :out_of_time {
+        time >= run.total_elapsed and run.attempt.time_limit is some(limit) and time > limit > 0
+      }
+  }
+}
+
+pub spec fn is_cap_unsafe(workload: Workload, policy: Policy) -> Bool {
+  policy.max_time is some(cap) and not is_safe_time(cap, workload)
+}
+
+// Every run would fit on these cores at any other's pace, though perhaps with no headroom.
+pub spec fn has_extra_time(cores: Int, time: Int, workload: Workload) -> Bool {
+  every run in workload.runs {
+    every other in workload.runs {
+      time >= seconds_on(cores, workload.identity.shape.cores, run.total_elapsed, pace(other))
     }
   }
 }

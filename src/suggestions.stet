@@ -32,15 +32,17 @@ pub fn suggest(workload: Workload, policy: Policy) -> Suggestion {
     }
   }
 
-  // Every run would have fit in the suggested time, and none ran out with as much.
+  // Every run would have fit in the suggested time, and none ran out with as much. Only a cap can
+  // cut a run short, and only one that failed in some other way.
   claim if result.time.advice is :lower(time) {
-    every run in workload.runs {
-      time >= run.total_elapsed >= run.attempt.elapsed
-        and if run.attempt.ending is :out_of_time {
-          run.attempt.time_limit is some(limit) and time > limit > 0
-        }
+    is_safe_time(time, workload) and every run in workload.runs {
+      result.time.uncapped() >= run.total_elapsed >= run.attempt.elapsed
     }
   }
+
+  // The queues would accept it, and it's marked exactly when the cap made it shorter.
+  claim if result.time.advice is :lower(time) and policy.max_time is some(cap) { time <= cap }
+  claim result.time.follows_cap(policy)
 
   // The suggested cores could have supplied every run's CPU time in the time that it took.
   claim if result.cores.advice is :lower(cores) {
@@ -60,18 +62,26 @@ pub fn suggest(workload: Workload, policy: Policy) -> Suggestion {
       and every run in workload.runs { cores >= run.needed_cores }
   }
 
-  // Each suggestion leaves every run its headroom, is below the largest request, and rests on
-  // enough successful runs that were measured.
+  // Before any cap, each suggestion leaves every run its headroom, is below the largest request,
+  // and rests on enough successful runs that were measured.
   claim if result.memory_per_node.advice is :lower(memory) {
     is_supported_memory(memory, workload, policy)
   }
 
-  claim if result.time.advice is :lower(time) { is_supported_time(time, workload, policy) }
+  claim if result.time.advice is :lower(_) {
+    is_supported_time(result.time.uncapped(), workload, policy)
+  }
+
   claim if result.cores.advice is :lower(cores) { is_supported_cores(cores, workload, policy) }
 
-  // The time is the shortest that allows for the cores that go with it.
-  claim if result.time.advice is :lower(time) {
-    is_least_time_on(result.cores.next_request(), time, workload, policy)
+  // That time is the shortest that allows for the cores that go with it.
+  claim if result.time.advice is :lower(_) {
+    is_least_time_on(result.cores.next_request(), result.time.uncapped(), workload, policy)
+  }
+
+  // No cap takes away the extra time for fewer cores.
+  claim if result.cores.advice is :lower(cores) {
+    result.time.advice is :lower(time) and has_extra_time(cores, time, workload)
   }
 
   // No run is left too little time to do its own CPU work on those cores, even if it did all of
@@ -88,9 +98,12 @@ pub fn suggest(workload: Workload, policy: Policy) -> Suggestion {
   claim if result.cores.advice is :lower(cores) { is_least_cores(cores, workload, policy) }
   claim result.cores.largest_request == workload.identity.shape.cores
 
-  // Memory and time are kept only if no smaller request is both enough and supported.
+  // Memory and time are kept only if no smaller request is both enough and supported, or the cap
+  // isn't safe.
   claim if result.memory_per_node.advice is :keep(_) { not can_lower_memory(workload, policy) }
-  claim if result.time.advice is :keep(_) { not can_lower_time(workload, policy) }
+  claim if result.time.advice is :keep(_) {
+    not can_lower_time(workload, policy) or is_cap_unsafe(workload, policy)
+  }
 
   memory_per_node = assess_memory(workload, policy)
   cores = assess_cores(workload, policy)
@@ -146,8 +159,9 @@ pub proof fn a_kill_never_supports_less_time(
       and (other <= time or after.cores.next_request() > before.cores.next_request())
   }
 
-  if after.time.advice is :lower(time) {
+  if after.time.advice is :lower(_) {
     cores = after.cores.next_request()
+    time = after.time.uncapped()
     time_stands_without_a_kill(cores, time, without, including, at, policy)
     if cores <= before.cores.next_request() {
       more_cores_need_no_more_time(cores, before.cores.next_request(), time, without, policy)
@@ -204,12 +218,10 @@ fn assess_cores(workload: Workload, policy: Policy) -> Limit {
 
 // This takes the workload to keep all of its cores.
 fn assess_time(workload: Workload, policy: Policy) -> Limit {
-  claim if result.advice is :lower(time) { is_supported_time(time, workload, policy) }
-  claim if result.advice is :lower(time) {
-    is_least_time_on(workload.identity.shape.cores, time, workload, policy)
+  claim result.is_right_time_on(workload.identity.shape.cores, workload, policy)
+  claim if result.advice is :keep(_) {
+    not can_lower_time(workload, policy) or is_cap_unsafe(workload, policy)
   }
-
-  claim if result.advice is :keep(_) { not can_lower_time(workload, policy) }
 
   assess(workload.runs.map(run => observe_time(run)), time_step, policy)
     .capped(policy.max_time, workload.runs.map(run => observe_binding_time(run)))
@@ -217,8 +229,8 @@ fn assess_time(workload: Workload, policy: Policy) -> Limit {
 
 fn assess_time_on(fewer: Amount, workload: Workload, policy: Policy) -> Limit {
   require 0 < fewer < workload.identity.shape.cores
-  claim if result.advice is :lower(time) { is_supported_time(time, workload, policy) }
-  claim if result.advice is :lower(time) { is_least_time_on(fewer, time, workload, policy) }
+  claim result.is_right_time_on(fewer, workload, policy)
+  claim if result.advice is :lower(time) { has_extra_time(fewer, time, workload) }
   claim if result.advice is :lower(time) { has_time_for_bursts(fewer, time, workload) }
 
   average = highest_average(workload)
@@ -230,11 +242,19 @@ fn assess_time_on(fewer: Amount, workload: Workload, policy: Policy) -> Limit {
   uncapped = assess(slower, time_step, policy)
   spec time = if uncapped.advice is :lower(amount) { amount } else { 0 }
   proof highest_pace_is_enough(fewer, time, workload, policy, average)
-  proof enough_time_covers_bursts(fewer, time, workload, policy)
 
   // One step less isn't enough, so the time is the least.
   proof highest_pace_is_enough(fewer, time - time_step, workload, policy, average)
-  uncapped.capped(policy.max_time, slower)
+
+  prove if uncapped.advice is :lower(_) { is_least_time_on(fewer, time, workload, policy) }
+  prove if uncapped.advice is :lower(_) { is_supported_time(time, workload, policy) }
+  prove if uncapped.advice is :lower(_) { is_safe_time(time, workload) }
+
+  limit = uncapped.capped(policy.max_time, slower)
+  prove if limit.advice is :lower(amount) { is_safe_time(amount, workload) }
+  proof highest_pace_is_enough(fewer, limit.next_request(), workload, policy, average)
+  proof extra_time_covers_bursts(fewer, limit.next_request(), workload)
+  limit
 }
 
 // A cap may take away the headroom, but nothing that one of `must_fit` needs.

@@ -19,6 +19,10 @@ proof fn highest_pace_is_enough(
       )
   }
 
+  claim has_extra_time(cores, time, workload) == every run in workload.runs {
+    time >= seconds_on(cores, workload.identity.shape.cores, run.total_elapsed, highest)
+  }
+
   requested = workload.identity.shape.cores
   prove every run in workload.runs {
     every other in workload.runs {
@@ -38,14 +42,12 @@ proof fn pace_covers_bursts(cores: Int, requested: Int, time: Int, run: Run) {
     >= run.attempt.cpu_time * (requested - cores)
 }
 
-proof fn enough_time_covers_bursts(cores: Int, time: Int, workload: Workload, policy: Policy) {
+proof fn extra_time_covers_bursts(cores: Int, time: Int, workload: Workload) {
   require 0 < cores < workload.identity.shape.cores
-  claim if is_enough_time_on(cores, time, workload, policy) {
-    has_time_for_bursts(cores, time, workload)
-  }
+  claim if has_extra_time(cores, time, workload) { has_time_for_bursts(cores, time, workload) }
 
   requested = workload.identity.shape.cores
-  if is_enough_time_on(cores, time, workload, policy) {
+  if has_extra_time(cores, time, workload) {
     prove every run in workload.runs {
       if run.attempt.elapsed > 0 {
         (time - run.total_elapsed) * (cores * requested)
