@@ -40,3 +40,9 @@ expected=$(awk -v jobs="$jobs" 'BEGIN {
 }')
 [ "$saving" = "$expected" ] || { echo "wrong saving: $saving core-hours"; exit 1; }
 grep -q '^994 more workloads not shown' out
+
+# Those 70 minutes just fit in this cap, so the cores are still lowered and as much is saved.
+"$PROGRAM" --nodes nodes records --plan --max-time 01:10:00 > out
+saving=$(awk '$1 == "Plan:" { print $3 }' out | tr -d ,)
+[ "$saving" = "$expected" ] || { echo "wrong saving with a cap: $saving core-hours"; exit 1; }
+grep -q 'SBATCH --cpus-per-task=3 .* --time=01:10:00$' out
