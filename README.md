@@ -55,9 +55,24 @@ settle that. On one node they're given as threads, by `--cpus-per-task`, and on 
 tasks, by `--ntasks-per-node`. The line has only what's lowered. If it has no `--mem` and your script uses
 `--mem-per-cpu`, change that to `--mem`, or the memory would shrink along with the cores.
 
-Each limit that isn't lowered gets its reason. A kill, or "nothing to spare", names the job that needs
-most, which may be from outside the period. A workload that's held back with no reason has all three
-lowered, but its successful runs in the period wouldn't gain by that.
+Each limit that isn't lowered gets its reason. A kill, "nothing to spare" or `--max-time` names the job
+that needs most, which may be from outside the period. A workload that's held back with no reason has all
+three lowered, but its successful runs in the period wouldn't gain by that.
+
+## A queue's time limit
+With `--max-time TIME`, a suggested time that would be longer becomes TIME itself, even though that leaves
+less than `--headroom`. TIME is `HH:MM:SS` or `D-HH:MM:SS`, in whole minutes and above zero, and applies to
+every partition. The report marks a capped time. The plan uses it, with no mark, in its lines and savings.
+
+    time             1-00:00:00  03:40:00  04:00:00 (capped)
+
+- If a job succeeded in longer than TIME, or timed out with as much, the workload gets no time, and the
+  reason "a job needs more than --max-time". It needs another queue, or shorter jobs.
+- If TIME has no room for a slower run on fewer cores, the workload keeps its cores.
+- A longer run that failed in another way doesn't stop the cap, so a capped time can be below the peak.
+
+**A workload that gets no time may still ask for more than TIME,** whatever the reason. Its #SBATCH line has
+no `--time`, so sbatch would still refuse its script.
 
 ## On your cluster
 
@@ -81,6 +96,7 @@ seconds, as above.
 | `--rank idle`, `--rank unspent` | The waste to rank by | idle |
 | `--headroom PERCENT` | How far above the peak to suggest | 20 |
 | `--min-runs N` | Successful, measured runs that a suggestion needs | 3 |
+| `--max-time TIME` | The longest time to suggest | none |
 | `--plan` | Print the plan in place of the report | off |
 
 It exits with 1 for a bad record or an empty or incomplete export, 2 for a bad option or a file that it
@@ -128,15 +144,18 @@ The proofs start from the records as they were read, and stop before the report 
   once, and its total is also the sum of its workloads'.
 
 **Suggestions**
-- Suggested cores, memory and time leave the headroom above the peak of every run of the workload.
+- Suggested cores, memory and uncapped time leave the headroom above the peak of every run of the workload.
   Suggested cores also leave it above every run's average and need, and divide evenly among the nodes.
+- No suggested time is longer than `--max-time`. A capped time is exactly that, stands in for a longer one,
+  and is at least what any run took that succeeded or timed out.
 - Suggested memory and time are above every such limit that killed one of the workload's runs, and
   aren't given if a run was killed with no limit on record.
 - A suggestion is below the largest request, and rests on `--min-runs` successful, measured runs.
 - Fewer cores always come with a time, in which every run that took any time could do its CPU work on
   them, even if it had done all of that in bursts on every core that it had.
-- Each suggestion is the smallest step with that headroom, and for time, with the extra time for the
-  suggested cores. Memory and time are suggested whenever such a step is a saving with enough successes.
+- Before any cap, each suggestion is the smallest step with that headroom, and for time, with the extra time
+  for the suggested cores. Memory and time are suggested whenever such a step is a saving with enough
+  successes, except for time if a run succeeded in longer than `--max-time`, or timed out with as much.
 - Adding a run that was killed for memory never brings a memory suggestion about, or makes one smaller.
 - Adding a run that timed out never brings a time suggestion about. It makes one shorter only if it also
   leaves the workload more cores, so that the other runs need less extra time. NOTES.md has an example.
@@ -145,11 +164,12 @@ The proofs start from the records as they were read, and stop before the report 
 
 **The plan**
 - A workload's saving is never more than its waste, which is the sum of its runs' charges in the period.
-- Each planned value leaves the headroom above every run's peak, or for cores its need, and is above every
-  such limit that killed one. It's below the largest request, and rests on `--min-runs` successful,
-  measured runs.
+- Each planned value, other than a capped time, leaves the headroom above every run's peak, or for cores its
+  need. Capped or not, it's above every such limit that killed one, is below the largest request, and rests
+  on `--min-runs` successful, measured runs.
+- A planned time is never longer than `--max-time`, or shorter than a successful run took.
 - Planned cores divide evenly among the nodes, and always come with a time that has their extra time. If
-  the cores are kept, a planned time is the smallest step that's enough on all of them.
+  the cores are kept, a planned time is the smallest step that's enough on all of them, or else the cap.
 
 ## What's only tested
 - Reading the input, which includes filing records under their job, and working out each step's busy
@@ -161,6 +181,7 @@ The proofs start from the records as they were read, and stop before the report 
 - How much of its reservation a run used, and of its time limit. The proved sums take these as found.
 - That peaks and needs are no higher than the steps show, that fewer cores are suggested at all, and the
   reason that's given for keeping a limit.
+- Reading `--max-time`, and printing its mark.
 - The requests, peaks and counts of runs that are shown, the ranking, the options, the printing, and the
   few lines that pass the runs to the labs.
 - In the plan: the size of a saving, whether fewer cores are worth it, the job that's named, the two lists
