@@ -117,20 +117,23 @@ cure is to join the two lines in the export.
 ## What's proved
 The proofs start from the records as they were read, and stop before the report or plan is printed.
 
+They're about *runs*. A run is one attempt at a job, or one part of a job that was resized. **If a job's
+shape changes, its runs fall in different workloads,** and nothing is proved about the job as a whole. The
+workload that it began in can then be told to ask for less than the job used (see REVIEWS.md).
+
 **Runs**
 - Each attempt at a job becomes exactly one run, with its own record's cores and times, whatever
   steps or repeats of that record come with it. Two records with the same Start are two runs only if
   just one of them was stopped in that second.
 - Every step of a job that has a finished attempt goes to exactly one of its runs: the last that had
-  started by then, or else the first. The steps of a later attempt that's still going are left out.
+  started by then, or else the first. If the latest attempt is still going, its steps are left out.
   A step that's running when its job is resized also counts toward the next run's peaks.
-- Dropping repeats keeps each different reading once.
 - A run's peak memory is at least its own MaxRSS, and the sum in any second of its steps' memory per
   node. It counts as killed for memory exactly when it or one of its steps was.
-- A run's peak cores are at least the sum, in any second, of its steps' busy cores, or else at least
-  its whole allocation.
-- The cores that a run on several nodes is found to need, shared equally among them, cover the sum of
-  its steps' even shares on any node in any second, or else they're at least its whole allocation.
+- A run's peak cores cover what its steps kept busy together in any second, up to its whole allocation.
+- A run's *need* is enough cores to give every node as many as its steps kept busy on the busiest, up to
+  its whole allocation. Each step is taken to be spread evenly over its own nodes.
+- When a step's repeated records are dropped, no reading that differs is lost.
 
 **Charges**
 - A run's core-seconds in each month are exactly those that passed between the month's boundaries,
@@ -138,38 +141,36 @@ The proofs start from the records as they were read, and stop before the report 
   unspent time goes to its last month.
 - A run is charged for the resource that took the largest share of its nodes, to a thousandth of a
   core. What's idle is never more than what was tied up.
-- Every run reaches exactly one workload, which has its owner and shape. Runs with the same owner, shape
-  and pattern of name are never split up.
+- Every run reaches exactly one workload, which has its owner and shape: its partition, nodes, cores and
+  GPUs. Runs with the same owner, shape and pattern of name are never split up.
 - Each figure in a lab's months and total is the sum of its runs' charges in the period. A lab is listed
   once, and its total is also the sum of its workloads'.
+- In the plan, a workload's waste is the sum of its runs' charges in the period, and its saving is never more.
 
-**Suggestions**
-- Suggested cores, memory and uncapped time leave the headroom above the peak of every run of the workload.
-  Suggested cores also leave it above every run's average and need, and divide evenly among the nodes.
-- No suggested time is longer than `--max-time`. A capped time is exactly that, stands in for a longer one,
-  and is at least what any run took that succeeded or timed out.
-- Suggested memory and time are above every such limit that killed one of the workload's runs, and
-  aren't given if a run was killed with no limit on record.
+**Suggestions, in both the report and the plan**
+- Cores, memory and an uncapped time leave the headroom above the peak of every run of the workload.
+  Cores also leave it above every run's need, and divide evenly among the nodes.
+- No suggested time is longer than `--max-time`. A capped time is exactly that, and is at least as long as
+  any run that succeeded or timed out.
+- Memory and time are above every such limit that killed one of the workload's runs, and aren't suggested
+  if such a run has no limit on record.
 - A suggestion is below the largest request, and rests on `--min-runs` successful, measured runs.
-- Fewer cores always come with a time, in which every run that took any time could do its CPU work on
-  them, even if it had done all of that in bursts on every core that it had.
-- Before any cap, each suggestion is the smallest step with that headroom, and for time, with the extra time
-  for the suggested cores. Memory and time are suggested whenever such a step is a saving with enough
-  successes, except for time if a run succeeded in longer than `--max-time`, or timed out with as much.
+- Fewer cores always come with a time that has *extra time* for a slower run. Every run that took any time
+  could do its CPU work in it, even if it had done all of that in bursts on every core that it had.
+- Before any cap, a time is the least multiple of 5 minutes that leaves the headroom above every run, with
+  its extra time, and above every time limit that killed one. Cores that are kept get no extra time.
+
+**Suggestions, proved for the report alone**
+- Memory is the least multiple of 256M that leaves the headroom above every peak, and every memory limit
+  that killed a run. Cores are the fewest that leave the headroom and divide evenly among the nodes.
+- Memory and time are suggested whenever their least amount, before any cap, is below the largest request
+  and has enough successes. The exception is time, if a run succeeded in longer than `--max-time`, or
+  timed out with as much.
 - Adding a run that was killed for memory never brings a memory suggestion about, or makes one smaller.
 - Adding a run that timed out never brings a time suggestion about. It makes one shorter only if it also
   leaves the workload more cores, so that the other runs need less extra time. NOTES.md has an example.
-- Adding a run never makes a suggestion for cores smaller. A killed run can still bring one about for
-  something that it didn't exceed, as when its own request is the largest.
-
-**The plan**
-- A workload's saving is never more than its waste, which is the sum of its runs' charges in the period.
-- Each planned value, other than a capped time, leaves the headroom above every run's peak, or for cores its
-  need. Capped or not, it's above every such limit that killed one, is below the largest request, and rests
-  on `--min-runs` successful, measured runs.
-- A planned time is never longer than `--max-time`, or shorter than a successful run took.
-- Planned cores divide evenly among the nodes, and always come with a time that has their extra time. If
-  the cores are kept, a planned time is the smallest step that's enough on all of them, or else the cap.
+- Adding a run never makes a suggestion for cores smaller. A killed run can still bring about a suggestion
+  for something that it didn't exceed, as when its own request is the largest.
 
 ## What's only tested
 - Reading the input, which includes filing records under their job, and working out each step's busy
@@ -184,8 +185,8 @@ The proofs start from the records as they were read, and stop before the report 
 - Reading `--max-time`, and printing its mark.
 - The requests, peaks and counts of runs that are shown, the ranking, the options, the printing, and the
   few lines that pass the runs to the labs.
-- In the plan: the size of a saving, whether fewer cores are worth it, the job that's named, the two lists
-  and their headings, and writing the planned values as an #SBATCH line.
+- In the plan: that it lowers what the report does, the size of a saving, whether fewer cores are worth it,
+  the job that's named, the two lists and their headings, and writing the planned values as an #SBATCH line.
 
 The whole printed report and plan are compared with a plain model on generated jobs, with restarts, several
 nodes, GPUs, periods and four time zones. Other models check the peaks second by second, and long jobs'
