@@ -91,3 +91,85 @@ These two aren't mentioned anywhere.
   twice, the report as its own input, and several forms of TZ.
 - Two million jobs, in 8 seconds and 1.4 GB. 300,000 workloads, 50,000 jobs of 512 nodes, and one job with
   20,000 resizes each took about 2 seconds or less.
+
+## 2027-01-08, a second review, at 97e7af5
+
+Two more bugs. Only the first gives unsafe advice. The code hasn't changed since the review above, so its
+bugs stand too. Run these records in the same way. All were written by hand.
+
+### 1. A workload is told to ask for less memory than killed its job, if that job's nodes had unequal shares
+
+    1|ann|lab|w|batch|OUT_OF_MEMORY|1767225600|1767226200|00:10:00|1-00:00:00|cpu=16,mem=64G,node=2|n[01-02]||00:10:00|
+    1.batch||lab|batch||OUT_OF_MEMORY|1767225600|1767226200|00:10:00||cpu=15,mem=60G,node=1|n01|1|00:10:00|2G
+    2|ann|lab|w|batch|COMPLETED|1767229200|1767232800|01:00:00|1-00:00:00|cpu=16,mem=128G,node=2|n[01-02]||01:00:00|
+    2.batch||lab|batch||COMPLETED|1767229200|1767232800|01:00:00||cpu=8,mem=64G,node=1|n01|1|01:00:00|10G
+
+Job 1 asked for `--ntasks=16 --mem-per-cpu=4G`, and got 15 of its cores on n01. Its batch step's record shows
+that it had 60G there, and was killed for exceeding it. Sampling missed the spike, as for the sample's job 4201.
+
+**Right answer,** with `--min-runs 1`: no memory per node of 60G or less, by rules 3 and 11 in NOTES.md. With
+the headroom, that's "a job was killed for exceeding it", which it does say if job 1's own record has `mem=120G`.
+
+**What it did:** it showed that job's request as `32G`, and suggested `39424M`. The plan has `--mem=39424M`.
+With three copies of job 2, under their own ids, the report says the same without `--min-runs`.
+
+README.md calls it proved that memory is "above every such limit that killed" a run. The claim is about the
+job's average per node, so it holds here.
+
+### 2. An hourly `scrontab` entry stops the report, or loses a run, when the clocks go back
+
+With `TZ=Europe/Berlin`, give one export in local times, which is sacct's default. The entry keeps its id, and
+ran at both of that night's 02:00s:
+
+    9|ann|lab|w|batch|COMPLETED|2026-10-25T02:00:00|2026-10-25T02:05:00|00:05:00|01:00:00|cpu=1,mem=4G,node=1|n01||04:00.120|
+    9|ann|lab|w|batch|COMPLETED|2026-10-25T02:00:00|2026-10-25T02:06:00|00:06:00|01:00:00|cpu=1,mem=4G,node=1|n01||04:00.870|
+
+**Right answer:** 2 runs and 660 core-seconds, by rules 1 and 2, whichever came first. It gives that if the
+second is a second later. If both take 5 minutes, and differ only in TotalCPU, it's 2 runs and 600.
+
+**What it did:** it exited with 1 and "job 9: two records of the same run disagree", even with
+`--lab other --from 2026-12`. Where both took 5 minutes, it gave 1 run and 300, with no warning.
+
+NOTES.md's lesser rules, on the repeated hour and on records with one Start, lead to that refusal. It's listed
+as a bug because the export is good, and README.md says only to prefer seconds.
+
+### For the owner to decide
+
+These follow from README.md or NOTES.md, and aren't in the list above. Each was tried, and could hurt a user.
+- **Steps on different nodes add up their memory as if on one.** Three steps of 100G, each on its own 256G
+  node, show a peak per node of 300G, no idle time and no memory suggestion, and aren't in the plan. As one
+  step of three tasks, the same work has 117 of 192 core-hours idle, and gets 120G. This hides a task farm's waste.
+- **The sample's plan gives a node more tasks than its memory allows for.** md_#K ran 8 tasks of up to 700M on
+  each. It gets `--ntasks-per-node=10 --mem=6912M`, and 10 such tasks would take 7000M.
+- **Tasks are taken to be spread evenly, even where the batch step shows that they weren't.** 16 tasks of 2G,
+  with 15 of the 16 cores on one node, get `19712M`. That node could need 30G.
+- **Partition_Limit can be "lowered" to more than the limit.** Jobs of 23 hours get `1-03:40:00`, which a
+  1-day partition wouldn't run.
+- **A job that renames itself isn't a restart.** One that ran 10 hours as md_1, was requeued, and succeeded
+  after 10 more as md_2, leaves md_# with `12:00:00`.
+- **Suspended time is blamed on the job.** One hour's work on 16 cores, suspended for 10 days, has 3,600 idle
+  core-hours, and the plan promises to save 3,150.
+- **One late step can stop the report.** If an export catches a TIMEOUT before its batch step has ended, and an
+  overlapping one has its final TotalCPU, the two "disagree".
+
+These aren't mentioned anywhere.
+- **Is a job a success if its only `srun` failed?** Three scripts that exit with 0 after their step FAILED in
+  40 seconds take 64G and a day down to `--mem=256M --time=00:05:00`.
+- **Is an extern step alone a measurement?** Three allocations with no other step, 100K and 2 ms of CPU, as when
+  the work is done over ssh, get `--cpus-per-task=2 --mem=256M`.
+- **Two clusters' exports get mixed up, if their job ids meet.** A 50G step of ann's job 1 went to bob's job 1,
+  in another lab, and ann got `1280M`, with no warning.
+- **Unequal nodes are pooled.** 256G on each of a 256G and a 2T node, both of 64 cores, is charged as 28.4
+  cores, though it fills the first. Node by node it would be 72.
+- **A crafted name can forge a record.** README.md says that a line break in a name stops the report. But the
+  name `x|batch|PENDING|Unknown|Unknown|||||||`, a line break, and `2|bob|chem|w` charges ann's job to bob's lab.
+
+### Tried, with nothing wrong
+- 3,000 generated histories with restarts and steps, each exported at three moments and again at the end. The
+  four exports, in a random order, gave just what the last did alone, in the report or the plan, with periods
+  and caps. The first three alone were never refused.
+- Each month's core-seconds from 1971 to 2059, in 597 time zones, against Python's zoneinfo.
+- 5,000 export files, 100,000 labs, a name of 2 MB, a year of a `scrontab` entry that runs each minute, and
+  40,000 steps of 1,000 nodes each took 2 seconds or less. A job that shrank 599 times under 38,400 steps took 5.
+- Names that are empty, or end in a hash or a UUID. Odd months for `--from`. A full disk, closed input and
+  output, a folder as an export, and an empty nodes file.
