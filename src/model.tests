@@ -80,7 +80,11 @@ data Job {
 
 type Jobs = List<Job> where 1 <= it.size <= 3
 data Kind { is_chem: Bool, is_bob: Bool, is_sort: Bool, shape: Shape }
-pub data Batch { kind: Kind, jobs: Jobs }
+
+// Only a batch's first job has one, so that most workloads still get suggestions.
+type Quirk = plain | resized
+
+pub data Batch { kind: Kind, jobs: Jobs, quirk: Quirk }
 pub type Batches = List<Batch> where it.size <= 4
 
 fn Kind.lab(self) -> Str {
@@ -100,6 +104,7 @@ data Run {
   kind: Kind,
   attempt: Attempt,
   trouble: Trouble?,
+  quirk: Quirk,
   start: Int,
   memory: Int,  // Mebibytes on each node.
   limit: Int?,
@@ -114,6 +119,8 @@ fn runs_in(batches: [Batch]) -> List<Run> {
       var attempts: List<(Attempt, Trouble?)> =
         job.setbacks.map(((attempt, trouble)) => (attempt, some(trouble)))
       if attempts.is_empty() or not job.is_given_up { attempts.push((job.last, none)) }
+      quirk: Quirk = if task == 0 { batch.quirk } else { :plain }
+      if quirk is :resized { attempts.insert(0, (job.last, :requeued)) }
 
       var start = job.near.days * day + job.offset * tick, total_elapsed = 0
       for at, (attempt, trouble) in attempts {
@@ -124,6 +131,7 @@ fn runs_in(batches: [Batch]) -> List<Run> {
           kind: batch.kind,
           attempt,
           trouble,
+          quirk,
           start,
           memory: job.memory * 16 * 1024,
           limit: job.limit.map(factor => factor * 4 * hour),
@@ -146,6 +154,8 @@ fn Run.cpu_time(self) -> Int {
   @attempt.script_cores * @elapsed() + @attempt.step_cores * @nodes() * tick
 }
 
+fn Run.end(self) -> Int { @start + (@attempt.ticks + @attempt.suspended) * tick }
+fn Run.is_resized(self) -> Bool { @quirk is :resized and not @is_restart }
 fn Run.is_out_of_memory(self) -> Bool { @trouble is some(:out_of_memory | :step_out_of_memory) }
 fn Run.peak_memory(self) -> Int { (@attempt.script_peak + (@attempt.step_peak else 0)) * 1024 }
 fn Run.peak_cores(self) -> Int { @attempt.script_cores + @attempt.step_cores * @nodes() }
@@ -160,6 +170,7 @@ fn Run.records(self) -> List<Line> {
     name: "{@kind.name()}{@id.replace("_", "")}",
     state: match @trouble {
       none | some(:step_out_of_memory) => "COMPLETED"
+      some(_) if @is_resized() => "RESIZING"
       some(trouble) => trouble.name.upper_ascii()
     },
     start: @start,
@@ -326,6 +337,7 @@ const no_limit = 1000 * day
 const killed = "a job was killed for exceeding it"
 const nothing_to_spare = "nothing to spare above the peak"
 const over_max_time = "a job needs more than --max-time"
+const resized = "a job was resized"
 
 // Counts up to the first amount that leaves every run its headroom.
 fn verdict_on(all: [Use], step: Int, choices: Choices) -> Verdict {
@@ -387,8 +399,14 @@ fn with_cap(verdict: Verdict, runs: [Run], choices: Choices) -> (Verdict, Bool) 
   (:ask_for(cap), true)
 }
 
+fn verdict_on_memory(runs: [Run], choices: Choices) -> Verdict {
+  if runs.any(run => run.is_resized()) { return :no_less(resized) }
+  verdict_on(runs.map(run => run.memory_use()), 256, choices)
+}
+
 // The time has yet to be capped.
 fn verdicts_on_cores_and_time(runs: [Run], choices: Choices) -> (Verdict, Verdict) {
+  if runs.any(run => run.is_resized()) { return (:no_less(resized), :no_less(resized)) }
   nodes = runs[0].nodes()
   by_peak = verdict_on(runs.map(run => run.core_use(run.peak_cores())), nodes, choices)
   by_need = verdict_on(runs.map(run => run.core_use(run.needed_cores())), nodes, choices)
@@ -442,7 +460,7 @@ fn limit_rows(runs: [Run], choices: Choices) -> List<Text> {
   [
     "asked peak suggested",
     limit_row("cores", runs.map(run => run.core_use(run.peak_cores())), cores, count => "{count}"),
-    limit_row("memory per node", memory, verdict_on(memory, 256, choices), memory_text),
+    limit_row("memory per node", memory, verdict_on_memory(runs, choices), memory_text),
     limit_row("time", runs.map(run => run.time_use()), seconds, time_text) + mark,
   ]
 }
@@ -531,7 +549,7 @@ fn saving_of(runs: [Run], request: Request, choices: Choices) -> Int {
 
 fn request_for(runs: [Run], choices: Choices) -> Request {
   (cores, seconds) = verdicts_on_cores_and_time(runs, choices)
-  memory = verdict_on(runs.map(run => run.memory_use()), 256, choices)
+  memory = verdict_on_memory(runs, choices)
   suggested = Request { cores, memory, time: with_cap(seconds, runs, choices).0 }
   kept = Request {
     cores: :no_less("fewer would save nothing"),
@@ -546,13 +564,20 @@ fn request_for(runs: [Run], choices: Choices) -> Request {
 
 fn reason_lines(label: Str, verdict: Verdict, runs: [Run], use_of: fn(Run) -> Use) -> List<Text> {
   :no_less(reason) = verdict else return []
+  if reason == resized {
+    last = runs.filter(run => run.is_resized()).map(run => (-run.end(), run.id)).sorted()[0]
+    return ["{label}: {reason} (job {last.1})"]
+  }
+
   names_a_job = reason == killed or reason == over_max_time or reason.contains("nothing to spare")
   if not names_a_job { return ["{label}: {reason}"] }
   candidates = runs.filter(run => reason != over_max_time or run.trouble is none | some(:timeout))
   scored = candidates.map(run => {
     one = use_of(run)
-    end = run.start + (run.attempt.ticks + run.attempt.suspended) * tick
-    ((max(one.used, if one.is_killed { one.asked + 1 } else { 0 }), one.is_killed, end), run.id)
+    (
+      (max(one.used, if one.is_killed { one.asked + 1 } else { 0 }), one.is_killed, run.end()),
+      run.id,
+    )
   })
 
   highest = scored.map(pair => pair.0).max()

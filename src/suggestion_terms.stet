@@ -28,12 +28,21 @@ pub spec fn Limit.is_right_time_on(self, cores: Int, workload: Workload, policy:
     }
 }
 
+pub spec fn has_resized_run(workload: Workload) -> Bool {
+  any run in workload.runs { run.attempt.ending is :resized }
+}
+
+pub spec fn Suggestion.lowers_nothing(self) -> Bool {
+  @cores.advice is :keep(_) and @memory_per_node.advice is :keep(_) and @time.advice is :keep(_)
+}
+
 // What's lowered is supported, every successful run would have fit in it, none was killed with as
 // much, and fewer cores come with their extra time.
 pub spec fn Suggestion.is_safe_for(self, workload: Workload, policy: Policy) -> Bool {
-  (if @memory_per_node.advice is :lower(memory) {
-    is_enough_memory(memory, workload, policy) and is_supported_memory(memory, workload, policy)
-  })
+  (if has_resized_run(workload) { @lowers_nothing() })
+    and (if @memory_per_node.advice is :lower(memory) {
+      is_enough_memory(memory, workload, policy) and is_supported_memory(memory, workload, policy)
+    })
     and @time.is_right_time_on(@cores.next_request(), workload, policy)
     and if @cores.advice is :lower(cores) {
       cores % workload.identity.shape.nodes == 0

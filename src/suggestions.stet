@@ -40,6 +40,9 @@ pub fn suggest(workload: Workload, policy: Policy) -> Suggestion {
     }
   }
 
+  // Nothing is lowered while some of a job's use may lie outside the workload.
+  claim if has_resized_run(workload) { result.lowers_nothing() }
+
   // The queues would accept it, and it's marked exactly when the cap made it shorter.
   claim if result.time.advice is :lower(time) and policy.max_time is some(cap) { time <= cap }
   claim result.time.follows_cap(policy)
