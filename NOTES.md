@@ -13,8 +13,8 @@
 3. A job that was killed for exceeding a limit never supports lowering that limit, and I'm never
    told to ask for an amount that has already killed one of the workload's jobs. Whether a time is
    lowered is judged on the same cores.
-4. I'm never told to ask for less than one of the workload's successful jobs used. For cores, that's
-   what the records show that it, or its steps at one time, kept busy.
+4. I'm never told to ask for less than one of the workload's successful jobs used, even a resized one.
+   For cores, that's what the records show that it, or its steps at one time, kept busy.
 5. A suggestion is always smaller than the workload's largest request, which needn't be its latest.
 6. My job is charged for the resource that took the largest share of its nodes, and never for more
    waste than it tied up.
@@ -41,6 +41,8 @@
 - A step belongs to the last finished attempt that had started by then, or else to the first. If a job's
   latest attempt is still going, its steps are left out with it, even those that have finished.
 - Each part of a resized job is a run. A step that's running at a resize counts toward both parts.
+- A workload with a RESIZING run, in any month, gets no suggestion. All three reasons are "a job was
+  resized", and the plan names the job whose resized run ended last, with the ties below.
 - Records with the same id and Start are of one run, unless just one of them ended in that same
   second, without completing or being killed for a limit. That one is then the earlier attempt.
 - TIMEOUT and DEADLINE are kills for time. OUT_OF_MEMORY on a job or any of its steps is a kill for

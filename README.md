@@ -27,6 +27,10 @@ A restart's time counts from the first attempt, since it may have resumed from a
 entry keeps one job id, so its failures in a row add up too, and can hold its advice back. A 1-hour entry
 that fails 12 times and then succeeds shows a peak of 13 hours.
 
+A workload with a run that ended as RESIZING, in any month, gets no suggestion, since the rest of that job
+has another shape. **A job that's requeued to another partition still falls in two workloads,** and the one
+that it began in can be told to ask for less than the job went on to use.
+
 ## The plan
 The most wasteful workloads often aren't those that a suggestion would help. `--plan` prints, in place of
 the report, what each suggestion would save and which job holds it back. For the sample, it begins:
@@ -56,8 +60,8 @@ tasks, by `--ntasks-per-node`. The line has only what's lowered. If it has no `-
 `--mem-per-cpu`, change that to `--mem`, or the memory would shrink along with the cores.
 
 Each limit that isn't lowered gets its reason. A kill, "nothing to spare" or `--max-time` names the job
-that needs most, which may be from outside the period. A workload that's held back with no reason has all
-three lowered, but its successful runs in the period wouldn't gain by that.
+that needs most, and a resize names the resized job. Either may be from outside the period. A workload that's
+held back with no reason has all three lowered, but its successful runs in the period wouldn't gain by that.
 
 ## A queue's time limit
 With `--max-time TIME`, a suggested time that would be longer becomes TIME itself, even though that leaves
@@ -117,9 +121,8 @@ cure is to join the two lines in the export.
 ## What's proved
 The proofs start from the records as they were read, and stop before the report or plan is printed.
 
-They're about *runs*. A run is one attempt at a job, or one part of a job that was resized. **If a job's
-shape changes, its runs fall in different workloads,** and nothing is proved about the job as a whole. The
-workload that it began in can then be told to ask for less than the job used (see REVIEWS.md).
+They're about *runs*. A run is one attempt at a job, or one part of a job that was resized. If a job's
+shape changes, its runs fall in different workloads, and nothing is proved about the job as a whole.
 
 **Runs**
 - Each attempt at a job becomes exactly one run, with its own record's cores and times, whatever
@@ -150,6 +153,7 @@ workload that it began in can then be told to ask for less than the job used (se
 **Suggestions, in both the report and the plan**
 - Cores, memory and an uncapped time leave the headroom above the peak of every run of the workload.
   Cores also leave it above every run's need, and divide evenly among the nodes.
+- Nothing is suggested for a workload with a run that ended in a resize.
 - No suggested time is longer than `--max-time`. A capped time is exactly that, and is at least as long as
   any run that succeeded or timed out.
 - Memory and time are above every such limit that killed one of the workload's runs, and aren't suggested
@@ -164,8 +168,8 @@ workload that it began in can then be told to ask for less than the job used (se
 - Memory is the least multiple of 256M that leaves the headroom above every peak, and every memory limit
   that killed a run. Cores are the fewest that leave the headroom and divide evenly among the nodes.
 - Memory and time are suggested whenever their least amount, before any cap, is below the largest request
-  and has enough successes. The exception is time, if a run succeeded in longer than `--max-time`, or
-  timed out with as much.
+  and has enough successes, unless a run was resized. The other exception is time, if a run succeeded in
+  longer than `--max-time`, or timed out with as much.
 - Adding a run that was killed for memory never brings a memory suggestion about, or makes one smaller.
 - Adding a run that timed out never brings a time suggestion about. It makes one shorter only if it also
   leaves the workload more cores, so that the other runs need less extra time. NOTES.md has an example.

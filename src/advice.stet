@@ -24,6 +24,7 @@ pub table Reason | names_a_job: Bool | message: Str {
   too_slow       | false             | "fewer cores could overrun the time limit"
   saves_nothing  | false             | "fewer would save nothing"
   over_max_time  | true              | "a job needs more than --max-time"
+  resized        | true              | "a job was resized"
 }
 
 // A suggestion is a multiple of `step`.

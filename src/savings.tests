@@ -29,9 +29,13 @@ test "memory that isn't lowered can decide the new share" {
 }
 
 test "only a successful run saves anything" {
-  lines = [roomy, Line { ..roomy, id: "2", state: each("FAILED", "REQUEUED", "RESIZING") }]
+  lines = [roomy, Line { ..roomy, id: "2", state: each("FAILED", "REQUEUED") }]
   expect saved(:idle, lines) == 13 * core_hour
   expect saved(:unspent, lines) == 144 * core_hour - 3000 * 900
+}
+
+test "a resized run leaves nothing to save" {
+  expect saved(each(:idle, :unspent), [roomy, Line { ..roomy, id: "2", state: "RESIZING" }]) == 0
 }
 
 test "a run that asked for less than is planned takes from the saving" {

@@ -101,27 +101,36 @@ pub fn suggest(workload: Workload, policy: Policy) -> Suggestion {
   claim if result.cores.advice is :lower(cores) { is_least_cores(cores, workload, policy) }
   claim result.cores.largest_request == workload.identity.shape.cores
 
-  // Memory and time are kept only if no smaller request is both enough and supported, or the cap
-  // isn't safe.
-  claim if result.memory_per_node.advice is :keep(_) { not can_lower_memory(workload, policy) }
-  claim if result.time.advice is :keep(_) {
+  // With no resized run, memory and time are kept only if no smaller request is both enough and
+  // supported, or the cap isn't safe.
+  claim if result.memory_per_node.advice is :keep(_) and not has_resized_run(workload) {
+    not can_lower_memory(workload, policy)
+  }
+
+  claim if result.time.advice is :keep(_) and not has_resized_run(workload) {
     not can_lower_time(workload, policy) or is_cap_unsafe(workload, policy)
   }
 
   memory_per_node = assess_memory(workload, policy)
   cores = assess_cores(workload, policy)
   time = assess_time(workload, policy)
+
+  // The job went on with another shape, so the rest of what it needed is in another workload.
+  if workload.runs.any(run => run.attempt.ending is :resized) {
+    return Suggestion {
+      cores: cores.kept(:resized),
+      memory_per_node: memory_per_node.kept(:resized),
+      time: time.kept(:resized),
+    }
+  }
+
   :lower(fewer) = cores.advice else return Suggestion { cores, memory_per_node, time }
 
   // The suggestions have to be safe together, so the time has to allow for the fewer cores.
   slower = assess_time_on(fewer, workload, policy)
   match slower.advice {
     :lower(_) => Suggestion { cores, memory_per_node, time: Limit { ..slower, peak: time.peak } }
-    :keep(_) => Suggestion {
-      cores: Limit { ..cores, advice: :keep(:too_slow) },
-      memory_per_node,
-      time,
-    }
+    :keep(_) => Suggestion { cores: cores.kept(:too_slow), memory_per_node, time }
   }
 }
 
@@ -260,15 +269,16 @@ fn assess_time_on(fewer: Amount, workload: Workload, policy: Policy) -> Limit {
   limit
 }
 
+fn Limit.kept(self, reason: Reason) -> Limit {
+  Limit { ..self, advice: :keep(reason), capped_from: none }
+}
+
 // A cap may take away the headroom, but nothing that one of `must_fit` needs.
 fn Limit.capped(self, max_time: PositiveAmount?, must_fit: [Observation]) -> Limit {
   cap = max_time else return self
   :lower(time) = @advice else return self
   if time <= cap { return self }
-  if must_fit.any(seen => seen.need() > cap) {
-    return Limit { ..self, advice: :keep(:over_max_time) }
-  }
-
+  if must_fit.any(seen => seen.need() > cap) { return @kept(:over_max_time) }
   Limit { ..self, advice: :lower(cap), capped_from: time }
 }
 
@@ -279,11 +289,7 @@ pub fn Suggestion.keeping_cores(
   workload: Workload,
   policy: Policy,
 ) -> Suggestion {
-  Suggestion {
-    ..self,
-    cores: Limit { ..@cores, advice: :keep(reason) },
-    time: assess_time(workload, policy),
-  }
+  Suggestion { ..self, cores: @cores.kept(reason), time: assess_time(workload, policy) }
 }
 
 // How long these seconds could become on the suggested cores, given the workload's highest average.
@@ -318,7 +324,7 @@ fn slowed(seconds: Amount, average: Amount, requested: Amount, fewer: Amount) ->
   seconds + Int(extra)
 }
 
-// The id of the run that needs most of each thing.
+// The id of the run that needs most of each thing, or else of the last that was resized.
 pub data NeediestJobs { cores: Text, memory_per_node: Text, time: Text }
 
 pub fn neediest_jobs(workload: Workload, request: Suggestion) -> NeediestJobs {
@@ -336,7 +342,9 @@ pub fn neediest_jobs(workload: Workload, request: Suggestion) -> NeediestJobs {
 fn neediest_job(workload: Workload, observe: fn(Run) -> Observation) -> Text {
   neediest = workload.runs.min_by(run => {
     seen = observe(run)
-    (-seen.need(), seen.evidence is not :killed, -run.attempt.span.end, run.attempt.id[..])
+    end = run.attempt.span.end
+    rank = if run.attempt.ending is :resized { (0, -end) } else { (1, -seen.need()) }
+    (rank, seen.evidence is not :killed, -end, run.attempt.id[..])
   })
 
   neediest?.attempt.id else panic("a workload has a run")

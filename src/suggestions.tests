@@ -457,3 +457,21 @@ test "other ties go to the latest End, and then the first id as text" {
 test "a run that used nothing doesn't tie with one that used a core" {
   expect neediest_of([Line {}, Line { id: "2", start: hour, cpu: "00:00:00" }]).cores == "1"
 }
+
+test "the job whose resized run ended last is named, with the usual ties" {
+  resized = Line { state: "RESIZING", start: hour }
+  lines = [
+    Line { ..busy, start: 9 * hour, seconds: 9 * hour },
+    Line { ..resized, id: "0", start: 0, rss: "9G" },
+    Line { ..resized, id: "9" },
+    Line { ..resized, id: "10" },
+  ]
+  expect neediest_of(lines) == NeediestJobs { cores: "10", memory_per_node: "10", time: "10" }
+  expect neediest_of(lines + [Line { id: "9.0", start: hour, state: "OUT_OF_MEMORY" }])
+    == NeediestJobs { cores: "10", memory_per_node: "9", time: "10" }
+}
+
+test "a resize leaves no capped time either" {
+  expect capped_at(each(59, 70), [busy, Line { ..busy, id: "2", state: "RESIZING" }]).time.advice
+    == :keep(:resized)
+}
