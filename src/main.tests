@@ -1230,3 +1230,41 @@ test "the plan names the resized job, even from another month" with scenarios {
        time: a job was resized (job 4)
     """)
 }
+
+// Two-node jobs, each with this much of its memory on the first node.
+fn uneven(job: Line, ids: Str, memory: Str, on_first: Str) -> List<Line> {
+  job.jobs(ids).map(line => if line.id.has('.') {
+    Line { ..line, tres: "cpu=8,mem={on_first},node=1" }
+  } else {
+    Line { ..line, tres: "cpu=16,mem={memory},node=2", nodes: "n[1-2]" }
+  })
+}
+
+test "memory is kept above the share of a node that killed a job" with scenarios {
+  killed = Line { ..pipe, state: "OUT_OF_MEMORY", seconds: 600, cpu: "00:10:00", rss: "2G" }
+  job = Line { ..pipe, cpu: "01:00:00", rss: "10G" }
+  expect_workloads(
+    uneven(killed, "1", "64G", on_first: "60G")
+      + uneven(job, "2 3 4", "128G", on_first: "64G")
+      + uneven(Line { ..killed, name: "wide" }, "11", "64G", on_first: "60G")
+      + uneven(Line { ..job, name: "wide" }, "12 13 14", "256G", on_first: "128G"),
+    "",
+    """
+      1. ann: wide (batch, 2 nodes, 16 cores)
+         177.0 of 194.7 core-hours idle, and 4,416.0 unspent.
+         4 runs (3 successful, 0 restarts). Tied up cores in 1 run, memory in 3 runs.
+                                asked      peak  suggested
+         cores                     16         1  4
+         memory per node  32G to 128G       10G  73984M
+         time              1-00:00:00  01:00:00  01:40:00
+
+      2. ann: pipe (batch, 2 nodes, 16 cores)
+         81.0 of 98.7 core-hours idle, and 2,208.0 unspent.
+         4 runs (3 successful, 0 restarts). Tied up cores in 1 run, memory in 3 runs.
+                               asked      peak  suggested
+         cores                    16         1  4
+         memory per node  32G to 64G       10G  no less: a job was killed for exceeding it
+         time             1-00:00:00  01:00:00  01:40:00
+      """,
+  )
+}
