@@ -82,7 +82,7 @@ type Jobs = List<Job> where 1 <= it.size <= 3
 data Kind { is_chem: Bool, is_bob: Bool, is_sort: Bool, shape: Shape }
 
 // Only a batch's first job has one, so that most workloads still get suggestions.
-type Quirk = plain | resized
+type Quirk = plain | resized | uneven_memory
 
 pub data Batch { kind: Kind, jobs: Jobs, quirk: Quirk }
 pub type Batches = List<Batch> where it.size <= 4
@@ -161,6 +161,10 @@ fn Run.peak_memory(self) -> Int { (@attempt.script_peak + (@attempt.step_peak el
 fn Run.peak_cores(self) -> Int { @attempt.script_cores + @attempt.step_cores * @nodes() }
 fn Run.needed_cores(self) -> Int { (@attempt.script_cores + @attempt.step_cores) * @nodes() }
 
+fn Run.memory_on_first_node(self) -> Int {
+  @memory + if @quirk is :uneven_memory { (@nodes() - 1) * @memory / 4 } else { 0 }
+}
+
 fn Run.records(self) -> List<Line> {
   shape = @kind.shape
   job = Line {
@@ -186,7 +190,7 @@ fn Run.records(self) -> List<Line> {
     ..job,
     id: "{@id}.batch",
     state: "COMPLETED",
-    tres: "cpu=16,node=1",
+    tres: "cpu=16,mem={@memory_on_first_node()}M,node=1",
     nodes: shape.first_node,
     cpu: samples.clock(@attempt.script_cores * @elapsed()),
     rss: "{@attempt.script_peak}G",
@@ -327,8 +331,13 @@ data Use {
   asked: Int,
   used: Int,
   is_killed: Bool = false,
+  larger_share: Int = 0,  // What one node had, if that may be more than it asked for on each.
   is_measured: Bool = true,
   is_success: Bool,
+}
+
+fn Use.need(self) -> Int {
+  if @is_killed { max(@used, max(@asked, @larger_share) + 1) } else { @used }
 }
 
 type Verdict = ask_for(Int) | no_less(Text)
@@ -344,8 +353,7 @@ fn verdict_on(all: [Use], step: Int, choices: Choices) -> Verdict {
   if all.any(one => one.is_killed and one.asked == no_limit) { return :no_less(killed) }
 
   most_used = all.map(one => one.used).max() else 0
-  above_kills =
-    all.filter(one => one.is_killed).map(one => max(one.asked + 1, one.used)).max() else 0
+  above_kills = all.filter(one => one.is_killed).map(one => one.need()).max() else 0
   var amount = step
   while amount * 100 < max(most_used, above_kills) * (100 + choices.headroom) { amount += step }
 
@@ -363,6 +371,7 @@ fn Run.memory_use(self) -> Use {
     asked: @memory,
     used: @peak_memory(),
     is_killed: @is_out_of_memory(),
+    larger_share: @memory_on_first_node(),
     is_measured: @attempt.step_peak is not none,
     is_success: @trouble is none,
   }
@@ -574,10 +583,7 @@ fn reason_lines(label: Str, verdict: Verdict, runs: [Run], use_of: fn(Run) -> Us
   candidates = runs.filter(run => reason != over_max_time or run.trouble is none | some(:timeout))
   scored = candidates.map(run => {
     one = use_of(run)
-    (
-      (max(one.used, if one.is_killed { one.asked + 1 } else { 0 }), one.is_killed, run.end()),
-      run.id,
-    )
+    ((one.need(), one.is_killed, run.end()), run.id)
   })
 
   highest = scored.map(pair => pair.0).max()

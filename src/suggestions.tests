@@ -475,3 +475,48 @@ test "a resize leaves no capped time either" {
   expect capped_at(each(59, 70), [busy, Line { ..busy, id: "2", state: "RESIZING" }]).time.advice
     == :keep(:resized)
 }
+
+type Blocks = Int where 1 <= it <= 100  // Of 256M.
+type Nudge = Int where -1 <= it <= 1
+
+// One record's AllocTRES. Its memory per node is at or next to one that could be suggested.
+data Share { nodes: NodeCount, blocks: Blocks, nudge: Nudge }
+
+fn Share.memory(self) -> Int { @blocks * 256 * @nodes + @nudge }
+
+type StepState = completed | out_of_memory | running
+
+test "memory is just above the most that any of a killed run's records had on a node" (
+  own: Share,
+  steps: List<(Share, StepState)>,
+  is_killed_itself: Bool,
+) {
+  job = Line { tres: "cpu=16,mem=256G,node=4", nodes: "n[1-4]" }
+  state = if is_killed_itself { "OUT_OF_MEMORY" } else { "COMPLETED" }
+  own_share = Share { ..own, nodes: 4 }
+  var lines: List<Line> = [
+    Line { ..job, rss: "1M" },
+    Line { ..job, id: "2", state, tres: "cpu=16,mem={own_share.memory()}M,node=4" },
+  ]
+  for number, (share, ending) in steps {
+    lines.push(Line {
+      id: if number == 1 { "2.extern" } else { "2.{number}" },
+      state: ending.name.upper_ascii(),
+      tres: "cpu=4,mem={share.memory()}M,node={share.nodes}",
+    })
+  }
+
+  var expected = 256
+  if is_killed_itself or steps.any(((_, ending)) => ending is :out_of_memory) {
+    for share in [own_share] + steps.map(((each, _)) => each) {
+      while (expected - 1) * share.nodes < share.memory() { expected += 256 }
+    }
+  }
+
+  expect suggest_for(lines, headroom: 0).memory_per_node == Limit {
+    least_request: own_share.memory().ceil_div(4),
+    largest_request: 64 * 1024,
+    peak: 1,
+    advice: :lower(expected),
+  }
+}
