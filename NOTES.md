@@ -47,6 +47,8 @@
   second, without completing or being killed for a limit. That one is then the earlier attempt.
 - TIMEOUT and DEADLINE are kills for time. OUT_OF_MEMORY on a job or any of its steps is a kill for
   memory, and the job isn't a success even if it completed.
+- The limit that killed a run for memory is the most memory per node in the AllocTRES of its own record
+  or any of its steps', finished or not, rounded up. The request that's shown is still the job's average.
 - A run's peak memory per node adds up the steps that overlap in time. A step's is its MaxRSS times
   its tasks per node.
 - A step's busy cores are its TotalCPU, fraction included, over its Elapsed, rounded up to a thousandth
@@ -91,7 +93,8 @@
 - TIME's minutes and seconds have two digits. Its hours have two or more, and may pass 23 even after days.
 - If there's nothing to spare, the reason is a kill when a killed run needs as much as any other.
 - UNLIMITED and Partition_Limit both count as no limit. If such a job timed out, no time is suggested.
-- If a job with no mem in its AllocTRES, or a limit of 0, was killed, that limit is never lowered.
+- If a job with no mem in its AllocTRES, or a limit of 0, was killed, that limit is never lowered, whatever
+  its steps list. Nor is memory, if a killed run has a step whose mem per node can't be read.
 - What wasn't measured counts as fully used. That covers all GPUs, and the memory of a run that was
   killed for memory.
 - If shares of a node tie, the job is said to tie up GPUs before cores, and cores before memory.

@@ -132,7 +132,8 @@ shape changes, its runs fall in different workloads, and nothing is proved about
   started by then, or else the first. If the latest attempt is still going, its steps are left out.
   A step that's running when its job is resized also counts toward the next run's peaks.
 - A run's peak memory is at least its own MaxRSS, and the sum in any second of its steps' memory per
-  node. It counts as killed for memory exactly when it or one of its steps was.
+  node. It counts as killed for memory exactly when it or one of its steps was. Its memory limit, if it
+  has one, is the most per node that it or any of its steps was allocated.
 - A run's peak cores cover what its steps kept busy together in any second, up to its whole allocation.
 - A run's *need* is enough cores to give every node as many as its steps kept busy on the busiest, up to
   its whole allocation. Each step is taken to be spread evenly over its own nodes.
@@ -178,7 +179,7 @@ shape changes, its runs fall in different workloads, and nothing is proved about
 
 ## What's only tested
 - Reading the input, which includes filing records under their job, and working out each step's busy
-  cores and memory per node.
+  cores, and the memory per node that it used and was allocated.
 - That an empty or incomplete export is refused, and the count of jobs left out, for one lab or all.
 - Finding the months' boundaries, which attempts are restarts and their time so far, whether a run's
   memory and cores were measured, and the pattern of a name.
@@ -208,4 +209,6 @@ say how a step's tasks were spread over its nodes, which is taken to be evenly. 
 burst inside one step, since they give only its total CPU time: a step that keeps 1 core busy for four
 hours and 16 for one shows a peak of 4. Run such a burst as a step of its own, with `srun`. Nor can
 they show an uneven spread inside one step: a step on 4 nodes that keeps 16 cores busy on just one of
-them counts as 4 on each. Raise `--headroom` where any of these matters.
+them counts as 4 on each. **A node may also have had a larger share of memory than any record shows,** since
+a record gives only the total for its nodes, and the batch step is on just the first. A job that was killed
+there can be offered less than that share. Raise `--headroom` where any of these matters.

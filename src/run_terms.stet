@@ -39,6 +39,15 @@ spec fn share_of(node: NodeId, second: Int, span: Span, busy: BusyCores) -> Int 
   if is_running and busy.nodes.ids.has(node) { busy.millicores / busy.nodes.ids.size } else { 0 }
 }
 
+// It's the most memory per node that the attempt's own record, or one of the steps', was allocated.
+spec fn is_highest_limit(limit: Int, attempt: Attempt, steps: [Step]) -> Bool {
+  whole = attempt.allocation.reserved.memory
+  limit * attempt.nodes >= whole > 0
+    and (every step in steps { step.memory_limit is some(own) and limit >= own })
+    and ((limit - 1) * attempt.nodes < whole
+      or any step in steps { step.memory_limit is some(own) and limit == own })
+}
+
 // The run's figures cover these steps in every second, and it's known to be killed if one of them
 // was.
 spec fn Run.covers(self, steps: [Step]) -> Bool {
@@ -48,6 +57,7 @@ spec fn Run.covers(self, steps: [Step]) -> Bool {
   @memory.is_exceeded
       == (@attempt.ending is :out_of_memory or steps.any(step => step.is_out_of_memory))
     and @memory.peak_per_node >= (@attempt.max_rss else 0)
+    and (if @memory.limit_per_node is some(limit) { is_highest_limit(limit, @attempt, steps) })
     and (every second: Int { @memory.peak_per_node >= memory_at(second, steps) })
     and (@peak_cores >= cores
       or every second: Int { @peak_cores * 1000 >= millicores_at(second, steps) })
@@ -61,6 +71,7 @@ pub spec fn Run.shows(self, step: Step) -> Bool {
   @memory.peak_per_node >= (step.memory_per_node else 0)
     and @peak_cores * 1000 >= min(step.busy?.millicores else 0, @attempt.cores() * 1000)
     and (@memory.is_exceeded or not step.is_out_of_memory)
+    and if @memory.limit_per_node is some(limit) { step.memory_limit is some(own) and limit >= own }
 }
 
 // Whether the step falls to the attempt at this position, among attempts that are in order.

@@ -2,7 +2,7 @@
 import ./calendar { Span }
 import ./nodes { NodeId, NodeSet }
 import ./sacct { Attempt, BusyCores, History, Records, Step }
-import ./units { Amount, Mebibytes, Seconds }
+import ./units { Amount, Mebibytes, Seconds, unlimited }
 
 part run_terms, proofs/runs
 
@@ -19,12 +19,20 @@ pub data Run {
 
 pub data MemoryUse {
   peak_per_node: Mebibytes,
-  is_measured: Bool,  // If not, the peak is only a lower bound.
+  limit_per_node: Mebibytes?,  // The most that any node is shown to have had, if that's known.
+  is_measured: Bool,           // If not, the peak is only a lower bound.
   is_exceeded: Bool,
 }
 
 // A script often carries on, and exits with 0, after one of its steps is killed.
 pub fn Run.is_success(self) -> Bool { @attempt.ending is :completed and not @memory.is_exceeded }
+
+// Use is sampled, so a run that ran out may have needed far more on a node than its peak.
+pub fn Run.needed_memory(self) -> Amount {
+  if not @memory.is_exceeded { return @memory.peak_per_node }
+  limit = @memory.limit_per_node else return unlimited
+  max(@memory.peak_per_node, limit + 1)
+}
 
 // Even a job that only sleeps uses a few milliseconds.
 pub fn Run.is_cpu_measured(self) -> Bool {
@@ -281,16 +289,30 @@ fn memory_use(attempt: Attempt, steps: [Step]) -> MemoryUse {
       and every second: Int { result.peak_per_node >= memory_at(second, steps) }
   }
 
+  claim if succeeds and result.limit_per_node is some(limit) {
+    is_highest_limit(limit, attempt, steps)
+  }
+
   // If the job has a figure of its own, that already covers its steps.
   of_steps = concurrent_peak(distinct_loads(steps, step => step.memory_per_node))
   peak = max(of_steps, i128(attempt.max_rss else 0))
   MemoryUse {
     peak_per_node: Mebibytes.of(peak) else fail bad_job(attempt, :too_large),
+    limit_per_node: memory_limit(attempt, steps),
     is_measured: peak > 0
       and not steps.any(step => is_unmeasured_work(step))
       and not lacks_a_step(steps),
     is_exceeded: attempt.ending is :out_of_memory or steps.any(step => step.is_out_of_memory),
   }
+}
+
+// A job's own record gives only the average, but its nodes may have had unequal shares.
+fn memory_limit(attempt: Attempt, steps: [Step]) -> Mebibytes? {
+  claim if result is some(limit) { is_highest_limit(limit, attempt, steps) }
+
+  average = attempt.allocation.reserved.memory.ceil_div(attempt.nodes)
+  if average == 0 or steps.any(step => step.memory_limit is none) { return none }
+  max(average, steps.filter_map(step => step.memory_limit).max() else 0)
 }
 
 // Slurm adds the extern step itself, and it normally runs nothing.

@@ -24,7 +24,12 @@ test "the peak adds up steps that overlap, and not steps that follow each other"
     Line { id: "1.1", start: 100, seconds: 100, rss: "300M" },
     Line { id: "1.2", start: 150, seconds: each(0, 100), rss: "400M" },
   ])
-  expect run.memory == MemoryUse { peak_per_node: 701, is_measured: true, is_exceeded: false }
+  expect run.memory == MemoryUse {
+    peak_per_node: 701,
+    limit_per_node: 16_384,
+    is_measured: true,
+    is_exceeded: false,
+  }
 }
 
 test "a step's reading counts once when its records differ in another" {

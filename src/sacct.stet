@@ -51,6 +51,7 @@ pub data Step {
   span: Span,
   busy: BusyCores?,
   memory_per_node: Mebibytes?,
+  memory_limit: Mebibytes?,  // On each node. It's 0 if none is listed, and none if it's unreadable.
   is_out_of_memory: Bool,
   is_finished: Bool,  // If not, it has no readings, and its span is its time so far.
 }
@@ -181,6 +182,7 @@ fn read_step(row: Row, name: Str, span: Span, nodes: Nodes, edit sets: NodeSets)
     span,
     busy: read_busy_cores(row, nodes, edit sets),
     memory_per_node: read_step_memory(row),
+    memory_limit: parse_memory_per_node(row.text("AllocTRES")),
     is_out_of_memory: row.parse("State", parse_ending) is :out_of_memory,
     is_finished: true,
   }
@@ -195,6 +197,7 @@ fn Reader.read_unfinished_step(self, row: Row, name: Str) -> Step {
     span: Span { start, end },
     busy: none,
     memory_per_node: none,
+    memory_limit: parse_memory_per_node(row.text("AllocTRES")),
     is_out_of_memory: parse_ending(row.text("State")) is some(:out_of_memory),
     is_finished: false,
   }
@@ -278,6 +281,11 @@ fn parse_gpus(tres: Str) -> Count? {
   }
 
   gpus
+}
+
+fn parse_memory_per_node(tres: Str) -> Mebibytes? {
+  memory = tres_value(tres, "mem") else return 0
+  (try units.parse_memory(memory)).ceil_div(try parse_node_count(tres))
 }
 
 fn parse_node_count(tres: Str) -> PositiveCount? {

@@ -104,7 +104,11 @@ pub spec fn is_enough_memory(memory: Int, workload: Workload, policy: Policy) ->
     asked = run.attempt.allocation.reserved.memory.ceil_div(run.attempt.nodes)
     policy.leaves_headroom(memory, run.memory.peak_per_node)
       and policy.leaves_headroom(memory, if run.memory.is_exceeded { asked + 1 } else { 1 })
-      and (asked > 0 or not run.memory.is_exceeded)
+      and if run.memory.is_exceeded {
+        asked > 0
+          and run.memory.limit_per_node is some(limit)
+          and policy.leaves_headroom(memory, limit + 1)
+      }
   }
 }
 

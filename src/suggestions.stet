@@ -28,6 +28,8 @@ pub fn suggest(workload: Workload, policy: Policy) -> Suggestion {
       memory >= run.memory.peak_per_node
         and if run.memory.is_exceeded {
           memory * run.attempt.nodes > run.attempt.allocation.reserved.memory > 0
+            and run.memory.limit_per_node is some(limit)
+            and memory > limit
         }
     }
   }
@@ -206,15 +208,20 @@ fn assess(observations: [Observation], step: PositiveAmount, policy: Policy) -> 
   }
 }
 
+// The peak is what's shown, but the advice goes by each run's need.
 fn assess_memory(workload: Workload, policy: Policy) -> Limit {
   claim if result.advice is :lower(memory) { is_supported_memory(memory, workload, policy) }
   claim if result.advice is :lower(memory) { is_least_memory(memory, workload, policy) }
   claim if result.advice is :keep(_) { not can_lower_memory(workload, policy) }
 
-  assess(workload.runs.map(run => observe_memory(run)), memory_step, policy)
+  Limit {
+    ..assess(workload.runs.map(run => observe_memory(run)), memory_step, policy),
+    peak: workload.runs.map(run => run.memory.peak_per_node).max()
+      else panic("a workload has a run"),
+  }
 }
 
-// The peak is what's shown, but the advice goes by each run's need.
+// The same goes for cores.
 fn assess_cores(workload: Workload, policy: Policy) -> Limit {
   claim result.largest_request == workload.identity.shape.cores
   claim if result.advice is :lower(cores) {
@@ -353,7 +360,7 @@ fn neediest_job(workload: Workload, observe: fn(Run) -> Observation) -> Text {
 fn observe_memory(run: Run) -> Observation {
   Observation {
     requested: run.attempt.allocation.reserved.memory.ceil_div(run.attempt.nodes),
-    used: run.memory.peak_per_node,
+    used: run.needed_memory(),
     evidence: evidence(run, is_killed: run.memory.is_exceeded, is_measured: run.memory.is_measured),
   }
 }

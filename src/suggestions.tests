@@ -112,6 +112,24 @@ test "memory is kept if a job ran out of it with no limit on record" {
   tres = each("cpu=8,node=1", "cpu=8,mem=0,node=1")
   killed = Line { ..busy, id: "2", state: "OUT_OF_MEMORY", tres }
   expect suggest_for([busy, killed]).memory_per_node.advice == :keep(:killed)
+
+  // A step's own limit says nothing of what the rest of the job had.
+  step = Line { id: "2.0", tres: "cpu=8,mem=2G,node=1" }
+  expect suggest_for([busy, killed, step]).memory_per_node.advice == :keep(:killed)
+}
+
+test "a step's AllocTRES that can't be read holds the memory only if its run was killed" {
+  step = Line { id: "2.0", tres: each("cpu=8,mem=lots,node=1", "mem=1G") }
+  roomy = Line { ..busy, tres: "cpu=8,mem=64G,node=1" }
+  expect suggest_for([roomy, Line { ..busy, id: "2" }, step]).memory_per_node.advice == :lower(1280)
+
+  killed = Line { ..busy, id: "2", state: "OUT_OF_MEMORY" }
+  expect suggest_for([roomy, killed, step]).memory_per_node.advice == :keep(:killed)
+  expect suggest_for([
+    roomy,
+    killed,
+    Line { ..step, tres: each("", "cpu=8,node=1") },
+  ]).memory_per_node.advice == :lower(19_712)
 }
 
 test "a job that resumed from a checkpoint gets time for all of its attempts" {
