@@ -1268,3 +1268,23 @@ test "memory is kept above the share of a node that killed a job" with scenarios
       """,
   )
 }
+
+// It gives a node back after an hour, and then needs far less.
+fn shrinking_job() -> List<Line> {
+  [
+    Line { ..wide_pipe, state: "RESIZING", cpu: "1-08:00:00" },
+    Line { ..wide_pipe, id: "1.0", cpu: "1-08:00:00", rss: "51G" },
+    Line { ..half_pipe, start: 961 * hour },
+    Line { ..half_pipe, id: "1.1", start: 961 * hour, rss: "1G" },
+  ]
+}
+
+test "the workload that a resized job ended in gets no less than it used before" with scenarios {
+  with_four_nodes(() => {
+    write_file("jobs", export(shrinking_job() + Line { ..half_pipe, rss: "2G" }.jobs("2")))
+    text = printed("--min-runs 1 --plan --rank unspent")
+    expect text.contains(
+      "#SBATCH --mem=62720M --time=02:25:00\n   cores: a job was resized (job 1)\n"
+    )
+  })
+}
