@@ -538,3 +538,49 @@ test "memory is just above the most that any of a killed run's records had on a 
     advice: :lower(expected),
   }
 }
+
+// Its one step works on just the first node, or else on all of them.
+data Part { nodes: NodeCount, is_even: Bool, busy: BusyCores, peak: Gigabytes, is_killed: Bool }
+type Parts = List<Part> where 2 <= it.size <= 4
+
+fn Part.busy_nodes(self) -> Int {
+  if @is_even { @nodes } else { 1 }
+}
+
+fn Part.lines(self, number: Int, is_last: Bool) -> List<Line> {
+  job = Line {
+    state: if is_last { "COMPLETED" } else { "RESIZING" },
+    start: number * hour,
+    limit: "UNLIMITED",
+    tres: "cpu={32 * @nodes},mem={(40 + 20 * number) * @nodes}G,node={@nodes}",
+    nodes: "n[1-{@nodes}]",
+    cpu: "{@busy * @busy_nodes()}:00:00",
+  }
+
+  state = if @is_killed { "OUT_OF_MEMORY" } else { "COMPLETED" }
+  [job, Line { ..job, id: "1.{number}", state, nodes: "n[1-{@busy_nodes()}]", rss: "{@peak}G" }]
+}
+
+test "no workload of a resized job gets less than any of its parts needed" (parts: Parts) {
+  var lines = List<Line>()
+  for number, each in parts {
+    lines.append(each.lines(number, is_last: number == parts.size - 1))
+  }
+
+  for workload in workloads.group(runs.assemble(records_of(lines))) {
+    Suggestion { cores, memory_per_node, time } =
+      suggest(workload, Policy { headroom: 0, min_runs: 1 })
+    if time.lowered() is some(seconds) { expect seconds >= parts.size * hour }
+    for number, each in parts {
+      if cores.lowered() is some(count) {
+        expect count >= each.busy * each.busy_nodes()
+          and count >= each.busy * workload.identity.shape.nodes
+      }
+
+      if memory_per_node.lowered() is some(memory) {
+        expect memory >= each.peak * 1024
+        expect not each.is_killed or memory > (40 + 20 * number) * 1024
+      }
+    }
+  }
+}
