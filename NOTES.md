@@ -1,6 +1,8 @@
 # Notes
 
 ## Open questions
+- Should the workload that a resized job *ends* in get suggestions? It has no RESIZING run, so it does. But
+  rules 3 and 4 forbid less than the job needed before the resize, so for now those needs hold it up.
 - What should a workload be told if it can't fit in `--max-time`? The ticket says to suggest TIME, but
   rules 3, 4 and 11 forbid that if a job succeeded in longer, or timed out with as much. For now it gets no
   time, and a reason. If it's only the extra time that doesn't fit, it keeps its cores.
@@ -43,6 +45,10 @@
 - Each part of a resized job is a run. A step that's running at a resize counts toward both parts.
 - A workload with a RESIZING run, in any month, gets no suggestion. All three reasons are "a job was
   resized", and the plan names the job whose resized run ended last, with the ties below.
+- The workload that a resized job ends in leaves the headroom above the job's earlier parts too: their
+  memory, any limit that killed one, their peak cores, and their busiest node's cores on each of its own
+  nodes. Its peaks don't show those. If they alone leave nothing to spare, the reason is "a job was
+  resized", and the plan names the job that needed most.
 - Records with the same id and Start are of one run, unless just one of them ended in that same
   second, without completing or being killed for a limit. That one is then the earlier attempt.
 - TIMEOUT and DEADLINE are kills for time. OUT_OF_MEMORY on a job or any of its steps is a kill for

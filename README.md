@@ -28,8 +28,9 @@ entry keeps one job id, so its failures in a row add up too, and can hold its ad
 that fails 12 times and then succeeds shows a peak of 13 hours.
 
 A workload with a run that ended as RESIZING, in any month, gets no suggestion, since the rest of that job
-has another shape. **A job that's requeued to another partition still falls in two workloads,** and the one
-that it began in can be told to ask for less than the job went on to use.
+has another shape. The workload that the job ends in gets no less than the job needed before the resize,
+which can be well above its peaks. **A job that's requeued to another partition still falls in two
+workloads,** and either can be told to ask for less than the job used in the other.
 
 ## The plan
 The most wasteful workloads often aren't those that a suggestion would help. `--plan` prints, in place of
@@ -153,7 +154,8 @@ shape changes, its runs fall in different workloads, and nothing is proved about
 
 **Suggestions, in both the report and the plan**
 - Cores, memory and an uncapped time leave the headroom above the peak of every run of the workload.
-  Cores also leave it above every run's need, and divide evenly among the nodes.
+  Cores also leave it above every run's need, and divide evenly among the nodes. Cores and memory leave it
+  above what a run's job was found to need before a resize, too. Finding that is only tested.
 - Nothing is suggested for a workload with a run that ended in a resize.
 - No suggested time is longer than `--max-time`. A capped time is exactly that, and is at least as long as
   any run that succeeded or timed out.
@@ -166,8 +168,9 @@ shape changes, its runs fall in different workloads, and nothing is proved about
   its extra time, and above every time limit that killed one. Cores that are kept get no extra time.
 
 **Suggestions, proved for the report alone**
-- Memory is the least multiple of 256M that leaves the headroom above every peak, and every memory limit
-  that killed a run. Cores are the fewest that leave the headroom and divide evenly among the nodes.
+- Memory is the least multiple of 256M that leaves the headroom above every peak, every memory limit that
+  killed a run, and every need from before a resize. Cores are the fewest that leave the headroom and divide
+  evenly among the nodes.
 - Memory and time are suggested whenever their least amount, before any cap, is below the largest request
   and has enough successes, unless a run was resized. The other exception is time, if a run succeeded in
   longer than `--max-time`, or timed out with as much.

@@ -15,7 +15,10 @@ pub data Run {
   is_restart: Bool,
   // It may have resumed from a checkpoint, so this includes the attempts that it restarted from.
   total_elapsed: Seconds,
+  before_resize: Needs,  // Of the job's earlier parts, if this run carried on from a resize.
 } where total_elapsed >= attempt.elapsed and needed_cores >= peak_cores >= attempt.average_cores()
+
+pub data Needs { cores: Amount = 0, memory_per_node: Amount = 0 }
 
 pub data MemoryUse {
   peak_per_node: Mebibytes,
@@ -32,6 +35,14 @@ pub fn Run.needed_memory(self) -> Amount {
   if not @memory.is_exceeded { return @memory.peak_per_node }
   limit = @memory.limit_per_node else return unlimited
   max(@memory.peak_per_node, limit + 1)
+}
+
+// A request for this run is also one for the parts of its job that led up to it.
+pub fn Run.job_needs(self) -> Needs {
+  Needs {
+    cores: max(@needed_cores, @before_resize.cores),
+    memory_per_node: max(@needed_memory(), @before_resize.memory_per_node),
+  }
 }
 
 // Even a job that only sleeps uses a few milliseconds.
@@ -224,7 +235,7 @@ fn carry_over_resizes(attempts: [Attempt], steps: [Step], edit owned: List<List<
 fn next_run(previous: Run?, attempt: Attempt, steps: [Step]) -> Run {
   claim if succeeds { identical(result.attempt, attempt) and result.covers(steps) }
 
-  var is_restart = false, total_elapsed: Int = attempt.elapsed
+  var is_restart = false, total_elapsed: Int = attempt.elapsed, before_resize = Needs {}
   if previous is some(earlier) {
     if attempt_order(earlier.attempt) == attempt_order(attempt) {
       fail bad_job(attempt, :conflicting)
@@ -232,6 +243,7 @@ fn next_run(previous: Run?, attempt: Attempt, steps: [Step]) -> Run {
 
     is_restart = restarts(attempt, earlier)
     if is_restart { total_elapsed += earlier.total_elapsed }
+    if earlier.attempt.ending is :resized { before_resize = needs_after_resize(earlier, attempt) }
   }
 
   peak = peak_cores(attempt, distinct_loads(steps, step => step.busy?.millicores))
@@ -243,7 +255,16 @@ fn next_run(previous: Run?, attempt: Attempt, steps: [Step]) -> Run {
     lacks_a_step: lacks_a_step(steps),
     is_restart,
     total_elapsed: Seconds.of(total_elapsed) else fail bad_job(attempt, :too_large),
+    before_resize,
   }
+}
+
+// The cores cover the job's peak so far, and give each node that it now has as many as the busiest.
+fn needs_after_resize(earlier: Run, attempt: Attempt) -> Needs {
+  so_far = earlier.job_needs()
+  on_every_node = i128(so_far.cores.ceil_div(earlier.attempt.nodes)) * attempt.nodes * 1000
+  peak = max(earlier.peak_cores, earlier.before_resize.cores)
+  Needs { ..so_far, cores: max(peak, cores_within_allocation(attempt, on_every_node)) }
 }
 
 // An id also comes up again for each run of a scrontab entry, and when Slurm's counter wraps.

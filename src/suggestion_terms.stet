@@ -72,7 +72,7 @@ pub spec fn is_supported_time(time: Int, workload: Workload, policy: Policy) -> 
 
 pub spec fn is_supported_cores(cores: Int, workload: Workload, policy: Policy) -> Bool {
   runs = workload.runs
-  runs.all(run => policy.leaves_headroom(cores, run.needed_cores))
+  runs.all(run => policy.leaves_headroom(cores, max(run.needed_cores, run.before_resize.cores)))
     and 0 < cores < workload.identity.shape.cores
     and runs.count(run => succeeded(run) and has_cpu_time(run)) >= policy.min_runs
 }
@@ -102,7 +102,7 @@ pub spec fn is_least_memory(memory: Int, workload: Workload, policy: Policy) -> 
 pub spec fn is_enough_memory(memory: Int, workload: Workload, policy: Policy) -> Bool {
   every run in workload.runs {
     asked = run.attempt.allocation.reserved.memory.ceil_div(run.attempt.nodes)
-    policy.leaves_headroom(memory, run.memory.peak_per_node)
+    policy.leaves_headroom(memory, max(run.memory.peak_per_node, run.before_resize.memory_per_node))
       and policy.leaves_headroom(memory, if run.memory.is_exceeded { asked + 1 } else { 1 })
       and if run.memory.is_exceeded {
         asked > 0
@@ -116,7 +116,10 @@ pub spec fn is_least_cores(cores: Int, workload: Workload, policy: Policy) -> Bo
   nodes = workload.identity.shape.nodes
   cores % nodes == 0
     and workload.runs.any(
-      run => not policy.leaves_headroom(cores - nodes, max(run.needed_cores, 1))
+      run => not policy.leaves_headroom(
+        cores - nodes,
+        max(max(run.needed_cores, run.before_resize.cores), 1),
+      )
     )
     and policy.leaves_headroom(cores, 1)
 }

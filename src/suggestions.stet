@@ -1,6 +1,6 @@
 // Works out a smaller request for a workload, from what its runs show about each limit.
 import ./advice { Advice, Evidence, Observation, Policy, Reason, advise }
-import ./runs { Run }
+import ./runs { Needs, Run }
 import ./units { Amount, PositiveAmount, unlimited }
 import ./workloads { Workload }
 
@@ -214,10 +214,15 @@ fn assess_memory(workload: Workload, policy: Policy) -> Limit {
   claim if result.advice is :lower(memory) { is_least_memory(memory, workload, policy) }
   claim if result.advice is :keep(_) { not can_lower_memory(workload, policy) }
 
+  by_peak = workload.runs.map(run => observe_memory(run, run.memory.peak_per_node))
+  by_need = workload.runs.map(run => observe_memory(run, run.needed_memory()))
+  by_job = workload.runs.map(run => observe_memory(run, run.job_needs().memory_per_node))
   Limit {
-    ..assess(workload.runs.map(run => observe_memory(run)), memory_step, policy),
-    peak: workload.runs.map(run => run.memory.peak_per_node).max()
-      else panic("a workload has a run"),
+    ..assess(by_peak, memory_step, policy),
+    advice: across_resizes(
+      advise(by_need, memory_step, policy),
+      advise(by_job, memory_step, policy),
+    ),
   }
 }
 
@@ -231,8 +236,19 @@ fn assess_cores(workload: Workload, policy: Policy) -> Limit {
   nodes = workload.identity.shape.nodes
   by_peak = assess(workload.runs.map(run => observe_cores(run, run.peak_cores)), nodes, policy)
   by_need = advise(workload.runs.map(run => observe_cores(run, run.needed_cores)), nodes, policy)
+  by_job =
+    advise(workload.runs.map(run => observe_cores(run, run.job_needs().cores)), nodes, policy)
   is_held_by_node = by_need is :keep(:needed) and by_peak.advice is not :keep(:needed)
-  Limit { ..by_peak, advice: if is_held_by_node { :keep(:busiest_node) } else { by_need } }
+  Limit {
+    ..by_peak,
+    advice: across_resizes(if is_held_by_node { :keep(:busiest_node) } else { by_need }, by_job),
+  }
+}
+
+// A resize is the reason only if the workload's own runs would allow less.
+fn across_resizes(by_own_runs: Advice, by_whole_jobs: Advice) -> Advice {
+  if by_whole_jobs is :lower(_) { return by_whole_jobs }
+  if by_own_runs is :lower(_) { :keep(:resized) } else { by_own_runs }
 }
 
 // This takes the workload to keep all of its cores.
@@ -336,14 +352,23 @@ pub data NeediestJobs { cores: Text, memory_per_node: Text, time: Text }
 
 pub fn neediest_jobs(workload: Workload, request: Suggestion) -> NeediestJobs {
   NeediestJobs {
-    cores: neediest_job(workload, run => observe_cores(run, run.needed_cores)),
-    memory_per_node: neediest_job(workload, observe_memory),
+    cores: neediest_job(workload, run => observe_cores(run, request.cores.needs_of(run).cores)),
+    memory_per_node: neediest_job(
+      workload,
+      run => observe_memory(run, request.memory_per_node.needs_of(run).memory_per_node),
+    ),
     time: if request.time.advice is :keep(:over_max_time) {
       neediest_job(workload, observe_binding_time)
     } else {
       neediest_job(workload, observe_time)
     },
   }
+}
+
+// The needs that the limit's reason goes by.
+fn Limit.needs_of(self, run: Run) -> Needs {
+  if @advice is :keep(:resized) { return run.job_needs() }
+  Needs { cores: run.needed_cores, memory_per_node: run.needed_memory() }
 }
 
 fn neediest_job(workload: Workload, observe: fn(Run) -> Observation) -> Text {
@@ -357,10 +382,10 @@ fn neediest_job(workload: Workload, observe: fn(Run) -> Observation) -> Text {
   neediest?.attempt.id else panic("a workload has a run")
 }
 
-fn observe_memory(run: Run) -> Observation {
+fn observe_memory(run: Run, used: Amount) -> Observation {
   Observation {
     requested: run.attempt.allocation.reserved.memory.ceil_div(run.attempt.nodes),
-    used: run.needed_memory(),
+    used,
     evidence: evidence(run, is_killed: run.memory.is_exceeded, is_measured: run.memory.is_measured),
   }
 }

@@ -584,3 +584,22 @@ test "no workload of a resized job gets less than any of its parts needed" (part
     }
   }
 }
+
+test "the job that's named for a resize is the one that needed most before it" {
+  head = Line { ..two_nodes, state: "RESIZING", cpu: "20:00:00", rss: "15G" }
+  lines = [
+    head,
+    Line { start: hour, rss: "1G" },
+    Line { id: "2", start: hour, cpu: "02:00:00", rss: "2G" },
+  ]
+  workload = workloads.group(runs.assemble(records_of(lines)))[1]
+  request = suggest(workload, Policy { headroom: 20, min_runs: 1 })
+  expect request.cores.advice == :keep(:resized)
+    and request.memory_per_node.advice == :keep(:resized)
+  expect neediest_jobs(workload, request)
+    == NeediestJobs { cores: "1", memory_per_node: "1", time: "1" }
+
+  // The workload's own reasons come first.
+  few = suggest(workload, Policy { headroom: 20, min_runs: 3 })
+  expect few.cores.advice == :keep(:too_few_runs) and few.cores.peak == 2
+}
