@@ -1288,3 +1288,60 @@ test "the workload that a resized job ended in gets no less than it used before"
     )
   })
 }
+
+test "an extern step alone, or a MaxRSS of 0, doesn't pass for idleness" with scenarios {
+  var lines = List<Line>()
+  for number in 1..=3 {
+    ssh = Line { ..half_pipe, id: "{number}", name: "ssh", cpu: "00:00.002" }
+    zero = Line { ..half_pipe, id: "{number + 3}", name: "zero" }
+    lines.append([
+      ssh,
+      Line { ..ssh, id: "{ssh.id}.extern", rss: "100K" },
+      zero,
+      Line { ..zero, id: "{zero.id}.batch", rss: "0" },
+      Line { ..zero, id: "{zero.id}.extern", cpu: "00:00:00", rss: "100K" },
+    ])
+  }
+
+  expect_workloads(
+    lines,
+    "",
+    """
+      1. ann: ssh (batch, 1 node, 16 cores)
+         0.0 of 48.0 core-hours idle, and 1,104.0 unspent.
+         3 runs (3 successful, 0 restarts). Tied up cores in 3 runs.
+                               asked      peak  suggested
+         cores                    16         1  no less: too few successful, measured runs
+         memory per node         64G        1M  no less: too few successful, measured runs
+         time             1-00:00:00  01:00:00  01:15:00
+
+      2. ann: zero (batch, 1 node, 16 cores)
+         0.0 of 48.0 core-hours idle, and 1,104.0 unspent.
+         3 runs (3 successful, 0 restarts). Tied up cores in 3 runs.
+                               asked      peak  suggested
+         cores                    16         2  3
+         memory per node         64G        1M  no less: too few successful, measured runs
+         time             1-00:00:00  01:00:00  01:55:00
+      """,
+  )
+}
+
+test "a step with no TotalCPU may have kept one of several nodes busy" with scenarios {
+  lines = ["1", "2", "3"].flat_map(id => [
+    work(id, 960, 961, "16:00:00").on_nodes(1, 4),
+    work("{id}.0", 960, 961, "", "2G").on_nodes(1, 1),
+  ])
+  expect_workloads(
+    lines,
+    "",
+    """
+      1. ann: align (batch, 4 nodes, 64 cores)
+         144.0 of 192.0 core-hours idle, and 4,416.0 unspent.
+         3 runs (3 successful, 0 restarts). Tied up cores in 3 runs.
+                               asked      peak  suggested
+         cores                    64        16  no less: its busiest node has nothing to spare
+         memory per node         32G        2G  2560M
+         time             1-00:00:00  01:00:00  01:15:00
+      """,
+  )
+}
