@@ -82,7 +82,7 @@ type Jobs = List<Job> where 1 <= it.size <= 3
 data Kind { is_chem: Bool, is_bob: Bool, is_sort: Bool, shape: Shape }
 
 // Only a batch's first job has one, so that most workloads still get suggestions.
-type Quirk = plain | resized | uneven_memory
+type Quirk = plain | resized | uneven_memory | no_step_cpu
 
 pub data Batch { kind: Kind, jobs: Jobs, quirk: Quirk }
 pub type Batches = List<Batch> where it.size <= 4
@@ -158,8 +158,17 @@ fn Run.end(self) -> Int { @start + (@attempt.ticks + @attempt.suspended) * tick 
 fn Run.is_resized(self) -> Bool { @quirk is :resized and not @is_restart }
 fn Run.is_out_of_memory(self) -> Bool { @trouble is some(:out_of_memory | :step_out_of_memory) }
 fn Run.peak_memory(self) -> Int { (@attempt.script_peak + (@attempt.step_peak else 0)) * 1024 }
-fn Run.peak_cores(self) -> Int { @attempt.script_cores + @attempt.step_cores * @nodes() }
-fn Run.needed_cores(self) -> Int { (@attempt.script_cores + @attempt.step_cores) * @nodes() }
+
+fn Run.peak_cores(self) -> Int {
+  if @quirk is :no_step_cpu { return @cpu_time().ceil_div(@elapsed()) }
+  @attempt.script_cores + @attempt.step_cores * @nodes()
+}
+
+fn Run.needed_cores(self) -> Int {
+  if @nodes() == 1 { return @peak_cores() }
+  if @quirk is :no_step_cpu { return 16 * @nodes() }
+  (@attempt.script_cores + @attempt.step_cores) * @nodes()
+}
 
 fn Run.memory_on_first_node(self) -> Int {
   @memory + if @quirk is :uneven_memory { (@nodes() - 1) * @memory / 4 } else { 0 }
@@ -204,7 +213,11 @@ fn Run.records(self) -> List<Line> {
     seconds: tick,
     suspended: 0,
     tasks: "{2 * shape.nodes}",
-    cpu: samples.clock(@attempt.step_cores * shape.nodes * tick),
+    cpu: if @quirk is :no_step_cpu {
+      ""
+    } else {
+      samples.clock(@attempt.step_cores * shape.nodes * tick)
+    },
     rss: @attempt.step_peak.map(peak => "{peak * 512}M") else "",
   }
 

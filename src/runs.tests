@@ -297,3 +297,39 @@ test "a step whose end was recorded late doesn't pass to a restart" {
   ])
   expect runs.map(run => run.memory.peak_per_node) == [1, 0]
 }
+
+table Reading | rss: Str | cpu: Str {
+  missing     | ""       | ""
+  zero        | "0"      | "00:00:00"
+  slight      | "100K"   | "00:00.002"
+}
+
+data ReadStep { is_extern: Bool, is_instant: Bool, memory: Reading, cpu: Reading }
+type ReadSteps = List<ReadStep> where it.size <= 3
+
+test "only readings of a job's own work show that it was idle" (
+  own_memory: Reading,
+  steps: ReadSteps,
+  is_wide: Bool,
+) {
+  var lines: List<Line> = [Line { ..if is_wide { wide_job } else { Line {} }, rss: own_memory.rss }]
+  for number, step in steps {
+    lines.push(Line {
+      id: if step.is_extern { "1.extern" } else { "1.{number}" },
+      seconds: if step.is_instant { 0 } else { hour },
+      rss: step.memory.rss,
+      cpu: step.cpu.cpu,
+    })
+  }
+
+  run = only_run(lines)
+  work = steps.filter(step => not step.is_extern)
+  lasting = work.filter(step => not step.is_instant)
+  expect run.memory.is_measured
+    == ((own_memory is :slight or work.any(step => step.memory is :slight))
+      and not lasting.any(step => step.memory is :missing))
+  expect run.is_cpu_measured() == (steps.is_empty() or not work.is_empty())
+
+  is_unplaced = is_wide and lasting.any(step => step.cpu is :missing)
+  expect run.peak_cores == 1 and run.needed_cores == if is_unplaced { 64 } else { 1 }
+}

@@ -377,6 +377,7 @@ fn DrawnRun.modeled_busiest_node(self, nodes: NodeCount) -> Int {
 }
 
 fn DrawnRun.modeled_need(self, nodes: NodeCount) -> Int {
+  if nodes > 1 and @steps.any(step => step.cpu is none and step.elapsed > 0) { return 16 * nodes }
   busiest = @modeled_busiest_node(nodes)
   var cores = @modeled_peak(nodes)
   while cores < 16 * nodes and cores * 1000 / nodes < busiest { cores += 1 }
@@ -389,7 +390,13 @@ fn modeled_request(needs: [Int], nodes: NodeCount, headroom: Int) -> Int {
   cores
 }
 
-test "no node is left with fewer cores than it kept busy" (drawn: DrawnRuns, nodes: NodeCount) {
+test "no node is left with fewer cores than it kept busy" (all: DrawnRuns, nodes: NodeCount) {
+  // One step with no TotalCPU decides the need, so the runs are tried without those too.
+  drawn = each(all, all.map(run => DrawnRun {
+    ..run,
+    steps: run.steps.filter(step => step.cpu is not none),
+  }))
+
   var lines = List<Line>()
   for number, run in drawn { lines.append(run.lines(number, nodes)) }
 
