@@ -70,11 +70,16 @@
   zero, and then an unreadable list or an unknown node is a bad record.
 - A run's need is the highest sum of overlapping steps on any one node, times its number of nodes,
   rounded up and at most its allocation, or its peak cores if that's more. On one node it's the peak.
+- A run on several nodes needs all of its cores if a finished step, other than extern, has an Elapsed
+  above zero and an empty TotalCPU.
 - Suggested cores go by every run's need. If that leaves nothing to spare, though the peak alone would,
   the report says "its busiest node has nothing to spare", even with too few runs.
 - Idle cores go by a run's whole-run average, and the extra time for fewer cores by the workload's
   highest. In the extra time, a run's need stands in for its average if the need is above its peak.
-- A run's cores count as measured only if its own record has CPU time and elapsed time.
+- A run's cores count as measured only if its own record has CPU time and elapsed time, and not if it has
+  an extern step and no other.
+- A run's memory counts as measured only if its own MaxRSS, or that of a step other than extern, is above
+  zero. An extern step's readings still count toward the peaks.
 - If a run has a step, other than extern, whose end is in no export, neither its cores nor its memory
   count as measured.
 - A run that failed or wasn't measured can raise a suggestion, but doesn't count toward `--min-runs`.

@@ -137,7 +137,8 @@ shape changes, its runs fall in different workloads, and nothing is proved about
   has one, is the most per node that it or any of its steps was allocated.
 - A run's peak cores cover what its steps kept busy together in any second, up to its whole allocation.
 - A run's *need* is enough cores to give every node as many as its steps kept busy on the busiest, up to
-  its whole allocation. Each step is taken to be spread evenly over its own nodes.
+  its whole allocation. Each step is taken to be spread evenly over its own nodes. On several nodes, it's
+  the whole allocation if a step other than extern took time and has no TotalCPU.
 - When a step's repeated records are dropped, no reading that differs is lost.
 
 **Charges**

@@ -64,6 +64,9 @@ spec fn Run.covers(self, steps: [Step]) -> Bool {
     and (@attempt.nodes == 1 or @needed_cores >= cores or every node: NodeId, second: Int {
       @needed_cores * 1000 >= share_at(node, second, steps) * @attempt.nodes
     })
+    and (@attempt.nodes == 1
+      or @needed_cores >= cores
+      or every step in steps { step.name == "extern" or not step.lacks_cpu_time })
 }
 
 // Its figures are no lower than this one step's.

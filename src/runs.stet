@@ -11,7 +11,7 @@ pub data Run {
   peak_cores: Amount,
   needed_cores: Amount,  // Enough for its busiest node, if each node gets as many.
   memory: MemoryUse,
-  lacks_a_step: Bool,  // One has no recorded end, so its memory and CPU time are missing.
+  has_unseen_work: Bool,  // Its CPU time leaves out a step with no recorded end, or work over ssh.
   is_restart: Bool,
   // It may have resumed from a checkpoint, so this includes the attempts that it restarted from.
   total_elapsed: Seconds,
@@ -47,7 +47,7 @@ pub fn Run.job_needs(self) -> Needs {
 
 // Even a job that only sleeps uses a few milliseconds.
 pub fn Run.is_cpu_measured(self) -> Bool {
-  @attempt.cpu_time > 0 and @attempt.elapsed > 0 and not @lacks_a_step
+  @attempt.cpu_time > 0 and @attempt.elapsed > 0 and not @has_unseen_work
 }
 
 pub data BadJob { id: Text, problem: Problem }
@@ -252,7 +252,7 @@ fn next_run(previous: Run?, attempt: Attempt, steps: [Step]) -> Run {
     peak_cores: peak,
     needed_cores: needed_cores(attempt, steps, peak),
     memory: memory_use(attempt, steps),
-    lacks_a_step: lacks_a_step(steps),
+    has_unseen_work: lacks_a_step(steps) or has_only_extern(steps),
     is_restart,
     total_elapsed: Seconds.of(total_elapsed) else fail bad_job(attempt, :too_large),
     before_resize,
@@ -287,6 +287,9 @@ fn peak_cores(attempt: Attempt, busy_millicores: [Load]) -> Amount {
 // A request's cores are shared equally among its nodes, so each needs as many as the busiest.
 fn needed_cores(attempt: Attempt, steps: [Step], peak: Amount) -> Amount {
   if attempt.nodes == 1 { return peak }
+
+  // There's no telling which node did such a step's work.
+  if steps.any(step => is_work(step) and step.lacks_cpu_time) { return max(attempt.cores(), peak) }
   on_every_node = busiest_node(node_loads(steps)) * attempt.nodes
   max(cores_within_allocation(attempt, on_every_node), peak)
 }
@@ -317,10 +320,12 @@ fn memory_use(attempt: Attempt, steps: [Step]) -> MemoryUse {
   // If the job has a figure of its own, that already covers its steps.
   of_steps = concurrent_peak(distinct_loads(steps, step => step.memory_per_node))
   peak = max(of_steps, i128(attempt.max_rss else 0))
+  has_reading = (attempt.max_rss else 0) > 0
+    or steps.any(step => is_work(step) and (step.memory_per_node else 0) > 0)
   MemoryUse {
     peak_per_node: Mebibytes.of(peak) else fail bad_job(attempt, :too_large),
     limit_per_node: memory_limit(attempt, steps),
-    is_measured: peak > 0
+    is_measured: has_reading
       and not steps.any(step => is_unmeasured_work(step))
       and not lacks_a_step(steps),
     is_exceeded: attempt.ending is :out_of_memory or steps.any(step => step.is_out_of_memory),
@@ -338,6 +343,10 @@ fn memory_limit(attempt: Attempt, steps: [Step]) -> Mebibytes? {
 
 // Slurm adds the extern step itself, and it normally runs nothing.
 fn is_work(step: Step) -> Bool { step.name != "extern" }
+
+fn has_only_extern(steps: [Step]) -> Bool {
+  not steps.is_empty() and not steps.any(step => is_work(step))
+}
 
 fn is_unmeasured_work(step: Step) -> Bool {
   is_work(step) and step.is_finished and step.memory_per_node is none and step.span.seconds() > 0

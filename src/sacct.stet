@@ -50,6 +50,7 @@ pub data Step {
   name: Text,
   span: Span,
   busy: BusyCores?,
+  lacks_cpu_time: Bool,  // It finished and took time, but its TotalCPU is empty.
   memory_per_node: Mebibytes?,
   memory_limit: Mebibytes?,  // On each node. It's 0 if none is listed, and none if it's unreadable.
   is_out_of_memory: Bool,
@@ -181,6 +182,8 @@ fn read_step(row: Row, name: Str, span: Span, nodes: Nodes, edit sets: NodeSets)
     name,
     span,
     busy: read_busy_cores(row, nodes, edit sets),
+    lacks_cpu_time: row.text("TotalCPU").is_empty()
+      and row.parse("Elapsed", units.parse_duration) > 0,
     memory_per_node: read_step_memory(row),
     memory_limit: parse_memory_per_node(row.text("AllocTRES")),
     is_out_of_memory: row.parse("State", parse_ending) is :out_of_memory,
@@ -196,6 +199,7 @@ fn Reader.read_unfinished_step(self, row: Row, name: Str) -> Step {
     name,
     span: Span { start, end },
     busy: none,
+    lacks_cpu_time: false,
     memory_per_node: none,
     memory_limit: parse_memory_per_node(row.text("AllocTRES")),
     is_out_of_memory: parse_ending(row.text("State")) is some(:out_of_memory),
