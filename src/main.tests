@@ -1147,7 +1147,7 @@ test "a capped time in the plan isn't rounded to 5 minutes" with scenarios {
   )
 }
 
-test "the plan names the job that rules out the cap, and not a longer failure" with scenarios {
+test "the plan names the job that needs most of those that rule out the cap" with scenarios {
   late = Line { ..pipe, state: "TIMEOUT", seconds: 4 * hour, limit: "04:00:00" }
   hung = Line { ..pipe, state: "CANCELLED", seconds: 6 * hour }
   expect_plan(
@@ -1161,7 +1161,7 @@ test "the plan names the job that rules out the cap, and not a longer failure" w
       1. bio/ann: pipe (batch, 1 node, 16 cores)
          Saves none of 1,104.0 unspent core-hours.
          cores: fewer cores could overrun the time limit
-         time: a job needs more than --max-time (job 4)
+         time: a job needs more than --max-time (job 5)
       """,
   )
 }
@@ -1342,6 +1342,54 @@ test "a step with no TotalCPU may have kept one of several nodes busy" with scen
          cores                    64        16  no less: its busiest node has nothing to spare
          memory per node         32G        2G  2560M
          time             1-00:00:00  01:00:00  01:15:00
+      """,
+  )
+}
+
+test "a run that took longer than the cap stops it, and one that took as long doesn't"
+    with scenarios {
+  expect_workloads(
+    busy_for(60, "pipe").jobs("1 2 3")
+      + Line { ..busy_for(600, "pipe"), state: "OUT_OF_MEMORY" }.jobs("4")
+      + busy_for(60, "edge").jobs("11 12 13")
+      + Line { ..busy_for(240, "edge"), state: "FAILED" }.jobs("14"),
+    "--max-time 04:00:00",
+    """
+      1. ann: edge (batch, 1 node, 16 cores)
+         0.0 of 112.0 core-hours idle, and 1,104.0 unspent.
+         4 runs (3 successful, 0 restarts). Tied up cores in 4 runs.
+                               asked      peak  suggested
+         cores                    16        16  no less: nothing to spare above the peak
+         memory per node         32G        1G  1280M
+         time             1-00:00:00  04:00:00  04:00:00 (capped)
+
+      2. ann: pipe (batch, 1 node, 16 cores)
+         0.0 of 208.0 core-hours idle, and 1,104.0 unspent.
+         4 runs (3 successful, 0 restarts). Tied up cores in 4 runs.
+                               asked      peak  suggested
+         cores                    16        16  no less: nothing to spare above the peak
+         memory per node         32G        1G  no less: a job was killed for exceeding it
+         time             1-00:00:00  10:00:00  no less: a job needs more than --max-time
+      """,
+  )
+}
+
+test "the plan names a failed run that needs more than a long success" with scenarios {
+  job = Line { ..pipe, tres: "cpu=16,mem=128G,node=1" }
+  lines = job.jobs("1 2 3")
+    + Line { ..job, seconds: 5 * hour, cpu: "10:00:00" }.jobs("4")
+    + Line { ..job, state: "FAILED", seconds: 10 * hour, cpu: "20:00:00" }.jobs("5")
+  expect_plan(
+    export(lines),
+    "--max-time 04:00:00",
+    """
+      Plan: save 128.0 of 540.0 idle core-hours, in 1 workload.
+
+      1. bio/ann: pipe (batch, 1 node, 16 cores)
+         Saves 128.0 of 540.0 idle core-hours.
+         #SBATCH --mem=1280M
+         cores: fewer cores could overrun the time limit
+         time: a job needs more than --max-time (job 5)
       """,
   )
 }

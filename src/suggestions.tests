@@ -191,10 +191,10 @@ test "cores are kept if the cap has no room for their extra time" {
   expect capped_at(59, [Line {}]).time.advice == :keep(:over_max_time)
 }
 
-test "a longer run that failed doesn't stop the cap, but holds the cores" {
+test "a longer run stops the cap however it ended, and holds the cores" {
   failed = Line { id: "2", state: each("FAILED", "CANCELLED", "OUT_OF_MEMORY"), seconds: 3 * hour }
   suggestion = capped_at(120, [Line {}, failed])
-  expect suggestion.time.advice == :lower(2 * hour) and suggestion.time.peak == 3 * hour
+  expect suggestion.time.advice == :keep(:over_max_time) and suggestion.time.peak == 3 * hour
   expect suggestion.cores.advice == :keep(:too_slow)
 }
 
