@@ -412,9 +412,8 @@ fn with_cap(verdict: Verdict, runs: [Run], choices: Choices) -> (Verdict, Bool) 
   cap = choices.cap() else no_limit
   if verdict.or_own(0) <= cap { return (verdict, false) }
   is_too_short = runs.any(run => match run.trouble {
-    none => run.total_elapsed > cap
     some(:timeout) => run.total_elapsed > cap or (run.limit else no_limit) >= cap
-    else => false
+    else => run.total_elapsed > cap
   })
 
   if is_too_short { return (:no_less(over_max_time), false) }
@@ -593,8 +592,7 @@ fn reason_lines(label: Str, verdict: Verdict, runs: [Run], use_of: fn(Run) -> Us
 
   names_a_job = reason == killed or reason == over_max_time or reason.contains("nothing to spare")
   if not names_a_job { return ["{label}: {reason}"] }
-  candidates = runs.filter(run => reason != over_max_time or run.trouble is none | some(:timeout))
-  scored = candidates.map(run => {
+  scored = runs.map(run => {
     one = use_of(run)
     ((one.need(), one.is_killed, run.end()), run.id)
   })

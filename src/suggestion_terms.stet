@@ -36,7 +36,7 @@ pub spec fn Suggestion.lowers_nothing(self) -> Bool {
   @cores.advice is :keep(_) and @memory_per_node.advice is :keep(_) and @time.advice is :keep(_)
 }
 
-// What's lowered is supported, every successful run would have fit in it, none was killed with as
+// What's lowered is supported, every run would have fit in it, none was killed with as
 // much, and fewer cores come with their extra time.
 pub spec fn Suggestion.is_safe_for(self, workload: Workload, policy: Policy) -> Bool {
   (if has_resized_run(workload) { @lowers_nothing() })
@@ -142,12 +142,12 @@ pub spec fn is_enough_time_on(cores: Int, time: Int, workload: Workload, policy:
   }
 }
 
-// No run that succeeded or timed out took longer, and none timed out with as much.
+// No run took longer, and none timed out with as much.
 pub spec fn is_safe_time(time: Int, workload: Workload) -> Bool {
   every run in workload.runs {
-    (if succeeded(run) { time >= run.total_elapsed })
+    time >= run.total_elapsed
       and if run.attempt.ending is :out_of_time {
-        time >= run.total_elapsed and run.attempt.time_limit is some(limit) and time > limit > 0
+        run.attempt.time_limit is some(limit) and time > limit > 0
       }
   }
 }

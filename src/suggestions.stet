@@ -34,12 +34,10 @@ pub fn suggest(workload: Workload, policy: Policy) -> Suggestion {
     }
   }
 
-  // Every run would have fit in the suggested time, and none ran out with as much. Only a cap can
-  // cut a run short, and only one that failed in some other way.
+  // Every run would have fit in the suggested time, and none ran out with as much.
   claim if result.time.advice is :lower(time) {
-    is_safe_time(time, workload) and every run in workload.runs {
-      result.time.uncapped() >= run.total_elapsed >= run.attempt.elapsed
-    }
+    is_safe_time(time, workload)
+      and every run in workload.runs { time >= run.total_elapsed >= run.attempt.elapsed }
   }
 
   // Nothing is lowered while some of a job's use may lie outside the workload.
