@@ -6,8 +6,6 @@
 - What should a workload be told if it can't fit in `--max-time`? The ticket says to suggest TIME, but
   rules 3, 4 and 11 forbid that if a job succeeded in longer, or timed out with as much. For now it gets no
   time, and a reason. If it's only the extra time that doesn't fit, it keeps its cores.
-- Should a long run that failed, other than by timing out, stop the cap too? No rule below says so, so for
-  now the ticket stands, and a capped time can be below the peak that's shown.
 
 ## Rules that must always hold
 1. My job is counted once. Its steps are never counted on top of it, and nor is a repeated record.
@@ -28,6 +26,7 @@
 11. An #SBATCH line is as safe as the report's suggestions: never below what a successful job used,
     never an amount that has killed one, and never fewer cores without their extra time.
 12. With `--max-time`, no time that's suggested, in the report or in an #SBATCH line, is longer than it.
+13. I'm never offered less time than any of the workload's runs took, however it ended.
 
 ## Other rules
 - The scheduler is Slurm, and a lab is a Slurm account.
@@ -83,7 +82,7 @@
 - If a run has a step, other than extern, whose end is in no export, neither its cores nor its memory
   count as measured.
 - A run that failed or wasn't measured can raise a suggestion, but doesn't count toward `--min-runs`.
-  One such run holds the suggestion up for as long as it's in the input, though not above `--max-time`.
+  One such run holds the suggestion up for as long as it's in the input.
 - A killed run's request can be the largest. Three successes that used 1900M of 2G, and one TIMEOUT that
   asked for 64G, get 2304M.
 - Suggestions round up to 256M, 5 minutes, and the same number of cores on each node. A capped time isn't
@@ -96,9 +95,9 @@
   fewer cores and 01:15:00, which is what the successes alone need on 16.
 - `--max-time` caps only a time that would be suggested without it. Any other keeps its reason, even if
   the workload asks for more than TIME.
-- A time is capped only if no run that succeeded or timed out took longer than TIME, and none timed out with
-  a limit of TIME or more. Otherwise it's kept, as "a job needs more than --max-time", and the plan names
-  the one of those runs that needs most.
+- A time is capped only if no run took longer than TIME, however it ended, and none timed out with a limit
+  of TIME or more. Otherwise it's kept, as "a job needs more than --max-time", and the plan names the run
+  that needs most, of them all.
 - Fewer cores come with a capped time only if every run, however it ended, fits in it with its extra time.
   Otherwise they're kept, as "fewer cores could overrun the time limit", with the time for all of the cores.
 - TIME's minutes and seconds have two digits. Its hours have two or more, and may pass 23 even after days.

@@ -71,10 +71,9 @@ every partition. The report marks a capped time. The plan uses it, with no mark,
 
     time             1-00:00:00  03:40:00  04:00:00 (capped)
 
-- If a job succeeded in longer than TIME, or timed out with as much, the workload gets no time, and the
-  reason "a job needs more than --max-time". It needs another queue, or shorter jobs.
+- If a run took longer than TIME, however it ended, or timed out with as much, the workload gets no time, and
+  the reason "a job needs more than --max-time". It needs another queue, or shorter jobs.
 - If TIME has no room for a slower run on fewer cores, the workload keeps its cores.
-- A longer run that failed in another way doesn't stop the cap, so a capped time can be below the peak.
 
 **A workload that gets no time may still ask for more than TIME,** whatever the reason. Its #SBATCH line has
 no `--time`, so sbatch would still refuse its script.
@@ -158,8 +157,8 @@ shape changes, its runs fall in different workloads, and nothing is proved about
   Cores also leave it above every run's need, and divide evenly among the nodes. Cores and memory leave it
   above what a run's job was found to need before a resize, too. Finding that is only tested.
 - Nothing is suggested for a workload with a run that ended in a resize.
-- No suggested time is longer than `--max-time`. A capped time is exactly that, and is at least as long as
-  any run that succeeded or timed out.
+- No suggested time is longer than `--max-time`. A capped time is exactly that.
+- Every run of the workload, however it ended, would have fit in the suggested time, capped or not.
 - Memory and time are above every such limit that killed one of the workload's runs, and aren't suggested
   if such a run has no limit on record.
 - A suggestion is below the largest request, and rests on `--min-runs` successful, measured runs.
@@ -173,7 +172,7 @@ shape changes, its runs fall in different workloads, and nothing is proved about
   killed a run, and every need from before a resize. Cores are the fewest that leave the headroom and divide
   evenly among the nodes.
 - Memory and time are suggested whenever their least amount, before any cap, is below the largest request
-  and has enough successes, unless a run was resized. The other exception is time, if a run succeeded in
+  and has enough successes, unless a run was resized. The other exception is time, if a run took
   longer than `--max-time`, or timed out with as much.
 - Adding a run that was killed for memory never brings a memory suggestion about, or makes one smaller.
 - Adding a run that timed out never brings a time suggestion about. It makes one shorter only if it also

@@ -256,8 +256,8 @@ fn assess_time(workload: Workload, policy: Policy) -> Limit {
     not can_lower_time(workload, policy) or is_cap_unsafe(workload, policy)
   }
 
-  assess(workload.runs.map(run => observe_time(run)), time_step, policy)
-    .capped(policy.max_time, workload.runs.map(run => observe_binding_time(run)))
+  observations = workload.runs.map(run => observe_time(run))
+  assess(observations, time_step, policy).capped(policy.max_time, observations)
 }
 
 fn assess_time_on(fewer: Amount, workload: Workload, policy: Policy) -> Limit {
@@ -355,11 +355,7 @@ pub fn neediest_jobs(workload: Workload, request: Suggestion) -> NeediestJobs {
       workload,
       run => observe_memory(run, request.memory_per_node.needs_of(run).memory_per_node),
     ),
-    time: if request.time.advice is :keep(:over_max_time) {
-      neediest_job(workload, observe_binding_time)
-    } else {
-      neediest_job(workload, observe_time)
-    },
+    time: neediest_job(workload, observe_time),
   }
 }
 
@@ -394,12 +390,6 @@ fn observe_time(run: Run) -> Observation {
     used: run.total_elapsed,
     evidence: evidence(run, is_killed: run.attempt.ending is :out_of_time, is_measured: true),
   }
-}
-
-// Only a run that succeeded or timed out can rule out a capped time.
-fn observe_binding_time(run: Run) -> Observation {
-  seen = observe_time(run)
-  if seen.evidence is :inconclusive { Observation { ..seen, used: 0 } } else { seen }
 }
 
 fn observe_cores(run: Run, used: Amount) -> Observation {
