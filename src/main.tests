@@ -965,6 +965,7 @@ test "a lab's plan for a period names a kill from before it" with scenarios {
       1. bio/ann: pipe (batch, 1 node, 16 cores)
          Saves 3.7 of 14.0 idle core-hours.
          #SBATCH --cpus-per-task=3 --time=01:55:00
+         Ask for memory with --mem, since --mem-per-cpu would shrink it along with the cores.
          memory per node: a job was killed for exceeding it (job 4)
       """,
   )
@@ -1390,6 +1391,27 @@ test "the plan names a failed run that needs more than a long success" with scen
          #SBATCH --mem=1280M
          cores: fewer cores could overrun the time limit
          time: a job needs more than --max-time (job 5)
+      """,
+  )
+}
+
+test "the plan warns about memory under a line with cores and no --mem" with scenarios {
+  full = Line { ..pipe, tres: "cpu=16,mem=16G,node=1", rss: "15G" }
+  expect_plan(
+    export(full.jobs("1 2 3") + Line { ..pipe, name: "light" }.jobs("4 5 6")),
+    "",
+    """
+      Plan: save 63.6 of 78.8 idle core-hours, in 2 workloads.
+
+      1. bio/ann: light (batch, 1 node, 16 cores)
+         Saves 34.1 of 42.0 idle core-hours.
+         #SBATCH --cpus-per-task=3 --mem=1280M --time=01:55:00
+
+      2. bio/ann: pipe (batch, 1 node, 16 cores)
+         Saves 29.5 of 36.8 idle core-hours.
+         #SBATCH --cpus-per-task=3 --time=01:55:00
+         Ask for memory with --mem, since --mem-per-cpu would shrink it along with the cores.
+         memory per node: nothing to spare above the peak (job 3)
       """,
   )
 }
