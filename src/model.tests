@@ -624,6 +624,14 @@ fn planned(runs: [Run], choices: Choices) -> Planned {
   saved = if saving > 0 { hours(saving) } else { "none" }
   var lines: List<Text> = ["Saves {saved} of {hours(waste)} {choices.unit()}."]
   if saving > 0 { lines.push("#SBATCH {flags.join(" ")}") }
+  if saving > 0
+      and flags.any(flag => flag.contains("-per-"))
+      and not flags.any(flag => flag.starts_with("--mem=")) {
+    lines.push(
+      "Ask for memory with --mem, since --mem-per-cpu would shrink it along with the cores."
+    )
+  }
+
   lines += reason_lines("cores", request.cores, runs, run => run.core_use(run.needed_cores()))
   lines += reason_lines("memory per node", request.memory, runs, run => run.memory_use())
   lines += reason_lines("time", request.time, runs, run => run.time_use())
