@@ -57,8 +57,8 @@ are kept if fewer would save no more idle time, as when a GPU decides the share.
 
 **Check whether your cores are tasks or threads** before you copy an #SBATCH line, since the records don't
 settle that. On one node they're given as threads, by `--cpus-per-task`, and on several as each node's
-tasks, by `--ntasks-per-node`. The line has only what's lowered. If it has no `--mem` and your script uses
-`--mem-per-cpu`, change that to `--mem`, or the memory would shrink along with the cores.
+tasks, by `--ntasks-per-node`. The line has only what's lowered. If it has cores and no `--mem`, a warning
+follows it: change any `--mem-per-cpu` in your script to `--mem`, or the memory would shrink with the cores.
 
 Each limit that isn't lowered gets its reason. A kill, "nothing to spare" or `--max-time` names the job
 that needs most, and a resize names the resized job. Either may be from outside the period. A workload that's

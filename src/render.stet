@@ -12,7 +12,7 @@ import ./workloads { Identity }
 // Shows the `top` largest sources of waste in each lab.
 pub fn report_text(report: Report, top: PositiveCount) -> Text {
   var sections = report.labs.map(lab => lab_text(lab, top))
-  sections.push(if sections.is_empty() { no_jobs } else { legend })
+  sections.push(if sections.is_empty() { no_jobs } else { legend + memory_warning })
   with_left_out(sections.join("\n"), report.unfinished)
 }
 
@@ -23,12 +23,14 @@ fn with_left_out(take text: Text, unfinished: Int) -> Text {
   text + "\nLeft out: {unfinished.with_noun("job", "jobs")} with no finished run.\n"
 }
 
+const memory_warning =
+  "Ask for memory with --mem, since --mem-per-cpu would shrink it along with the cores.\n"
+
 const legend = """
   Tied up: the largest share of its nodes' cores, memory or GPUs that a run held, in core-hours.
   Idle: the part of that which a request for just what it used would have left free.
   Unspent: what the rest of a successful run's time limit would have tied up.
   Peak cores: the most that a run, or its steps at one time, kept busy on average.
-  Ask for memory with --mem, since --mem-per-cpu would shrink it along with the cores.
 
   """
 
@@ -150,14 +152,14 @@ fn entry_text(entry: Entry, unit: Str) -> Text {
   Entry { identity, request, neediest, saving, waste } = entry
   saved = if saving > 0 { core_hours(saving) } else { "none" }
   var details = "Saves {saved} of {core_hours(waste)} {unit}.\n"
-  if saving > 0 { details += sbatch_line(request, identity.shape.nodes) }
+  if saving > 0 { details += sbatch_text(request, identity.shape.nodes) }
   details += reason_line("cores", request.cores, neediest.cores)
   details += reason_line("memory per node", request.memory_per_node, neediest.memory_per_node)
   details += reason_line("time", request.time, neediest.time)
   "{replace_control_chars(identity.lab)}/{title(identity)}\n{indented(details)}"
 }
 
-fn sbatch_line(request: Suggestion, nodes: PositiveCount) -> Text {
+fn sbatch_text(request: Suggestion, nodes: PositiveCount) -> Text {
   var line = "#SBATCH"
   if request.cores.advice is :lower(cores) {
     line += if nodes == 1 {
@@ -172,7 +174,9 @@ fn sbatch_line(request: Suggestion, nodes: PositiveCount) -> Text {
   }
 
   if request.time.advice is :lower(time) { line += " --time={units.format_duration(time)}" }
-  line + "\n"
+  could_shrink_memory =
+    request.cores.advice is :lower(_) and request.memory_per_node.advice is :keep(_)
+  "{line}\n{if could_shrink_memory { memory_warning } else { "" }}"
 }
 
 // This is empty for a limit that's lowered.
