@@ -1415,3 +1415,44 @@ test "the plan warns about memory under a line with cores and no --mem" with sce
       """,
   )
 }
+
+// The allocated core-seconds and the count of runs, in Berlin. Each record has an export of its
+// own.
+fn expect_counted(records: [Str], core_seconds: Str, runs: Str) {
+  files = each("first second", "second first")
+  with_four_nodes(() => {
+    write_file("first", "{samples.header}\n{records[0]}\n")
+    write_file("second", "{samples.header}\n{records[1]}\n")
+    result = run_command("TZ={model.Place.berlin.tz} --nodes nodes {files}")
+    expect result.stderr == "" and result.stdout.contains("\n   {runs} (")
+    expect result.stdout.lines()
+      .any(row => row.starts_with("total") and row.words().get(1) == core_seconds)
+  })
+}
+
+test "a job in the hour that comes twice counts once, in local time and in seconds" with scenarios {
+  expect_counted(
+    [
+      "5|ann|lab|w|batch|COMPLETED|2026-10-25T02:10:00|2026-10-25T02:40:00|00:30:00|1-00:00:00|cpu=16,mem=64G,node=1|n1||01:00:00|",
+      "5|ann|lab|w|batch|COMPLETED|1792890600|1792892400|00:30:00|1-00:00:00|cpu=16,mem=64G,node=1|n1||01:00:00|",
+    ],
+    "28,800",
+    "1 run",
+  )
+}
+
+// A scrontab entry that started at two o'clock on the night when the clocks go back.
+fn hourly_entry(minutes: Int, cpu: Str) -> Text {
+  "9|ann|lab|w|batch|COMPLETED|2026-10-25T02:00:00|2026-10-25T02:0{minutes}:00|00:0{minutes}:00|"
+    + "01:00:00|cpu=1,mem=4G,node=1|n1||{cpu}|"
+}
+
+test "records with one local Start in that hour are two runs, unless they're identical"
+    with scenarios {
+  (second, core_seconds, runs) = each(
+    (hourly_entry(6, "04:00.870"), "660", "2 runs"),
+    (hourly_entry(5, "04:00.870"), "600", "2 runs"),
+    (hourly_entry(5, "04:00.120"), "300", "1 run"),
+  )
+  expect_counted([hourly_entry(5, "04:00.120"), second], core_seconds, runs)
+}
