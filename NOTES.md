@@ -8,7 +8,8 @@
   time, and a reason. If it's only the extra time that doesn't fit, it keeps its cores.
 
 ## Rules that must always hold
-1. My job is counted once. Its steps are never counted on top of it, and nor is a repeated record.
+1. My job is counted once, even when the clocks go back. Its steps are never counted on top of it, and nor
+   is a repeated record.
 2. Each core-second is counted in the month in which it passed. None is lost or counted twice.
 3. A job that was killed for exceeding a limit never supports lowering that limit, and I'm never
    told to ask for an amount that has already killed one of the workload's jobs. Whether a time is
@@ -49,7 +50,8 @@
   nodes. Its peaks don't show those. If they alone leave nothing to spare, the reason is "a job was
   resized", and the plan names the job that needed most.
 - Records with the same id and Start are of one run, unless just one of them ended in that same
-  second, without completing or being killed for a limit. That one is then the earlier attempt.
+  second, without completing or being killed for a limit. That one is then the earlier attempt. The
+  hour when clocks go back has its own rules, below.
 - TIMEOUT and DEADLINE are kills for time. OUT_OF_MEMORY on a job or any of its steps is a kill for
   memory, and the job isn't a success even if it completed.
 - The limit that killed a run for memory is the most memory per node in the AllocTRES of its own record
@@ -114,6 +116,12 @@
   left of its limit after all of its attempts so far.
 - In the hour when clocks go back, a local time is read so as to agree best with Elapsed. If that
   doesn't settle it, a job takes the earlier time, and a step counts at both, which can raise a peak.
+- A record in local time repeats one in seconds if it can be read as those seconds, whatever its Elapsed,
+  and otherwise agrees. A step still counts at both times while any of its job's runs could be in either hour.
+- Two differing records of a job, with one local Start in that hour, are two runs, one in each hour.
+  Identical ones are one. They differ if a figure does, to a millisecond or a byte, or their State or nodes.
+- If nothing says which of those two came first, a completed one is the later, and otherwise the longer. If
+  their End and Elapsed put both in the same hour, or there's a third, they're records of one run.
 - Jobs that are still going or never started are left out, and counted at the end of the report. That
   count is of job ids in the whole input, whatever the period, so a pending array is one.
 - With `--lab`, a left-out job is counted only if one of its records, or of its steps' records, has that

@@ -90,7 +90,9 @@ The columns can be in any order, among others. Give it several exports, which ma
 one in. Don't export with `--truncate`, and add a line to nodes.txt for any node that's since been
 retired. Months, and times like 2026-01-31T18:00:00, are in the machine's time zone, or TZ's.
 Such times can't say which is meant of the hour that comes twice when the clocks go back, so prefer
-seconds, as above.
+seconds, as above. A job's records with one local Start in that hour are two runs if they differ, and one
+if they're identical. So **two runs whose records are identical count as one,** unless an export has both in
+seconds. A step that could be in either hour counts in both, which can raise a peak.
 
 | Option | Meaning | Default |
 |-|-|-|
@@ -183,6 +185,7 @@ shape changes, its runs fall in different workloads, and nothing is proved about
 ## What's only tested
 - Reading the input, which includes filing records under their job, and working out each step's busy
   cores, and the memory per node that it used and was allocated.
+- Which records are repeats, and when each ran, in the hour that comes twice.
 - That an empty or incomplete export is refused, and the count of jobs left out, for one lab or all.
 - Finding the months' boundaries, which attempts are restarts and their time so far, whether a run's
   memory and cores were measured, and the pattern of a name.

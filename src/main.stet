@@ -13,7 +13,7 @@ import ./plan
 import ./render
 import ./report { Period, Ranking, Settings }
 import ./runs { BadJob }
-import ./sacct { Records }
+import ./sacct { Draft, Records }
 import ./units { PositiveCount, QueueLimit }
 
 // Ranks each lab's workloads by what they reserved but didn't use, and suggests smaller requests.
@@ -74,16 +74,16 @@ fn line_text(bytes: [u8], is_first: Bool, has_line_break: Bool) -> Text {
 }
 
 fn read_records(options: Options, local: Zone) -> Records {
-  var nodes = Nodes(), records = Records {}
+  var nodes = Nodes(), draft = Draft()
 
   // People edit this file by hand, so it may lack its last line break.
   read_lines(options.nodes, (line, _) => nodes.add_line(line))
-  if options.records.is_empty() { read_export(none, nodes, local, edit records) }
-  for file in options.records { read_export(file, nodes, local, edit records) }
-  records
+  if options.records.is_empty() { read_export(none, nodes, local, edit draft) }
+  for file in options.records { read_export(file, nodes, local, edit draft) }
+  draft.finish()
 }
 
-fn read_export(file: cli.File?, nodes: Nodes, local: Zone, edit records: Records) {
+fn read_export(file: cli.File?, nodes: Nodes, local: Zone, edit draft: Draft) {
   var reader = sacct.Reader(nodes, local), is_empty = true
   read_lines(file, (line, has_line_break) => {
     // What's left of a line may still be readable, with a smaller number in its last cell.
@@ -91,7 +91,7 @@ fn read_export(file: cli.File?, nodes: Nodes, local: Zone, edit records: Records
       fail bad_line("the export is incomplete: its last line has no line break")
     }
 
-    reader.add_line(line, edit records)
+    reader.add_line(line, edit draft)
     is_empty = false
   })
 

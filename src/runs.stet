@@ -155,14 +155,7 @@ fn distinct_in_order(attempts: [Attempt]) -> List<Attempt> {
 
   distinct = Set.of(attempts).keys()
   prove every attempt in attempts { distinct.count(other => other == attempt) == 1 }
-  distinct.sorted_by(attempt => attempt_order(attempt))
-}
-
-// Only a job that was stopped as it began can start again in that second, so two records that tie
-// here are of the same run.
-fn attempt_order(attempt: Attempt) -> (Int, Int) {
-  is_false_start = attempt.span.seconds() == 0 and attempt.ending is :stopped | :resized
-  (attempt.span.start, if is_false_start { 0 } else { 1 })
+  distinct.sorted_by(attempt => attempt.order())
 }
 
 // An older export may have caught an attempt that has since finished.
@@ -237,9 +230,7 @@ fn next_run(previous: Run?, attempt: Attempt, steps: [Step]) -> Run {
 
   var is_restart = false, total_elapsed: Int = attempt.elapsed, before_resize = Needs {}
   if previous is some(earlier) {
-    if attempt_order(earlier.attempt) == attempt_order(attempt) {
-      fail bad_job(attempt, :conflicting)
-    }
+    if earlier.attempt.order() == attempt.order() { fail bad_job(attempt, :conflicting) }
 
     is_restart = restarts(attempt, earlier)
     if is_restart { total_elapsed += earlier.total_elapsed }

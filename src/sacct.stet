@@ -4,7 +4,8 @@ import ./calendar { Instant, Span }
 import ./columns { Header, Row, bad_line }
 import ./footprint { Allocation, Resources }
 import ./nodes { NodeSet, Nodes }
-import ./timestamps
+import ./repeated_hour { AttemptRecord, Details, StepRecord, Unsettled }
+import ./timestamps { Timing }
 import ./units { Amount, Count, Mebibytes, PositiveCount, Seconds }
 
 const required_columns: [Str; 15] = [
@@ -44,6 +45,13 @@ pub fn Attempt.average_cores(self) -> Amount {
   if @elapsed == 0 { 0 } else { @cpu_time.ceil_div(@elapsed) }
 }
 
+// Only a job that was stopped as it began can start again in that second, so two records that tie
+// here are of the same run.
+pub fn Attempt.order(self) -> (Int, Int) {
+  is_false_start = @span.seconds() == 0 and @ending is :stopped | :resized
+  (@span.start, if is_false_start { 0 } else { 1 })
+}
+
 // A step has no allocation and no CPU time here, so that nothing can count them on top of its
 // job's. It has only what goes into the job's peaks.
 pub data Step {
@@ -79,6 +87,20 @@ pub fn Records.unfinished(self, lab: Str? = none) -> Int {
   })
 }
 
+// What the exports have given so far. A record in the hour that comes twice waits for the rest.
+pub type Draft { records: Records, unsettled: Map<Text, Unsettled> }
+
+pub fn Draft.new() -> Draft { Draft { records: Records {}, unsettled: Map() } }
+
+pub fn Draft.finish(take self) -> Records {
+  var records = take @records
+  for id, waiting in @unsettled {
+    waiting.add_to(edit records.by_job.get_or_insert(id, History {}))
+  }
+
+  records
+}
+
 // A job may run thousands of steps on thousands of nodes, so those with one NodeList share a set.
 type NodeSets = Map<Text, Frozen<NodeSet>>
 
@@ -87,7 +109,7 @@ pub type Reader { nodes: read Nodes, local: read Zone, header: Header?, sets: No
 
 pub fn Reader.new(nodes: Nodes, local: Zone) -> Reader { Reader { nodes, local, header: none } }
 
-pub fn Reader.add_line(edit self, line: Str, edit records: Records) {
+pub fn Reader.add_line(edit self, line: Str, edit draft: Draft) {
   if is_header(line) { @header = none }  // Several exports may be joined into one file.
   header = @header else {
     @header = Header(line, required_columns)
@@ -97,17 +119,30 @@ pub fn Reader.add_line(edit self, line: Str, edit records: Records) {
   row = header.row(line, free_text: "JobName")
   if row.text("JobName").has('|') { check_bars_are_in_name(header, row) }
   (id, step_name) = row.text("JobID").cut('.')
-  edit history = records.by_job.get_or_insert(id, History {})
+  edit history = draft.records.by_job.get_or_insert(id, History {})
   if has_time(row, "Start") {
-    if not has_ended(row) {
-      @add_unfinished(row, step_name, edit history)
-    } else if step_name is some(name) {
-      // If there's no telling when it ran, it counts at both times, so that no overlap is missed.
-      for span in @read_spans(row) {
-        history.steps.push(read_step(row, name, span, @nodes, edit @sets))
+    if step_name is some(name) {
+      record = if has_ended(row) {
+        read_step(row, name, @read_timing(row), @nodes, edit @sets)
+      } else {
+        @read_unfinished_step(row, name)
+      }
+
+      if record.timing.is_certain() {
+        history.steps.push(record.step)
+      } else {
+        draft.unsettled.get_or_insert(id, Unsettled {}).steps.push(record)
+      }
+    } else if was_allocated(row) and has_ended(row) {
+      record = @read_attempt(row)
+      if record.timing.is_certain() and record.details is none {
+        history.attempts.push(record.attempt)
+      } else {
+        draft.unsettled.get_or_insert(id, Unsettled {}).attempts.add(record)
       }
     } else if was_allocated(row) {
-      history.attempts.push(@read_attempt(row))
+      start = @read_times(row, "Start")[0]
+      history.unfinished_start = max(start, history.unfinished_start else start)
     }
   }
 
@@ -132,15 +167,6 @@ fn check_bars_are_in_name(header: Header, row: Row) {
   }
 }
 
-fn Reader.add_unfinished(self, row: Row, step_name: Str?, edit history: History) {
-  if step_name is some(name) {
-    history.steps.push(@read_unfinished_step(row, name))
-  } else if was_allocated(row) {
-    start = @read_times(row, "Start")[0]
-    history.unfinished_start = max(start, history.unfinished_start else start)
-  }
-}
-
 fn has_time(row: Row, column: Str) -> Bool { row.text(column) is not ("Unknown" | "None") }
 
 fn has_ended(row: Row) -> Bool {
@@ -152,7 +178,7 @@ fn is_still_going(state: Str) -> Bool { state is "PENDING" | "RUNNING" | "SUSPEN
 // A job that was canceled in the queue may still have a start and an end.
 fn was_allocated(row: Row) -> Bool { row.text("NodeList") != "None assigned" }
 
-fn Reader.read_attempt(self, row: Row) -> Attempt {
+fn Reader.read_attempt(self, row: Row) -> AttemptRecord {
   reserved = row.parse("AllocTRES", parse_resources)
   capacity = @nodes.capacity(row.text("NodeList"))
   if not reserved.fits_in(capacity) {
@@ -160,14 +186,16 @@ fn Reader.read_attempt(self, row: Row) -> Attempt {
   }
 
   has_limit = row.text("Timelimit") is not ("UNLIMITED" | "Partition_Limit")
-  Attempt {
+  ending = row.parse("State", parse_ending)
+  timing = @read_timing(row)
+  attempt = Attempt {
     id: row.text("JobID"),
     user: row.text("User"),
     lab: row.text("Account"),
     name: row.text("JobName"),
     partition: row.text("Partition"),
-    ending: row.parse("State", parse_ending),
-    span: @read_spans(row)[0],
+    ending,
+    span: timing.first_best(),
     elapsed: row.parse("Elapsed", units.parse_duration),
     time_limit: if has_limit { row.parse("Timelimit", units.parse_duration) } else { none },
     nodes: row.parse("AllocTRES", parse_node_count),
@@ -175,12 +203,30 @@ fn Reader.read_attempt(self, row: Row) -> Attempt {
     cpu_time: row.parse("TotalCPU", units.parse_duration),
     max_rss: read_max_rss(row),
   }
+
+  AttemptRecord { details: @read_details(row, attempt.span.start), attempt, timing }
 }
 
-fn read_step(row: Row, name: Str, span: Span, nodes: Nodes, edit sets: NodeSets) -> Step {
-  Step {
+fn Reader.read_details(self, row: Row, start: Instant) -> Details? {
+  if not timestamps.comes_twice(start, @local) { return none }
+  Details {
+    state: row.text("State"),
+    nodes: @nodes.set_of(row.text("NodeList")).ids,
+    cpu_time: row.parse("TotalCPU", units.parse_milliseconds),
+    max_rss_bytes: units.parse_bytes(row.text("MaxRSS")),
+  }
+}
+
+fn read_step(
+  row: Row,
+  name: Str,
+  take timing: Timing,
+  nodes: Nodes,
+  edit sets: NodeSets,
+) -> StepRecord {
+  step = Step {
     name,
-    span,
+    span: timing.first_best(),
     busy: read_busy_cores(row, nodes, edit sets),
     lacks_cpu_time: row.text("TotalCPU").is_empty()
       and row.parse("Elapsed", units.parse_duration) > 0,
@@ -189,15 +235,21 @@ fn read_step(row: Row, name: Str, span: Span, nodes: Nodes, edit sets: NodeSets)
     is_out_of_memory: row.parse("State", parse_ending) is :out_of_memory,
     is_finished: true,
   }
+
+  StepRecord { step, timing }
 }
 
-fn Reader.read_unfinished_step(self, row: Row, name: Str) -> Step {
-  start = @read_times(row, "Start")[0]
-  end = Instant.of(start + row.parse("Elapsed", units.parse_duration))
-    else fail bad_line("the step's time is impossibly long")
-  Step {
+fn Reader.read_unfinished_step(self, row: Row, name: Str) -> StepRecord {
+  starts = @read_times(row, "Start")
+  elapsed = row.parse("Elapsed", units.parse_duration)
+  spans = starts.map(start => {
+    end = Instant.of(start + elapsed) else fail bad_line("the step's time is impossibly long")
+    Span { start, end }
+  })
+
+  step = Step {
     name,
-    span: Span { start, end },
+    span: spans[0],
     busy: none,
     lacks_cpu_time: false,
     memory_per_node: none,
@@ -205,6 +257,8 @@ fn Reader.read_unfinished_step(self, row: Row, name: Str) -> Step {
     is_out_of_memory: parse_ending(row.text("State")) is some(:out_of_memory),
     is_finished: false,
   }
+
+  StepRecord { step, timing: Timing { possible: spans, elapsed } }
 }
 
 // An idle step's NodeList isn't read.
@@ -241,14 +295,13 @@ fn Reader.read_times(self, row: Row, column: Str) -> List<Instant> {
   row.parse(column, text => timestamps.readings(text, @local))
 }
 
-fn Reader.read_spans(self, row: Row) -> List<Span> {
-  spans = timestamps.best_spans(
+fn Reader.read_timing(self, row: Row) -> Timing {
+  timing = timestamps.timing(
     @read_times(row, "Start"),
     @read_times(row, "End"),
     row.parse("Elapsed", units.parse_duration),
   )
-  if spans.is_empty() { fail bad_line("End is before Start") }
-  spans
+  timing else fail bad_line("End is before Start")
 }
 
 fn parse_ending(state: Str) -> Ending? {

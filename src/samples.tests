@@ -4,7 +4,7 @@ import zone { Zone }
 import ./calendar { Calendar, Span }
 import ./nodes { Nodes }
 import ./runs
-import ./sacct { Reader, Records }
+import ./sacct { Draft, Reader, Records }
 import ./workloads { Workload }
 
 pub const nodes_file = """
@@ -64,11 +64,11 @@ pub fn cluster() -> Nodes {
 }
 
 pub fn read_export(text: Str, local: Zone = Zone.new_utc()) -> Records {
-  var records = Records {}
+  var draft = Draft()
   nodes = cluster()
   var reader = Reader(nodes, local)
-  for line in text.lines() { reader.add_line(line, edit records) }
-  records
+  for line in text.lines() { reader.add_line(line, edit draft) }
+  draft.finish()
 }
 
 pub fn records_of(lines: [Line]) -> Records { read_export(export(lines)) }

@@ -14,17 +14,35 @@ pub fn readings(text: Str, local: Zone) -> List<Instant>? {
   }
 }
 
-// The spans that agree best with the elapsed time, earliest first. There are two for a record that
-// lies wholly within the hour that comes twice, and none if the end is before the start.
-pub fn best_spans(starts: [Instant], ends: [Instant], elapsed: Seconds) -> List<Span> {
-  var spans =
-    starts.flat_map(start => ends.filter(end => start <= end).map(end => Span { start, end }))
-  if spans.size > 1 {
-    closest = spans.map(span => distance(span, elapsed)).min()
-    spans.retain(span => distance(span, elapsed) == closest)
-  }
-
-  spans
+pub fn comes_twice(instant: Instant, local: Zone) -> Bool {
+  local.to_moment(local.to_local(Moment.from_seconds(instant))) is :ambiguous(_, _)
 }
 
-fn distance(span: Span, elapsed: Seconds) -> Int { (span.seconds() - elapsed).abs() }
+// Every span that a record can be read as, earliest first, and its Elapsed.
+pub data Timing { possible: List<Span>, elapsed: Seconds } where not possible.is_empty()
+
+// This is none if the end is before the start.
+pub fn timing(starts: [Instant], ends: [Instant], elapsed: Seconds) -> Timing? {
+  possible =
+    starts.flat_map(start => ends.filter(end => start <= end).map(end => Span { start, end }))
+  if possible.is_empty() { none } else { Timing { possible, elapsed } }
+}
+
+pub fn Timing.is_certain(self) -> Bool { @possible.size == 1 }
+
+// The spans that agree best with the elapsed time. There are two for a record that lies wholly
+// within the hour that comes twice.
+pub fn Timing.best(self) -> List<Span> {
+  closest = @distance(@first_best())
+  @possible.filter(span => @distance(span) == closest)
+}
+
+pub fn Timing.first_best(self) -> Span {
+  @possible.min_by(span => @distance(span)) else panic("a timing has a span")
+}
+
+pub fn Timing.has_either_start(self) -> Bool {
+  @best().any(span => span.start != @first_best().start)
+}
+
+fn Timing.distance(self, span: Span) -> Int { (span.seconds() - @elapsed).abs() }

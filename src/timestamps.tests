@@ -13,6 +13,10 @@ test "a time that's malformed, out of range or skipped by the clocks is refused"
     is none
 }
 
+fn best_spans(starts: [Instant], ends: [Instant], elapsed: Seconds) -> List<Span> {
+  timing(starts, ends, elapsed)?.best() else []
+}
+
 test "the elapsed time settles the hour that comes twice" {
   starts = in_berlin("2026-10-25T02:10:00") else panic("not a time")
   ends = in_berlin("2026-10-25T02:20:00") else panic("not a time")

@@ -77,13 +77,17 @@ table unit_bytes(suffix: u8) -> Int? {
   else => none
 }
 
-// Reads a size such as 5120K or 1.50G, and rounds it up. A number with no unit counts bytes.
 pub fn parse_memory(text: Str) -> Mebibytes? {
+  Mebibytes.of((try parse_bytes(text)).ceil_div(mebibyte))
+}
+
+// Reads a size such as 5120K or 1.50G, and rounds it up. A number with no unit counts bytes.
+pub fn parse_bytes(text: Str) -> Int? {
   unit = unit_bytes(try text.bytes.last())
   number = if unit is none { text } else { text.first_bytes(text.size - 1) }
   hundredths = (try Hundredths.read(number)).units
   if hundredths < 0 { return none }
-  Mebibytes.of(try hundredths.mul_div(unit else 1, 100 * mebibyte, :ceiling))
+  hundredths.mul_div(unit else 1, 100, :ceiling)
 }
 
 type Hundredths = Decimal(2)
