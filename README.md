@@ -134,8 +134,8 @@ shape changes, its runs fall in different workloads, and nothing is proved about
   started by then, or else the first. If the latest attempt is still going, its steps are left out.
   A step that's running when its job is resized also counts toward the next run's peaks.
 - A run's peak memory is at least its own MaxRSS, and the sum in any second of its steps' memory per
-  node. It counts as killed for memory exactly when it or one of its steps was. Its memory limit, if it
-  has one, is the most per node that it or any of its steps was allocated.
+  node. It counts as killed for memory exactly when it or one of its steps was. Its memory limit is the
+  most per node that it or any of its steps was allocated, unless it lists none or a step's can't be read.
 - A run's peak cores cover what its steps kept busy together in any second, up to its whole allocation.
 - A run's *need* is enough cores to give every node as many as its steps kept busy on the busiest, up to
   its whole allocation. Each step is taken to be spread evenly over its own nodes. On several nodes, it's

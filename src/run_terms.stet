@@ -40,8 +40,10 @@ spec fn share_of(node: NodeId, second: Int, span: Span, busy: BusyCores) -> Int 
 }
 
 // It's the most memory per node that the attempt's own record, or one of the steps', was allocated.
-spec fn is_highest_limit(limit: Int, attempt: Attempt, steps: [Step]) -> Bool {
+// It's none only if the attempt lists no memory, or a step's couldn't be read.
+spec fn is_highest_limit(found: Mebibytes?, attempt: Attempt, steps: [Step]) -> Bool {
   whole = attempt.allocation.reserved.memory
+  limit = found else return whole == 0 or steps.any(step => step.memory_limit is none)
   limit * attempt.nodes >= whole > 0
     and (every step in steps { step.memory_limit is some(own) and limit >= own })
     and ((limit - 1) * attempt.nodes < whole
@@ -57,7 +59,7 @@ spec fn Run.covers(self, steps: [Step]) -> Bool {
   @memory.is_exceeded
       == (@attempt.ending is :out_of_memory or steps.any(step => step.is_out_of_memory))
     and @memory.peak_per_node >= (@attempt.max_rss else 0)
-    and (if @memory.limit_per_node is some(limit) { is_highest_limit(limit, @attempt, steps) })
+    and is_highest_limit(@memory.limit_per_node, @attempt, steps)
     and (every second: Int { @memory.peak_per_node >= memory_at(second, steps) })
     and (@peak_cores >= cores
       or every second: Int { @peak_cores * 1000 >= millicores_at(second, steps) })

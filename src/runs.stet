@@ -304,9 +304,7 @@ fn memory_use(attempt: Attempt, steps: [Step]) -> MemoryUse {
       and every second: Int { result.peak_per_node >= memory_at(second, steps) }
   }
 
-  claim if succeeds and result.limit_per_node is some(limit) {
-    is_highest_limit(limit, attempt, steps)
-  }
+  claim if succeeds { is_highest_limit(result.limit_per_node, attempt, steps) }
 
   // If the job has a figure of its own, that already covers its steps.
   of_steps = concurrent_peak(distinct_loads(steps, step => step.memory_per_node))
@@ -325,7 +323,7 @@ fn memory_use(attempt: Attempt, steps: [Step]) -> MemoryUse {
 
 // A job's own record gives only the average, but its nodes may have had unequal shares.
 fn memory_limit(attempt: Attempt, steps: [Step]) -> Mebibytes? {
-  claim if result is some(limit) { is_highest_limit(limit, attempt, steps) }
+  claim is_highest_limit(result, attempt, steps)
 
   average = attempt.allocation.reserved.memory.ceil_div(attempt.nodes)
   if average == 0 or steps.any(step => step.memory_limit is none) { return none }

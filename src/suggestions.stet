@@ -214,14 +214,28 @@ fn assess_memory(workload: Workload, policy: Policy) -> Limit {
 
   by_peak = workload.runs.map(run => observe_memory(run, run.memory.peak_per_node))
   by_need = workload.runs.map(run => observe_memory(run, run.needed_memory()))
-  by_job = workload.runs.map(run => observe_memory(run, run.job_needs().memory_per_node))
   Limit {
     ..assess(by_peak, memory_step, policy),
     advice: across_resizes(
       advise(by_need, memory_step, policy),
-      advise(by_job, memory_step, policy),
+      memory_for_whole_jobs(workload, policy),
     ),
   }
+}
+
+fn memory_for_whole_jobs(workload: Workload, policy: Policy) -> Advice {
+  claim if result is :lower(memory) { is_supported_memory(memory, workload, policy) }
+  claim if result is :lower(memory) { is_least_memory(memory, workload, policy) }
+  claim if result is :keep(_) { not can_lower_memory(workload, policy) }
+
+  observations = workload.runs.map(run => observe_memory(run, run.job_needs().memory_per_node))
+  prove every memory: Amount {
+    if is_enough_memory(memory, workload, policy) {
+      observations.all(seen => seen.has_room_in(memory, policy))
+    }
+  }
+
+  advise(observations, memory_step, policy)
 }
 
 // The same goes for cores.
