@@ -1,12 +1,5 @@
 # Notes
 
-## Open questions
-- Should the workload that a resized job *ends* in get suggestions? It has no RESIZING run, so it does. But
-  rules 3 and 4 forbid less than the job needed before the resize, so for now those needs hold it up.
-- What should a workload be told if it can't fit in `--max-time`? The ticket says to suggest TIME, but
-  rules 3, 4 and 11 forbid that if a job succeeded in longer, or timed out with as much. For now it gets no
-  time, and a reason. If it's only the extra time that doesn't fit, it keeps its cores.
-
 ## Rules that must always hold
 1. My job is counted once, even when the clocks go back. Its steps are never counted on top of it, and nor
    is a repeated record.
@@ -147,7 +140,7 @@
   for all of the cores. So a workload with no success in the period never has fewer cores planned.
 - In the plan, a kill or either "nothing to spare" reason names the run that needs most, from any month:
   by need for cores, and otherwise by peak, or just above the limit that killed it if that's more. A run
-  that was killed with no limit on record needs more than any other. Ties go to a run that was killed for
-  that limit, then the latest End, then the first id as text.
+  that was killed with no limit on record needs more than any other, and next comes one with a step whose
+  mem can't be read. Ties go to a run that was killed for that limit, then the latest End, then the first id as text.
 - The plan compares and adds before rounding, so a tiny saving is listed as 0.0. Ties in its lists go by
   lab, user, name, then shape.
