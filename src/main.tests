@@ -1,25 +1,14 @@
 // These tests run the real main on a simulated machine.
 import server/scenarios { CommandResult, run_command, start_command, write_file }
+import ./command/harness {
+  Printout, entry_for, expect_plan, expect_workloads, printed, refusal, sample_jobs, sample_nodes,
+  sample_report, with_cluster, with_nodes, with_sample,
+}
 import ./model { Batches, Choices }
 import ./samples { Line, export, hour }
 
-const sample_nodes: Str = embed "../sample/nodes.txt"
-const sample_jobs: Str = embed "../sample/jobs.txt"
-const sample_report: Str = embed "../sample/report.txt"
-
-fn with_tool(scene: fn()) {
-  scenarios.run(
-    main,
-    autostart: false,
-    files: [("nodes", sample_nodes), ("jobs", sample_jobs)],
-    scene,
-  )
-}
-
-fn printed(options: Str) -> Text { run_command("--nodes nodes jobs {options}").stdout }
-
 test "the sample gives the same report from a file, from a pipe, and read twice" with scenarios {
-  with_tool(() => {
+  with_sample(() => {
     expected = CommandResult { stdout: sample_report }
     expect run_command("--nodes nodes jobs") == expected
     expect run_command("--nodes nodes", input: sample_jobs) == expected
@@ -28,7 +17,7 @@ test "the sample gives the same report from a file, from a pipe, and read twice"
 }
 
 test "options choose what's shown and how much is suggested" with scenarios {
-  with_tool(() => {
+  with_sample(() => {
     expect printed("--lab genomics").starts_with("=== Lab genomics ===")
     expect printed("--lab nobody").starts_with("No finished jobs to report.")
     expect printed("--top 1").contains("1 more workload not shown.")
@@ -45,18 +34,18 @@ test "options choose what's shown and how much is suggested" with scenarios {
 }
 
 test "TZ says where months begin" with scenarios {
-  with_tool(() => {
-    input = export([Line { nodes: "n01" }])
+  with_cluster(() => {
+    input = export([Line {}])
     expect run_command("TZ=UTC --nodes nodes", input: input).stdout.contains("2026-01")
     expect run_command("TZ=EST5 --nodes nodes", input: input).stdout.contains("2025-12")
   })
 }
 
 test "TZ also says what a local time means" with scenarios {
-  input = export([Line { nodes: "n01" }])
+  input = export([Line {}])
     .replace("{samples.new_year}", "2026-01-31T23:45:00")
     .replace("{samples.new_year + hour}", "2026-02-01T00:45:00")
-  with_tool(() => {
+  with_cluster(() => {
     rows = run_command("TZ={each("UTC0", "EST5", "IST-5:30")} --nodes nodes", input: input).stdout
       .lines()
     expect rows
@@ -67,32 +56,28 @@ test "TZ also says what a local time means" with scenarios {
 }
 
 test "an unknown time zone isn't taken for UTC" with scenarios {
-  with_tool(() => {
+  with_sample(() => {
     result = run_command("TZ=Nowhere/Land --nodes nodes jobs")
     expect result.exit_code == 2 and result.stdout == ""
   })
 }
 
 test "memory that wasn't measured shows no peak" with scenarios {
-  with_tool(() => {
-    input = export([Line { nodes: "n01" }])
+  with_cluster(() => {
+    input = export([Line {}])
     expect run_command("--nodes nodes", input: input).stdout.contains(" -  no less: too few")
   })
 }
 
 test "a job's name can't send commands to the terminal" with scenarios {
-  with_tool(() => {
-    input = export([Line { name: "a\u{1b}c", nodes: "n01" }])
+  with_cluster(() => {
+    input = export([Line { name: "a\u{1b}c" }])
     expect run_command("--nodes nodes", input: input).stdout.contains("ann: a\u{fffd}c")
   })
 }
 
-fn refusal(exit_code: u8, message: Str) -> CommandResult {
-  CommandResult { exit_code, stderr: "jobwaste: {message}\n" }
-}
-
 test "a failure prints where and why, and no report" with scenarios {
-  with_tool(() => {
+  with_sample(() => {
     expect run_command("--nodes nodes", input: export([Line {}]))
       == refusal(1, "standard input:2: the nodes file lacks n1")
     expect run_command("--nodes jobs jobs")
@@ -107,7 +92,7 @@ test "a failure prints where and why, and no report" with scenarios {
 }
 
 test "a reader that goes away ends the tool with 141" with scenarios {
-  with_tool(() => {
+  with_sample(() => {
     process = start_command("--nodes nodes jobs")
     process.close_output()
     expect process.wait_for_exit(1m) == 141
@@ -122,21 +107,9 @@ fn work(id: Str, from: Int, to: Int, cpu: Str, rss: Str = "") -> Line {
     seconds: (to - from) * hour,
     limit: "1-00:00:00",
     tres: "cpu=16,mem=32G,node=1",
-    nodes: "n01",
     cpu,
     rss,
   }
-}
-
-// The only workload's waste, and then its rows for cores, memory and time, without their padding.
-fn entry_for(lines: [Line], options: Str = "--min-runs 1") -> List<Text> {
-  write_file("work", export(lines))
-  rows = run_command("--nodes nodes work {options}").stdout
-    .lines()
-    .filter(row => row.starts_with("   "))
-    .map(row => row.words().list().join(" "))
-  [waste, _, _, cores, memory, time] = rows else panic("expected one workload")
-  [waste, cores, memory, time]
 }
 
 test "cores that one step kept busy aren't taken away" with scenarios {
@@ -151,7 +124,7 @@ test "cores that one step kept busy aren't taken away" with scenarios {
     ])
   }
 
-  with_tool(() => {
+  with_cluster(() => {
     expect entry_for(lines, options: "") == [
       "180.0 of 240.0 core-hours idle, and 912.0 unspent.",
       "cores 16 16 no less: nothing to spare above the peak",
@@ -168,7 +141,7 @@ test "the busiest step sets the cores, and the run's average the extra time" wit
     work("1.0", 0, 4, "04:00:00", "2G"),
     Line { ..work("1.1", 4, 5, "08:00:00", "100M"), tres, tasks: "32" },
   ]
-  with_tool(() => {
+  with_cluster(() => {
     expect entry_for(lines) == [
       "148.0 of 160.0 core-hours idle, and 608.0 unspent.",
       "cores 32 8 10",
@@ -185,7 +158,7 @@ test "overlapping steps' cores add up once, though they're read twice" with scen
     work("1.1", 0, 1, "02:30:00", "1G"),
     work("1.2", 1, 2, "04:00:00", "1G"),
   ]
-  with_tool(() => {
+  with_cluster(() => {
     expect entry_for(lines, options: "work --min-runs 1") == [
       "151.0 of 160.0 core-hours idle, and 224.0 unspent.",
       "cores 16 5 6",
@@ -202,7 +175,7 @@ test "a failed run's step holds the cores up" with scenarios {
     Line { ..work("2", 10, 14, "10:00:00"), state: "FAILED" },
     Line { ..work("2.0", 10, 11, "10:00:00", "1G"), state: "FAILED" },
   ]
-  with_tool(() => {
+  with_cluster(() => {
     expect entry_for(lines) == [
       "84.0 of 96.0 core-hours idle, and 352.0 unspent.",
       "cores 16 10 12",
@@ -218,7 +191,7 @@ test "steps count for no more cores than the run was allocated" with scenarios {
     work("1.batch", 0, 4, "02:00:00", "10M"),
     work("1.0", 3, 4, "16:00:00", "1G"),
   ]
-  with_tool(() => {
+  with_cluster(() => {
     expect entry_for(lines) == [
       "46.0 of 64.0 core-hours idle, and 320.0 unspent.",
       "cores 16 16 no less: nothing to spare above the peak",
@@ -235,7 +208,7 @@ test "a step with no TotalCPU or no Elapsed adds no cores" with scenarios {
     work("1.0", 0, 0, "00:00:36", "1G"),
     work("1.1", 1, 2, "", "1G"),
   ]
-  with_tool(() => {
+  with_cluster(() => {
     expect entry_for(lines) == [
       "20.0 of 32.0 core-hours idle, and 352.0 unspent.",
       "cores 16 6 8",
@@ -247,17 +220,9 @@ test "a step with no TotalCPU or no Elapsed adds no cores" with scenarios {
 
 test "a finished step's unreadable TotalCPU is a bad record" with scenarios {
   input = export([work("1", 0, 2, "12:00:00"), work("1.0", 1, each(1, 2), "lots", "1G")])
-  with_tool(() => {
+  with_cluster(() => {
     expect run_command("--nodes nodes", input: input)
       == refusal(1, "standard input:3: can't read \"lots\" as TotalCPU")
-  })
-}
-
-fn with_four_nodes(scene: fn()) {
-  with_tool(() => {
-    sizes = [1, 2, 3, 4].map(number => "n{number}|64|262144|(null)\n")
-    write_file("nodes", "NODELIST|CPUS|MEMORY|GRES\n" + sizes.join(""))
-    scene()
   })
 }
 
@@ -282,7 +247,7 @@ test "cores aren't taken from the one node that does the work" with scenarios {
     ])
   }
 
-  with_four_nodes(() => {
+  with_cluster(() => {
     expect entry_for(lines, options: "") == [
       "720.0 of 960.0 core-hours idle, and 3,648.0 unspent.",
       "cores 64 16 no less: its busiest node has nothing to spare",
@@ -297,7 +262,7 @@ test "the busiest node sets the cores and the extra time" with scenarios {
     work("1", 0, 5, "20:00:00").on_nodes(1, 2),
     work("1.batch", 0, 5, "20:00:00", "2G").on_nodes(1, 1),
   ]
-  with_four_nodes(() => {
+  with_cluster(() => {
     expect entry_for(lines) == [
       "140.0 of 160.0 core-hours idle, and 608.0 unspent.",
       "cores 32 4 10",
@@ -313,7 +278,7 @@ test "steps on different nodes don't add up on one" with scenarios {
     work("1.batch", 0, 5, "1-16:00:00", "2G").on_nodes(1, 1),
     work("1.0", 0, 5, "5-00:00:00", "2G").on_nodes(2, 4),
   ]
-  with_four_nodes(() => {
+  with_cluster(() => {
     expect entry_for(lines) == [
       "160.0 of 320.0 core-hours idle, and 1,216.0 unspent.",
       "cores 64 32 40",
@@ -329,7 +294,7 @@ test "a step on all of the nodes needs no more than its peak" with scenarios {
     work("1.batch", 0, 4, "00:00:00", "10M").on_nodes(1, 1),
     work("1.0", 0, 2, "2-16:00:00", "2G").on_nodes(1, 3),
   ]
-  with_four_nodes(() => {
+  with_cluster(() => {
     expect entry_for(lines) == [
       "128.0 of 192.0 core-hours idle, and 960.0 unspent.",
       "cores 48 32 39",
@@ -346,7 +311,7 @@ test "steps that overlap on a node add up once, though they're read twice" with 
     work("1.1", 0, 2, "06:00:00", "1G").on_nodes(2, 2),
     work("1.2", 2, 3, "04:00:00", "1G").on_nodes(2, 2),
   ]
-  with_four_nodes(() => {
+  with_cluster(() => {
     expect entry_for(lines, options: "work --min-runs 1") == [
       "302.0 of 320.0 core-hours idle, and 448.0 unspent.",
       "cores 32 7 12",
@@ -363,7 +328,7 @@ test "a failed run's busiest node holds the cores, even with too few runs" with 
     Line { ..work("2", 10, 14, "14:00:00").on_nodes(1, 2), state: "FAILED" },
     Line { ..work("2.0", 10, 11, "14:00:00", "1G").on_nodes(2, 2), state: "FAILED" },
   ]
-  with_four_nodes(() => {
+  with_cluster(() => {
     expect entry_for(lines, options: "") == [
       "174.0 of 192.0 core-hours idle, and 704.0 unspent.",
       "cores 32 14 no less: its busiest node has nothing to spare",
@@ -379,7 +344,7 @@ test "the busiest node isn't blamed if the peak leaves nothing to spare" with sc
     work("1.0", 0, 2, "1-08:00:00", "1G").on_nodes(1, 1),
     work("1.1", 0, 2, "1-00:00:00", "1G").on_nodes(2, 2),
   ]
-  with_four_nodes(() => {
+  with_cluster(() => {
     expect entry_for(lines) == [
       "8.0 of 64.0 core-hours idle, and 704.0 unspent.",
       "cores 32 28 no less: nothing to spare above the peak",
@@ -401,14 +366,14 @@ test "a busy step's unknown node or unreadable NodeList is a bad record" with sc
     work("1", 0, 2, "04:00:00").on_nodes(1, 2),
     Line { ..work("1.0", 0, 2, "04:00:00", "1G"), nodes },
   ])
-  with_four_nodes(() => {
+  with_cluster(() => {
     expect run_command("--nodes nodes", input: input) == refusal(1, "standard input:3: {message}")
   })
 }
 
 test "a job ties up GPUs that are listed only by their type" with scenarios {
   input = export([Line { tres: "cpu=8,gres/gpu:a100=4,mem=16G,node=1", nodes: "gpu1", rss: "1G" }])
-  with_tool(() => {
+  with_sample(() => {
     text = run_command("--nodes nodes", input: input).stdout
     expect text.contains("Tied up GPUs in 1 run.") and text.contains("8 cores, 4 GPUs)")
     expect text.contains(" 0.0 of 32.0 core-hours idle")
@@ -417,11 +382,11 @@ test "a job ties up GPUs that are listed only by their type" with scenarios {
 
 test "a step in the hour that comes twice still adds to its script's memory" with scenarios {
   records = """
-    1|ann|bio|a|batch|COMPLETED|2026-10-25T02:10:00|2026-10-25T04:10:00|02:00:00|10:00:00|cpu=8,mem=64G,node=1|n01||02:00:00|
-    1.batch||bio|batch||COMPLETED|2026-10-25T02:10:00|2026-10-25T04:10:00|02:00:00||cpu=8,node=1|n01|1|01:50:00|10G
-    1.0||bio|b||COMPLETED|2026-10-25T02:15:00|2026-10-25T02:25:00|00:10:00||cpu=8,node=1|n01|1|00:10:00|10G
+    1|ann|bio|a|batch|COMPLETED|2026-10-25T02:10:00|2026-10-25T04:10:00|02:00:00|10:00:00|cpu=8,mem=64G,node=1|n1||02:00:00|
+    1.batch||bio|batch||COMPLETED|2026-10-25T02:10:00|2026-10-25T04:10:00|02:00:00||cpu=8,node=1|n1|1|01:50:00|10G
+    1.0||bio|b||COMPLETED|2026-10-25T02:15:00|2026-10-25T02:25:00|00:10:00||cpu=8,node=1|n1|1|00:10:00|10G
     """
-  with_tool(() => {
+  with_cluster(() => {
     write_file("work", "{samples.header}\n{records}\n")
     expect run_command("TZ={model.Place.berlin.tz} --nodes nodes work --min-runs 1").stdout
       .contains("20G  24G\n")
@@ -434,7 +399,7 @@ test "a step with no recorded end doesn't pass for one that used nothing" with s
     work("1.batch", 0, 2, "00:00:05", "10M"),
     Line { ..work("1.0", 0, 2, "00:00:00"), state: "RUNNING" },
   ]
-  with_tool(() => {
+  with_cluster(() => {
     expect entry_for(lines) == [
       "0.0 of 32.0 core-hours idle, and 352.0 unspent.",
       "cores 16 1 no less: too few successful, measured runs",
@@ -447,9 +412,9 @@ test "a step with no recorded end doesn't pass for one that used nothing" with s
 test "a bar in another column doesn't move a job to another lab" with scenarios {
   input = """
     JobID|JobName|User|Account|Partition|Constraints|State|Start|End|Elapsed|Timelimit|AllocTRES|NodeList|NTasks|TotalCPU|MaxRSS
-    1|align|ann|bio|batch|intel|amd|COMPLETED|0|60|01:00|10:00|cpu=1,node=1|n01||01:00|
+    1|align|ann|bio|batch|intel|amd|COMPLETED|0|60|01:00|10:00|cpu=1,node=1|n1||01:00|
     """
-  with_tool(() => {
+  with_cluster(() => {
     expect run_command("--nodes nodes", input: "{input}\n") == refusal(
       1,
       "standard input:2: an extra | may be in Constraints, so export without that column",
@@ -457,20 +422,9 @@ test "a bar in another column doesn't move a job to another lab" with scenarios 
   })
 }
 
-// Ann's successful runs in February, which asked for 32G and used this much.
-fn pipe_runs(peaks: [Str]) -> List<Line> {
-  var lines = List<Line>()
-  for at, rss in peaks {
-    start = 963 + 3 * at
-    job = work("{at + 1}", start, start + 1, "15:00:00").on_nodes(1, 1)
-    lines.push(Line { ..job, name: "pipe", limit: "04:00:00" })
-    lines.push(Line { ..job, id: "{job.id}.batch", rss })
-  }
-
-  lines
+fn export_ending_in_20g() -> Text {
+  export(pipe.jobs("1 2 3") + Line { ..pipe, rss: "20971520K" }.jobs("4"))
 }
-
-fn export_ending_in_20g() -> Text { export(pipe_runs(["1G", "1G", "1G", "20971520K"])) }
 
 fn incomplete(name: Str, line_number: Int) -> CommandResult {
   refusal(1, "{name}:{line_number}: the export is incomplete: its last line has no line break")
@@ -478,7 +432,7 @@ fn incomplete(name: Str, line_number: Int) -> CommandResult {
 
 test "an export that's cut off in its last MaxRSS, or just after it, is refused" with scenarios {
   input = export_ending_in_20g().trim_suffix(each("20K\n", "\n"))
-  with_four_nodes(() => {
+  with_cluster(() => {
     write_file("jobs", input)
     expect run_command("--nodes nodes jobs") == incomplete("jobs", 9)
     expect run_command("--nodes nodes", input: input) == incomplete("standard input", 9)
@@ -524,7 +478,7 @@ test "an export that stops anywhere within a line is refused, and at its end is 
   plain = lines[..last].join("")
   whole = encoding.encode(plain)
   line_start = encoding.encode(lines[..last - 1].join("")).size
-  with_four_nodes(() => {
+  with_cluster(() => {
     for size in line_start + 1..whole.size {
       expect route.run_on(whole.bytes[..size]) == incomplete(route.input_name(), last)
     }
@@ -535,14 +489,14 @@ test "an export that stops anywhere within a line is refused, and at its end is 
 
 test "a cut-off record doesn't pass for part of a joined export's header" with scenarios {
   (earlier, _) = export_ending_in_20g().cut_text("4.batch|")
-  with_four_nodes(() => {
+  with_cluster(() => {
     expect run_command("--nodes nodes", input: "{earlier}4.batch|{export([])}")
       == refusal(1, "standard input:9: can't read \"Start\" as Start")
   })
 }
 
 test "the nodes file may lack its last line break" (encoding: Encoding) with scenarios {
-  with_tool(() => {
+  with_sample(() => {
     write_file("nodes", encoding.encode(sample_nodes.trim_end()))
     expect run_command("--nodes nodes jobs") == CommandResult { stdout: sample_report }
   })
@@ -551,16 +505,16 @@ test "the nodes file may lack its last line break" (encoding: Encoding) with sce
 fn empty(name: Str) -> CommandResult { refusal(1, "{name}: the export is empty") }
 
 test "an empty export is refused, even beside a good one" with scenarios {
-  with_four_nodes(() => {
+  with_cluster(() => {
     write_file("jan", "")
-    write_file("feb", export(pipe_runs(["1G", "1G", "1G"])))
+    write_file("feb", export(pipe.jobs("1 2 3")))
     expect run_command("--nodes nodes jan feb") == empty("jan")
     expect run_command("--nodes nodes", input: "\n\n") == empty("standard input")
   })
 }
 
 test "a quiet month, and a blank last line with no line break, are accepted" with scenarios {
-  with_four_nodes(() => {
+  with_cluster(() => {
     write_file("jan", export([]))
     write_file("feb", export_ending_in_20g() + "\n ")
     report = run_command("--nodes nodes", input: export_ending_in_20g()).stdout
@@ -583,7 +537,7 @@ test "blank lines alone are refused as empty, and around a header are a quiet mo
   route: Route,
 ) with scenarios {
   blank = blanks.map(each => each.characters).join("")
-  with_tool(() => {
+  with_cluster(() => {
     expect route.run_on(encoding.encode(blank)) == empty(route.input_name())
     expect route.run_on(encoding.encode("{blank}\n{export([])}{blank}"))
       == CommandResult { stdout: "No finished jobs to report.\n" }
@@ -595,8 +549,8 @@ fn pending(id: Str, lab: Str) -> Text {
 }
 
 test "another lab's pending job isn't left out of my lab's report" with scenarios {
-  finished = export(pipe_runs(["1G", "1G", "1G"]))
-  with_four_nodes(() => {
+  finished = export(pipe.jobs("1 2 3"))
+  with_cluster(() => {
     result = run_command("--nodes nodes --lab bio", input: finished + pending("9", "chem"))
     expect not result.stdout.contains("Left out")
     expect result == CommandResult { stdout: run_command("--nodes nodes", input: finished).stdout }
@@ -606,8 +560,8 @@ test "another lab's pending job isn't left out of my lab's report" with scenario
 test "a lab's left-out jobs are counted by id, whatever the period" with scenarios {
   lone_step = Line { id: "10.0", lab: "chem", rss: "1G" }
   queued = pending("8", "bio") + pending("9_[1-50]", "chem") + pending("11", "phys")
-  with_four_nodes(() => {
-    write_file("jobs", export(pipe_runs(["1G", "1G", "1G"]) + [lone_step]) + queued)
+  with_cluster(() => {
+    write_file("jobs", export(pipe.jobs("1 2 3") + [lone_step]) + queued)
     expect printed("").ends_with("\n\nLeft out: 4 jobs with no finished run.\n")
     expect printed("jobs --lab chem --from 2026-06")
       == "No finished jobs to report.\n\nLeft out: 2 jobs with no finished run.\n"
@@ -658,7 +612,7 @@ test "a lab's left-out jobs are those with its account and no finished run" (
     "Left out: {count.with_noun("job", "jobs")} with no finished run."
   }
 
-  with_four_nodes(() => {
+  with_cluster(() => {
     expect left_out_line(sightings, options) == expected
 
     // Other labs' jobs never add to the count.
@@ -677,7 +631,7 @@ test "a suggestion is compared with the largest request, and not the latest" wit
     })
   }
 
-  with_tool(() => {
+  with_cluster(() => {
     expect entry_for(lines, options: "")[2] == "memory per node 2G to 64G 1900M 2304M"
   })
 }
@@ -689,14 +643,14 @@ test "a scrontab entry's failures in a row add up, and hold its time" with scena
     limit: "04:00:00",
   })
 
-  with_tool(() => {
+  with_cluster(() => {
     expect entry_for(lines)[3] == "time 04:00:00 13:00:00 no less: nothing to spare above the peak"
   })
 }
 
 test "a line break in a name is a bad record, until the two lines are joined" with scenarios {
-  input = export([Line { name: "a\nb", nodes: "n01" }])
-  with_tool(() => {
+  input = export([Line { name: "a\nb" }])
+  with_cluster(() => {
     expect run_command("--nodes nodes", input: input)
       == refusal(1, "standard input:2: expected 15 cells, but found 4")
     expect run_command("--nodes nodes", input: input.replace("a\nb", "ab")).stdout
@@ -705,27 +659,24 @@ test "a line break in a name is a bad record, until the two lines are joined" wi
 }
 
 // Every record comes twice, in two files, and the first time in reverse order.
-fn report_lines(lines: [Line], choices: Choices, options: Str = "") -> List<Text> {
-  write_file("nodes", samples.nodes_file)
-  write_file("first", export(lines.reversed()))
-  write_file("second", export(lines))
-  result =
-    run_command("TZ={choices.place.tz} --nodes nodes first second {choices.options()} {options}")
-  expect result.exit_code == 0 and result.stderr == ""
-
-  (above_legend, _) = result.stdout.cut_text("Tied up: ")
-  above_legend.lines().filter(row => not row.is_blank()).map(row => row.words().list().join(" "))
+fn expect_rows(batches: Batches, choices: Choices, options: Str, expected: [Text]) {
+  lines = model.records_for(batches)
+  with_nodes(samples.nodes_file, () => {
+    write_file("first", export(lines.reversed()))
+    write_file("second", export(lines))
+    result =
+      run_command("TZ={choices.place.tz} --nodes nodes first second {choices.options()} {options}")
+    expect Printout(result).rows() == expected
+  })
 }
 
 test "the printed report matches a plain model's" (batches: Batches, choices: Choices)
     with scenarios {
-  with_tool(() => {
-    expect report_lines(model.records_for(batches), choices) == model.report_on(batches, choices)
-  })
+  expect_rows(batches, choices, "", model.report_on(batches, choices))
 }
 
 // It runs for an hour in February, and keeps 2 of its 16 cores busy.
-const pipe = Line { ..work("1", 960, 961, "02:00:00", "1G"), name: "pipe", nodes: "n1" }
+const pipe = Line { ..work("1", 960, 961, "02:00:00", "1G"), name: "pipe" }
 const fit = Line { ..pipe, user: "bo", lab: "chem", name: "fit" }
 const fit_timeout = Line { ..fit, state: "TIMEOUT", seconds: 24 * hour, cpu: "1-00:00:00" }
 
@@ -742,15 +693,6 @@ fn Line.jobs(self, ids: Str) -> List<Line> {
 }
 
 fn fit_array() -> List<Line> { fit.jobs("7_1 7_2 7_3") + fit_timeout.jobs("7_4") }
-
-fn expect_plan(input: Str, options: Str, expected: Str) {
-  with_tool(() => {
-    sizes = [1, 2, 3, 4].map(number => "n{number}|64|262144|(null)\n")
-    write_file("nodes", "NODELIST|CPUS|MEMORY|GRES\ng1|64|262144|gpu:4\n" + sizes.join(""))
-    expect run_command("--nodes nodes --plan {options}", input: input)
-      == CommandResult { stdout: "{expected}\n" }
-  })
-}
 
 test "the plan shows what would be saved, and which job holds a workload back" with scenarios {
   expect_plan(
@@ -796,7 +738,7 @@ test "a plan for a lab or a period with no jobs says so" with scenarios {
 }
 
 test "the plan refuses what the report does, even in another lab" with scenarios {
-  with_tool(() => {
+  with_sample(() => {
     expect run_command("--nodes nodes --plan", input: "") == empty("standard input")
     write_file("changed", sample_jobs.replace("REQUEUED", "TIMEOUT"))
     expect run_command("--nodes nodes jobs changed --plan --lab genomics")
@@ -805,8 +747,8 @@ test "the plan refuses what the report does, even in another lab" with scenarios
 }
 
 test "a lab or a job's id in the plan can't send commands to the terminal" with scenarios {
-  input = export([Line { id: "1\u{1b}c", lab: "a\u{1b}c", state: "TIMEOUT", nodes: "n01" }])
-  with_tool(() => {
+  input = export([Line { id: "1\u{1b}c", lab: "a\u{1b}c", state: "TIMEOUT" }])
+  with_cluster(() => {
     text = run_command("--nodes nodes --plan", input: input).stdout
     expect text.contains("1. a\u{fffd}c/ann") and text.contains("(job 1\u{fffd}c)")
   })
@@ -1035,10 +977,7 @@ test "the printed plan matches a plain model's" (
   is_chem_only: Bool,
 ) with scenarios {
   options = if is_chem_only { "--plan --lab chem" } else { "--plan" }
-  with_tool(() => {
-    expect report_lines(model.records_for(batches), choices, options)
-      == model.plan_on(batches, choices, is_chem_only)
-  })
+  expect_rows(batches, choices, options, model.plan_on(batches, choices, is_chem_only))
 }
 
 // It keeps all of its 16 cores busy.
@@ -1048,7 +987,7 @@ fn busy_for(minutes: Int, name: Str) -> Line {
 
 // The option changes one suggested time, and nothing else in the report.
 fn expect_capped(lines: [Line], options: Str, max_time: Str, from: Str, to: Str) {
-  with_four_nodes(() => {
+  with_cluster(() => {
     write_file("jobs", export(lines))
     before = printed(options)
     expect before.count("  {from}\n") == 1
@@ -1081,7 +1020,7 @@ test "the report says when a workload can't fit in the cap" with scenarios {
 }
 
 test "a bad --max-time is refused by name, and the help lists the option" with scenarios {
-  with_tool(() => {
+  with_sample(() => {
     result =
       run_command("--nodes nodes jobs --max-time {each("4h", "04:00", "04:00:30", "00:00:00", "")}")
     expect result.exit_code == 2 and result.stdout == "" and result.stderr.contains("--max-time")
@@ -1165,16 +1104,6 @@ test "the plan names the job that needs most of those that rule out the cap" wit
          time: a job needs more than --max-time (job 5)
       """,
   )
-}
-
-// The report's workloads, from the first one's title to the legend.
-fn expect_workloads(lines: [Line], options: Str, expected: Str) {
-  with_four_nodes(() => {
-    result = run_command("--nodes nodes {options}", input: export(lines))
-    (above_legend, _) = result.stdout.cut_text("\n\nTied up: ")
-    (_, workloads) = above_legend.cut_text("\n\n1. ")
-    expect result.exit_code == 0 and "1. {workloads else ""}" == expected
-  })
 }
 
 const wide_pipe = Line { ..pipe, tres: "cpu=32,mem=128G,node=2", nodes: "n[1-2]", rss: "" }
@@ -1281,7 +1210,7 @@ fn shrinking_job() -> List<Line> {
 }
 
 test "the workload that a resized job ended in gets no less than it used before" with scenarios {
-  with_four_nodes(() => {
+  with_cluster(() => {
     write_file("jobs", export(shrinking_job() + Line { ..half_pipe, rss: "2G" }.jobs("2")))
     text = printed("--min-runs 1 --plan --rank unspent")
     expect text.contains(
@@ -1420,13 +1349,11 @@ test "the plan warns about memory under a line with cores and no --mem" with sce
 // own.
 fn expect_counted(records: [Str], core_seconds: Str, runs: Str) {
   files = each("first second", "second first")
-  with_four_nodes(() => {
+  with_cluster(() => {
     write_file("first", "{samples.header}\n{records[0]}\n")
     write_file("second", "{samples.header}\n{records[1]}\n")
-    result = run_command("TZ={model.Place.berlin.tz} --nodes nodes {files}")
-    expect result.stderr == "" and result.stdout.contains("\n   {runs} (")
-    expect result.stdout.lines()
-      .any(row => row.starts_with("total") and row.words().get(1) == core_seconds)
+    entry = Printout(run_command("TZ={model.Place.berlin.tz} --nodes nodes {files}")).only_entry()
+    expect entry.total.starts_with("total {core_seconds} ") and entry.runs.starts_with("{runs} (")
   })
 }
 
