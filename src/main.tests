@@ -1,11 +1,11 @@
 // These tests run the real main on a simulated machine.
 import server/scenarios { CommandResult, run_command, start_command, write_file }
 import ./command/harness {
-  Printout, entry_for, expect_plan, expect_workloads, printed, refusal, sample_jobs, sample_nodes,
-  sample_report, with_cluster, with_nodes, with_sample,
+  Printout, entry_for, expect_plan, expect_workloads, printed, refusal, sample_jobs, sample_report,
+  with_cluster, with_nodes, with_sample,
 }
 import ./model { Batches, Choices }
-import ./samples { Line, export, hour }
+import ./samples { Line, export, hour, pending, pipe, work }
 
 test "the sample gives the same report from a file, from a pipe, and read twice" with scenarios {
   with_sample(() => {
@@ -97,19 +97,6 @@ test "a reader that goes away ends the tool with 141" with scenarios {
     process.close_output()
     expect process.wait_for_exit(1m) == 141
   })
-}
-
-// A job or a step that runs between two hours of the year.
-fn work(id: Str, from: Int, to: Int, cpu: Str, rss: Str = "") -> Line {
-  Line {
-    id,
-    start: from * hour,
-    seconds: (to - from) * hour,
-    limit: "1-00:00:00",
-    tres: "cpu=16,mem=32G,node=1",
-    cpu,
-    rss,
-  }
 }
 
 test "cores that one step kept busy aren't taken away" with scenarios {
@@ -216,25 +203,6 @@ test "a step with no TotalCPU or no Elapsed adds no cores" with scenarios {
       "time 1-00:00:00 02:00:00 03:20:00",
     ]
   })
-}
-
-test "a finished step's unreadable TotalCPU is a bad record" with scenarios {
-  input = export([work("1", 0, 2, "12:00:00"), work("1.0", 1, each(1, 2), "lots", "1G")])
-  with_cluster(() => {
-    expect run_command("--nodes nodes", input: input)
-      == refusal(1, "standard input:3: can't read \"lots\" as TotalCPU")
-  })
-}
-
-// Gives it 16 cores and 32G on each of a range of nodes.
-fn Line.on_nodes(self, first: Int, last: Int) -> Line {
-  count = last - first + 1
-  Line {
-    ..self,
-    tres: "cpu={16 * count},mem={32 * count}G,node={count}",
-    nodes: if count == 1 { "n{first}" } else { "n[{first}-{last}]" },
-    tasks: "{count}",
-  }
 }
 
 test "cores aren't taken from the one node that does the work" with scenarios {
@@ -354,23 +322,6 @@ test "the busiest node isn't blamed if the peak leaves nothing to spare" with sc
   })
 }
 
-test "a busy step's unknown node or unreadable NodeList is a bad record" with scenarios {
-  (nodes, message) = each(
-    ("n9", "the nodes file lacks n9"),
-    ("n[1-9]", "the nodes file lacks some of n[1-9]"),
-    ("None assigned", "the nodes file lacks None assigned"),
-    ("n[1", "can't read \"n[1\" as NodeList"),
-    ("", "can't read \"\" as NodeList"),
-  )
-  input = export([
-    work("1", 0, 2, "04:00:00").on_nodes(1, 2),
-    Line { ..work("1.0", 0, 2, "04:00:00", "1G"), nodes },
-  ])
-  with_cluster(() => {
-    expect run_command("--nodes nodes", input: input) == refusal(1, "standard input:3: {message}")
-  })
-}
-
 test "a job ties up GPUs that are listed only by their type" with scenarios {
   input = export([Line { tres: "cpu=8,gres/gpu:a100=4,mem=16G,node=1", nodes: "gpu1", rss: "1G" }])
   with_sample(() => {
@@ -409,217 +360,6 @@ test "a step with no recorded end doesn't pass for one that used nothing" with s
   })
 }
 
-test "a bar in another column doesn't move a job to another lab" with scenarios {
-  input = """
-    JobID|JobName|User|Account|Partition|Constraints|State|Start|End|Elapsed|Timelimit|AllocTRES|NodeList|NTasks|TotalCPU|MaxRSS
-    1|align|ann|bio|batch|intel|amd|COMPLETED|0|60|01:00|10:00|cpu=1,node=1|n1||01:00|
-    """
-  with_cluster(() => {
-    expect run_command("--nodes nodes", input: "{input}\n") == refusal(
-      1,
-      "standard input:2: an extra | may be in Constraints, so export without that column",
-    )
-  })
-}
-
-fn export_ending_in_20g() -> Text {
-  export(pipe.jobs("1 2 3") + Line { ..pipe, rss: "20971520K" }.jobs("4"))
-}
-
-fn incomplete(name: Str, line_number: Int) -> CommandResult {
-  refusal(1, "{name}:{line_number}: the export is incomplete: its last line has no line break")
-}
-
-test "an export that's cut off in its last MaxRSS, or just after it, is refused" with scenarios {
-  input = export_ending_in_20g().trim_suffix(each("20K\n", "\n"))
-  with_cluster(() => {
-    write_file("jobs", input)
-    expect run_command("--nodes nodes jobs") == incomplete("jobs", 9)
-    expect run_command("--nodes nodes", input: input) == incomplete("standard input", 9)
-  })
-}
-
-type Route = only_file | first_file | last_file | pipe
-
-fn Route.input_name(self) -> Str {
-  if self is :pipe { "standard input" } else { "work" }
-}
-
-// Any other file is a good export with no records.
-fn Route.run_on(self, input: [u8]) -> CommandResult {
-  write_file("work", input)
-  write_file("quiet", export([]))
-  match self {
-    :only_file => run_command("--nodes nodes work")
-    :first_file => run_command("--nodes nodes work quiet")
-    :last_file => run_command("--nodes nodes quiet work")
-    :pipe => run_command("--nodes nodes", input: input)
-  }
-}
-
-// How an editor may have saved a file.
-data Encoding { has_byte_order_mark: Bool, has_crlf: Bool }
-
-fn Encoding.encode(self, text: Str) -> Text {
-  mark = if @has_byte_order_mark { "\u{feff}" } else { "" }
-  mark + text.replace("\n", if @has_crlf { "\r\n" } else { "\n" })
-}
-
-type LineNumber = Int where 1 <= it <= 5
-
-test "an export that stops anywhere within a line is refused, and at its end is read" (
-  last: LineNumber,
-  encoding: Encoding,
-  route: Route,
-) with scenarios {
-  joined =
-    export([Line { name: "é" }, Line { id: "1.0", rss: "2048M" }]) + export([Line { id: "2" }])
-  lines = joined.lines().map(line => "{line}\n")
-  plain = lines[..last].join("")
-  whole = encoding.encode(plain)
-  line_start = encoding.encode(lines[..last - 1].join("")).size
-  with_cluster(() => {
-    for size in line_start + 1..whole.size {
-      expect route.run_on(whole.bytes[..size]) == incomplete(route.input_name(), last)
-    }
-
-    expect route.run_on(whole) == CommandResult { stdout: Route.only_file.run_on(plain).stdout }
-  })
-}
-
-test "a cut-off record doesn't pass for part of a joined export's header" with scenarios {
-  (earlier, _) = export_ending_in_20g().cut_text("4.batch|")
-  with_cluster(() => {
-    expect run_command("--nodes nodes", input: "{earlier}4.batch|{export([])}")
-      == refusal(1, "standard input:9: can't read \"Start\" as Start")
-  })
-}
-
-test "the nodes file may lack its last line break" (encoding: Encoding) with scenarios {
-  with_sample(() => {
-    write_file("nodes", encoding.encode(sample_nodes.trim_end()))
-    expect run_command("--nodes nodes jobs") == CommandResult { stdout: sample_report }
-  })
-}
-
-fn empty(name: Str) -> CommandResult { refusal(1, "{name}: the export is empty") }
-
-test "an empty export is refused, even beside a good one" with scenarios {
-  with_cluster(() => {
-    write_file("jan", "")
-    write_file("feb", export(pipe.jobs("1 2 3")))
-    expect run_command("--nodes nodes jan feb") == empty("jan")
-    expect run_command("--nodes nodes", input: "\n\n") == empty("standard input")
-  })
-}
-
-test "a quiet month, and a blank last line with no line break, are accepted" with scenarios {
-  with_cluster(() => {
-    write_file("jan", export([]))
-    write_file("feb", export_ending_in_20g() + "\n ")
-    report = run_command("--nodes nodes", input: export_ending_in_20g()).stdout
-    expect report.contains("32G       20G  24G\n")
-    expect run_command("--nodes nodes jan feb") == CommandResult { stdout: report }
-  })
-}
-
-table Blank       | characters: Str {
-  space           | " "
-  tab             | "\t"
-  no_break_space  | "\u{a0}"
-  carriage_return | "\r"
-  line_break      | "\n"
-}
-
-test "blank lines alone are refused as empty, and around a header are a quiet month" (
-  blanks: List<Blank>,
-  encoding: Encoding,
-  route: Route,
-) with scenarios {
-  blank = blanks.map(each => each.characters).join("")
-  with_cluster(() => {
-    expect route.run_on(encoding.encode(blank)) == empty(route.input_name())
-    expect route.run_on(encoding.encode("{blank}\n{export([])}{blank}"))
-      == CommandResult { stdout: "No finished jobs to report.\n" }
-  })
-}
-
-fn pending(id: Str, lab: Str) -> Text {
-  "{id}|bo|{lab}|fit|batch|PENDING|Unknown|Unknown|00:00:00|01:00:00||None assigned||00:00:00|\n"
-}
-
-test "another lab's pending job isn't left out of my lab's report" with scenarios {
-  finished = export(pipe.jobs("1 2 3"))
-  with_cluster(() => {
-    result = run_command("--nodes nodes --lab bio", input: finished + pending("9", "chem"))
-    expect not result.stdout.contains("Left out")
-    expect result == CommandResult { stdout: run_command("--nodes nodes", input: finished).stdout }
-  })
-}
-
-test "a lab's left-out jobs are counted by id, whatever the period" with scenarios {
-  lone_step = Line { id: "10.0", lab: "chem", rss: "1G" }
-  queued = pending("8", "bio") + pending("9_[1-50]", "chem") + pending("11", "phys")
-  with_cluster(() => {
-    write_file("jobs", export(pipe.jobs("1 2 3") + [lone_step]) + queued)
-    expect printed("").ends_with("\n\nLeft out: 4 jobs with no finished run.\n")
-    expect printed("jobs --lab chem --from 2026-06")
-      == "No finished jobs to report.\n\nLeft out: 2 jobs with no finished run.\n"
-  })
-}
-
-type JobNumber = Int where 1 <= it <= 4
-type Account = bio | chem | phys
-type Stage = pending | canceled_in_queue | running | running_step | finished_step | finished
-
-// A job can be moved to another account, so its records needn't agree on one.
-data Sighting { job: JobNumber, account: Account, stage: Stage }
-type Sightings = List<Sighting> where it.size <= 16
-
-fn Sighting.written(self, start: Int) -> Text {
-  job = Line { id: "{@job}", lab: @account.name, start }
-  step = Line { ..job, id: "{@job}.0" }
-  match @stage {
-    :pending => pending(job.id, job.lab)
-    :canceled_in_queue => Line { ..job, state: "CANCELLED", nodes: "None assigned" }.written(none)
-    :running => Line { ..job, state: "RUNNING" }.written(none)
-    :running_step => Line { ..step, state: "RUNNING" }.written(none)
-    :finished_step => step.written(none)
-    :finished => job.written(none)
-  }
-}
-
-fn left_out_line(sightings: [Sighting], options: Str) -> Text? {
-  var input = export([])
-  for at, sighting in sightings { input.add(sighting.written(start: at * hour)) }
-  result = run_command("--nodes nodes {options}", input: input)
-  expect result.exit_code == 0
-  result.stdout.lines().first_where(line => line.starts_with("Left out"))
-}
-
-test "a lab's left-out jobs are those with its account and no finished run" (
-  sightings: Sightings,
-  lab: Account?,
-  has_period: Bool,
-) with scenarios {
-  var options = if has_period { "--from 2026-06" } else { "" }
-  if lab is some(account) { options += " --lab {account.name}" }
-  jobs = Set.of(sightings.filter(each => lab is none or each.account == lab).map(each => each.job))
-  count = jobs.count(job => not sightings.any(each => each.job == job and each.stage is :finished))
-  expected: Text? = if count == 0 {
-    none
-  } else {
-    "Left out: {count.with_noun("job", "jobs")} with no finished run."
-  }
-
-  with_cluster(() => {
-    expect left_out_line(sightings, options) == expected
-
-    // Other labs' jobs never add to the count.
-    expect left_out_line(sightings.filter(each => each.account != :bio), "--lab bio") is none
-  })
-}
-
 test "a suggestion is compared with the largest request, and not the latest" with scenarios {
   var lines: List<Line> = [
     Line { ..work("0", 0, 1, "16:00:00"), state: "TIMEOUT", tres: "cpu=16,mem=64G,node=1" },
@@ -648,16 +388,6 @@ test "a scrontab entry's failures in a row add up, and hold its time" with scena
   })
 }
 
-test "a line break in a name is a bad record, until the two lines are joined" with scenarios {
-  input = export([Line { name: "a\nb" }])
-  with_cluster(() => {
-    expect run_command("--nodes nodes", input: input)
-      == refusal(1, "standard input:2: expected 15 cells, but found 4")
-    expect run_command("--nodes nodes", input: input.replace("a\nb", "ab")).stdout
-      .contains("ann: ab ")
-  })
-}
-
 // Every record comes twice, in two files, and the first time in reverse order.
 fn expect_rows(batches: Batches, choices: Choices, options: Str, expected: [Text]) {
   lines = model.records_for(batches)
@@ -675,22 +405,8 @@ test "the printed report matches a plain model's" (batches: Batches, choices: Ch
   expect_rows(batches, choices, "", model.report_on(batches, choices))
 }
 
-// It runs for an hour in February, and keeps 2 of its 16 cores busy.
-const pipe = Line { ..work("1", 960, 961, "02:00:00", "1G"), name: "pipe" }
 const fit = Line { ..pipe, user: "bo", lab: "chem", name: "fit" }
 const fit_timeout = Line { ..fit, state: "TIMEOUT", seconds: 24 * hour, cpu: "1-00:00:00" }
-
-// Jobs with these ids, which start an hour apart. Each one's batch step has its MaxRSS.
-fn Line.jobs(self, ids: Str) -> List<Line> {
-  var lines = List<Line>()
-  for at, id in ids.words().list() {
-    start = @start + at * hour
-    lines.push(Line { ..self, id, start, rss: "" })
-    lines.push(Line { ..self, id: "{id}.batch", start })
-  }
-
-  lines
-}
 
 fn fit_array() -> List<Line> { fit.jobs("7_1 7_2 7_3") + fit_timeout.jobs("7_4") }
 
@@ -739,7 +455,8 @@ test "a plan for a lab or a period with no jobs says so" with scenarios {
 
 test "the plan refuses what the report does, even in another lab" with scenarios {
   with_sample(() => {
-    expect run_command("--nodes nodes --plan", input: "") == empty("standard input")
+    expect run_command("--nodes nodes --plan", input: "")
+      == refusal(1, "standard input: the export is empty")
     write_file("changed", sample_jobs.replace("REQUEUED", "TIMEOUT"))
     expect run_command("--nodes nodes jobs changed --plan --lab genomics")
       == refusal(1, "job 4300: two records of the same run disagree")

@@ -82,3 +82,46 @@ pub fn workload_of(lines: [Line]) -> Workload {
 pub fn winter() -> Calendar {
   Calendar.covering(Span { start: new_year, end: new_year }, Zone.new_utc())
 }
+
+// A job or a step that runs between two hours of the year.
+pub fn work(id: Str, from: Int, to: Int, cpu: Str, rss: Str = "") -> Line {
+  Line {
+    id,
+    start: from * hour,
+    seconds: (to - from) * hour,
+    limit: "1-00:00:00",
+    tres: "cpu=16,mem=32G,node=1",
+    cpu,
+    rss,
+  }
+}
+
+// Gives it 16 cores and 32G on each of a range of nodes.
+pub fn Line.on_nodes(self, first: Int, last: Int) -> Line {
+  count = last - first + 1
+  Line {
+    ..self,
+    tres: "cpu={16 * count},mem={32 * count}G,node={count}",
+    nodes: if count == 1 { "n{first}" } else { "n[{first}-{last}]" },
+    tasks: "{count}",
+  }
+}
+
+// It runs for an hour in February, and keeps 2 of its 16 cores busy.
+pub const pipe = Line { ..work("1", 960, 961, "02:00:00", "1G"), name: "pipe" }
+
+// Jobs with these ids, which start an hour apart. Each one's batch step has its MaxRSS.
+pub fn Line.jobs(self, ids: Str) -> List<Line> {
+  var lines = List<Line>()
+  for at, id in ids.words().list() {
+    start = @start + at * hour
+    lines.push(Line { ..self, id, start, rss: "" })
+    lines.push(Line { ..self, id: "{id}.batch", start })
+  }
+
+  lines
+}
+
+pub fn pending(id: Str, lab: Str) -> Text {
+  "{id}|bo|{lab}|fit|batch|PENDING|Unknown|Unknown|00:00:00|01:00:00||None assigned||00:00:00|\n"
+}
