@@ -1,9 +1,6 @@
-// These tests run the real main on a simulated machine.
+// The command's options, time zone and exit codes. Its other subjects each have a file in command/.
 import server/scenarios { CommandResult, run_command, start_command, write_file }
-import ./command/harness {
-  Printout, printed, refusal, sample_jobs, sample_report, with_cluster, with_sample,
-}
-import ./model
+import ./command/harness { printed, refusal, sample_jobs, sample_report, with_cluster, with_sample }
 import ./samples { Line, export, hour }
 
 test "the sample gives the same report from a file, from a pipe, and read twice" with scenarios {
@@ -82,56 +79,4 @@ test "a reader that goes away ends the tool with 141" with scenarios {
     process.close_output()
     expect process.wait_for_exit(1m) == 141
   })
-}
-
-test "a step in the hour that comes twice still adds to its script's memory" with scenarios {
-  records = """
-    1|ann|bio|a|batch|COMPLETED|2026-10-25T02:10:00|2026-10-25T04:10:00|02:00:00|10:00:00|cpu=8,mem=64G,node=1|n1||02:00:00|
-    1.batch||bio|batch||COMPLETED|2026-10-25T02:10:00|2026-10-25T04:10:00|02:00:00||cpu=8,node=1|n1|1|01:50:00|10G
-    1.0||bio|b||COMPLETED|2026-10-25T02:15:00|2026-10-25T02:25:00|00:10:00||cpu=8,node=1|n1|1|00:10:00|10G
-    """
-  with_cluster(() => {
-    write_file("work", "{samples.header}\n{records}\n")
-    expect run_command("TZ={model.Place.berlin.tz} --nodes nodes work --min-runs 1").stdout
-      .contains("20G  24G\n")
-  })
-}
-
-// The allocated core-seconds and the count of runs, in Berlin. Each record has an export of its
-// own.
-fn expect_counted(records: [Str], core_seconds: Str, runs: Str) {
-  files = each("first second", "second first")
-  with_cluster(() => {
-    write_file("first", "{samples.header}\n{records[0]}\n")
-    write_file("second", "{samples.header}\n{records[1]}\n")
-    entry = Printout(run_command("TZ={model.Place.berlin.tz} --nodes nodes {files}")).only_entry()
-    expect entry.total.starts_with("total {core_seconds} ") and entry.runs.starts_with("{runs} (")
-  })
-}
-
-test "a job in the hour that comes twice counts once, in local time and in seconds" with scenarios {
-  expect_counted(
-    [
-      "5|ann|lab|w|batch|COMPLETED|2026-10-25T02:10:00|2026-10-25T02:40:00|00:30:00|1-00:00:00|cpu=16,mem=64G,node=1|n1||01:00:00|",
-      "5|ann|lab|w|batch|COMPLETED|1792890600|1792892400|00:30:00|1-00:00:00|cpu=16,mem=64G,node=1|n1||01:00:00|",
-    ],
-    "28,800",
-    "1 run",
-  )
-}
-
-// A scrontab entry that started at two o'clock on the night when the clocks go back.
-fn hourly_entry(minutes: Int, cpu: Str) -> Text {
-  "9|ann|lab|w|batch|COMPLETED|2026-10-25T02:00:00|2026-10-25T02:0{minutes}:00|00:0{minutes}:00|"
-    + "01:00:00|cpu=1,mem=4G,node=1|n1||{cpu}|"
-}
-
-test "records with one local Start in that hour are two runs, unless they're identical"
-    with scenarios {
-  (second, core_seconds, runs) = each(
-    (hourly_entry(6, "04:00.870"), "660", "2 runs"),
-    (hourly_entry(5, "04:00.870"), "600", "2 runs"),
-    (hourly_entry(5, "04:00.120"), "300", "1 run"),
-  )
-  expect_counted([hourly_entry(5, "04:00.120"), second], core_seconds, runs)
 }

@@ -1,4 +1,3 @@
-import tzdata
 import ./samples { Line, hour, records_of }
 
 fn runs_from(lines: [Line]) -> List<Run> { assemble(records_of(lines)) }
@@ -183,32 +182,6 @@ test "the peak matches a count that's made second by second" (steps: List<(Secon
   expect held.max() == only_run(lines).memory.peak_per_node
 }
 
-type Quarters = Int where 0 <= it <= 12
-
-test "local times hide no peak when the clocks go back" (steps: List<(Quarters, Quarters, u16)>) {
-  berlin = tzdata.load("Europe/Berlin") else panic("not a zone")
-  one_o_clock = (297 * 24 - 1) * hour  // At three on 25 October, it's two again.
-  var lines: List<Line> = [Line { ..wide_job, start: one_o_clock, seconds: 6 * hour }]
-  for number, (start, length, memory) in steps {
-    lines.push(Line {
-      id: "1.{number}",
-      start: one_o_clock + start * 900,
-      seconds: length * 900,
-      rss: "{memory}M",
-    })
-  }
-
-  exact = only_run(lines)
-  local = assemble(samples.read_export(samples.export(lines, berlin), berlin))[0]
-  expect local.memory.peak_per_node >= exact.memory.peak_per_node
-  expect local.peak_cores >= exact.peak_cores and local.needed_cores >= exact.needed_cores
-
-  // No step adds to itself, and only one that lies wholly within either hour is in doubt.
-  expect local.memory.peak_per_node <= steps.sum(((_, _, memory)) => Int(memory))
-  expect local == exact
-    or steps.any(((start, length, _)) => start / 4 is 1 | 2 and (start + length) / 4 == start / 4)
-}
-
 // What the exports have of one step. An earlier one may have caught it while it ran.
 type Recorded = finished | caught_then_finished | no_memory | still_running | no_end
 
@@ -332,84 +305,4 @@ test "only readings of a job's own work show that it was idle" (
 
   is_unplaced = is_wide and lasting.any(step => step.cpu is :missing)
   expect run.peak_cores == 1 and run.needed_cores == if is_unplaced { 64 } else { 1 }
-}
-
-// The rest draws one job's runs on the night when Berlin's clocks go back at three.
-const half_past_one = 297 * 24 * hour - 1800
-
-type Exported = local | seconds | both
-type Difference = same | fraction | node | state | max_rss
-
-table Length | minutes: Int {
-  instant    | 0
-  short      | 5
-  longer     | 6
-  half_hour  | 30
-  long       | 70
-}
-
-// It starts on a half hour, so it may well have the same local Start as another.
-data NightRun {
-  skips_a_slot: Bool,
-  length: Length,
-  is_suspended: Bool,
-  difference: Difference,
-  step_memory: u16,
-  exported: Exported,
-}
-
-type Night = List<NightRun> where it.size <= 5
-
-fn NightRun.job(self, start: Int) -> Line {
-  // Only seconds can tell a long suspension from the extra hour.
-  suspended = if @is_suspended and @exported is not :local { 50 * 60 } else { 0 }
-  job = Line { start, seconds: @length.minutes * 60, suspended, state: "FAILED", cpu: "00:00.120" }
-  match @difference {
-    :same => Line { ..job, rss: "1K" }
-    :fraction => Line { ..job, rss: "1K", cpu: "00:00.870" }
-    :node => Line { ..job, rss: "1K", nodes: "n3" }
-    :state => Line { ..job, rss: "1K", state: "CANCELLED" }
-    :max_rss => Line { ..job, rss: "2K" }
-  }
-}
-
-test "each run counts once when the clocks go back, however it was exported" (night: Night) {
-  berlin = tzdata.load("Europe/Berlin") else panic("not a zone")
-  var all = List<Line>(), rows = List<Text>(), start = half_past_one
-  var in_seconds = List<Line>(), in_local_time = List<Line>()
-  for drawn in night {
-    if drawn.skips_a_slot { start += 1800 }
-    job = drawn.job(start)
-    lines = [job, Line { ..job, id: "1.batch", rss: "{drawn.step_memory}M" }]
-    all.extend(lines)
-    if drawn.exported is not :local {
-      in_seconds.push(job)
-      rows.append(lines.map(line => line.written(none)))
-    }
-
-    if drawn.exported is not :seconds {
-      in_local_time.push(job)
-      rows.append(lines.map(line => line.written(berlin)))
-    }
-
-    start = (start + max(job.seconds + job.suspended, 1)).round_up(1800)
-  }
-
-  // Nothing tells a run from one whose record is identical in local time.
-  var counted = in_seconds
-  for job in in_local_time {
-    if counted.all(other => other.written(berlin) != job.written(berlin)) { counted.push(job) }
-  }
-
-  runs = assemble(samples.read_export(samples.export([]) + rows.join(""), berlin))
-  expect runs.map(run => run.attempt.span.seconds()).sorted()
-    == counted.map(job => job.seconds + job.suspended).sorted()
-  expect assemble(
-    samples.read_export(samples.export([]) + (rows.reversed() + rows).join(""), berlin)
-  ) == runs
-
-  // No peak is lost, and local times change nothing if every run is there in seconds too.
-  exact = runs_from(all)
-  expect exact.all(one => runs.any(run => run.memory.peak_per_node >= one.memory.peak_per_node))
-  expect runs == exact or night.any(drawn => drawn.exported is :local)
 }

@@ -1,5 +1,6 @@
 // Writes sacct's lines for tests. By default a job runs for the first hour of 2026 on a quarter of
 // n1's cores, and keeps one of them busy.
+import tzdata
 import zone { Zone }
 import ./calendar { Calendar, Span }
 import ./nodes { Nodes }
@@ -39,6 +40,8 @@ pub data Line {
 }
 
 pub fn clock(seconds: Int) -> Text { "{seconds / hour}:{seconds / 60 % 60}:{seconds % 60}" }
+
+pub fn berlin() -> Zone { tzdata.load("Europe/Berlin") else panic("not a zone") }
 
 fn timestamp(second: Int, local: Zone?) -> Text {
   place = local else return "{new_year + second}"
