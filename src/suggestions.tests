@@ -473,6 +473,12 @@ test "a run that was killed with no limit needs more than any other" {
     == NeediestJobs { cores: "1", memory_per_node: "3", time: "2" }
 }
 
+test "timeouts with no limit tie, however that's written" {
+  (first, second) = each(("UNLIMITED", "00:00:00"), ("00:00:00", "UNLIMITED"))
+  late = Line { state: "TIMEOUT", limit: first }
+  expect neediest_of([late, Line { ..late, id: "2", start: hour, limit: second }]).time == "2"
+}
+
 test "other ties go to the latest End, and then the first id as text" {
   lines = [Line { id: "1", start: 1, state: "OUT_OF_MEMORY" }, Line { id: "9", seconds: 2 * hour }]
   expect neediest_of(lines).cores == "9"
@@ -609,4 +615,18 @@ test "the job that's named for a resize is the one that needed most before it" {
   // The workload's own reasons come first.
   few = suggest(workload, Policy { headroom: 20, min_runs: 3 })
   expect few.cores.advice == :keep(:too_few_runs) and few.cores.peak == 2
+}
+
+test "kills before a resize tie if neither limit is known, for whatever reason" {
+  head = Line { ..two_nodes, state: "RESIZING" }
+  workload = workloads.group(runs.assemble(records_of([
+    Line { ..head, tres: "cpu=32,node=2" },
+    Line { id: "1.0", state: "OUT_OF_MEMORY" },
+    Line { start: hour, rss: "1G" },
+    Line { ..head, id: "2" },
+    Line { id: "2.0", state: "OUT_OF_MEMORY", tres: "mem=lots" },
+    Line { id: "2", start: hour, seconds: 2 * hour, rss: "1G" },
+  ])))[1]
+  request = suggest(workload, Policy { headroom: 20, min_runs: 1 })
+  expect neediest_jobs(workload, request).memory_per_node == "2"
 }

@@ -1,6 +1,6 @@
-// Exports that are cut off or empty, or have a bad record.
+// Exports that are cut off or empty, have a bad record, or overlap.
 import server/scenarios { CommandResult, run_command, write_file }
-import ./harness { refusal, sample_nodes, sample_report, with_cluster, with_sample }
+import ./harness { Printout, refusal, sample_nodes, sample_report, with_cluster, with_sample }
 import ../samples { Line, export, pipe, work }
 
 fn export_ending_in_20g() -> Text {
@@ -170,5 +170,25 @@ test "a line break in a name is a bad record, until the two lines are joined" wi
       == refusal(1, "standard input:2: expected 15 cells, but found 4")
     expect run_command("--nodes nodes", input: input.replace("a\nb", "ab")).stdout
       .contains("ann: ab ")
+  })
+}
+
+test "joined exports may overlap, with their columns in opposite orders" with scenarios {
+  later = export(pipe.jobs("1 2")[2..] + Line { ..pipe, rss: "5G" }.jobs("3"))
+  mirrored = later.lines().map(line => line.split('|').list().reversed().join("|") + "\n")
+  input = export(pipe.jobs("1 2")) + mirrored.join("")
+  with_cluster(() => {
+    entry = Printout(run_command("--nodes nodes", input: input)).only_entry()
+    expect entry.total == "total 172,800 48.0 42.0 1,104.0"
+    expect entry.memory == "memory per node 32G 5G 6G"
+  })
+}
+
+test "two exports that disagree on how a run ended are refused" with scenarios {
+  with_cluster(() => {
+    write_file("first", export(pipe.jobs("1")))
+    write_file("second", export(Line { ..pipe, state: "TIMEOUT" }.jobs("1")))
+    expect run_command("--nodes nodes first second")
+      == refusal(1, "job 1: two records of the same run disagree")
   })
 }

@@ -1,6 +1,6 @@
 // --max-time, in the report and the plan.
 import server/scenarios { CommandResult, run_command, write_file }
-import ./harness { expect_plan, expect_workloads, printed, with_cluster, with_sample }
+import ./harness { entry_for, expect_plan, expect_workloads, printed, with_cluster, with_sample }
 import ../samples { Line, export, hour, pipe }
 
 // It keeps all of its 16 cores busy.
@@ -28,6 +28,17 @@ test "the report marks a capped time, and not one that's at or below the cap" wi
 
 test "fewer cores can come with a capped time" with scenarios {
   expect_capped(pipe.jobs("1 2 3"), "", "01:45:00", from: "01:55:00", to: "01:45:00 (capped)")
+}
+
+test "cores are kept if only the time on all of them fits in the cap" with scenarios {
+  with_cluster(() => {
+    expect entry_for(pipe.jobs("1 2 3"), "--max-time 01:10:00") == [
+      "42.0 of 48.0 core-hours idle, and 1,104.0 unspent.",
+      "cores 16 2 no less: fewer cores could overrun the time limit",
+      "memory per node 32G 1G 1280M",
+      "time 1-00:00:00 01:00:00 01:10:00 (capped)",
+    ]
+  })
 }
 
 test "a cap is printed with days, and a time that isn't lowered keeps its reason" with scenarios {

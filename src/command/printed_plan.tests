@@ -228,6 +228,29 @@ test "a lab's plan for a period names a kill from before it" with scenarios {
   )
 }
 
+test "a kill with no limit on record is named before a later one whose step's can't be read"
+    with scenarios {
+  killed = Line { ..pipe, state: "OUT_OF_MEMORY", rss: "" }
+  lines = pipe.jobs("1 2 3") + [
+    Line { ..killed, id: "4", tres: "cpu=16,node=1" },
+    Line { ..killed, id: "5", start: 964 * hour },
+    Line { ..pipe, id: "5.batch", start: 964 * hour, tres: "cpu=16,mem=lots,node=1" },
+  ]
+  expect_plan(
+    export(lines),
+    "",
+    """
+      Plan: save 11.0 of 64.0 idle core-hours, in 1 workload.
+
+      1. bio/ann: pipe (batch, 1 node, 16 cores)
+         Saves 11.0 of 64.0 idle core-hours.
+         #SBATCH --cpus-per-task=3 --time=01:55:00
+         Ask for memory with --mem, since --mem-per-cpu would shrink it along with the cores.
+         memory per node: a job was killed for exceeding it (job 4)
+      """,
+  )
+}
+
 test "the plan warns about memory under a line with cores and no --mem" with scenarios {
   full = Line { ..pipe, tres: "cpu=16,mem=16G,node=1", rss: "15G" }
   expect_plan(

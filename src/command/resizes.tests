@@ -59,10 +59,10 @@ test "the plan names the resized job, even from another month" with scenarios {
 }
 
 // It gives a node back after an hour, and then needs far less.
-fn shrinking_job() -> List<Line> {
+fn shrinking_job(rss: Str) -> List<Line> {
   [
     Line { ..wide_pipe, state: "RESIZING", cpu: "1-08:00:00" },
-    Line { ..wide_pipe, id: "1.0", cpu: "1-08:00:00", rss: "51G" },
+    Line { ..wide_pipe, id: "1.0", cpu: "1-08:00:00", rss },
     Line { ..half_pipe, start: 961 * hour },
     Line { ..half_pipe, id: "1.1", start: 961 * hour, rss: "1G" },
   ]
@@ -70,10 +70,38 @@ fn shrinking_job() -> List<Line> {
 
 test "the workload that a resized job ended in gets no less than it used before" with scenarios {
   with_cluster(() => {
-    write_file("jobs", export(shrinking_job() + Line { ..half_pipe, rss: "2G" }.jobs("2")))
+    write_file(
+      "jobs",
+      export(shrinking_job(rss: "51G") + Line { ..half_pipe, rss: "2G" }.jobs("2")),
+    )
     text = printed("--min-runs 1 --plan --rank unspent")
     expect text.contains(
       "#SBATCH --mem=62720M --time=02:25:00\n   cores: a job was resized (job 1)\n"
     )
   })
+}
+
+test "what a job needed before a resize holds its last workload up, but isn't a peak there"
+    with scenarios {
+  expect_workloads(
+    shrinking_job(rss: "40G"),
+    "--min-runs 1",
+    """
+      1. ann: pipe (batch, 1 node, 16 cores)
+         14.0 of 16.0 core-hours idle, and 352.0 unspent.
+         1 run (1 successful, 1 restart). Tied up cores in 1 run.
+                               asked      peak  suggested
+         cores                    16         2  no less: a job was resized
+         memory per node         64G        1G  48G
+         time             1-00:00:00  02:00:00  02:25:00
+
+      2. ann: pipe (batch, 2 nodes, 32 cores)
+         0.0 of 32.0 core-hours idle, and 0.0 unspent.
+         1 run (0 successful, 0 restarts). Tied up cores in 1 run.
+                               asked      peak  suggested
+         cores                    32        32  no less: a job was resized
+         memory per node         64G       40G  no less: a job was resized
+         time             1-00:00:00  01:00:00  no less: a job was resized
+      """,
+  )
 }
