@@ -9,7 +9,7 @@ import ./units { Amount }
 import ./workloads { Workload }
 
 // What a workload was charged in a period.
-pub type Ledger { highest_average: Amount, charged: List<ChargedRun> }
+pub type Ledger { highest_pace: Amount, charged: List<ChargedRun> }
 
 // The seconds and the usage are those in the period.
 type ChargedRun { run: read Run, seconds: Amount, usage: Usage }
@@ -22,7 +22,7 @@ pub fn Ledger.new(workload: Workload, calendar: Calendar, period: Period) -> Led
   }
 
   Ledger {
-    highest_average: suggestions.highest_average(workload),
+    highest_pace: suggestions.highest_pace(workload),
     charged: workload.runs.filter_map(run => ChargedRun {
       run,
       usage: try report.usage_due(run, calendar, period),
@@ -46,7 +46,7 @@ pub fn Ledger.waste(self, kind: Ranking) -> i128 {
 pub fn Ledger.saving(self, kind: Ranking, request: Suggestion) -> i128 {
   claim result <= @total(kind.measure())
 
-  @charged.sum(each => each.saving(kind, request, @highest_average))
+  @charged.sum(each => each.saving(kind, request, @highest_pace))
 }
 
 fn ChargedRun.waste(self, kind: Ranking) -> i128 {
@@ -57,31 +57,31 @@ fn ChargedRun.waste(self, kind: Ranking) -> i128 {
 }
 
 // This is negative if the run would have cost more.
-fn ChargedRun.saving(self, kind: Ranking, request: Suggestion, average: Amount) -> i128 {
+fn ChargedRun.saving(self, kind: Ranking, request: Suggestion, pace: Amount) -> i128 {
   claim result <= @usage.amount(kind.measure())
 
   if not @run.is_success() { return 0 }
   match kind {
-    :idle => @idle_saving(request, average)
-    :unspent => @unspent_saving(request, average)
+    :idle => @idle_saving(request, pace)
+    :unspent => @unspent_saving(request, pace)
   }
 }
 
-fn ChargedRun.idle_saving(self, request: Suggestion, average: Amount) -> i128 {
-  tied_up = i128(new_share(@run, request)) * request.with_extra_time(@seconds, average)
+fn ChargedRun.idle_saving(self, request: Suggestion, pace: Amount) -> i128 {
+  tied_up = i128(new_share(@run, request)) * request.with_extra_time(@seconds, pace)
 
   // What wasn't measured counts as used, so a run can free more than it left idle.
   min(@usage.tied_up - tied_up, @usage.idle)
 }
 
-fn ChargedRun.unspent_saving(self, request: Suggestion, average: Amount) -> i128 {
+fn ChargedRun.unspent_saving(self, request: Suggestion, pace: Amount) -> i128 {
   if @usage.unspent == 0 { return 0 }
   limit: Amount = match request.time.advice {
     :lower(time) => time
     :keep(_) => @run.attempt.time_limit else panic("only a limit leaves time unspent")
   }
 
-  left = Amount(limit - request.with_extra_time(@run.total_elapsed, average))
+  left = Amount(limit - request.with_extra_time(@run.total_elapsed, pace))
   @usage.unspent - i128(new_share(@run, request)) * left
 }
 

@@ -280,18 +280,18 @@ fn assess_time_on(fewer: Amount, workload: Workload, policy: Policy) -> Limit {
   claim if result.advice is :lower(time) { has_extra_time(fewer, time, workload) }
   claim if result.advice is :lower(time) { has_time_for_bursts(fewer, time, workload) }
 
-  average = highest_average(workload)
+  highest = highest_pace(workload)
   slower = workload.runs.map(run => Observation {
     ..observe_time(run),
-    used: slowed(run.total_elapsed, average, workload.identity.shape.cores, fewer),
+    used: slowed(run.total_elapsed, highest, workload.identity.shape.cores, fewer),
   })
 
   uncapped = assess(slower, time_step, policy)
   spec time = if uncapped.advice is :lower(amount) { amount } else { 0 }
-  proof highest_pace_is_enough(fewer, time, workload, policy, average)
+  proof highest_pace_is_enough(fewer, time, workload, policy, highest)
 
   // One step less isn't enough, so the time is the least.
-  proof highest_pace_is_enough(fewer, time - time_step, workload, policy, average)
+  proof highest_pace_is_enough(fewer, time - time_step, workload, policy, highest)
 
   prove if uncapped.advice is :lower(_) { is_least_time_on(fewer, time, workload, policy) }
   prove if uncapped.advice is :lower(_) { is_supported_time(time, workload, policy) }
@@ -299,7 +299,7 @@ fn assess_time_on(fewer: Amount, workload: Workload, policy: Policy) -> Limit {
 
   limit = uncapped.capped(policy.max_time, slower)
   prove if limit.advice is :lower(amount) { is_safe_time(amount, workload) }
-  proof highest_pace_is_enough(fewer, limit.next_request(), workload, policy, average)
+  proof highest_pace_is_enough(fewer, limit.next_request(), workload, policy, highest)
   proof extra_time_covers_bursts(fewer, limit.next_request(), workload)
   limit
 }
@@ -327,33 +327,35 @@ pub fn Suggestion.keeping_cores(
   Suggestion { ..self, cores: @cores.kept(reason), time: assess_time(workload, policy) }
 }
 
-// How long these seconds could become on the suggested cores, given the workload's highest average.
-pub fn Suggestion.with_extra_time(self, seconds: Amount, average: Amount) -> Amount {
+// How long these seconds could become on the suggested cores, given the workload's highest pace.
+pub fn Suggestion.with_extra_time(self, seconds: Amount, highest: Amount) -> Amount {
   :lower(fewer) = @cores.advice else return seconds
-  slowed(seconds, average, @cores.largest_request, fewer)
+  slowed(seconds, highest, @cores.largest_request, fewer)
 }
 
-pub fn highest_average(workload: Workload) -> Amount {
-  workload.runs.map(run => effective_average(run)).max() else panic("a workload has a run")
+pub fn highest_pace(workload: Workload) -> Amount {
+  workload.runs.map(run => pace_of(run)).max() else panic("a workload has a run")
 }
 
-// A run that works unevenly goes at its busiest node's pace, which its own average would hide.
-fn effective_average(run: Run) -> Amount {
+// A run's pace is the cores that it's taken to have kept busy throughout. That's its average,
+// unless it worked unevenly. Then it's its need, since the average would hide its busiest node's
+// work.
+fn pace_of(run: Run) -> Amount {
   claim result == pace(run)
 
   if run.needed_cores > run.peak_cores { run.needed_cores } else { run.attempt.average_cores() }
 }
 
-// A run's average of busy cores says how much work it did. At worst it did all of that in bursts on
+// The cores that a run kept busy say how much work it did. At worst it did all of that in bursts on
 // every core that it requested, which would take longer on fewer.
-fn slowed(seconds: Amount, average: Amount, requested: Amount, fewer: Amount) -> Amount {
-  require average <= fewer and 0 < fewer < requested
+fn slowed(seconds: Amount, busy: Amount, requested: Amount, fewer: Amount) -> Amount {
+  require busy <= fewer and 0 < fewer < requested
   claim result >= seconds
-  claim result == seconds_on(fewer, requested, seconds, average)
+  claim result == seconds_on(fewer, requested, seconds, busy)
 
   // The work takes work / fewer seconds in place of work / requested. If those two were rounded
   // separately, more work could come out as a second less.
-  work = i128(seconds) * average
+  work = i128(seconds) * busy
   extra = (work * (requested - fewer)).div_round(i128(fewer) * requested, :ceiling)
     else panic("the divisor is positive")
   seconds + Int(extra)

@@ -79,7 +79,7 @@ test "a kill that holds the cores takes away only the extra time for fewer" {
     == :lower(75 * 60)
 }
 
-test "a kill that only raises the highest average doesn't shorten the time" {
+test "a kill that only raises the highest pace doesn't shorten the time" {
   job = Line { ..two_nodes, tres: "cpu=64,mem=16G,node=2" }
   lines: List<Line> = [
     Line { ..job, seconds: 1479, cpu: samples.clock(27 * 1479) },

@@ -1,7 +1,7 @@
 // The lemmas behind the claims on suggestions.
 part of suggestions
 
-// The highest average stands for all of the others.
+// The highest pace stands for all of the others.
 proof fn highest_pace_is_enough(
   cores: Int,
   time: Int,
