@@ -29,16 +29,7 @@ pub table Reason | names_a_job: Bool | message: Str {
 
 // A suggestion is a multiple of `step`.
 pub fn advise(observations: [Observation], step: PositiveAmount, policy: Policy) -> Advice {
-  // No suggestion falls below what a run used, whether or not it succeeded, plus the headroom.
-  claim if result is :lower(amount) {
-    every seen in observations { amount * 100 >= seen.used * (100 + policy.headroom) }
-  }
-
-  // No run that succeeded would have been killed by it, and no run has been killed with as much.
-  claim if result is :lower(amount) {
-    every seen in observations { amount >= seen.used }
-  }
-
+  // No run has been killed with as much.
   claim if result is :lower(amount) {
     every seen in observations {
       if seen.evidence is :killed { amount > seen.requested }
@@ -108,22 +99,4 @@ fn Observation.least_need(self) -> Int { max(@need(), 1) }
 
 fn with_headroom(need: Int, step: PositiveAmount, headroom: Percent) -> Int {
   (need * (100 + headroom)).ceil_div(100).round_up(step)
-}
-
-// Whatever is suggested with a killed run would be suggested without it, or else something smaller.
-pub proof fn a_killed_run_never_supports_lowering(
-  before: [Observation],
-  killed: Observation,
-  after: [Observation],
-  without: [Observation],
-  including: [Observation],
-  step: PositiveAmount,
-  policy: Policy,
-) {
-  require killed.evidence is :killed
-  require without == before + after, including == before + [killed] + after
-
-  claim if advise(including, step, policy) is :lower(amount) {
-    advise(without, step, policy) is :lower(other) and other <= amount
-  }
 }

@@ -10,6 +10,7 @@ pub spec fn Limit.next_request(self) -> Int {
 // What it would ask for if the time weren't capped.
 pub spec fn Limit.uncapped(self) -> Int { @capped_from else @next_request() }
 
+// The queues would accept it, and it's marked exactly when the cap made it shorter.
 pub spec fn Limit.follows_cap(self, policy: Policy) -> Bool {
   :lower(time) = @advice else return @capped_from is none
   match @capped_from {
@@ -36,8 +37,11 @@ pub spec fn Suggestion.lowers_nothing(self) -> Bool {
   @cores.advice is :keep(_) and @memory_per_node.advice is :keep(_) and @time.advice is :keep(_)
 }
 
-// What's lowered is supported, every run would have fit in it, none was killed with as
-// much, and fewer cores come with their extra time.
+// What both the report and the plan promise of a request.
+// - Nothing is lowered while some of a job's use may lie outside the workload.
+// - Every run would have fit in what's lowered, and none was killed with as much.
+// - Before any cap, what's lowered is supported.
+// - Fewer cores can be shared equally among the nodes, and no cap takes away their extra time.
 pub spec fn Suggestion.is_safe_for(self, workload: Workload, policy: Policy) -> Bool {
   (if has_resized_run(workload) { @lowers_nothing() })
     and (if @memory_per_node.advice is :lower(memory) {
@@ -47,10 +51,18 @@ pub spec fn Suggestion.is_safe_for(self, workload: Workload, policy: Policy) -> 
     and if @cores.advice is :lower(cores) {
       cores % workload.identity.shape.nodes == 0
         and is_supported_cores(cores, workload, policy)
+        and covers_cpu_time(cores, workload)
         and @time.advice is :lower(time)
         and has_extra_time(cores, time, workload)
         and has_time_for_bursts(cores, time, workload)
     }
+}
+
+// The cores could have supplied every run's CPU time in the time that it took.
+pub spec fn covers_cpu_time(cores: Int, workload: Workload) -> Bool {
+  every run in workload.runs {
+    if run.attempt.elapsed > 0 { cores * run.attempt.elapsed >= run.attempt.cpu_time }
+  }
 }
 
 // A supported amount leaves every run its headroom, is a saving, and rests on enough successes.
@@ -99,6 +111,8 @@ pub spec fn is_least_memory(memory: Int, workload: Workload, policy: Policy) -> 
     and not is_enough_memory(memory - memory_step, workload, policy)
 }
 
+// Every run would have fit with its headroom, and none ran out with as much. To Slurm, a limit of 0
+// is no limit, for memory as for time.
 pub spec fn is_enough_memory(memory: Int, workload: Workload, policy: Policy) -> Bool {
   every run in workload.runs {
     asked = run.attempt.allocation.reserved.memory.ceil_div(run.attempt.nodes)
@@ -186,6 +200,7 @@ spec fn pace(run: Run) -> Int {
   if run.attempt.elapsed == 0 { 0 } else { run.attempt.cpu_time.ceil_div(run.attempt.elapsed) }
 }
 
+// Every run could do its own CPU work, even if it did all of that in bursts on every core it had.
 // This is time >= elapsed - cpu_time / requested + cpu_time / cores, without the divisions.
 pub spec fn has_time_for_bursts(cores: Int, time: Int, workload: Workload) -> Bool {
   opaque

@@ -21,79 +21,9 @@ pub data Limit {
 pub data Suggestion { cores: Limit, memory_per_node: Limit, time: Limit }
 
 pub fn suggest(workload: Workload, policy: Policy) -> Suggestion {
-  // Every run would have fit in the suggested memory, and none ran out with as much. To Slurm, a
-  // limit of 0 is no limit, for memory as for time.
-  claim if result.memory_per_node.advice is :lower(memory) {
-    every run in workload.runs {
-      memory >= run.memory.peak_per_node
-        and if run.memory.is_exceeded {
-          memory * run.attempt.nodes > run.attempt.allocation.reserved.memory > 0
-            and run.memory.limit_per_node is some(limit)
-            and memory > limit
-        }
-    }
-  }
+  claim result.is_safe_for(workload, policy)
 
-  // Every run would have fit in the suggested time, and none ran out with as much.
-  claim if result.time.advice is :lower(time) {
-    is_safe_time(time, workload)
-      and every run in workload.runs { time >= run.total_elapsed >= run.attempt.elapsed }
-  }
-
-  // Nothing is lowered while some of a job's use may lie outside the workload.
-  claim if has_resized_run(workload) { result.lowers_nothing() }
-
-  // The queues would accept it, and it's marked exactly when the cap made it shorter.
-  claim if result.time.advice is :lower(time) and policy.max_time is some(cap) { time <= cap }
-  claim result.time.follows_cap(policy)
-
-  // The suggested cores could have supplied every run's CPU time in the time that it took.
-  claim if result.cores.advice is :lower(cores) {
-    every run in workload.runs {
-      if run.attempt.elapsed > 0 { cores * run.attempt.elapsed >= run.attempt.cpu_time }
-    }
-  }
-
-  // They also cover the peak of every run's steps.
-  claim if result.cores.advice is :lower(cores) {
-    every run in workload.runs { cores >= run.peak_cores }
-  }
-
-  // They can be shared equally among the nodes, and cover what every run needs for its busiest.
-  claim if result.cores.advice is :lower(cores) {
-    cores % workload.identity.shape.nodes == 0
-      and every run in workload.runs { cores >= run.needed_cores }
-  }
-
-  // Before any cap, each suggestion leaves every run its headroom, is below the largest request,
-  // and rests on enough successful runs that were measured.
-  claim if result.memory_per_node.advice is :lower(memory) {
-    is_supported_memory(memory, workload, policy)
-  }
-
-  claim if result.time.advice is :lower(_) {
-    is_supported_time(result.time.uncapped(), workload, policy)
-  }
-
-  claim if result.cores.advice is :lower(cores) { is_supported_cores(cores, workload, policy) }
-
-  // That time is the shortest that allows for the cores that go with it.
-  claim if result.time.advice is :lower(_) {
-    is_least_time_on(result.cores.next_request(), result.time.uncapped(), workload, policy)
-  }
-
-  // No cap takes away the extra time for fewer cores.
-  claim if result.cores.advice is :lower(cores) {
-    result.time.advice is :lower(time) and has_extra_time(cores, time, workload)
-  }
-
-  // No run is left too little time to do its own CPU work on those cores, even if it did all of
-  // that in bursts on every core that it had.
-  claim if result.cores.advice is :lower(cores) {
-    result.time.advice is :lower(time) and has_time_for_bursts(cores, time, workload)
-  }
-
-  // The memory and the cores are the least that leave the headroom, too.
+  // Like the time, the memory and the cores are the least that leave the headroom.
   claim if result.memory_per_node.advice is :lower(memory) {
     is_least_memory(memory, workload, policy)
   }
