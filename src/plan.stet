@@ -6,20 +6,14 @@ import ./report { Ranking, Settings }
 import ./runs
 import ./sacct { Records }
 import ./savings { Ledger }
-import ./suggestions { NeediestJobs, Suggestion }
+import ./suggestions { Suggestion }
 import ./workloads { Identity, Workload }
 
 // There's an entry for each of the chosen labs' workloads that ran in the period.
 pub data Plan { kind: Ranking, entries: List<Entry>, unfinished: Int }
 
 // The saving and the waste are in millicore-seconds, of the plan's kind.
-pub data Entry {
-  identity: Identity,
-  request: Suggestion,
-  neediest: NeediestJobs,
-  saving: i128,
-  waste: i128,
-}
+pub data Entry { identity: Identity, request: Suggestion, saving: i128, waste: i128 }
 
 pub fn build(take records: Records, local: Zone, settings: Settings) -> Plan {
   claim if succeeds {
@@ -70,7 +64,6 @@ fn entry_for(workload: Workload, calendar: Calendar, settings: Settings) -> Entr
   Entry {
     identity: workload.identity,
     request,
-    neediest: suggestions.neediest_jobs(workload, request),
     saving: ledger.saving(settings.ranking, request),
     waste: ledger.waste(settings.ranking),
   }

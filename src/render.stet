@@ -149,13 +149,13 @@ fn list_text(heading: Str, entries: [Entry], unit: Str, top: PositiveCount) -> T
 }
 
 fn entry_text(entry: Entry, unit: Str) -> Text {
-  Entry { identity, request, neediest, saving, waste } = entry
+  Entry { identity, request, saving, waste } = entry
   saved = if saving > 0 { core_hours(saving) } else { "none" }
   var details = "Saves {saved} of {core_hours(waste)} {unit}.\n"
   if saving > 0 { details += sbatch_text(request, identity.shape.nodes) }
-  details += reason_line("cores", request.cores, neediest.cores)
-  details += reason_line("memory per node", request.memory_per_node, neediest.memory_per_node)
-  details += reason_line("time", request.time, neediest.time)
+  details += reason_line("cores", request.cores)
+  details += reason_line("memory per node", request.memory_per_node)
+  details += reason_line("time", request.time)
   "{replace_control_chars(identity.lab)}/{title(identity)}\n{indented(details)}"
 }
 
@@ -180,9 +180,9 @@ fn sbatch_text(request: Suggestion, nodes: PositiveCount) -> Text {
 }
 
 // This is empty for a limit that's lowered.
-fn reason_line(label: Str, limit: Limit, neediest_job: Str) -> Text {
+fn reason_line(label: Str, limit: Limit) -> Text {
   :keep(reason) = limit.advice else return ""
-  job = if reason.names_a_job { " (job {replace_control_chars(neediest_job)})" } else { "" }
+  job = if reason.names_a_job { " (job {replace_control_chars(limit.held_by)})" } else { "" }
   "{label}: {reason.message}{job}\n"
 }
 

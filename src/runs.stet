@@ -1,8 +1,9 @@
 // Joins each attempt at a job with its steps, and with the attempts that it restarted from.
 import ./calendar { Span }
+import ./needs { need_after_kill }
 import ./nodes { NodeId, NodeSet }
 import ./sacct { Attempt, BusyCores, History, Records, Step }
-import ./units { Amount, Mebibytes, Seconds, unlimited }
+import ./units { Amount, Mebibytes, Seconds }
 
 part run_terms, proofs/runs
 
@@ -30,19 +31,14 @@ pub data MemoryUse {
 // A script often carries on, and exits with 0, after one of its steps is killed.
 pub fn Run.is_success(self) -> Bool { @attempt.ending is :completed and not @memory.is_exceeded }
 
-// Use is sampled, so a run that ran out may have needed far more on a node than its peak.
 pub fn Run.needed_memory(self) -> Amount {
   if not @memory.is_exceeded { return @memory.peak_per_node }
-  limit = @memory.limit_per_node else return unlimited
-  max(@memory.peak_per_node, limit + 1)
+  need_after_kill(@memory.peak_per_node, @memory.limit_per_node)
 }
 
-// A request for this run is also one for the parts of its job that led up to it.
-pub fn Run.job_needs(self) -> Needs {
-  Needs {
-    cores: max(@needed_cores, @before_resize.cores),
-    memory_per_node: max(@needed_memory(), @before_resize.memory_per_node),
-  }
+pub fn Run.needed_time(self) -> Amount {
+  if @attempt.ending is not :out_of_time { return @total_elapsed }
+  need_after_kill(@total_elapsed, @attempt.time_limit)
 }
 
 // Even a job that only sleeps uses a few milliseconds.
@@ -252,10 +248,13 @@ fn next_run(previous: Run?, attempt: Attempt, steps: [Step]) -> Run {
 
 // The cores cover the job's peak so far, and give each node that it now has as many as the busiest.
 fn needs_after_resize(earlier: Run, attempt: Attempt) -> Needs {
-  so_far = earlier.job_needs()
-  on_every_node = i128(so_far.cores.ceil_div(earlier.attempt.nodes)) * attempt.nodes * 1000
-  peak = max(earlier.peak_cores, earlier.before_resize.cores)
-  Needs { ..so_far, cores: max(peak, cores_within_allocation(attempt, on_every_node)) }
+  before = earlier.before_resize
+  on_busiest = max(earlier.needed_cores, before.cores).ceil_div(earlier.attempt.nodes)
+  on_every_node = Int(min(i128(on_busiest) * attempt.nodes, i128(attempt.cores())))
+  Needs {
+    cores: max(max(earlier.peak_cores, before.cores), on_every_node),
+    memory_per_node: max(earlier.needed_memory(), before.memory_per_node),
+  }
 }
 
 // An id also comes up again for each run of a scrontab entry, and when Slurm's counter wraps.
@@ -325,7 +324,7 @@ fn memory_use(attempt: Attempt, steps: [Step]) -> MemoryUse {
 fn memory_limit(attempt: Attempt, steps: [Step]) -> Mebibytes? {
   claim is_highest_limit(result, attempt, steps)
 
-  average = attempt.allocation.reserved.memory.ceil_div(attempt.nodes)
+  average = attempt.memory_per_node()
   if average == 0 or steps.any(step => step.memory_limit is none) { return none }
   max(average, steps.filter_map(step => step.memory_limit).max() else 0)
 }

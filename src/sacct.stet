@@ -40,6 +40,9 @@ pub data Attempt {
 
 pub fn Attempt.cores(self) -> Int { @allocation.reserved.millicores / 1000 }
 
+// The average that it was allocated, rounded up.
+pub fn Attempt.memory_per_node(self) -> Mebibytes { @allocation.reserved.memory.ceil_div(@nodes) }
+
 // The cores that it kept busy over its whole time, rounded up.
 pub fn Attempt.average_cores(self) -> Amount {
   if @elapsed == 0 { 0 } else { @cpu_time.ceil_div(@elapsed) }

@@ -1,6 +1,7 @@
 // Works out a smaller request for a workload, from what its runs show about each limit.
-import ./advice { Advice, Evidence, Observation, Policy, Reason, advise }
-import ./runs { Needs, Run }
+import ./advice { Advice, Policy, Reason, advise }
+import ./needs { Evidence, Observation }
+import ./runs { Run }
 import ./units { Amount, PositiveAmount, unlimited }
 import ./workloads { Workload }
 
@@ -15,6 +16,7 @@ pub data Limit {
   largest_request: Amount,
   peak: Amount,
   advice: Advice,
+  held_by: Text,                // The job that needs most, or whose resize rules out a suggestion.
   capped_from: Amount? = none,  // The longer time that would be suggested if the queues allowed it.
 }
 
@@ -46,11 +48,12 @@ pub fn suggest(workload: Workload, policy: Policy) -> Suggestion {
   time = assess_time(workload, policy)
 
   // The job went on with another shape, so the rest of what it needed is in another workload.
-  if workload.runs.any(run => run.attempt.ending is :resized) {
+  resized = workload.runs.filter(run => run.attempt.ending is :resized)
+  if not resized.is_empty() {
     return Suggestion {
-      cores: cores.kept(:resized),
-      memory_per_node: memory_per_node.kept(:resized),
-      time: time.kept(:resized),
+      cores: cores.kept_for_resize(resized, observe_cores),
+      memory_per_node: memory_per_node.kept_for_resize(resized, observe_memory),
+      time: time.kept_for_resize(resized, observe_time),
     }
   }
 
@@ -124,73 +127,48 @@ pub proof fn a_run_never_supports_fewer_cores(
       and suggest(without, policy).cores.advice is :lower(other) {
     other <= cores
   }
+
+  if suggest(including, policy).cores.advice is :lower(cores)
+      and suggest(without, policy).cores.advice is :lower(other) {
+    prove cores % without.identity.shape.nodes == 0 and is_supported_cores(cores, including, policy)
+    prove is_least_cores(other, without, policy)
+  }
 }
 
 fn assess(observations: [Observation], step: PositiveAmount, policy: Policy) -> Limit {
   requests = observations.map(seen => seen.requested)
+  verdict = advise(observations, step, policy)
   Limit {
     least_request: requests.min() else panic("a workload has a run"),
     largest_request: requests.max() else panic("a workload has a run"),
-    peak: observations.map(seen => seen.used).max() else panic("a workload has a run"),
-    advice: advise(observations, step, policy),
+    peak: observations.map(seen => seen.peak).max() else panic("a workload has a run"),
+    advice: verdict.advice,
+    held_by: verdict.held_by else panic("a workload has a run"),
   }
 }
 
-// The peak is what's shown, but the advice goes by each run's need.
 fn assess_memory(workload: Workload, policy: Policy) -> Limit {
   claim if result.advice is :lower(memory) { is_supported_memory(memory, workload, policy) }
   claim if result.advice is :lower(memory) { is_least_memory(memory, workload, policy) }
   claim if result.advice is :keep(_) { not can_lower_memory(workload, policy) }
 
-  by_peak = workload.runs.map(run => observe_memory(run, run.memory.peak_per_node))
-  by_need = workload.runs.map(run => observe_memory(run, run.needed_memory()))
-  Limit {
-    ..assess(by_peak, memory_step, policy),
-    advice: across_resizes(
-      advise(by_need, memory_step, policy),
-      memory_for_whole_jobs(workload, policy),
-    ),
-  }
-}
-
-fn memory_for_whole_jobs(workload: Workload, policy: Policy) -> Advice {
-  claim if result is :lower(memory) { is_supported_memory(memory, workload, policy) }
-  claim if result is :lower(memory) { is_least_memory(memory, workload, policy) }
-  claim if result is :keep(_) { not can_lower_memory(workload, policy) }
-
-  observations = workload.runs.map(run => observe_memory(run, run.job_needs().memory_per_node))
+  observations = workload.runs.map(run => observe_memory(run))
   prove every memory: Amount {
     if is_enough_memory(memory, workload, policy) {
-      observations.all(seen => seen.has_room_in(memory, policy))
+      observations.all(seen => advice.has_room_in(seen, memory, policy))
     }
   }
 
-  advise(observations, memory_step, policy)
+  assess(observations, memory_step, policy)
 }
 
-// The same goes for cores.
 fn assess_cores(workload: Workload, policy: Policy) -> Limit {
   claim result.largest_request == workload.identity.shape.cores
   claim if result.advice is :lower(cores) {
     is_supported_cores(cores, workload, policy) and is_least_cores(cores, workload, policy)
   }
 
-  nodes = workload.identity.shape.nodes
-  by_peak = assess(workload.runs.map(run => observe_cores(run, run.peak_cores)), nodes, policy)
-  by_need = advise(workload.runs.map(run => observe_cores(run, run.needed_cores)), nodes, policy)
-  by_job =
-    advise(workload.runs.map(run => observe_cores(run, run.job_needs().cores)), nodes, policy)
-  is_held_by_node = by_need is :keep(:needed) and by_peak.advice is not :keep(:needed)
-  Limit {
-    ..by_peak,
-    advice: across_resizes(if is_held_by_node { :keep(:busiest_node) } else { by_need }, by_job),
-  }
-}
-
-// A resize is the reason only if the workload's own runs would allow less.
-fn across_resizes(by_own_runs: Advice, by_whole_jobs: Advice) -> Advice {
-  if by_whole_jobs is :lower(_) { return by_whole_jobs }
-  if by_own_runs is :lower(_) { :keep(:resized) } else { by_own_runs }
+  assess(workload.runs.map(run => observe_cores(run)), workload.identity.shape.nodes, policy)
 }
 
 // This takes the workload to keep all of its cores.
@@ -201,7 +179,25 @@ fn assess_time(workload: Workload, policy: Policy) -> Limit {
   }
 
   observations = workload.runs.map(run => observe_time(run))
-  assess(observations, time_step, policy).capped(policy.max_time, observations)
+  prove observations.count(seen => seen.evidence is :sufficed)
+    == workload.runs.count(run => succeeded(run))
+  prove every time: units.FiniteAmount {
+    is_enough_time_on(workload.identity.shape.cores, time, workload, policy)
+      == observations.all(seen => advice.has_room_in(seen, time, policy))
+  }
+
+  uncapped = assess(observations, time_step, policy)
+  prove if uncapped.advice is :lower(time) {
+    is_least_time_on(workload.identity.shape.cores, time, workload, policy)
+  }
+
+  prove if uncapped.advice is :lower(time) { is_supported_time(time, workload, policy) }
+  prove if uncapped.advice is :lower(time) { is_safe_time(time, workload) }
+  prove every time: units.FiniteAmount {
+    is_safe_time(time, workload) == observations.all(seen => seen.need <= time)
+  }
+
+  uncapped.capped(policy.max_time, observations)
 }
 
 fn assess_time_on(fewer: Amount, workload: Workload, policy: Policy) -> Limit {
@@ -211,10 +207,25 @@ fn assess_time_on(fewer: Amount, workload: Workload, policy: Policy) -> Limit {
   claim if result.advice is :lower(time) { has_time_for_bursts(fewer, time, workload) }
 
   highest = highest_pace(workload)
-  slower = workload.runs.map(run => Observation {
-    ..observe_time(run),
-    used: slowed(run.total_elapsed, highest, workload.identity.shape.cores, fewer),
-  })
+  requested = workload.identity.shape.cores
+  slower = workload.runs.map(
+    run => observe_taking(run, slowed(run.total_elapsed, highest, requested, fewer))
+  )
+  prove slower.count(seen => seen.evidence is :sufficed)
+    == workload.runs.count(run => succeeded(run))
+
+  prove every at, run in workload.runs {
+    every time: Int {
+      if time < unlimited {
+        advice.has_room_in(slower[at], time, policy)
+          == (policy.leaves_headroom(time, least_time(run))
+            and policy.leaves_headroom(
+              time,
+              seconds_on(fewer, requested, run.total_elapsed, highest),
+            ))
+      }
+    }
+  }
 
   uncapped = assess(slower, time_step, policy)
   spec time = if uncapped.advice is :lower(amount) { amount } else { 0 }
@@ -223,6 +234,8 @@ fn assess_time_on(fewer: Amount, workload: Workload, policy: Policy) -> Limit {
   // One step less isn't enough, so the time is the least.
   proof highest_pace_is_enough(fewer, time - time_step, workload, policy, highest)
 
+  prove if uncapped.advice is :lower(_) { time < unlimited }
+  prove if uncapped.advice is :lower(_) { is_enough_time_on(fewer, time, workload, policy) }
   prove if uncapped.advice is :lower(_) { is_least_time_on(fewer, time, workload, policy) }
   prove if uncapped.advice is :lower(_) { is_supported_time(time, workload, policy) }
   prove if uncapped.advice is :lower(_) { is_safe_time(time, workload) }
@@ -238,12 +251,19 @@ fn Limit.kept(self, reason: Reason) -> Limit {
   Limit { ..self, advice: :keep(reason), capped_from: none }
 }
 
+// It's held by the job whose resized run ended last.
+fn Limit.kept_for_resize(self, resized: [Run], observe: fn(Run) -> Observation) -> Limit {
+  last = resized.min_by(run => (-run.attempt.span.end, observe(run).tie_break()))
+    else panic("a run was resized")
+  Limit { ..@kept(:resized), held_by: last.attempt.id }
+}
+
 // A cap may take away the headroom, but nothing that one of `must_fit` needs.
 fn Limit.capped(self, max_time: PositiveAmount?, must_fit: [Observation]) -> Limit {
   cap = max_time else return self
   :lower(time) = @advice else return self
   if time <= cap { return self }
-  if must_fit.any(seen => seen.need() > cap) { return @kept(:over_max_time) }
+  if must_fit.any(seen => seen.need > cap) { return @kept(:over_max_time) }
   Limit { ..self, advice: :lower(cap), capped_from: time }
 }
 
@@ -291,58 +311,42 @@ fn slowed(seconds: Amount, busy: Amount, requested: Amount, fewer: Amount) -> Am
   seconds + Int(extra)
 }
 
-// The id of the run that needs most of each thing, or else of the last that was resized.
-pub data NeediestJobs { cores: Text, memory_per_node: Text, time: Text }
-
-pub fn neediest_jobs(workload: Workload, request: Suggestion) -> NeediestJobs {
-  NeediestJobs {
-    cores: neediest_job(workload, run => observe_cores(run, request.cores.needs_of(run).cores)),
-    memory_per_node: neediest_job(
-      workload,
-      run => observe_memory(run, request.memory_per_node.needs_of(run).memory_per_node),
-    ),
-    time: neediest_job(workload, observe_time),
-  }
-}
-
-// The needs that the limit's reason goes by.
-fn Limit.needs_of(self, run: Run) -> Needs {
-  if @advice is :keep(:resized) { return run.job_needs() }
-  Needs { cores: run.needed_cores, memory_per_node: run.needed_memory() }
-}
-
-fn neediest_job(workload: Workload, observe: fn(Run) -> Observation) -> Text {
-  neediest = workload.runs.min_by(run => {
-    seen = observe(run)
-    end = run.attempt.span.end
-    rank = if run.attempt.ending is :resized { (0, -end) } else { (1, -seen.need()) }
-    (rank, seen.evidence is not :killed, -end, run.attempt.id[..])
-  })
-
-  neediest?.attempt.id else panic("a workload has a run")
-}
-
-fn observe_memory(run: Run, used: Amount) -> Observation {
+fn observe_memory(run: Run) -> Observation {
   Observation {
-    requested: run.attempt.allocation.reserved.memory.ceil_div(run.attempt.nodes),
-    used,
+    job: run.attempt.id,
+    end: run.attempt.span.end,
     evidence: evidence(run, is_killed: run.memory.is_exceeded, is_measured: run.memory.is_measured),
+    requested: run.attempt.memory_per_node(),
+    peak: run.memory.peak_per_node,
+    need: run.needed_memory(),
+    need_before_resize: run.before_resize.memory_per_node,
   }
 }
 
-fn observe_time(run: Run) -> Observation {
+fn observe_time(run: Run) -> Observation { observe_taking(run, run.total_elapsed) }
+
+// As if it took this long. A restart's time already counts from its first attempt, so it has no
+// need from before a resize.
+fn observe_taking(run: Run, seconds: Amount) -> Observation {
   Observation {
-    requested: run.attempt.time_limit else unlimited,
-    used: run.total_elapsed,
+    job: run.attempt.id,
+    end: run.attempt.span.end,
     evidence: evidence(run, is_killed: run.attempt.ending is :out_of_time, is_measured: true),
+    requested: run.attempt.time_limit else unlimited,
+    peak: seconds,
+    need: max(run.needed_time(), seconds),
   }
 }
 
-fn observe_cores(run: Run, used: Amount) -> Observation {
+fn observe_cores(run: Run) -> Observation {
   Observation {
-    requested: run.attempt.cores(),
-    used,
+    job: run.attempt.id,
+    end: run.attempt.span.end,
     evidence: evidence(run, is_killed: false, is_measured: run.is_cpu_measured()),
+    requested: run.attempt.cores(),
+    peak: run.peak_cores,
+    need: run.needed_cores,
+    need_before_resize: run.before_resize.cores,
   }
 }
 

@@ -1,8 +1,7 @@
-import ./samples { Line, hour, records_of }
+import ./samples { Line, hour, records_of, workload_of }
 
 fn suggest_for(lines: [Line], headroom: advice.Percent = 20) -> Suggestion {
-  [workload] = workloads.group(runs.assemble(records_of(lines))) else panic("expected one")
-  suggest(workload, Policy { headroom, min_runs: 1 })
+  suggest(workload_of(lines), Policy { headroom, min_runs: 1 })
 }
 
 // It keeps all of its 8 cores busy, and uses 1G of 16G and 1 hour of 10.
@@ -10,8 +9,14 @@ const busy = Line { cpu: "08:00:00", rss: "1G" }
 
 test "memory and time come down to the peak plus headroom" {
   suggestion = suggest_for([busy, Line { ..busy, id: "2", rss: "5G", tres: "cpu=8,mem=8G,node=1" }])
-  expect suggestion.memory_per_node
-    == Limit { least_request: 8192, largest_request: 16_384, peak: 5120, advice: :lower(6144) }
+  expect suggestion.memory_per_node == Limit {
+    least_request: 8192,
+    largest_request: 16_384,
+    peak: 5120,
+    advice: :lower(6144),
+    held_by: "2",
+  }
+
   expect suggestion.time.advice == :lower(75 * 60)
   expect suggestion.cores.advice == :keep(:needed)
 }
@@ -142,7 +147,7 @@ test "memory that was never measured isn't lowered" {
 }
 
 fn capped_at(minutes: Int, lines: [Line]) -> Suggestion {
-  suggest(samples.workload_of(lines), Policy { headroom: 20, min_runs: 1, max_time: minutes * 60 })
+  suggest(workload_of(lines), Policy { headroom: 20, min_runs: 1, max_time: minutes * 60 })
 }
 
 test "a cap takes away some or all of the headroom, and changes nothing else" {
@@ -431,11 +436,20 @@ test "no node is left with fewer cores than it kept busy" (all: DrawnRuns, nodes
   }
 }
 
+data NeediestJobs { cores: Text, memory_per_node: Text, time: Text }
+
+fn Suggestion.jobs(self) -> NeediestJobs {
+  NeediestJobs {
+    cores: @cores.held_by,
+    memory_per_node: @memory_per_node.held_by,
+    time: @time.held_by,
+  }
+}
+
 // The order of the records mustn't matter.
 fn neediest_of(lines: [Line]) -> NeediestJobs {
-  request = suggest_for(lines)
-  jobs = neediest_jobs(samples.workload_of(lines), request)
-  expect neediest_jobs(samples.workload_of(lines.reversed()), request) == jobs
+  jobs = suggest_for(lines).jobs()
+  expect suggest_for(lines.reversed()).jobs() == jobs
   jobs
 }
 
@@ -538,7 +552,8 @@ test "memory is just above the most that any of a killed run's records had on a 
   }
 
   var expected = 256
-  if is_killed_itself or steps.any(((_, ending)) => ending is :out_of_memory) {
+  is_killed = is_killed_itself or steps.any(((_, ending)) => ending is :out_of_memory)
+  if is_killed {
     for share in [own_share] + steps.map(((each, _)) => each) {
       while (expected - 1) * share.nodes < share.memory() { expected += 256 }
     }
@@ -549,6 +564,7 @@ test "memory is just above the most that any of a killed run's records had on a 
     largest_request: 64 * 1024,
     peak: 1,
     advice: :lower(expected),
+    held_by: if is_killed { "2" } else { "1" },
   }
 }
 
@@ -607,10 +623,9 @@ test "the job that's named for a resize is the one that needed most before it" {
   ]
   workload = workloads.group(runs.assemble(records_of(lines)))[1]
   request = suggest(workload, Policy { headroom: 20, min_runs: 1 })
-  expect request.cores.advice == :keep(:resized)
-    and request.memory_per_node.advice == :keep(:resized)
-  expect neediest_jobs(workload, request)
-    == NeediestJobs { cores: "1", memory_per_node: "1", time: "1" }
+  expect request.cores.advice == :keep(:earlier_part)
+    and request.memory_per_node.advice == :keep(:earlier_part)
+  expect request.jobs() == NeediestJobs { cores: "1", memory_per_node: "1", time: "1" }
 
   // The workload's own reasons come first.
   few = suggest(workload, Policy { headroom: 20, min_runs: 3 })
@@ -628,5 +643,5 @@ test "kills before a resize tie if neither limit is known, for whatever reason" 
     Line { id: "2", start: hour, seconds: 2 * hour, rss: "1G" },
   ])))[1]
   request = suggest(workload, Policy { headroom: 20, min_runs: 1 })
-  expect neediest_jobs(workload, request).memory_per_node == "2"
+  expect request.jobs().memory_per_node == "2"
 }

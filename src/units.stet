@@ -10,6 +10,7 @@ pub type Mebibytes = Int where 0 <= it <= 1 << 40
 // A count, seconds or mebibytes, or an estimate of up to twice as much.
 pub type Amount = Int where 0 <= it <= unlimited
 pub type PositiveAmount = Amount where it >= 1
+pub type FiniteAmount = Amount where it < unlimited
 
 pub const unlimited = 1 << 41
 
