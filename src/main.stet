@@ -10,10 +10,11 @@ import ./advice { Percent, Policy }
 import ./columns { BadLine, bad_line }
 import ./nodes { Nodes }
 import ./plan
+import ./records { Records }
 import ./render
 import ./report { Period, Ranking, Settings }
 import ./runs { BadJob }
-import ./sacct { Draft, Records }
+import ./sacct { Draft }
 import ./units { PositiveCount, QueueLimit }
 
 // Ranks each lab's workloads by what they reserved but didn't use, and suggests smaller requests.

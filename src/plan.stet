@@ -2,9 +2,9 @@
 import zone { Zone }
 import ./advice { Policy }
 import ./calendar { Calendar }
+import ./records { Records }
 import ./report { Ranking, Settings }
 import ./runs
-import ./sacct { Records }
 import ./savings { Ledger }
 import ./suggestions { Suggestion }
 import ./workloads { Identity, Workload }

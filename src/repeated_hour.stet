@@ -2,7 +2,7 @@
 // depends on its other records, so it waits until every export has been read.
 import ./calendar { Span }
 import ./nodes { NodeId }
-import ./sacct { Attempt, History, Step }
+import ./records { Attempt, History, Step }
 import ./timestamps { Timing }
 import ./units { Milliseconds }
 

@@ -5,8 +5,8 @@ import ./advice { Policy }
 import ./calendar { Calendar, Span }
 import ./charges { Charge, Measure, Usage }
 import ./footprint { Resource }
+import ./records { Records }
 import ./runs { Run }
-import ./sacct { Records }
 import ./suggestions { Suggestion }
 import ./workloads { Identity, Workload }
 

@@ -2,7 +2,7 @@
 import ./calendar { Span }
 import ./needs { need_after_kill }
 import ./nodes { NodeId, NodeSet }
-import ./sacct { Attempt, BusyCores, History, Records, Step }
+import ./records { Attempt, BusyCores, History, Records, Step }
 import ./units { Amount, Mebibytes, Seconds }
 
 part run_terms, proofs/runs

@@ -2,11 +2,13 @@
 import zone { Zone }
 import ./calendar { Instant, Span }
 import ./columns { Header, Row, bad_line }
-import ./footprint { Allocation, Resources }
+import ./footprint { Allocation }
 import ./nodes { NodeSet, Nodes }
+import ./records { Attempt, BusyCores, Ending, History, Records, Step }
 import ./repeated_hour { AttemptRecord, Details, StepRecord, Unsettled }
 import ./timestamps { Timing }
-import ./units { Amount, Count, Mebibytes, PositiveCount, Seconds }
+import ./tres
+import ./units { Mebibytes }
 
 const required_columns: [Str; 15] = [
   "JobID", "User", "Account", "JobName", "Partition", "State", "Start", "End", "Elapsed",
@@ -18,77 +20,6 @@ const other_free_text: List<Text> = [
   "AdminComment", "Comment", "Constraints", "Container", "Extra", "Licenses", "StdErr", "StdIn",
   "StdOut", "SubmitLine", "SystemComment", "WCKey", "WorkDir",
 ]
-
-pub type Ending = completed | out_of_memory | out_of_time | resized | stopped
-
-// One attempt at a job or an array task. A job that restarts has several, with the same id.
-pub data Attempt {
-  id: Text,
-  user: Text,
-  lab: Text,
-  name: Text,
-  partition: Text,
-  ending: Ending,
-  span: Span,
-  elapsed: Seconds,  // This leaves out any time for which the job was suspended.
-  time_limit: Seconds?,
-  nodes: PositiveCount,
-  allocation: Allocation,
-  cpu_time: Seconds,  // sacct has already added up the steps for this.
-  max_rss: Mebibytes?,
-}
-
-pub fn Attempt.cores(self) -> Int { @allocation.reserved.millicores / 1000 }
-
-// The average that it was allocated, rounded up.
-pub fn Attempt.memory_per_node(self) -> Mebibytes { @allocation.reserved.memory.ceil_div(@nodes) }
-
-// The cores that it kept busy over its whole time, rounded up.
-pub fn Attempt.average_cores(self) -> Amount {
-  if @elapsed == 0 { 0 } else { @cpu_time.ceil_div(@elapsed) }
-}
-
-// Only a job that was stopped as it began can start again in that second, so two records that tie
-// here are of the same run.
-pub fn Attempt.order(self) -> (Int, Int) {
-  is_false_start = @span.seconds() == 0 and @ending is :stopped | :resized
-  (@span.start, if is_false_start { 0 } else { 1 })
-}
-
-// A step has no allocation and no CPU time here, so that nothing can count them on top of its
-// job's. It has only what goes into the job's peaks.
-pub data Step {
-  name: Text,
-  span: Span,
-  busy: BusyCores?,
-  lacks_cpu_time: Bool,  // It finished and took time, but its TotalCPU is empty.
-  memory_per_node: Mebibytes?,
-  memory_limit: Mebibytes?,  // On each node. It's 0 if none is listed, and none if it's unreadable.
-  is_out_of_memory: Bool,
-  is_finished: Bool,  // If not, it has no readings, and its span is its time so far.
-}
-
-// What a step kept busy on all of its nodes together.
-pub data BusyCores { millicores: Size, nodes: Frozen<NodeSet> }
-
-// The finished attempts under one job id, and the steps that have started.
-pub data History {
-  attempts: List<Attempt> = [],
-  steps: List<Step> = [],
-  unfinished_start: Instant? = none,  // Of the latest attempt that an export caught while it ran.
-  labs: Set<Text> = Set(),            // The Account of each record, until an attempt has finished.
-}
-
-pub data Records { by_job: Map<Text, History> = Map() }
-
-// Counts the jobs that are still going or never started, or of which only steps were read. With a
-// lab, it counts just those that have a record with that Account.
-pub fn Records.unfinished(self, lab: Str? = none) -> Int {
-  @by_job.count((_, history) => {
-    is_wanted = if lab is some(name) { history.labs.has(name) } else { true }
-    is_wanted and history.attempts.is_empty()
-  })
-}
 
 // What the exports have given so far. A record in the hour that comes twice waits for the rest.
 pub type Draft { records: Records, unsettled: Map<Text, Unsettled> }
@@ -182,7 +113,7 @@ fn is_still_going(state: Str) -> Bool { state is "PENDING" | "RUNNING" | "SUSPEN
 fn was_allocated(row: Row) -> Bool { row.text("NodeList") != "None assigned" }
 
 fn Reader.read_attempt(self, row: Row) -> AttemptRecord {
-  reserved = row.parse("AllocTRES", parse_resources)
+  reserved = row.parse("AllocTRES", tres.parse_resources)
   capacity = @nodes.capacity(row.text("NodeList"))
   if not reserved.fits_in(capacity) {
     fail bad_line("the job holds more than the nodes file gives {row.text("NodeList")}")
@@ -201,7 +132,7 @@ fn Reader.read_attempt(self, row: Row) -> AttemptRecord {
     span: timing.first_best(),
     elapsed: row.parse("Elapsed", units.parse_duration),
     time_limit: if has_limit { row.parse("Timelimit", units.parse_duration) } else { none },
-    nodes: row.parse("AllocTRES", parse_node_count),
+    nodes: row.parse("AllocTRES", tres.parse_node_count),
     allocation: Allocation { reserved, capacity },
     cpu_time: row.parse("TotalCPU", units.parse_duration),
     max_rss: read_max_rss(row),
@@ -234,7 +165,7 @@ fn read_step(
     lacks_cpu_time: row.text("TotalCPU").is_empty()
       and row.parse("Elapsed", units.parse_duration) > 0,
     memory_per_node: read_step_memory(row),
-    memory_limit: parse_memory_per_node(row.text("AllocTRES")),
+    memory_limit: tres.parse_memory_per_node(row.text("AllocTRES")),
     is_out_of_memory: row.parse("State", parse_ending) is :out_of_memory,
     is_finished: true,
   }
@@ -256,7 +187,7 @@ fn Reader.read_unfinished_step(self, row: Row, name: Str) -> StepRecord {
     busy: none,
     lacks_cpu_time: false,
     memory_per_node: none,
-    memory_limit: parse_memory_per_node(row.text("AllocTRES")),
+    memory_limit: tres.parse_memory_per_node(row.text("AllocTRES")),
     is_out_of_memory: parse_ending(row.text("State")) is some(:out_of_memory),
     is_finished: false,
   }
@@ -284,7 +215,7 @@ fn read_busy_millicores(row: Row) -> Size? {
 fn read_step_memory(row: Row) -> Mebibytes? {
   largest_task = try read_max_rss(row)
   tasks = row.parse("NTasks", units.parse_positive_count)
-  tasks_per_node = tasks.ceil_div(row.parse("AllocTRES", parse_node_count))
+  tasks_per_node = tasks.ceil_div(row.parse("AllocTRES", tres.parse_node_count))
   memory = Mebibytes.of(i128(largest_task) * tasks_per_node)
     else fail bad_line("the step's memory is impossibly large")
   memory
@@ -318,45 +249,4 @@ fn parse_ending(state: Str) -> Ending? {
     "RESIZING" => :resized
     else => none
   }
-}
-
-// Reads a list such as billing=8,cpu=8,gres/gpu:a100=1,gres/gpu=1,mem=32G,node=1.
-fn parse_resources(tres: Str) -> Resources? {
-  Resources {
-    millicores: (try units.parse_positive_count(try tres_value(tres, "cpu"))) * 1000,
-    memory: try units.parse_memory(tres_value(tres, "mem") else "0"),
-    gpus: try parse_gpus(tres),
-  }
-}
-
-// A cluster may account for GPUs in total, by type, or both.
-fn parse_gpus(tres: Str) -> Count? {
-  if tres_value(tres, "gres/gpu") is some(total) { return units.parse_count(total) }
-
-  var gpus: Count = 0
-  for entry in tres.split(',') {
-    if not entry.starts_with("gres/gpu:") { continue }
-    (_, count) = entry.cut('=')
-    gpus = try Count.of(gpus + try units.parse_count(try count))
-  }
-
-  gpus
-}
-
-fn parse_memory_per_node(tres: Str) -> Mebibytes? {
-  memory = tres_value(tres, "mem") else return 0
-  (try units.parse_memory(memory)).ceil_div(try parse_node_count(tres))
-}
-
-fn parse_node_count(tres: Str) -> PositiveCount? {
-  units.parse_positive_count(try tres_value(tres, "node"))
-}
-
-fn tres_value(tres: Str, wanted: Str) -> Str? {
-  for entry in tres.split(',') {
-    (name, value) = entry.cut('=')
-    if name == wanted { return value }
-  }
-
-  none
 }

@@ -1,4 +1,5 @@
 import ./columns { BadLine }
+import ./footprint { Resources }
 import ./samples { Line, export, read_export, records_of }
 
 const real_lines = """

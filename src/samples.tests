@@ -4,8 +4,9 @@ import tzdata
 import zone { Zone }
 import ./calendar { Calendar, Span }
 import ./nodes { Nodes }
+import ./records { Records }
 import ./runs
-import ./sacct { Draft, Reader, Records }
+import ./sacct { Draft, Reader }
 import ./workloads { Workload }
 
 pub const nodes_file = """

@@ -1,7 +1,7 @@
 // Groups runs into recurring workloads, by owner, name and shape.
 import uuid
+import ./records { Attempt }
 import ./runs { Run }
-import ./sacct { Attempt }
 import ./units { Count, PositiveCount }
 
 // Memory and time are left out, so that a job that's resubmitted with more stays with the run that

@@ -1,0 +1,43 @@
+// Reads a record's AllocTRES, a list such as billing=8,cpu=8,gres/gpu=1,mem=32G,node=1.
+import ./footprint { Resources }
+import ./units { Count, Mebibytes, PositiveCount }
+
+pub fn parse_resources(tres: Str) -> Resources? {
+  Resources {
+    millicores: (try units.parse_positive_count(try value_of(tres, "cpu"))) * 1000,
+    memory: try units.parse_memory(value_of(tres, "mem") else "0"),
+    gpus: try parse_gpus(tres),
+  }
+}
+
+// A cluster may account for GPUs in total, by type, or both.
+fn parse_gpus(tres: Str) -> Count? {
+  if value_of(tres, "gres/gpu") is some(total) { return units.parse_count(total) }
+
+  var gpus: Count = 0
+  for entry in tres.split(',') {
+    if not entry.starts_with("gres/gpu:") { continue }
+    (_, count) = entry.cut('=')
+    gpus = try Count.of(gpus + try units.parse_count(try count))
+  }
+
+  gpus
+}
+
+pub fn parse_memory_per_node(tres: Str) -> Mebibytes? {
+  memory = value_of(tres, "mem") else return 0
+  (try units.parse_memory(memory)).ceil_div(try parse_node_count(tres))
+}
+
+pub fn parse_node_count(tres: Str) -> PositiveCount? {
+  units.parse_positive_count(try value_of(tres, "node"))
+}
+
+fn value_of(tres: Str, wanted: Str) -> Str? {
+  for entry in tres.split(',') {
+    (name, value) = entry.cut('=')
+    if name == wanted { return value }
+  }
+
+  none
+}
