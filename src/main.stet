@@ -8,13 +8,14 @@ import time { YearMonth }
 import zone { Zone }
 import ./advice { Percent, Policy }
 import ./columns { BadLine, bad_line }
+import ./drafts { Draft }
 import ./nodes { Nodes }
 import ./plan
 import ./records { Records }
 import ./render
 import ./report { Period, Ranking, Settings }
 import ./runs { BadJob }
-import ./sacct { Draft }
+import ./sacct
 import ./units { PositiveCount, QueueLimit }
 
 // Ranks each lab's workloads by what they reserved but didn't use, and suggests smaller requests.

@@ -13,7 +13,12 @@ pub data Details { state: Text, nodes: List<NodeId>, cpu_time: Milliseconds, max
 // It has details only if its Start is in that hour.
 pub data AttemptRecord { attempt: Attempt, details: Details?, timing: Timing }
 
+// Even in seconds, a record in that hour waits, since one in local time may repeat it.
+pub fn AttemptRecord.is_settled(self) -> Bool { @timing.is_certain() and @details is none }
+
 pub data StepRecord { step: Step, timing: Timing }
+
+pub fn StepRecord.is_settled(self) -> Bool { @timing.is_certain() }
 
 // The records of one job that aren't yet in its history.
 pub data Unsettled { attempts: Set<AttemptRecord> = Set(), steps: List<StepRecord> = [] }

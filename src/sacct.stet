@@ -2,13 +2,14 @@
 import zone { Zone }
 import ./calendar { Instant, Span }
 import ./columns { Header, Row, bad_line }
+import ./drafts { Draft, Record }
 import ./footprint { Allocation }
 import ./nodes { NodeSet, Nodes }
-import ./records { Attempt, BusyCores, Ending, History, Records, Step }
-import ./repeated_hour { AttemptRecord, Details, StepRecord, Unsettled }
+import ./records { Attempt, BusyCores, Ending, Step }
+import ./repeated_hour { AttemptRecord, Details, StepRecord }
 import ./timestamps { Timing }
 import ./tres
-import ./units { Mebibytes }
+import ./units { Mebibytes, Seconds }
 
 const required_columns: [Str; 15] = [
   "JobID", "User", "Account", "JobName", "Partition", "State", "Start", "End", "Elapsed",
@@ -21,66 +22,27 @@ const other_free_text: List<Text> = [
   "StdOut", "SubmitLine", "SystemComment", "WCKey", "WorkDir",
 ]
 
-// What the exports have given so far. A record in the hour that comes twice waits for the rest.
-pub type Draft { records: Records, unsettled: Map<Text, Unsettled> }
-
-pub fn Draft.new() -> Draft { Draft { records: Records {}, unsettled: Map() } }
-
-pub fn Draft.finish(take self) -> Records {
-  var records = take @records
-  for id, waiting in @unsettled {
-    waiting.add_to(edit records.by_job.get_or_insert(id, History {}))
-  }
-
-  records
-}
-
 // A job may run thousands of steps on thousands of nodes, so those with one NodeList share a set.
 type NodeSets = Map<Text, Frozen<NodeSet>>
 
+type RowReader { nodes: read Nodes, local: read Zone, sets: NodeSets = Map() }
+
 // Reads one file.
-pub type Reader { nodes: read Nodes, local: read Zone, header: Header?, sets: NodeSets = Map() }
+pub type Reader { header: Header?, rows: RowReader }
 
-pub fn Reader.new(nodes: Nodes, local: Zone) -> Reader { Reader { nodes, local, header: none } }
+pub fn Reader.new(nodes: Nodes, local: Zone) -> Reader {
+  Reader { header: none, rows: RowReader { nodes, local } }
+}
 
+// The first line is a header. Several exports may be joined into one file, so a later one can be.
 pub fn Reader.add_line(edit self, line: Str, edit draft: Draft) {
-  if is_header(line) { @header = none }  // Several exports may be joined into one file.
-  header = @header else {
+  if @header is some(header) and not is_header(line) {
+    row = split_row(header, line)
+    (id, step_name) = row.text("JobID").cut('.')
+    draft.add(id, row.text("Account"), @rows.read_record(row, step_name))
+  } else {
     @header = Header(line, required_columns)
-    return
   }
-
-  row = header.row(line, free_text: "JobName")
-  if row.text("JobName").has('|') { check_bars_are_in_name(header, row) }
-  (id, step_name) = row.text("JobID").cut('.')
-  edit history = draft.records.by_job.get_or_insert(id, History {})
-  if has_time(row, "Start") {
-    if step_name is some(name) {
-      record = if has_ended(row) {
-        read_step(row, name, @read_timing(row), @nodes, edit @sets)
-      } else {
-        @read_unfinished_step(row, name)
-      }
-
-      if record.timing.is_certain() {
-        history.steps.push(record.step)
-      } else {
-        draft.unsettled.get_or_insert(id, Unsettled {}).steps.push(record)
-      }
-    } else if was_allocated(row) and has_ended(row) {
-      record = @read_attempt(row)
-      if record.timing.is_certain() and record.details is none {
-        history.attempts.push(record.attempt)
-      } else {
-        draft.unsettled.get_or_insert(id, Unsettled {}).attempts.add(record)
-      }
-    } else if was_allocated(row) {
-      start = @read_times(row, "Start")[0]
-      history.unfinished_start = max(start, history.unfinished_start else start)
-    }
-  }
-
-  if history.attempts.is_empty() { history.labs.add(row.text("Account")) }
 }
 
 // A name may hold any text, but a record always has a colon in its Elapsed. One that was cut off
@@ -91,6 +53,12 @@ fn is_header(line: Str) -> Bool {
   not before_id.bytes.any(byte => byte.is_digit())
 }
 
+fn split_row(header: Header, line: Str) -> Row {
+  row = header.row(line, free_text: "JobName")
+  if row.text("JobName").has('|') { check_bars_are_in_name(header, row) }
+  row
+}
+
 // A State that makes sense shows that all of the extra bars are on the name's side of it.
 fn check_bars_are_in_name(header: Header, row: Row) {
   has_state = is_still_going(row.text("State")) or parse_ending(row.text("State")) is not none
@@ -98,6 +66,17 @@ fn check_bars_are_in_name(header: Header, row: Row) {
     if header.has(column) and not (has_state and header.is_between("State", "JobName", column)) {
       fail bad_line("an extra | may be in {column}, so export without that column")
     }
+  }
+}
+
+fn RowReader.read_record(edit self, row: Row, step_name: Str?) -> Record {
+  if not has_time(row, "Start") { return :not_started }
+  match step_name {
+    some(name) if has_ended(row) => :step(@read_step(row, name))
+    some(name) => :step(@read_unfinished_step(row, name))
+    none if not was_allocated(row) => :not_started
+    none if has_ended(row) => :finished(@read_attempt(row))
+    none => :still_going(@read_times(row, "Start")[0])
   }
 }
 
@@ -112,7 +91,7 @@ fn is_still_going(state: Str) -> Bool { state is "PENDING" | "RUNNING" | "SUSPEN
 // A job that was canceled in the queue may still have a start and an end.
 fn was_allocated(row: Row) -> Bool { row.text("NodeList") != "None assigned" }
 
-fn Reader.read_attempt(self, row: Row) -> AttemptRecord {
+fn RowReader.read_attempt(self, row: Row) -> AttemptRecord {
   reserved = row.parse("AllocTRES", tres.parse_resources)
   capacity = @nodes.capacity(row.text("NodeList"))
   if not reserved.fits_in(capacity) {
@@ -130,7 +109,7 @@ fn Reader.read_attempt(self, row: Row) -> AttemptRecord {
     partition: row.text("Partition"),
     ending,
     span: timing.first_best(),
-    elapsed: row.parse("Elapsed", units.parse_duration),
+    elapsed: timing.elapsed,
     time_limit: if has_limit { row.parse("Timelimit", units.parse_duration) } else { none },
     nodes: row.parse("AllocTRES", tres.parse_node_count),
     allocation: Allocation { reserved, capacity },
@@ -141,7 +120,7 @@ fn Reader.read_attempt(self, row: Row) -> AttemptRecord {
   AttemptRecord { details: @read_details(row, attempt.span.start), attempt, timing }
 }
 
-fn Reader.read_details(self, row: Row, start: Instant) -> Details? {
+fn RowReader.read_details(self, row: Row, start: Instant) -> Details? {
   if not timestamps.comes_twice(start, @local) { return none }
   Details {
     state: row.text("State"),
@@ -151,19 +130,13 @@ fn Reader.read_details(self, row: Row, start: Instant) -> Details? {
   }
 }
 
-fn read_step(
-  row: Row,
-  name: Str,
-  take timing: Timing,
-  nodes: Nodes,
-  edit sets: NodeSets,
-) -> StepRecord {
+fn RowReader.read_step(edit self, row: Row, name: Str) -> StepRecord {
+  timing = @read_timing(row)
   step = Step {
     name,
     span: timing.first_best(),
-    busy: read_busy_cores(row, nodes, edit sets),
-    lacks_cpu_time: row.text("TotalCPU").is_empty()
-      and row.parse("Elapsed", units.parse_duration) > 0,
+    busy: @read_busy_cores(row, timing.elapsed),
+    lacks_cpu_time: row.text("TotalCPU").is_empty() and timing.elapsed > 0,
     memory_per_node: read_step_memory(row),
     memory_limit: tres.parse_memory_per_node(row.text("AllocTRES")),
     is_out_of_memory: row.parse("State", parse_ending) is :out_of_memory,
@@ -173,7 +146,7 @@ fn read_step(
   StepRecord { step, timing }
 }
 
-fn Reader.read_unfinished_step(self, row: Row, name: Str) -> StepRecord {
+fn RowReader.read_unfinished_step(self, row: Row, name: Str) -> StepRecord {
   starts = @read_times(row, "Start")
   elapsed = row.parse("Elapsed", units.parse_duration)
   spans = starts.map(start => {
@@ -196,18 +169,18 @@ fn Reader.read_unfinished_step(self, row: Row, name: Str) -> StepRecord {
 }
 
 // An idle step's NodeList isn't read.
-fn read_busy_cores(row: Row, nodes: Nodes, edit sets: NodeSets) -> BusyCores? {
-  millicores = try read_busy_millicores(row)
+fn RowReader.read_busy_cores(edit self, row: Row, elapsed: Seconds) -> BusyCores? {
+  millicores = try read_busy_millicores(row, elapsed)
   if millicores == 0 { return none }
   list = row.text("NodeList")
-  BusyCores { millicores, nodes: sets.get_or_insert_by(list, () => Frozen.of(nodes.set_of(list))) }
+  nodes = @sets.get_or_insert_by(list, () => Frozen.of(@nodes.set_of(list)))
+  BusyCores { millicores, nodes }
 }
 
 // TotalCPU covers all of the step's tasks. Its fraction matters, since a step may last one second.
-fn read_busy_millicores(row: Row) -> Size? {
+fn read_busy_millicores(row: Row, elapsed: Seconds) -> Size? {
   if row.text("TotalCPU").is_empty() { return none }
   cpu_milliseconds = row.parse("TotalCPU", units.parse_milliseconds)
-  elapsed = row.parse("Elapsed", units.parse_duration)
   if elapsed == 0 { none } else { cpu_milliseconds.ceil_div(elapsed) }
 }
 
@@ -225,11 +198,11 @@ fn read_max_rss(row: Row) -> Mebibytes? {
   if row.text("MaxRSS").is_empty() { none } else { row.parse("MaxRSS", units.parse_memory) }
 }
 
-fn Reader.read_times(self, row: Row, column: Str) -> List<Instant> {
+fn RowReader.read_times(self, row: Row, column: Str) -> List<Instant> {
   row.parse(column, text => timestamps.readings(text, @local))
 }
 
-fn Reader.read_timing(self, row: Row) -> Timing {
+fn RowReader.read_timing(self, row: Row) -> Timing {
   timing = timestamps.timing(
     @read_times(row, "Start"),
     @read_times(row, "End"),

@@ -1,5 +1,6 @@
 import ./columns { BadLine }
 import ./footprint { Resources }
+import ./records { History }
 import ./samples { Line, export, read_export, records_of }
 
 const real_lines = """

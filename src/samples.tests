@@ -3,10 +3,11 @@
 import tzdata
 import zone { Zone }
 import ./calendar { Calendar, Span }
+import ./drafts { Draft }
 import ./nodes { Nodes }
 import ./records { Records }
 import ./runs
-import ./sacct { Draft, Reader }
+import ./sacct { Reader }
 import ./workloads { Workload }
 
 pub const nodes_file = """
