@@ -40,15 +40,22 @@ pub fn Attempt.order(self) -> (Int, Int) {
   (@span.start, if is_false_start { 0 } else { 1 })
 }
 
-// A step has no allocation and no CPU time here, so that nothing can count them on top of its
-// job's. It has only what goes into the job's peaks.
+// The memory that AllocTRES allows on a node. To Slurm, a mem of 0 is the same as none.
+pub type MemoryLimit = per_node(Mebibytes) | unlisted | unreadable
+
+pub fn MemoryLimit.known(self) -> Mebibytes? {
+  if self is :per_node(limit) { limit } else { none }
+}
+
+// A step has only what goes into its run's peaks, needs and memory limit. It lacks the totals that
+// a job is charged by, so that nothing can count it on top of its job.
 pub data Step {
   name: Text,
   span: Span,
   busy: BusyCores?,
   lacks_cpu_time: Bool,  // It finished and took time, but its TotalCPU is empty.
   memory_per_node: Mebibytes?,
-  memory_limit: Mebibytes?,  // On each node. It's 0 if none is listed, and none if it's unreadable.
+  memory_limit: MemoryLimit,
   is_out_of_memory: Bool,
   is_finished: Bool,  // If not, it has no readings, and its span is its time so far.
 }

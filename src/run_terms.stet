@@ -40,14 +40,29 @@ spec fn share_of(node: NodeId, second: Int, span: Span, busy: BusyCores) -> Int 
 }
 
 // It's the most memory per node that the attempt's own record, or one of the steps', was allocated.
-// It's none only if the attempt lists no memory, or a step's couldn't be read.
-spec fn is_highest_limit(found: Mebibytes?, attempt: Attempt, steps: [Step]) -> Bool {
+// It's unknown only if the attempt lists no memory, or a step's couldn't be read.
+spec fn is_highest_limit(found: MemoryLimit, attempt: Attempt, steps: [Step]) -> Bool {
   whole = attempt.allocation.reserved.memory
-  limit = found else return whole == 0 or steps.any(step => step.memory_limit is none)
-  limit * attempt.nodes >= whole > 0
-    and (every step in steps { step.memory_limit is some(own) and limit >= own })
-    and ((limit - 1) * attempt.nodes < whole
-      or any step in steps { step.memory_limit is some(own) and limit == own })
+  match found {
+    :unlisted => whole == 0
+    :unreadable => steps.any(step => step.memory_limit is :unreadable)
+    :per_node(limit) => limit * attempt.nodes >= whole > 0
+      and (every step in steps { had_at_most(step, limit) })
+      and ((limit - 1) * attempt.nodes < whole
+        or any step in steps { step.memory_limit is :per_node(own) and limit == own })
+  }
+}
+
+// With this, a need that's above the limit is also above what the attempt asked for.
+pub spec fn is_at_least_average(found: MemoryLimit, attempt: Attempt) -> Bool {
+  opaque
+
+  :per_node(limit) = found else return true
+  limit >= attempt.allocation.reserved.memory.ceil_div(attempt.nodes) > 0
+}
+
+spec fn had_at_most(step: Step, limit: Int) -> Bool {
+  step.memory_limit is :unlisted or (step.memory_limit is :per_node(own) and own <= limit)
 }
 
 // The run's figures cover these steps in every second, and it's known to be killed if one of them
@@ -59,7 +74,7 @@ spec fn Run.covers(self, steps: [Step]) -> Bool {
   @memory.is_exceeded
       == (@attempt.ending is :out_of_memory or steps.any(step => step.is_out_of_memory))
     and @memory.peak_per_node >= (@attempt.max_rss else 0)
-    and is_highest_limit(@memory.limit_per_node, @attempt, steps)
+    and is_highest_limit(@memory.limit, @attempt, steps)
     and (every second: Int { @memory.peak_per_node >= memory_at(second, steps) })
     and (@peak_cores >= cores
       or every second: Int { @peak_cores * 1000 >= millicores_at(second, steps) })
@@ -76,7 +91,7 @@ pub spec fn Run.shows(self, step: Step) -> Bool {
   @memory.peak_per_node >= (step.memory_per_node else 0)
     and @peak_cores * 1000 >= min(step.busy?.millicores else 0, @attempt.cores() * 1000)
     and (@memory.is_exceeded or not step.is_out_of_memory)
-    and if @memory.limit_per_node is some(limit) { step.memory_limit is some(own) and limit >= own }
+    and if @memory.limit is :per_node(limit) { had_at_most(step, limit) }
 }
 
 // Whether the step falls to the attempt at this position, among attempts that are in order.

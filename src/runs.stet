@@ -2,29 +2,31 @@
 import ./calendar { Span }
 import ./needs { need_after_kill }
 import ./nodes { NodeId, NodeSet }
-import ./records { Attempt, BusyCores, History, Records, Step }
+import ./records { Attempt, BusyCores, History, MemoryLimit, Records, Step }
 import ./units { Amount, Mebibytes, Seconds }
 
 part run_terms, proofs/runs
 
-pub data Run {
-  attempt: Attempt,
-  peak_cores: Amount,
-  needed_cores: Amount,  // Enough for its busiest node, if each node gets as many.
-  memory: MemoryUse,
-  has_unseen_work: Bool,  // Its CPU time leaves out a step with no recorded end, or work over ssh.
-  is_restart: Bool,
+pub type Run {
+  pub readonly attempt: Attempt,
+  pub readonly peak_cores: Amount,
+  pub readonly needed_cores: Amount,  // Enough for its busiest node, if each node gets as many.
+  pub readonly memory: MemoryUse,
+  // Its CPU time leaves out a step with no recorded end, or work over ssh.
+  pub readonly has_unseen_work: Bool,
+  pub readonly is_restart: Bool,
   // It may have resumed from a checkpoint, so this includes the attempts that it restarted from.
-  total_elapsed: Seconds,
-  before_resize: Needs,  // Of the job's earlier parts, if this run carried on from a resize.
+  pub readonly total_elapsed: Seconds,
+  pub readonly before_resize: Needs,  // Of the job's earlier parts, if it carried on from a resize.
 } where total_elapsed >= attempt.elapsed and needed_cores >= peak_cores >= attempt.average_cores()
+  claim is_at_least_average(@memory.limit, @attempt)
 
 pub data Needs { cores: Amount = 0, memory_per_node: Amount = 0 }
 
 pub data MemoryUse {
   peak_per_node: Mebibytes,
-  limit_per_node: Mebibytes?,  // The most that any node is shown to have had, if that's known.
-  is_measured: Bool,           // If not, the peak is only a lower bound.
+  limit: MemoryLimit,  // The most that any node is shown to have had.
+  is_measured: Bool,   // If not, the peak is only a lower bound.
   is_exceeded: Bool,
 }
 
@@ -33,7 +35,7 @@ pub fn Run.is_success(self) -> Bool { @attempt.ending is :completed and not @mem
 
 pub fn Run.needed_memory(self) -> Amount {
   if not @memory.is_exceeded { return @memory.peak_per_node }
-  need_after_kill(@memory.peak_per_node, @memory.limit_per_node)
+  need_after_kill(@memory.peak_per_node, @memory.limit.known())
 }
 
 pub fn Run.needed_time(self) -> Amount {
@@ -303,7 +305,7 @@ fn memory_use(attempt: Attempt, steps: [Step]) -> MemoryUse {
       and every second: Int { result.peak_per_node >= memory_at(second, steps) }
   }
 
-  claim if succeeds { is_highest_limit(result.limit_per_node, attempt, steps) }
+  claim if succeeds { is_highest_limit(result.limit, attempt, steps) }
 
   // If the job has a figure of its own, that already covers its steps.
   of_steps = concurrent_peak(distinct_loads(steps, step => step.memory_per_node))
@@ -312,7 +314,7 @@ fn memory_use(attempt: Attempt, steps: [Step]) -> MemoryUse {
     or steps.any(step => is_work(step) and (step.memory_per_node else 0) > 0)
   MemoryUse {
     peak_per_node: Mebibytes.of(peak) else fail bad_job(attempt, :too_large),
-    limit_per_node: memory_limit(attempt, steps),
+    limit: memory_limit(attempt, steps),
     is_measured: has_reading
       and not steps.any(step => is_unmeasured_work(step))
       and not lacks_a_step(steps),
@@ -320,13 +322,15 @@ fn memory_use(attempt: Attempt, steps: [Step]) -> MemoryUse {
   }
 }
 
-// A job's own record gives only the average, but its nodes may have had unequal shares.
-fn memory_limit(attempt: Attempt, steps: [Step]) -> Mebibytes? {
+// A job's own record gives only the average, but its nodes may have had unequal shares. If it lists
+// none, a step's says nothing of what the rest of the job had.
+fn memory_limit(attempt: Attempt, steps: [Step]) -> MemoryLimit {
   claim is_highest_limit(result, attempt, steps)
 
   average = attempt.memory_per_node()
-  if average == 0 or steps.any(step => step.memory_limit is none) { return none }
-  max(average, steps.filter_map(step => step.memory_limit).max() else 0)
+  if average == 0 { return :unlisted }
+  if steps.any(step => step.memory_limit is :unreadable) { return :unreadable }
+  :per_node(max(average, steps.filter_map(step => step.memory_limit.known()).max() else 0))
 }
 
 // Slurm adds the extern step itself, and it normally runs nothing.

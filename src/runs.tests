@@ -25,7 +25,7 @@ test "the peak adds up steps that overlap, and not steps that follow each other"
   ])
   expect run.memory == MemoryUse {
     peak_per_node: 701,
-    limit_per_node: 16_384,
+    limit: :per_node(16_384),
     is_measured: true,
     is_exceeded: false,
   }

@@ -138,7 +138,7 @@ fn RowReader.read_step(edit self, row: Row, name: Str) -> StepRecord {
     busy: @read_busy_cores(row, timing.elapsed),
     lacks_cpu_time: row.text("TotalCPU").is_empty() and timing.elapsed > 0,
     memory_per_node: read_step_memory(row),
-    memory_limit: tres.parse_memory_per_node(row.text("AllocTRES")),
+    memory_limit: tres.parse_memory_limit(row.text("AllocTRES")),
     is_out_of_memory: row.parse("State", parse_ending) is :out_of_memory,
     is_finished: true,
   }
@@ -160,7 +160,7 @@ fn RowReader.read_unfinished_step(self, row: Row, name: Str) -> StepRecord {
     busy: none,
     lacks_cpu_time: false,
     memory_per_node: none,
-    memory_limit: tres.parse_memory_per_node(row.text("AllocTRES")),
+    memory_limit: tres.parse_memory_limit(row.text("AllocTRES")),
     is_out_of_memory: parse_ending(row.text("State")) is some(:out_of_memory),
     is_finished: false,
   }

@@ -45,7 +45,7 @@ test "sacct's lines become attempts and steps, and unfinished jobs are only coun
         busy: BusyCores { millicores: 1000, nodes: Frozen.of(samples.cluster().set_of("n2")) },
         lacks_cpu_time: false,
         memory_per_node: 2,
-        memory_limit: 1536,
+        memory_limit: :per_node(1536),
         is_out_of_memory: true,
         is_finished: true,
       },

@@ -120,7 +120,7 @@ pub spec fn is_enough_memory(memory: Int, workload: Workload, policy: Policy) ->
       and policy.leaves_headroom(memory, if run.memory.is_exceeded { asked + 1 } else { 1 })
       and if run.memory.is_exceeded {
         asked > 0
-          and run.memory.limit_per_node is some(limit)
+          and run.memory.limit is :per_node(limit)
           and policy.leaves_headroom(memory, limit + 1)
       }
   }

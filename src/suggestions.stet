@@ -152,10 +152,20 @@ fn assess_memory(workload: Workload, policy: Policy) -> Limit {
   claim if result.advice is :lower(memory) { is_least_memory(memory, workload, policy) }
   claim if result.advice is :keep(_) { not can_lower_memory(workload, policy) }
 
+  prove every run in workload.runs {
+    if run.memory.limit is :per_node(limit) { limit >= run.attempt.memory_per_node() > 0 }
+  }
+
   observations = workload.runs.map(run => observe_memory(run))
   prove every memory: Amount {
     if is_enough_memory(memory, workload, policy) {
       observations.all(seen => advice.has_room_in(seen, memory, policy))
+    }
+  }
+
+  prove every memory: units.FiniteAmount {
+    if observations.all(seen => advice.has_room_in(seen, memory, policy)) {
+      is_enough_memory(memory, workload, policy)
     }
   }
 

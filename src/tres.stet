@@ -1,6 +1,7 @@
 // Reads a record's AllocTRES, a list such as billing=8,cpu=8,gres/gpu=1,mem=32G,node=1.
 import ./footprint { Resources }
-import ./units { Count, Mebibytes, PositiveCount }
+import ./records { MemoryLimit }
+import ./units { Count, PositiveCount }
 
 pub fn parse_resources(tres: Str) -> Resources? {
   Resources {
@@ -24,9 +25,11 @@ fn parse_gpus(tres: Str) -> Count? {
   gpus
 }
 
-pub fn parse_memory_per_node(tres: Str) -> Mebibytes? {
-  memory = value_of(tres, "mem") else return 0
-  (try units.parse_memory(memory)).ceil_div(try parse_node_count(tres))
+pub fn parse_memory_limit(tres: Str) -> MemoryLimit {
+  listed = value_of(tres, "mem") else return :unlisted
+  memory = units.parse_memory(listed) else return :unreadable
+  nodes = parse_node_count(tres) else return :unreadable
+  if memory == 0 { :unlisted } else { :per_node(memory.ceil_div(nodes)) }
 }
 
 pub fn parse_node_count(tres: Str) -> PositiveCount? {
