@@ -60,6 +60,9 @@ pub data Step {
   is_finished: Bool,  // If not, it has no readings, and its span is its time so far.
 }
 
+// Slurm adds the extern step itself, and it normally runs nothing.
+pub fn Step.is_work(self) -> Bool { @name != "extern" }
+
 // What a step kept busy on all of its nodes together.
 pub data BusyCores { millicores: Size, nodes: Frozen<NodeSet> }
 

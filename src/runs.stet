@@ -1,5 +1,6 @@
 // Joins each attempt at a job with its steps, and with the attempts that it restarted from.
 import ./calendar { Span }
+import ./gaps
 import ./needs { need_after_kill }
 import ./nodes { NodeId, NodeSet }
 import ./records { Attempt, BusyCores, History, MemoryLimit, Records, Step }
@@ -12,8 +13,7 @@ pub type Run {
   pub readonly peak_cores: Amount,
   pub readonly needed_cores: Amount,  // Enough for its busiest node, if each node gets as many.
   pub readonly memory: MemoryUse,
-  // Its CPU time leaves out a step with no recorded end, or work over ssh.
-  pub readonly has_unseen_work: Bool,
+  pub readonly has_partial_cpu_time: Bool,
   pub readonly is_restart: Bool,
   // It may have resumed from a checkpoint, so this includes the attempts that it restarted from.
   pub readonly total_elapsed: Seconds,
@@ -45,7 +45,7 @@ pub fn Run.needed_time(self) -> Amount {
 
 // Even a job that only sleeps uses a few milliseconds.
 pub fn Run.is_cpu_measured(self) -> Bool {
-  @attempt.cpu_time > 0 and @attempt.elapsed > 0 and not @has_unseen_work
+  @attempt.cpu_time > 0 and @attempt.elapsed > 0 and not @has_partial_cpu_time
 }
 
 pub data BadJob { id: Text, problem: Problem }
@@ -241,7 +241,7 @@ fn next_run(previous: Run?, attempt: Attempt, steps: [Step]) -> Run {
     peak_cores: peak,
     needed_cores: needed_cores(attempt, steps, peak),
     memory: memory_use(attempt, steps),
-    has_unseen_work: lacks_a_step(steps) or has_only_extern(steps),
+    has_partial_cpu_time: gaps.has_partial_cpu_time(steps),
     is_restart,
     total_elapsed: Seconds.of(total_elapsed) else fail bad_job(attempt, :too_large),
     before_resize,
@@ -281,7 +281,7 @@ fn needed_cores(attempt: Attempt, steps: [Step], peak: Amount) -> Amount {
   if attempt.nodes == 1 { return peak }
 
   // There's no telling which node did such a step's work.
-  if steps.any(step => is_work(step) and step.lacks_cpu_time) { return max(attempt.cores(), peak) }
+  if steps.any(step => step.is_work() and step.lacks_cpu_time) { return max(attempt.cores(), peak) }
   on_every_node = busiest_node(node_loads(steps)) * attempt.nodes
   max(cores_within_allocation(attempt, on_every_node), peak)
 }
@@ -310,14 +310,10 @@ fn memory_use(attempt: Attempt, steps: [Step]) -> MemoryUse {
   // If the job has a figure of its own, that already covers its steps.
   of_steps = concurrent_peak(distinct_loads(steps, step => step.memory_per_node))
   peak = max(of_steps, i128(attempt.max_rss else 0))
-  has_reading = (attempt.max_rss else 0) > 0
-    or steps.any(step => is_work(step) and (step.memory_per_node else 0) > 0)
   MemoryUse {
     peak_per_node: Mebibytes.of(peak) else fail bad_job(attempt, :too_large),
     limit: memory_limit(attempt, steps),
-    is_measured: has_reading
-      and not steps.any(step => is_unmeasured_work(step))
-      and not lacks_a_step(steps),
+    is_measured: gaps.is_memory_measured(attempt, steps),
     is_exceeded: attempt.ending is :out_of_memory or steps.any(step => step.is_out_of_memory),
   }
 }
@@ -331,24 +327,6 @@ fn memory_limit(attempt: Attempt, steps: [Step]) -> MemoryLimit {
   if average == 0 { return :unlisted }
   if steps.any(step => step.memory_limit is :unreadable) { return :unreadable }
   :per_node(max(average, steps.filter_map(step => step.memory_limit.known()).max() else 0))
-}
-
-// Slurm adds the extern step itself, and it normally runs nothing.
-fn is_work(step: Step) -> Bool { step.name != "extern" }
-
-fn has_only_extern(steps: [Step]) -> Bool {
-  not steps.is_empty() and not steps.any(step => is_work(step))
-}
-
-fn is_unmeasured_work(step: Step) -> Bool {
-  is_work(step) and step.is_finished and step.memory_per_node is none and step.span.seconds() > 0
-}
-
-// One export may catch a step while it runs, and another have its end.
-fn lacks_a_step(steps: [Step]) -> Bool {
-  if steps.all(step => step.is_finished) { return false }
-  finished = Set.of(steps.filter_map(step => if step.is_finished { step.name[..] } else { none }))
-  steps.any(step => is_work(step) and not finished.has(step.name))
 }
 
 // How much of one thing a step used while it ran.

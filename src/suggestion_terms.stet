@@ -218,7 +218,7 @@ spec fn succeeded(run: Run) -> Bool {
 }
 
 spec fn has_cpu_time(run: Run) -> Bool {
-  run.attempt.cpu_time > 0 and run.attempt.elapsed > 0 and not run.has_unseen_work
+  run.attempt.cpu_time > 0 and run.attempt.elapsed > 0 and not run.has_partial_cpu_time
 }
 
 // The two differ only in the run at this position.
