@@ -2,43 +2,6 @@
 // lists that the code makes of them.
 part of runs
 
-// Each item once.
-spec fn without_repeats<T: Exact>(items: [T]) -> [T] {
-  claim every item in items { result.count_of(item) == 1 }
-  claim every item in result { items.count_of(item) > 0 }
-
-  last = items.last() else return []
-  earlier = items[..items.size - 1]
-  without_repeats(earlier) + if earlier.count_of(last) > 0 { [] } else { [last] }
-}
-
-spec fn readings(steps: [Step], used: fn(Step) -> Size?) -> [Load] {
-  steps.filter_map(step => Load { step: step.name, span: step.span, amount: try used(step) })
-}
-
-// The memory per node of the steps that were running in this second.
-spec fn memory_at(second: Int, steps: [Step]) -> Int {
-  total_at(second, without_repeats(readings(steps, step => step.memory_per_node)))
-}
-
-spec fn millicores_at(second: Int, steps: [Step]) -> Int {
-  total_at(second, without_repeats(readings(steps, step => step.busy?.millicores)))
-}
-
-// The millicores that they kept busy on one node, if each was spread evenly over its own.
-spec fn share_at(node: NodeId, second: Int, steps: [Step]) -> Int {
-  without_repeats(busy_readings(steps)).sum(reading => share_of(node, second, reading.1, reading.2))
-}
-
-spec fn busy_readings(steps: [Step]) -> [(Str, Span, BusyCores)] {
-  steps.filter_map(step => (step.name[..], step.span, try step.busy))
-}
-
-spec fn share_of(node: NodeId, second: Int, span: Span, busy: BusyCores) -> Int {
-  is_running = span.start <= second < max(span.end, span.start + 1)
-  if is_running and busy.nodes.ids.has(node) { busy.millicores / busy.nodes.ids.size } else { 0 }
-}
-
 // It's the most memory per node that the attempt's own record, or one of the steps', was allocated.
 // It's unknown only if the attempt lists no memory, or a step's couldn't be read.
 spec fn is_highest_limit(found: MemoryLimit, attempt: Attempt, steps: [Step]) -> Bool {
@@ -75,11 +38,11 @@ spec fn Run.covers(self, steps: [Step]) -> Bool {
       == (@attempt.ending is :out_of_memory or steps.any(step => step.is_out_of_memory))
     and @memory.peak_per_node >= (@attempt.max_rss else 0)
     and is_highest_limit(@memory.limit, @attempt, steps)
-    and (every second: Int { @memory.peak_per_node >= memory_at(second, steps) })
+    and (every second: Int { @memory.peak_per_node >= peaks.memory_at(second, steps) })
     and (@peak_cores >= cores
-      or every second: Int { @peak_cores * 1000 >= millicores_at(second, steps) })
+      or every second: Int { @peak_cores * 1000 >= peaks.millicores_at(second, steps) })
     and (@attempt.nodes == 1 or @needed_cores >= cores or every node: NodeId, second: Int {
-      @needed_cores * 1000 >= share_at(node, second, steps) * @attempt.nodes
+      @needed_cores * 1000 >= peaks.share_at(node, second, steps) * @attempt.nodes
     })
     and (@attempt.nodes == 1
       or @needed_cores >= cores

@@ -1,9 +1,9 @@
 // Joins each attempt at a job with its steps, and with the attempts that it restarted from.
-import ./calendar { Span }
 import ./gaps
 import ./needs { need_after_kill }
-import ./nodes { NodeId, NodeSet }
-import ./records { Attempt, BusyCores, History, MemoryLimit, Records, Step }
+import ./nodes { NodeId }
+import ./peaks
+import ./records { Attempt, History, MemoryLimit, Records, Step }
 import ./units { Amount, Mebibytes, Seconds }
 
 part run_terms, proofs/runs
@@ -134,6 +134,9 @@ fn runs_of(history: History) -> List<Run> {
     }
 
     runs.push(next_run(runs.last(), attempt, steps[at]))
+    prove if at > 0 { can_follow(attempts[at - 1], attempt) }
+    prove every i in 0..at - 1 { can_follow(attempts[i], attempts[at - 1]) }
+    prove every i in 0..at { can_follow(attempts[i], attempt) }
   }
 
   prove every at, run in runs {
@@ -150,6 +153,9 @@ fn distinct_in_order(attempts: [Attempt]) -> List<Attempt> {
   claim every attempt in result { attempts.has(attempt) }
   claim every attempt in attempts { result.count(other => other == attempt) == 1 }
   claim are_in_order(result)
+  claim every j in 1..result.size {
+    result[j - 1].order() == result[j].order() or can_follow(result[j - 1], result[j])
+  }
 
   distinct = Set.of(attempts).keys()
   prove every attempt in attempts { distinct.count(other => other == attempt) == 1 }
@@ -225,6 +231,7 @@ fn carry_over_resizes(attempts: [Attempt], steps: [Step], edit owned: List<List<
 
 fn next_run(previous: Run?, attempt: Attempt, steps: [Step]) -> Run {
   claim if succeeds { identical(result.attempt, attempt) and result.covers(steps) }
+  claim if succeeds and previous is some(earlier) { earlier.attempt.order() != attempt.order() }
 
   var is_restart = false, total_elapsed: Int = attempt.elapsed, before_resize = Needs {}
   if previous is some(earlier) {
@@ -235,11 +242,11 @@ fn next_run(previous: Run?, attempt: Attempt, steps: [Step]) -> Run {
     if earlier.attempt.ending is :resized { before_resize = needs_after_resize(earlier, attempt) }
   }
 
-  peak = peak_cores(attempt, distinct_loads(steps, step => step.busy?.millicores))
+  peak = peaks.peak_cores(attempt, steps)
   Run {
     attempt,
     peak_cores: peak,
-    needed_cores: needed_cores(attempt, steps, peak),
+    needed_cores: peaks.needed_cores(attempt, steps, peak),
     memory: memory_use(attempt, steps),
     has_partial_cpu_time: gaps.has_partial_cpu_time(steps),
     is_restart,
@@ -266,30 +273,6 @@ fn restarts(attempt: Attempt, earlier: Run) -> Bool {
     and earlier.attempt.name == attempt.name
 }
 
-// The job's CPU time already includes its steps', so its average is never added to theirs.
-fn peak_cores(attempt: Attempt, busy_millicores: [Load]) -> Amount {
-  // It covers what the steps kept busy in any second, or else all of the run's cores.
-  claim every second: Int {
-    result >= attempt.cores() or result * 1000 >= total_at(second, busy_millicores)
-  }
-
-  max(cores_within_allocation(attempt, concurrent_peak(busy_millicores)), attempt.average_cores())
-}
-
-// A request's cores are shared equally among its nodes, so each needs as many as the busiest.
-fn needed_cores(attempt: Attempt, steps: [Step], peak: Amount) -> Amount {
-  if attempt.nodes == 1 { return peak }
-
-  // There's no telling which node did such a step's work.
-  if steps.any(step => step.is_work() and step.lacks_cpu_time) { return max(attempt.cores(), peak) }
-  on_every_node = busiest_node(node_loads(steps)) * attempt.nodes
-  max(cores_within_allocation(attempt, on_every_node), peak)
-}
-
-fn cores_within_allocation(attempt: Attempt, millicores: i128) -> Int {
-  Int(min(millicores, i128(attempt.cores()) * 1000)).ceil_div(1000)
-}
-
 fn memory_use(attempt: Attempt, steps: [Step]) -> MemoryUse {
   // A kill is noticed whether it's recorded on the job or on one of its steps.
   claim if succeeds and attempt.ending is :out_of_memory { result.is_exceeded }
@@ -302,14 +285,12 @@ fn memory_use(attempt: Attempt, steps: [Step]) -> MemoryUse {
   // The peak covers the job's own figure, and its steps' sum in any second.
   claim if succeeds {
     result.peak_per_node >= (attempt.max_rss else 0)
-      and every second: Int { result.peak_per_node >= memory_at(second, steps) }
+      and every second: Int { result.peak_per_node >= peaks.memory_at(second, steps) }
   }
 
   claim if succeeds { is_highest_limit(result.limit, attempt, steps) }
 
-  // If the job has a figure of its own, that already covers its steps.
-  of_steps = concurrent_peak(distinct_loads(steps, step => step.memory_per_node))
-  peak = max(of_steps, i128(attempt.max_rss else 0))
+  peak = peaks.peak_memory(attempt, steps)
   MemoryUse {
     peak_per_node: Mebibytes.of(peak) else fail bad_job(attempt, :too_large),
     limit: memory_limit(attempt, steps),
@@ -327,192 +308,6 @@ fn memory_limit(attempt: Attempt, steps: [Step]) -> MemoryLimit {
   if average == 0 { return :unlisted }
   if steps.any(step => step.memory_limit is :unreadable) { return :unreadable }
   :per_node(max(average, steps.filter_map(step => step.memory_limit.known()).max() else 0))
-}
-
-// How much of one thing a step used while it ran.
-data Load { step: Str, span: Span, amount: Size }
-
-// Even a brief step counts for a second.
-fn Load.end(self) -> Int {
-  claim result == if @span.seconds() == 0 { @span.start + 1 } else { @span.end }
-
-  max(@span.end, @span.start + 1)
-}
-
-// A repeated reading counts once, even if the step's records differ in something else.
-fn distinct_loads(steps: [Step], used: fn(Step) -> Size?) -> List<Load> {
-  claim is_permutation(result, without_repeats(readings(steps, used)))
-
-  var loads = List<Load>()
-  for at, step in steps {
-    invariant identical(loads, readings(steps[..at], used))
-
-    if used(step) is some(amount) {
-      loads.push(Load { step: step.name, span: step.span, amount })
-    }
-  }
-
-  loads.sort_by(load => (load.span.start, load.span.end, load.amount, load.step))
-  spec sorted = loads
-  prove is_permutation(sorted, readings(steps, used))
-  loads.dedup()
-  prove loads.all_distinct(load => load)
-  proof distinct_items(loads, readings(steps, used))
-  loads
-}
-
-spec fn total_at(second: Int, loads: [Load]) -> Int {
-  loads.sum(load => if load.span.start <= second < load.end() { load.amount } else { 0 })
-}
-
-spec fn net_change_by(second: Int, changes: [(Int, Int)]) -> Int {
-  changes.sum(((time, change)) => if time <= second { change } else { 0 })
-}
-
-// Steps that run at the same time share the job's cores and memory, and may have peaked together.
-fn concurrent_peak(loads: [Load]) -> i128 {
-  claim every second: Int { result >= total_at(second, loads) }
-
-  var changes = List<(Int, Int)>()
-  for at, load in loads {
-    invariant every second: Int {
-      net_change_by(second, changes) == total_at(second, loads[..at])
-    }
-
-    changes.push((load.span.start, load.amount))
-    changes.push((load.end(), -load.amount))
-  }
-
-  changes.sort()  // Within a second, the steps that end come before those that start.
-  var held: i128 = 0, peak: i128 = 0
-  for at, (_, change) in changes {
-    invariant every second: Int { peak >= net_change_by(second, changes[..at]) }
-    invariant every second: Int {
-      if at == 0 or changes[at - 1].0 <= second { held == net_change_by(second, changes[..at]) }
-    }
-
-    held += change
-    peak = max(peak, held)
-  }
-
-  peak
-}
-
-// The millicores that a step kept busy on each of its nodes.
-data NodeLoad { per_node: Load, nodes: Frozen<NodeSet> }
-
-// Repeats are dropped before dividing, since different readings can round down to the same share.
-fn node_loads(steps: [Step]) -> List<NodeLoad> {
-  claim every node: NodeId, second: Int {
-    total_on(node, second, result) == share_at(node, second, steps)
-  }
-
-  all = steps.filter_map(step => (step.name[..], step.span, try step.busy))
-  distinct = Set.of(all)
-  prove identical(all, busy_readings(steps))
-  proof distinct_items(distinct.keys(), busy_readings(steps))
-  loads = distinct.map(((step, span, busy)) => NodeLoad {
-    per_node: Load { step, span, amount: busy.millicores / busy.nodes.ids.size },
-    nodes: busy.nodes,
-  })
-
-  spec keys = distinct.keys()
-  prove loads.size == keys.size
-  prove every i, load in loads {
-    load.per_node.span == keys[i].1
-      and identical(load.nodes, keys[i].2.nodes)
-      and load.per_node.amount * 1 == keys[i].2.millicores / max(keys[i].2.nodes.ids.size, 1)
-  }
-
-  prove every node: NodeId, second: Int {
-    total_on(node, second, loads)
-      == keys.sum(reading => share_of(node, second, reading.1, reading.2))
-  }
-
-  prove every node: NodeId, second: Int {
-    share_at(node, second, steps)
-      == keys.sum(reading => share_of(node, second, reading.1, reading.2))
-  } by {
-    permutation_sum(
-      keys,
-      without_repeats(busy_readings(steps)),
-      reading => share_of(node, second, reading.1, reading.2),
-    )
-  }
-
-  loads
-}
-
-spec fn total_on(node: NodeId, second: Int, loads: [NodeLoad]) -> Int {
-  loads.sum(load => {
-    is_running = load.per_node.span.start <= second < load.per_node.end()
-    if is_running and load.nodes.ids.has(node) { load.per_node.amount } else { 0 }
-  })
-}
-
-data NodeChange { time: Int, amount: Int, nodes: Frozen<NodeSet> }
-
-spec fn net_change_on(node: NodeId, second: Int, changes: [NodeChange]) -> Int {
-  changes.sum(change => {
-    if change.time <= second and change.nodes.ids.has(node) { change.amount } else { 0 }
-  })
-}
-
-spec fn held_on(node: NodeId, held: Map<NodeId, i128>) -> Int { held.get(node) else 0 }
-
-// The highest sum, on any one node, of the loads that overlap in time.
-fn busiest_node(loads: [NodeLoad]) -> i128 {
-  claim every node: NodeId, second: Int { result >= total_on(node, second, loads) }
-
-  var changes = List<NodeChange>()
-  for at, load in loads {
-    invariant every node: NodeId, second: Int {
-      net_change_on(node, second, changes) == total_on(node, second, loads[..at])
-    }
-
-    NodeLoad { per_node, nodes } = load
-    changes.push(NodeChange { time: per_node.span.start, amount: per_node.amount, nodes })
-    changes.push(NodeChange { time: per_node.end(), amount: -per_node.amount, nodes })
-  }
-
-  changes.sort_by(change => (change.time, change.amount))  // Ends come before starts.
-  var held = Map<NodeId, i128>(), peak: i128 = 0
-  for at, change in changes {
-    invariant every node: NodeId, second: Int { peak >= net_change_on(node, second, changes[..at]) }
-    invariant every node: NodeId, second: Int {
-      if at == 0 or changes[at - 1].time <= second {
-        held_on(node, held) == net_change_on(node, second, changes[..at])
-      }
-    }
-
-    peak = max(peak, change.apply_to(edit held))
-  }
-
-  peak
-}
-
-// Returns the most that any of its nodes now holds.
-fn NodeChange.apply_to(self, edit held: Map<NodeId, i128>) -> i128 {
-  claim every node in @nodes.ids { result >= held_on(node, held) }
-  claim every node: NodeId {
-    added = held_on(node, held) - held_on(node, old held)
-    added == if @nodes.ids.has(node) { @amount } else { 0 }
-  }
-
-  var most: i128 = 0
-  for at, id in @nodes.ids {
-    invariant every node in @nodes.ids[..at] { most >= held_on(node, held) }
-    invariant every node: NodeId {
-      added = held_on(node, held) - held_on(node, old held)
-      added == if @nodes.ids[..at].has(node) { @amount } else { 0 }
-    }
-
-    edit sum = held.get_or_insert(id, 0)
-    sum += @amount
-    most = max(most, sum)
-  }
-
-  most
 }
 
 fn bad_job(attempt: Attempt, problem: Problem) -> BadJob { BadJob { id: attempt.id, problem } }
