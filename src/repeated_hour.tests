@@ -2,7 +2,7 @@ import server/scenarios { run_command, write_file }
 import ./command/harness { Printout, with_cluster }
 import ./model
 import ./runs { BadJob, Run }
-import ./samples { Line, berlin, export, hour }
+import ./samples { Line, berlin, export, hour, wide_job }
 
 // On 25 October, Berlin's clocks go back at three. They show two at this second, and an hour on.
 const two = 297 * 24 * hour
@@ -103,7 +103,6 @@ type Quarters = Int where 0 <= it <= 12
 
 test "local times hide no peak when the clocks go back" (steps: List<(Quarters, Quarters, u16)>) {
   one_o_clock = two - hour
-  wide_job = Line { tres: "cpu=64,mem=16G,node=4", nodes: "n[1-4]" }
   var lines: List<Line> = [Line { ..wide_job, start: one_o_clock, seconds: 6 * hour }]
   for number, (start, length, memory) in steps {
     lines.push(Line {
@@ -114,7 +113,7 @@ test "local times hide no peak when the clocks go back" (steps: List<(Quarters, 
     })
   }
 
-  [exact] = runs.assemble(samples.records_of(lines)) else panic("expected one run")
+  exact = samples.only_run(lines)
   local = runs_from(lines)[0]
   expect local.memory.peak_per_node >= exact.memory.peak_per_node
   expect local.peak_cores >= exact.peak_cores and local.needed_cores >= exact.needed_cores
@@ -194,7 +193,7 @@ test "each run counts once when the clocks go back, however it was exported" (ni
   expect runs_in(export([]) + (rows.reversed() + rows).join("")) == found
 
   // No peak is lost, and local times change nothing if every run is there in seconds too.
-  exact = runs.assemble(samples.records_of(all))
+  exact = samples.runs_from(all)
   expect exact.all(one => found.any(run => run.memory.peak_per_node >= one.memory.peak_per_node))
   expect found == exact or night.any(drawn => drawn.exported is :local)
 }

@@ -6,7 +6,7 @@ import ./calendar { Calendar, Span }
 import ./drafts { Draft }
 import ./nodes { Nodes }
 import ./records { Records }
-import ./runs
+import ./runs { Run }
 import ./sacct { Reader }
 import ./workloads { Workload }
 
@@ -78,8 +78,15 @@ pub fn read_export(text: Str, local: Zone = Zone.new_utc()) -> Records {
 
 pub fn records_of(lines: [Line]) -> Records { read_export(export(lines)) }
 
+pub fn runs_from(lines: [Line]) -> List<Run> { runs.assemble(records_of(lines)) }
+
+pub fn only_run(lines: [Line]) -> Run {
+  [run] = runs_from(lines) else panic("expected one run")
+  run
+}
+
 pub fn workload_of(lines: [Line]) -> Workload {
-  [workload] = workloads.group(runs.assemble(records_of(lines))) else panic("expected one")
+  [workload] = workloads.group(runs_from(lines)) else panic("expected one")
   workload
 }
 
@@ -87,6 +94,8 @@ pub fn workload_of(lines: [Line]) -> Workload {
 pub fn winter() -> Calendar {
   Calendar.covering(Span { start: new_year, end: new_year }, Zone.new_utc())
 }
+
+pub const wide_job = Line { tres: "cpu=64,mem=16G,node=4", nodes: "n[1-4]" }
 
 // A job or a step that runs between two hours of the year.
 pub fn work(id: Str, from: Int, to: Int, cpu: Str, rss: Str = "") -> Line {

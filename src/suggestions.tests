@@ -1,4 +1,4 @@
-import ./samples { Line, hour, records_of, workload_of }
+import ./samples { Line, hour, runs_from, workload_of }
 
 fn suggest_for(lines: [Line], headroom: advice.Percent = 20) -> Suggestion {
   suggest(workload_of(lines), Policy { headroom, min_runs: 1 })
@@ -596,7 +596,7 @@ test "no workload of a resized job gets less than any of its parts needed" (part
     lines.append(each.lines(number, is_last: number == parts.size - 1))
   }
 
-  for workload in workloads.group(runs.assemble(records_of(lines))) {
+  for workload in workloads.group(runs_from(lines)) {
     Suggestion { cores, memory_per_node, time } =
       suggest(workload, Policy { headroom: 0, min_runs: 1 })
     if time.lowered() is some(seconds) { expect seconds >= parts.size * hour }
@@ -621,7 +621,7 @@ test "the job that's named for a resize is the one that needed most before it" {
     Line { start: hour, rss: "1G" },
     Line { id: "2", start: hour, cpu: "02:00:00", rss: "2G" },
   ]
-  workload = workloads.group(runs.assemble(records_of(lines)))[1]
+  workload = workloads.group(runs_from(lines))[1]
   request = suggest(workload, Policy { headroom: 20, min_runs: 1 })
   expect request.cores.advice == :keep(:earlier_part)
     and request.memory_per_node.advice == :keep(:earlier_part)
@@ -634,14 +634,14 @@ test "the job that's named for a resize is the one that needed most before it" {
 
 test "kills before a resize tie if neither limit is known, for whatever reason" {
   head = Line { ..two_nodes, state: "RESIZING" }
-  workload = workloads.group(runs.assemble(records_of([
+  workload = workloads.group(runs_from([
     Line { ..head, tres: "cpu=32,node=2" },
     Line { id: "1.0", state: "OUT_OF_MEMORY" },
     Line { start: hour, rss: "1G" },
     Line { ..head, id: "2" },
     Line { id: "2.0", state: "OUT_OF_MEMORY", tres: "mem=lots" },
     Line { id: "2", start: hour, seconds: 2 * hour, rss: "1G" },
-  ])))[1]
+  ]))[1]
   request = suggest(workload, Policy { headroom: 20, min_runs: 1 })
   expect request.jobs().memory_per_node == "2"
 }
