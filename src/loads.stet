@@ -16,41 +16,20 @@ pub spec fn total_at(second: Int, loads: [Load]) -> Int {
   loads.sum(load => if load.span.start <= second < load.end() { load.amount } else { 0 })
 }
 
-spec fn net_change_by(second: Int, changes: [(Int, Int)]) -> Int {
-  changes.sum(((time, change)) => if time <= second { change } else { 0 })
-}
-
 // Steps that run at the same time share the job's cores and memory, and may have peaked together.
+// So they add up as if they were all on one node.
 pub fn concurrent_peak(loads: [Load]) -> i128 {
   claim every second: Int { result >= total_at(second, loads) }
 
-  var changes = List<(Int, Int)>()
-  for at, load in loads {
-    invariant every second: Int {
-      net_change_by(second, changes) == total_at(second, loads[..at])
-    }
-
-    changes.push((load.span.start, load.amount))
-    changes.push((load.end(), -load.amount))
-  }
-
-  changes.sort()  // Within a second, the steps that end come before those that start.
-  var held: i128 = 0, peak: i128 = 0
-  for at, (_, change) in changes {
-    invariant every second: Int { peak >= net_change_by(second, changes[..at]) }
-    invariant every second: Int {
-      if at == 0 or changes[at - 1].0 <= second { held == net_change_by(second, changes[..at]) }
-    }
-
-    held += change
-    peak = max(peak, held)
-  }
-
-  peak
+  pooled = loads.map(load => NodeLoad { per_node: load, nodes: one_node })
+  prove every second: Int { total_on(0, second, pooled) == total_at(second, loads) }
+  busiest_node(pooled)
 }
 
-// The millicores that a step kept busy on each of its nodes.
-pub data NodeLoad { per_node: Load, nodes: Frozen<NodeSet> }
+const one_node = NodeSet.only(0)
+
+// How much a step used on each of its nodes.
+pub data NodeLoad { per_node: Load, nodes: read NodeSet }
 
 pub spec fn total_on(node: NodeId, second: Int, loads: [NodeLoad]) -> Int {
   loads.sum(load => {
@@ -59,9 +38,9 @@ pub spec fn total_on(node: NodeId, second: Int, loads: [NodeLoad]) -> Int {
   })
 }
 
-data NodeChange { time: Int, amount: Int, nodes: Frozen<NodeSet> }
+data Change { time: Int, amount: Int, nodes: read NodeSet }
 
-spec fn net_change_on(node: NodeId, second: Int, changes: [NodeChange]) -> Int {
+spec fn net_change_on(node: NodeId, second: Int, changes: [Change]) -> Int {
   changes.sum(change => {
     if change.time <= second and change.nodes.ids.has(node) { change.amount } else { 0 }
   })
@@ -73,15 +52,15 @@ spec fn held_on(node: NodeId, held: Map<NodeId, i128>) -> Int { held.get(node) e
 pub fn busiest_node(loads: [NodeLoad]) -> i128 {
   claim every node: NodeId, second: Int { result >= total_on(node, second, loads) }
 
-  var changes = List<NodeChange>()
+  var changes = List<Change>()
   for at, load in loads {
     invariant every node: NodeId, second: Int {
       net_change_on(node, second, changes) == total_on(node, second, loads[..at])
     }
 
     NodeLoad { per_node, nodes } = load
-    changes.push(NodeChange { time: per_node.span.start, amount: per_node.amount, nodes })
-    changes.push(NodeChange { time: per_node.end(), amount: -per_node.amount, nodes })
+    changes.push(Change { time: per_node.span.start, amount: per_node.amount, nodes })
+    changes.push(Change { time: per_node.end(), amount: -per_node.amount, nodes })
   }
 
   changes.sort_by(change => (change.time, change.amount))  // Ends come before starts.
@@ -101,7 +80,7 @@ pub fn busiest_node(loads: [NodeLoad]) -> i128 {
 }
 
 // Returns the most that any of its nodes now holds.
-fn NodeChange.apply_to(self, edit held: Map<NodeId, i128>) -> i128 {
+fn Change.apply_to(self, edit held: Map<NodeId, i128>) -> i128 {
   claim every node in @nodes.ids { result >= held_on(node, held) }
   claim every node: NodeId {
     added = held_on(node, held) - held_on(node, old held)

@@ -14,6 +14,8 @@ pub type Nodes { header: Header?, by_name: Map<Text, Node> }
 pub type NodeSet { pub readonly ids: List<NodeId> }
   claim every id in @ids { @ids.count(other => other == id) == 1 }
 
+pub fn NodeSet.only(id: NodeId) -> NodeSet { NodeSet { ids: [id] } }
+
 pub fn Nodes.new() -> Nodes { Nodes { header: none, by_name: Map() } }
 
 pub fn Nodes.add_line(edit self, line: Str) {

@@ -31,11 +31,29 @@ pub fn peak_cores(attempt: Attempt, steps: [Step]) -> Amount {
 
 // A request's cores are shared equally among its nodes, so each needs as many as the busiest.
 pub fn needed_cores(attempt: Attempt, steps: [Step], peak: Amount) -> Amount {
+  claim attempt.nodes == 1 or result >= attempt.cores() or every node: NodeId, second: Int {
+    result * 1000 >= share_at(node, second, steps) * attempt.nodes
+  }
+
   if attempt.nodes == 1 { return peak }
 
   // There's no telling which node did such a step's work.
   if steps.any(step => step.is_work() and step.lacks_cpu_time) { return max(attempt.cores(), peak) }
-  on_every_node = busiest_node(node_loads(steps)) * attempt.nodes
+
+  distinct = distinct_busy_readings(steps)
+  spec keys = distinct.keys()
+  prove every node: NodeId, second: Int {
+    share_at(node, second, steps)
+      == keys.sum(reading => share_of(node, second, reading.1, reading.2))
+  } by {
+    permutation_sum(
+      keys,
+      without_repeats(busy_readings(steps)),
+      reading => share_of(node, second, reading.1, reading.2),
+    )
+  }
+
+  on_every_node = busiest_node(node_loads(distinct)) * attempt.nodes
   max(cores_within_allocation(attempt, on_every_node), peak)
 }
 
@@ -66,42 +84,33 @@ fn distinct_loads(steps: [Step], used: fn(Step) -> Size?) -> List<Load> {
 }
 
 // Repeats are dropped before dividing, since different readings can round down to the same share.
-fn node_loads(steps: [Step]) -> List<NodeLoad> {
-  claim every node: NodeId, second: Int {
-    total_on(node, second, result) == share_at(node, second, steps)
-  }
+fn distinct_busy_readings(steps: [Step]) -> Set<(Str, Span, BusyCores)> {
+  claim is_permutation(result.keys(), without_repeats(busy_readings(steps)))
 
   all = steps.filter_map(step => (step.name[..], step.span, try step.busy))
   distinct = Set.of(all)
   prove identical(all, busy_readings(steps))
   proof distinct_items(distinct.keys(), busy_readings(steps))
+  distinct
+}
+
+fn node_loads(distinct: Set<(Str, Span, BusyCores)>) -> List<NodeLoad> {
+  spec keys = distinct.keys()
+  claim every node: NodeId, second: Int {
+    total_on(node, second, result)
+      == keys.sum(reading => share_of(node, second, reading.1, reading.2))
+  }
+
   loads = distinct.map(((step, span, busy)) => NodeLoad {
     per_node: Load { step, span, amount: busy.millicores / busy.nodes.ids.size },
     nodes: busy.nodes,
   })
 
-  spec keys = distinct.keys()
   prove loads.size == keys.size
   prove every i, load in loads {
     load.per_node.span == keys[i].1
-      and identical(load.nodes, keys[i].2.nodes)
+      and identical(load.nodes.ids, keys[i].2.nodes.ids)
       and load.per_node.amount * 1 == keys[i].2.millicores / max(keys[i].2.nodes.ids.size, 1)
-  }
-
-  prove every node: NodeId, second: Int {
-    total_on(node, second, loads)
-      == keys.sum(reading => share_of(node, second, reading.1, reading.2))
-  }
-
-  prove every node: NodeId, second: Int {
-    share_at(node, second, steps)
-      == keys.sum(reading => share_of(node, second, reading.1, reading.2))
-  } by {
-    permutation_sum(
-      keys,
-      without_repeats(busy_readings(steps)),
-      reading => share_of(node, second, reading.1, reading.2),
-    )
   }
 
   loads
