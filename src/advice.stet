@@ -62,11 +62,14 @@ pub fn advise(observations: [Observation], step: PositiveAmount, policy: Policy)
   }
 
   // A job's earlier part is the reason only if the workload's own runs would allow less.
-  resized =
-    neediest(observations, seen => seen.need_before_resize) else panic("one is the neediest")
-  suggested = policy.request_for(max(own.need, resized.need_before_resize), step)
-  if suggested >= largest { return kept(:earlier_part, resized.job) }
-  Verdict { advice: :lower(suggested), held_by: own.job }
+  earlier = observations.max_by(seen => seen.need_before_resize)?.need_before_resize
+    else panic("one is the neediest")
+  suggested = policy.request_for(max(own.need, earlier), step)
+  if suggested < largest {
+    return Verdict { advice: :lower(suggested), held_by: own.job }
+  }
+
+  kept(:earlier_part, neediest(observations, seen => seen.need_before_resize)?.job)
 }
 
 fn kept(reason: Reason, held_by: Str?) -> Verdict { Verdict { advice: :keep(reason), held_by } }

@@ -26,7 +26,9 @@ pub type Row { header: read Header, cells: List<Str> }
 
 // Slurm doesn't quote a | in a name, so any extra ones are taken as part of `free_text`'s cell.
 pub fn Header.row(self, line: Str, free_text: Str? = none) -> Row {
-  var cells = line.split('|').list()
+  var cells = List<Str>()
+  cells.reserve(@width)
+  for cell in line.split('|') { cells.push(cell) }
   extra = cells.size - @width
   if extra > 0 and free_text is some(name) {
     at = @position(name)

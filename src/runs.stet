@@ -33,6 +33,8 @@ pub data MemoryUse {
 // A script often carries on, and exits with 0, after one of its steps is killed.
 pub fn Run.is_success(self) -> Bool { @attempt.ending is :completed and not @memory.is_exceeded }
 
+pub fn Run.is_resized(self) -> Bool { @attempt.ending is :resized }
+
 pub fn Run.needed_memory(self) -> Amount {
   if not @memory.is_exceeded { return @memory.peak_per_node }
   need_after_kill(@memory.peak_per_node, @memory.limit.known())
@@ -239,7 +241,7 @@ fn next_run(previous: Run?, attempt: Attempt, steps: [Step]) -> Run {
 
     is_restart = restarts(attempt, earlier)
     if is_restart { total_elapsed += earlier.total_elapsed }
-    if earlier.attempt.ending is :resized { before_resize = needs_after_resize(earlier, attempt) }
+    if earlier.is_resized() { before_resize = needs_after_resize(earlier, attempt) }
   }
 
   peak = peaks.peak_cores(attempt, steps)

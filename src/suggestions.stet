@@ -48,12 +48,11 @@ pub fn suggest(workload: Workload, policy: Policy) -> Suggestion {
   time = assess_time(workload, policy)
 
   // The job went on with another shape, so the rest of what it needed is in another workload.
-  resized = workload.runs.filter(run => run.attempt.ending is :resized)
-  if not resized.is_empty() {
+  if workload.runs.any(run => run.is_resized()) {
     return Suggestion {
-      cores: cores.kept_for_resize(resized, observe_cores),
-      memory_per_node: memory_per_node.kept_for_resize(resized, observe_memory),
-      time: time.kept_for_resize(resized, observe_time),
+      cores: cores.kept_for_resize(workload, observe_cores),
+      memory_per_node: memory_per_node.kept_for_resize(workload, observe_memory),
+      time: time.kept_for_resize(workload, observe_time),
     }
   }
 
@@ -262,10 +261,10 @@ fn Limit.kept(self, reason: Reason) -> Limit {
 }
 
 // It's held by the job whose resized run ended last.
-fn Limit.kept_for_resize(self, resized: [Run], observe: fn(Run) -> Observation) -> Limit {
-  last = resized.min_by(run => (-run.attempt.span.end, observe(run).tie_break()))
-    else panic("a run was resized")
-  Limit { ..@kept(:resized), held_by: last.attempt.id }
+fn Limit.kept_for_resize(self, workload: Workload, observe: fn(Run) -> Observation) -> Limit {
+  resized = workload.runs.filter_map(run => if run.is_resized() { observe(run) } else { none })
+  last = resized.min_by(seen => (-seen.end, seen.tie_break())) else panic("a run was resized")
+  Limit { ..@kept(:resized), held_by: last.job }
 }
 
 // A cap may take away the headroom, but nothing that one of `must_fit` needs.

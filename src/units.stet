@@ -26,9 +26,10 @@ pub fn parse_milliseconds(text: Str) -> Milliseconds? {
   (whole, fraction) = text.cut('.')
   (first, after_days) = whole.cut('-')
   days = if after_days is none { 0 } else { try parse_count(first) }
-  clock = match (after_days else first).split(':').list() {
-    [hours, minutes, seconds] => try clock_seconds(hours, minutes, seconds)
-    [minutes, seconds] if after_days is none => try clock_seconds("0", minutes, seconds)
+  (before_seconds, seconds) = (after_days else first).cut_last(':')
+  clock = match before_seconds.cut(':') {
+    (hours, some(minutes)) => try clock_seconds(hours, minutes, try seconds)
+    (minutes, none) if after_days is none => try clock_seconds("0", minutes, try seconds)
     else => return none
   }
 
