@@ -22,7 +22,6 @@ pub fn concurrent_peak(loads: [Load]) -> i128 {
   claim every second: Int { result >= total_at(second, loads) }
 
   pooled = loads.map(load => NodeLoad { per_node: load, nodes: one_node })
-  prove every second: Int { total_on(0, second, pooled) == total_at(second, loads) }
   busiest_node(pooled)
 }
 

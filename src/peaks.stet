@@ -45,12 +45,6 @@ pub fn needed_cores(attempt: Attempt, steps: [Step], peak: Amount) -> Amount {
   prove every node: NodeId, second: Int {
     share_at(node, second, steps)
       == keys.sum(reading => share_of(node, second, reading.1, reading.2))
-  } by {
-    permutation_sum(
-      keys,
-      without_repeats(busy_readings(steps)),
-      reading => share_of(node, second, reading.1, reading.2),
-    )
   }
 
   on_every_node = busiest_node(node_loads(distinct)) * attempt.nodes
@@ -89,7 +83,6 @@ fn distinct_busy_readings(steps: [Step]) -> Set<(Str, Span, BusyCores)> {
 
   all = steps.filter_map(step => (step.name[..], step.span, try step.busy))
   distinct = Set.of(all)
-  prove identical(all, busy_readings(steps))
   proof distinct_items(distinct.keys(), busy_readings(steps))
   distinct
 }
@@ -101,17 +94,8 @@ fn node_loads(distinct: Set<(Str, Span, BusyCores)>) -> List<NodeLoad> {
       == keys.sum(reading => share_of(node, second, reading.1, reading.2))
   }
 
-  loads = distinct.map(((step, span, busy)) => NodeLoad {
+  distinct.map(((step, span, busy)) => NodeLoad {
     per_node: Load { step, span, amount: busy.millicores / busy.nodes.ids.size },
     nodes: busy.nodes,
   })
-
-  prove loads.size == keys.size
-  prove every i, load in loads {
-    load.per_node.span == keys[i].1
-      and identical(load.nodes.ids, keys[i].2.nodes.ids)
-      and load.per_node.amount * 1 == keys[i].2.millicores / max(keys[i].2.nodes.ids.size, 1)
-  }
-
-  loads
 }

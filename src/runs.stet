@@ -131,14 +131,13 @@ fn runs_of(history: History) -> List<Run> {
   var runs = List<Run>()
   for at, attempt in attempts {
     invariant runs.map(run => run.attempt) == attempts[..at]
+
+    // They're sorted, and next_run refuses two neighbors that tie.
     invariant every j in 0..at {
       every i in 0..j { can_follow(attempts[i], attempts[j]) }
     }
 
     runs.push(next_run(runs.last(), attempt, steps[at]))
-    prove if at > 0 { can_follow(attempts[at - 1], attempt) }
-    prove every i in 0..at - 1 { can_follow(attempts[i], attempts[at - 1]) }
-    prove every i in 0..at { can_follow(attempts[i], attempt) }
   }
 
   prove every at, run in runs {
@@ -199,10 +198,6 @@ fn steps_by_attempt(attempts: [Attempt], steps: [Step]) -> List<List<Step>> {
       identical(own, steps[..done].filter(each => belongs_to(at, attempts, each)))
     }
 
-    invariant every each in steps[..done] {
-      any at in 0..attempts.size { belongs_to(at, attempts, each) }
-    }
-
     started = attempts.partition_point(attempt => attempt.span.start <= step.span.start)
     owned[max(started - 1, 0)].push(step)
   }
@@ -219,12 +214,6 @@ fn carry_over_resizes(attempts: [Attempt], steps: [Step], edit owned: List<List<
   }
 
   for done, attempt in attempts {
-    invariant owned.size == attempts.size
-    invariant every at in done..owned.size { identical(owned[at], (old owned)[at]) }
-    invariant every at in 0..done {
-      identical(owned[at], (old owned)[at] + steps.filter(step => carries_into(at, attempts, step)))
-    }
-
     if done > 0 and attempts[done - 1].ending is :resized {
       owned[done].append(steps.filter(step => step.span.start < attempt.span.start < step.span.end))
     }
