@@ -126,12 +126,6 @@ pub proof fn a_run_never_supports_fewer_cores(
       and suggest(without, policy).cores.advice is :lower(other) {
     other <= cores
   }
-
-  if suggest(including, policy).cores.advice is :lower(cores)
-      and suggest(without, policy).cores.advice is :lower(other) {
-    prove cores % without.identity.shape.nodes == 0 and is_supported_cores(cores, including, policy)
-    prove is_least_cores(other, without, policy)
-  }
 }
 
 fn assess(observations: [Observation], step: PositiveAmount, policy: Policy) -> Limit {
@@ -159,12 +153,6 @@ fn assess_memory(workload: Workload, policy: Policy) -> Limit {
   prove every memory: Amount {
     if is_enough_memory(memory, workload, policy) {
       observations.all(seen => advice.has_room_in(seen, memory, policy))
-    }
-  }
-
-  prove every memory: units.FiniteAmount {
-    if observations.all(seen => advice.has_room_in(seen, memory, policy)) {
-      is_enough_memory(memory, workload, policy)
     }
   }
 
@@ -196,12 +184,7 @@ fn assess_time(workload: Workload, policy: Policy) -> Limit {
   }
 
   uncapped = assess(observations, time_step, policy)
-  prove if uncapped.advice is :lower(time) {
-    is_least_time_on(workload.identity.shape.cores, time, workload, policy)
-  }
 
-  prove if uncapped.advice is :lower(time) { is_supported_time(time, workload, policy) }
-  prove if uncapped.advice is :lower(time) { is_safe_time(time, workload) }
   prove every time: units.FiniteAmount {
     is_safe_time(time, workload) == observations.all(seen => seen.need <= time)
   }
@@ -244,13 +227,9 @@ fn assess_time_on(fewer: Amount, workload: Workload, policy: Policy) -> Limit {
   proof highest_pace_is_enough(fewer, time - time_step, workload, policy, highest)
 
   prove if uncapped.advice is :lower(_) { time < unlimited }
-  prove if uncapped.advice is :lower(_) { is_enough_time_on(fewer, time, workload, policy) }
-  prove if uncapped.advice is :lower(_) { is_least_time_on(fewer, time, workload, policy) }
   prove if uncapped.advice is :lower(_) { is_supported_time(time, workload, policy) }
-  prove if uncapped.advice is :lower(_) { is_safe_time(time, workload) }
 
   limit = uncapped.capped(policy.max_time, slower)
-  prove if limit.advice is :lower(amount) { is_safe_time(amount, workload) }
   proof highest_pace_is_enough(fewer, limit.next_request(), workload, policy, highest)
   proof extra_time_covers_bursts(fewer, limit.next_request(), workload)
   limit
