@@ -1,12 +1,16 @@
 # jobwaste
 
-Groups a Slurm cluster's finished jobs into recurring workloads, and shows each lab the ones that
-reserve the most without using it, with a smaller request wherever past runs show that one is safe.
+Researchers often ask a cluster for far more memory and time than their jobs use, and everyone else waits.
+jobwaste reads a Slurm cluster's accounting records and shows each lab which of its recurring jobs reserve
+the most without using it. Wherever past runs support a smaller request, it suggests one.
+
+## Try it
+Run these two commands at the top of the project.
 
     stet build
-    tmp/main --nodes sample/nodes.txt sample/jobs.txt
+    TZ=UTC tmp/main --nodes sample/nodes.txt sample/jobs.txt
 
-That prints [sample/report.txt](sample/report.txt): each lab's months, and then entries like this.
+They print [sample/report.txt](sample/report.txt), which has each lab's months and then entries like this.
 
     1. ann: align_batch# (batch, 1 node, 4 cores)
        298.5 of 338.7 core-hours idle, and 4,269.3 unspent.
@@ -20,21 +24,63 @@ These jobs took only 4 of a node's 64 cores, but half of its memory, so they *ti
 *Idle* is the part of that which a request for just what they used would have left free. *Unspent*
 is what the rest of their time limits would have tied up, which the scheduler had to plan around.
 
+A *lab* is a Slurm account. A *run* is one attempt at a job or an array task, or one part of a job that was
+resized. Each entry is a *workload*: one user's runs in a lab that have the same pattern of name and the same
+*shape*, which is their partition, nodes, cores and GPUs.
+
+## Run it on your cluster
+Export the nodes and the jobs, and then give it both files.
+
+    sinfo --Node --format='%N|%c|%m|%G' > nodes.txt
+    SLURM_TIME_FORMAT=%s sacct --allusers --duplicates --parsable2 --noconvert --starttime 2026-01-01 \
+      --format=JobID,User,Account,JobName,Partition,State,Start,End,Elapsed,Timelimit,AllocTRES,NodeList,NTasks,TotalCPU,MaxRSS \
+      > jobs.txt
+    tmp/main --nodes nodes.txt jobs.txt --lab genomics --from 2026-02
+
+The columns can be in any order, among others. Give it several exports, which may overlap, or pipe
+one in. Don't export with `--truncate`, and add a line to nodes.txt for any node that's since been
+retired. Months, and times like 2026-01-31T18:00:00, are in the machine's time zone, or TZ's.
+
+| Option | Meaning | Default |
+|-|-|-|
+| `--lab ACCOUNT` | Report on one lab, and count only its own jobs as left out. | all |
+| `--from YYYY-MM`, `--to YYYY-MM` | Count only these months. Suggestions still draw on every record. | all |
+| `--top N` | Show this many workloads for each lab, or in each list of the plan. | 5 |
+| `--rank idle`, `--rank unspent` | Rank by this kind of waste. | idle |
+| `--headroom PERCENT` | Suggest this far above the peak. | 20 |
+| `--min-runs N` | Suggest nothing with fewer successful, measured runs than this. | 3 |
+| `--max-time TIME` | Suggest no time longer than this. | none |
+| `--plan` | Print the plan in place of the report. | off |
+
+It exits with 1 for a bad record or an empty or incomplete export, 2 for a bad option or a file that it
+can't read, and 3 if output was lost.
+
+An export is refused as empty if it has no lines, or only blank ones, even if the others are good. A
+header with no records is a quiet month, and is accepted. An export is refused as incomplete if its last
+line isn't blank and has no line break after it. The nodes file may lack its last line break.
+
+Two million jobs with four million steps, as test/large.sh writes them, take 2 GB of memory. With
+TZ=Europe/Berlin they took from 11 to 17 seconds on a shared machine, whose speed varied from run to run.
+
+## Why a suggestion can be well above the peak
+A job that was killed for exceeding a limit needs more than that limit, however little it was seen to use.
+
 A request's cores are shared equally among its nodes, so the suggestion gives each node enough for the
 busiest. For a job that works unevenly, that can be well above the peak, which is for the whole job.
+Fewer cores can make a run slower, so they come with *extra time*.
 
-A restart's time counts from the first attempt, since it may have resumed from a checkpoint. A `scrontab`
-entry keeps one job id, so its failures in a row add up too, and can hold its advice back. A 1-hour entry
-that fails 12 times and then succeeds shows a peak of 13 hours.
+A restart's time counts from the first attempt, since it may have resumed from a checkpoint.
 
 A workload with a run that ended as RESIZING, in any month, gets no suggestion, since the rest of that job
-has another shape. The workload that the job ends in gets no less than the job needed before the resize,
-which can be well above its peaks. **A job that's requeued to another partition still falls in two
-workloads,** and either can be told to ask for less than the job used in the other.
+has another shape. The workload that the job ends in gets no less than the job needed before the resize.
 
 ## The plan
 The most wasteful workloads often aren't those that a suggestion would help. `--plan` prints, in place of
-the report, what each suggestion would save and which job holds it back. For the sample, it begins:
+the report, what each suggestion would save and which job holds it back.
+
+    TZ=UTC tmp/main --nodes sample/nodes.txt sample/jobs.txt --plan
+
+For the sample, it begins like this.
 
     Plan: save 1,028.7 of 1,339.3 idle core-hours, in 2 workloads.
 
@@ -55,10 +101,9 @@ cover the workloads that `--top` hides. With `--rank unspent`, every figure is o
 allowing for a slower run on fewer cores. That request is the report's suggestion, except that the cores
 are kept if fewer would save no more idle time, as when a GPU decides the share.
 
-**Check whether your cores are tasks or threads** before you copy an #SBATCH line, since the records don't
-settle that. On one node they're given as threads, by `--cpus-per-task`, and on several as each node's
-tasks, by `--ntasks-per-node`. The line has only what's lowered. If it has cores and no `--mem`, a warning
-follows it: change any `--mem-per-cpu` in your script to `--mem`, or the memory would shrink with the cores.
+An #SBATCH line has only what's lowered. On one node it gives the cores as threads, by `--cpus-per-task`, and
+on several as each node's tasks, by `--ntasks-per-node`. If it has cores and no `--mem`, a warning follows
+it: change any `--mem-per-cpu` in your script to `--mem`, or the memory would shrink with the cores.
 
 Each limit that isn't lowered gets its reason. A kill, "nothing to spare" or `--max-time` names the job
 that needs most, and a resize names the resized job. Either may be from outside the period. A workload that's
@@ -75,56 +120,11 @@ every partition. The report marks a capped time. The plan uses it, with no mark,
   the reason "a job needs more than --max-time". It needs another queue, or shorter jobs.
 - If TIME has no room for a slower run on fewer cores, the workload keeps its cores.
 
-**A workload that gets no time may still ask for more than TIME,** whatever the reason. Its #SBATCH line has
-no `--time`, so sbatch would still refuse its script.
-
-## On your cluster
-
-    sinfo --Node --format='%N|%c|%m|%G' > nodes.txt
-    SLURM_TIME_FORMAT=%s sacct --allusers --duplicates --parsable2 --noconvert --starttime 2026-01-01 \
-      --format=JobID,User,Account,JobName,Partition,State,Start,End,Elapsed,Timelimit,AllocTRES,NodeList,NTasks,TotalCPU,MaxRSS \
-      > jobs.txt
-    tmp/main --nodes nodes.txt jobs.txt --lab genomics --from 2026-02
-
-The columns can be in any order, among others. Give it several exports, which may overlap, or pipe
-one in. Don't export with `--truncate`, and add a line to nodes.txt for any node that's since been
-retired. Months, and times like 2026-01-31T18:00:00, are in the machine's time zone, or TZ's.
-Such times can't say which is meant of the hour that comes twice when the clocks go back, so prefer
-seconds, as above. A job's records with one local Start in that hour are two runs if they differ, and one
-if they're identical. So **two runs whose records are identical count as one,** unless an export has both in
-seconds. A step that could be in either hour counts in both, which can raise a peak.
-
-| Option | Meaning | Default |
-|-|-|-|
-| `--lab ACCOUNT` | Report on one lab, and count only its own jobs as left out | all |
-| `--from YYYY-MM`, `--to YYYY-MM` | The months to count. Suggestions still draw on every record | all |
-| `--top N` | Workloads to show for each lab, or in each list of the plan | 5 |
-| `--rank idle`, `--rank unspent` | The waste to rank by | idle |
-| `--headroom PERCENT` | How far above the peak to suggest | 20 |
-| `--min-runs N` | Successful, measured runs that a suggestion needs | 3 |
-| `--max-time TIME` | The longest time to suggest | none |
-| `--plan` | Print the plan in place of the report | off |
-
-It exits with 1 for a bad record or an empty or incomplete export, 2 for a bad option or a file that it
-can't read, and 3 if output was lost. Two million jobs with four million steps take about 6 seconds and
-2 GB.
-
-An export is refused as empty if it has no lines, or only blank ones, even if the others are good. A
-header with no records is a quiet month, and is accepted. An export is refused as incomplete if its last
-line isn't blank and has no line break after it. The nodes file may lack its last line break.
-
-An export that's cut exactly at the end of a line can't be told from a whole one, and its suggestions can
-be too low, so check that `sacct` succeeded. Give exports as separate files, since joining them first
-would hide an empty one, and with other column orders than the one above, could hide a cut too.
-
-A line break in a job's name splits its record in two. That's a bad record, and stops the report. The
-cure is to join the two lines in the export.
-
 ## What's proved
 The proofs start from the records as they were read, and stop before the report or plan is printed.
 
-They're about *runs*. A run is one attempt at a job, or one part of a job that was resized. If a job's
-shape changes, its runs fall in different workloads, and nothing is proved about the job as a whole.
+They're about runs. If a job's shape changes, its runs fall in different workloads, and nothing is proved
+about the job as a whole. `stet prove` checks the proofs, and `stet test --scripts` runs the tests.
 
 **Runs**
 - Each attempt at a job becomes exactly one run, with its own record's cores and times, whatever
@@ -164,7 +164,7 @@ shape changes, its runs fall in different workloads, and nothing is proved about
 - Memory and time are above every such limit that killed one of the workload's runs, and aren't suggested
   if such a run has no limit on record.
 - A suggestion is below the largest request, and rests on `--min-runs` successful, measured runs.
-- Fewer cores always come with a time that has *extra time* for a slower run. Every run that took any time
+- Fewer cores always come with a time that has extra time for a slower run. Every run that took any time
   could do its CPU work in it, even if it had done all of that in bursts on every core that it had.
 - Before any cap, a time is the least multiple of 5 minutes that leaves the headroom above every run, with
   its extra time, and above every time limit that killed one. Cores that are kept get no extra time.
@@ -183,38 +183,73 @@ shape changes, its runs fall in different workloads, and nothing is proved about
   for something that it didn't exceed, as when its own request is the largest.
 
 ## What's only tested
-- Reading the input, which includes filing records under their job, and working out each step's busy
-  cores, and the memory per node that it used and was allocated.
-- Which records are repeats, and when each ran, in the hour that comes twice.
-- That an empty or incomplete export is refused, and the count of jobs left out, for one lab or all.
-- Finding the months' boundaries, which attempts are restarts and their time so far, whether a run's
-  memory and cores were measured, and the pattern of a name.
-- That good records are accepted. The proofs about runs say nothing of input that's refused.
-- How much of its reservation a run used, and of its time limit. The proved sums take these as found.
-- That peaks and needs are no higher than the steps show, that fewer cores are suggested at all, and the
-  reason that's given for keeping a limit.
-- Reading `--max-time`, and printing its mark.
-- The requests, peaks and counts of runs that are shown, the ranking, the options, the printing, and the
-  few lines that pass the runs to the labs.
-- In the plan: that it lowers what the report does, the size of a saving, whether fewer cores are worth it,
-  the job that's named, the two lists and their headings, and writing the planned values as an #SBATCH line.
+- Reading the input is only tested. That includes filing records under their job, and working out each step's
+  busy cores, and the memory per node that it used and was allocated.
+- Tests alone show that good records are accepted, and that an empty or incomplete export is refused. The
+  proofs about runs say nothing of input that's refused.
+- In the hour that comes twice, tests check which records are repeats, and when each ran.
+- Tests check the months' boundaries, which attempts are restarts and their time so far, what a job needed
+  before a resize, whether a run's memory and cores were measured, and the pattern of a name.
+- Tests check how much of its reservation and its time limit a run used. The proved sums take these as found.
+- Tests check that peaks and needs are no higher than the steps show, that fewer cores are suggested at all,
+  and the reason that's given for keeping a limit.
+- The options, the ranking and the printing are only tested. So are the requests, peaks and counts that are
+  shown, the count of jobs left out, and the few lines that pass the runs to the labs.
+- For the plan, tests check that it lowers what the report does, the size of a saving, whether fewer cores are
+  worth it, the job that's named, the two lists and their headings, and the #SBATCH line.
 
 The whole printed report and plan are compared with a plain model on generated jobs, with restarts, several
 nodes, GPUs, periods and four time zones. Other models check the peaks second by second, and long jobs'
 months.
 
-Checked on every call, and not proved: a run lies within the calendar, its average is no more than the
-suggested cores when the extra time is worked out, and it fits its nodes and its new limit when its saving
-is. The program would stop if any of those failed.
+Three things are checked on every call, and not proved. A run lies within the calendar. The cores that it kept
+busy are no more than those suggested, when its extra time is worked out. It fits its nodes and its new limit,
+when its saving is. The program would stop if any of those failed.
 
-The test records were written by hand in Slurm's format: the program, and the `sinfo` and `sacct`
-lines above, haven't been tried on a real cluster.
+## Limits
+The test records were written by hand in Slurm's format. The program, and the `sinfo` and `sacct` lines
+above, haven't been tried on a real cluster.
 
-The records themselves have limits. Slurm samples memory, so it can miss a brief spike, and it doesn't
-say how a step's tasks were spread over its nodes, which is taken to be evenly. The records can't show a
-burst inside one step, since they give only its total CPU time: a step that keeps 1 core busy for four
-hours and 16 for one shows a peak of 4. Run such a burst as a step of its own, with `srun`. Nor can
-they show an uneven spread inside one step: a step on 4 nodes that keeps 16 cores busy on just one of
-them counts as 4 on each. **A node may also have had a larger share of memory than any record shows,** since
-a record gives only the total for its nodes, and the batch step is on just the first. A job that was killed
-there can be offered less than that share. Raise `--headroom` where any of these matters.
+**The records can hide use.** Raise `--headroom` where any of these matters.
+- Slurm samples memory, so it can miss a brief spike.
+- A step has only a total CPU time, so one that keeps 1 core busy for four hours and 16 for one shows a peak
+  of 4. Run such a burst as a step of its own, with `srun`.
+- A step's tasks are taken to be spread evenly over its nodes, so one on 4 nodes that keeps 16 cores busy on
+  just one of them counts as 4 on each.
+- A node may have had a larger share of memory than any record shows, since a record gives only the total for
+  its nodes, and the batch step is on just the first. A job that was killed there can be offered less than that.
+
+**A suggestion can be too low in other ways.**
+- A script that exits with 0 after its only `srun` failed is a success. Three such get 256M and 5 minutes.
+- A job that renames itself isn't a restart, even if it was resized, so it can be offered less time than it
+  took in all.
+- A job that's still going, or was killed with another shape, holds no suggestion up.
+- A job that's requeued to another partition falls in two workloads, and either can be told to ask for less
+  than the job used in the other.
+
+**A suggestion can be too high, or be missing.**
+- Steps on different nodes add up their memory as if they were on one.
+- A `scrontab` entry keeps one job id, so its failures in a row add up as restarts do. A 1-hour entry that
+  fails 12 times and then succeeds shows a peak of 13 hours.
+- Partition_Limit counts as no limit, so it can be "lowered" to more than the partition allows.
+- A workload that gets no time may still ask for more than `--max-time`. Its #SBATCH line has no `--time`, so
+  sbatch would still refuse its script.
+- The records don't say whether cores are tasks or threads, so check that before you copy an #SBATCH line.
+
+**Some figures are rough.**
+- Unequal nodes are pooled, so a job is charged for its share of them all together, and not node by node.
+- "Left out" counts an array once for each pending range that an export saw, even after its tasks finish.
+- Each part of a heterogeneous job counts as a job.
+- A local time can't say which is meant of the hour that comes twice when the clocks go back, so export in
+  seconds, as above. A job's records with one local Start in that hour are two runs if they differ, and one if
+  they're identical, unless an export has both in seconds. A step that could be in either hour counts in both,
+  which can raise a peak.
+
+**Some exports are misread or refused.**
+- Two clusters' exports mustn't be given together, since their job ids can meet.
+- An export that's cut exactly at the end of a line can't be told from a whole one, and its suggestions can
+  be too low, so check that `sacct` succeeded. Give exports as separate files, since joining them first would
+  hide an empty one, and with other column orders than the one above, could hide a cut too.
+- An export that catches a finished job before its last step ends can disagree with a later one, and is refused.
+- A line break in a job's name splits its record in two. That usually stops the report, and the cure is to join
+  the two lines. But a crafted name with a line break can forge a record, and charge a job to another lab.
